@@ -1,0 +1,79 @@
+// Spans of real time, counted in minutes since the voyage began.
+
+// A span has the minute `from`, and stops just before the minute `to`.
+pub data Span { from: Int, to: Int } where from <= to
+
+pub fn Span.length(self) -> Int { @to - @from }
+
+pub fn Span.has(self, minute: Int) -> Bool { @from <= minute < @to }
+
+pub fn Span.overlaps(self, other: Span) -> Bool { max(@from, other.from) < min(@to, other.to) }
+
+// Returns how many minutes the two spans share.
+pub fn Span.shared_with(self, other: Span) -> Int {
+  max(0, min(@to, other.to) - max(@from, other.from))
+}
+
+pub spec fn covers(spans: [Span], minute: Int) -> Bool { spans.any(span => span.has(minute)) }
+
+// A set of minutes, kept as unbroken stretches in order. No two of them overlap or even touch, so
+// a minute is never counted twice, and a continuous run of minutes is never split in two.
+pub type Stretches { pub readonly spans: List<Span> }
+  claim every span in @spans { span.from < span.to }
+  claim every later in 0..@spans.size {
+    every earlier in 0..later { @spans[earlier].to < @spans[later].from }
+  }
+
+// Joins spans that overlap or touch. They may come in any order, and may be empty.
+pub fn merge(spans: [Span]) -> Stretches {
+  claim every minute: Int { covers(result.spans, minute) == covers(spans, minute) }
+
+  ordered = spans.sorted_by(span => span.from)
+  var joined = List<Span>()
+  for at, span in ordered {
+    invariant every minute: Int { covers(joined, minute) == covers(ordered[..at], minute) }
+    invariant every done in joined {
+      every next in ordered[at..] { done.from <= next.from }
+    }
+
+    if span.from == span.to { continue }
+    if joined.last() is some(last) and span.from <= last.to {
+      joined[joined.size - 1] = Span { from: last.from, to: max(last.to, span.to) }
+    } else {
+      joined.push(span)
+    }
+  }
+
+  Stretches { spans: joined }
+}
+
+// Returns the minutes from 0 up to `end` that aren't in the set.
+pub fn Stretches.gaps(self, end: Int) -> Stretches {
+  claim every minute: Int {
+    covers(result.spans, minute) == (0 <= minute < end and not covers(@spans, minute))
+  }
+
+  var gaps = List<Span>(), from = 0
+  for span in @spans {
+    to = min(span.from, end)
+    if from < to { gaps.push(Span { from, to }) }
+    from = max(from, span.to)
+  }
+
+  if from < end { gaps.push(Span { from, to: end }) }
+  Stretches { spans: gaps }
+}
+
+// Returns whether `minute` is in the set, and the minute up to which that stays so. It looks no
+// further than `horizon`.
+pub fn Stretches.state_from(self, minute: Int, horizon: Int) -> (Bool, Int) {
+  require minute < horizon
+  claim minute < result.1 <= horizon
+  claim every later in minute..result.1 { covers(@spans, later) == result.0 }
+
+  index = @spans.partition_point(span => span.to <= minute)
+  next = @spans.get(index) else return (false, horizon)
+  if next.from <= minute { (true, min(next.to, horizon)) } else { (false, min(next.from, horizon)) }
+}
+
+pub fn Stretches.total_length(self) -> Int { @spans.sum(span => span.length()) }
