@@ -14,7 +14,9 @@ pub fn Span.shared_with(self, other: Span) -> Int {
   max(0, min(@to, other.to) - max(@from, other.from))
 }
 
-pub spec fn covers(spans: [Span], minute: Int) -> Bool { spans.any(span => span.has(minute)) }
+pub spec fn is_in(span: Span, minute: Int) -> Bool { span.from <= minute < span.to }
+
+pub spec fn covers(spans: [Span], minute: Int) -> Bool { spans.any(span => is_in(span, minute)) }
 
 // A set of minutes, kept as unbroken stretches in order. No two of them overlap or even touch, so
 // a minute is never counted twice, and a continuous run of minutes is never split in two.
