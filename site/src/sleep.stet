@@ -12,7 +12,7 @@ pub spec fn has_sleep(duties: [Span], end: Int, width: Int, minute: Int, least: 
   }
 }
 
-spec fn is_off_duty(duties: [Span], end: Int, start: Int, length: Int) -> Bool {
+pub spec fn is_off_duty(duties: [Span], end: Int, start: Int, length: Int) -> Bool {
   0 <= start
     and start + length <= end
     and every minute in start..start + length { not covers(duties, minute) }
