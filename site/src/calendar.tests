@@ -1,0 +1,36 @@
+const sample = Calendar([:steady, :forward, :back, :steady])
+
+fn real_hours(from_hour: Int, to_hour: Int) -> Int {
+  sample.real_span(from_hour * hour, to_hour * hour).length() / hour
+}
+
+test "a night from 23:00 to 06:00 is as long as it really was" {
+  expect real_hours(23, 24 + 6) == 6
+  expect real_hours(24 + 23, 48 + 6) == 8
+  expect real_hours(48 + 23, 72 + 6) == 7
+}
+
+test "a duty in the skipped hour takes no time, and one across the repeated hour takes it twice" {
+  expect real_hours(24 + 2, 24 + 3) == 0
+  expect real_hours(48 + 1, 48 + 2) == 2
+}
+
+test "time before or after the voyage is left out" {
+  expect real_hours(-3, 2) == 2
+  expect real_hours(72 + 22, 96 + 5) == 2
+}
+
+test "the clocks never make a later time come first" (from: u16, length: u8) {
+  start = Int(from) % (5 * full_day) - 600
+  expect sample.real_span(start, start + length).length() <= Int(length) + hour
+}
+
+test "moments are written as the ship's clocks showed them" {
+  expect sample.moment_text(1440 + 119) == "Day 2, 01:59"
+  expect sample.moment_text(1440 + 120) == "Day 2, 03:00"
+  expect sample.moment_text(2820) == "Day 3, 00:00"
+  expect sample.moment_text(2820 + 120) == "Day 3, 01:00"
+  expect sample.moment_text(sample.end()) == "Day 4, 24:00"
+}
+
+expect sample.without_change_on(1).end() == 4 * full_day + hour
