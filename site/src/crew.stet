@@ -1,0 +1,87 @@
+// Who is aboard, and the jobs that they do.
+import ./calendar { Calendar }
+import ./itinerary { Event }
+import ./spans { Span }
+
+pub table Department | title: Str {
+  deck               | "Deck"
+  engine             | "Engine"
+  galley             | "Galley"
+  dining             | "Dining"
+  housekeeping       | "Housekeeping"
+  guests             | "Guest services"
+}
+
+pub table Role | title: Str       | department: Department | headcount: Int {
+  officer      | "Bridge officer" | :deck                  | 3
+  seafarer     | "Able seafarer"  | :deck                  | 5
+  guard        | "Security guard" | :deck                  | 4
+  engineer     | "Engineer"       | :engine                | 3
+  fitter       | "Fitter"         | :engine                | 4
+  cook         | "Cook"           | :galley                | 6
+  baker        | "Baker"          | :galley                | 3
+  dishwasher   | "Dishwasher"     | :galley                | 4
+  waiter       | "Waiter"         | :dining                | 6
+  bartender    | "Bartender"      | :dining                | 4
+  steward      | "Cabin steward"  | :housekeeping          | 6
+  launderer    | "Laundry hand"   | :housekeeping          | 4
+  performer    | "Performer"      | :guests                | 4
+  host         | "Tour host"      | :guests                | 4
+}
+
+pub table DutyKind | title: Str {
+  watch            | "Watches"
+  routine          | "Routine work"
+  port             | "Port work"
+  drill            | "Drills"
+  call_out         | "Call-outs"
+}
+
+pub table Job     | title: Str             | kind: DutyKind {
+  bridge_watch    | "Bridge watch"         | :watch
+  engine_watch    | "Engine watch"         | :watch
+  patrol          | "Security patrol"      | :watch
+  inspections     | "Logs and inspections" | :routine
+  deck_work       | "Deck work"            | :routine
+  repairs         | "Repairs"              | :routine
+  breakfast       | "Breakfast service"    | :routine
+  lunch           | "Lunch service"        | :routine
+  dinner          | "Dinner service"       | :routine
+  baking          | "Night baking"         | :routine
+  bar             | "Bar shift"            | :routine
+  cabins          | "Cabin round"          | :routine
+  turndown        | "Evening turndown"     | :routine
+  laundry         | "Laundry shift"        | :routine
+  rehearsal       | "Rehearsal"            | :routine
+  show            | "Evening show"         | :routine
+  tour_desk       | "Tour desk"            | :routine
+  mooring         | "Mooring stations"     | :port
+  standby         | "Engine standby"       | :port
+  gangway         | "Gangway checks"       | :port
+  early_breakfast | "Early breakfast"      | :port
+  tours           | "Tour dispatch"        | :port
+  tenders         | "Tender boats"         | :port
+  deck_party      | "Deck party"           | :port
+  buffet          | "Midnight buffet"      | :port
+  luggage         | "Luggage night"        | :port
+  changeover      | "Cabin changeover"     | :port
+  stores          | "Loading stores"       | :port
+  bunkering       | "Bunkering"            | :port
+  fire_drill      | "Fire drill"           | :drill
+  lifeboat_drill  | "Lifeboat drill"       | :drill
+  alarm           | "Engine alarm"         | :call_out
+  disturbance     | "Guest disturbance"    | :call_out
+  deep_clean      | "Emergency deep clean" | :call_out
+}
+
+// `from` and `to` are ship's times, as `Calendar.real_span` takes them. `cause` is the port call or
+// the drill that the duty is part of.
+pub data Duty { job: Job, from: Int, to: Int, cause: Event? = none } where from <= to
+
+pub data Person { key id: Int, name: Text, role: Role, duties: List<Duty> }
+
+pub fn Duty.span(self, calendar: Calendar) -> Span { calendar.real_span(@from, @to) }
+
+pub fn Person.spans(self, calendar: Calendar) -> List<Span> {
+  @duties.map(duty => duty.span(calendar))
+}
