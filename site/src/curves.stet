@@ -50,8 +50,8 @@ pub data Point { minute: Int, rest: Int }
 pub fn corners(curve: [Leg], span: Span) -> List<Point> {
   var points = List<Point>()
   for leg in curve {
-    if not leg.span.overlaps(span) { continue }
-    for minute in [max(leg.span.from, span.from), min(leg.span.to, span.to) - 1] {
+    part = leg.span.part_in(span) else continue
+    for minute in [part.from, part.to - 1] {
       points.push(Point { minute, rest: leg.rest_at(minute) })
     }
   }

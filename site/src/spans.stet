@@ -9,9 +9,9 @@ pub fn Span.has(self, minute: Int) -> Bool { @from <= minute < @to }
 
 pub fn Span.overlaps(self, other: Span) -> Bool { max(@from, other.from) < min(@to, other.to) }
 
-// Returns how many minutes the two spans share.
-pub fn Span.shared_with(self, other: Span) -> Int {
-  max(0, min(@to, other.to) - max(@from, other.from))
+pub fn Span.part_in(self, window: Span) -> Span? {
+  if not @overlaps(window) { return none }
+  Span { from: max(@from, window.from), to: min(@to, window.to) }
 }
 
 pub spec fn is_in(span: Span, minute: Int) -> Bool { span.from <= minute < span.to }
@@ -79,3 +79,9 @@ pub fn Stretches.state_from(self, minute: Int, horizon: Int) -> (Bool, Int) {
 }
 
 pub fn Stretches.total_length(self) -> Int { @spans.sum(span => span.length()) }
+
+pub fn Stretches.overlaps(self, other: Span) -> Bool { @spans.any(span => span.overlaps(other)) }
+
+pub fn Stretches.parts_in(self, window: Span) -> List<Span> {
+  @spans.filter_map(span => span.part_in(window))
+}

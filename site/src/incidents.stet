@@ -1,0 +1,75 @@
+// Checks a whole crew, and notes what lay behind each incident.
+import ./calendar { Calendar }
+import ./crew { Job, Person, Role }
+import ./itinerary { Event, Itinerary }
+import ./limits { Limits }
+import ./rest { rest_in }
+import ./routes { DayKind }
+import ./shortfalls { Breach, Shortfall }
+import ./spans { Span, Stretches, merge }
+import ./voyage { Voyage }
+import ./what_if
+
+// `spared` has the parts of an incident that wouldn't have been short without this event.
+pub data Cause { event: Event, spared: List<Span> }
+
+pub fn Cause.minutes(self) -> Int { @spared.sum(span => span.length()) }
+
+pub data Incident {
+  person: Int,
+  role: Role,
+  span: Span,
+  breaches: List<Breach>,
+  began_on: DayKind,
+  // Each job that was worked in a window that fell short is here once.
+  jobs: List<Job>,
+  causes: List<Cause>,
+  // This is true if each calendar day that those windows touch has enough rest in total.
+  is_fine_by_calendar: Bool,
+}
+
+pub fn Incident.id(self) -> Text { "{@person}-{@span.from}" }
+
+// Returns every incident, in the order that they began.
+pub fn find(voyage: Voyage, limits: Limits) -> List<Incident> {
+  voyage.crew
+    .flat_map(person => incidents_of(person, voyage.itinerary, limits))
+    .sorted_by(incident => incident.span.from)
+}
+
+fn incidents_of(person: Person, itinerary: Itinerary, limits: Limits) -> List<Incident> {
+  calendar = itinerary.calendar
+  duties = person.spans(calendar)
+  found = shortfalls.find(duties, limits, calendar.end())
+  if found.is_empty() { return [] }
+
+  work = merge(duties)
+  reliefs = what_if.reliefs(person, itinerary, limits)
+  found.map(shortfall => {
+    windows = merge(shortfall.breaches.map(breach => breach.windows))
+    Incident {
+      person: person.id,
+      role: person.role,
+      span: shortfall.span,
+      breaches: shortfall.breaches,
+      began_on: itinerary.kind_at(shortfall.span.from),
+      jobs: jobs_in(windows, person, calendar),
+      causes: causes_of(shortfall.span, reliefs),
+      is_fine_by_calendar: calendar.days.all(day => {
+        not windows.overlaps(day.span) or rest_in(work, day.span) >= limits.daily
+      }),
+    }
+  })
+}
+
+fn jobs_in(windows: Stretches, person: Person, calendar: Calendar) -> List<Job> {
+  worked = person.duties.filter(duty => windows.overlaps(duty.span(calendar)))
+  Job.all.filter(job => worked.any(duty => duty.job == job))
+}
+
+fn causes_of(span: Span, reliefs: [what_if.Relief]) -> List<Cause> {
+  reliefs
+    .map(relief => Cause { event: relief.event, spared: relief.rested.parts_in(span) })
+    .filter(cause => not cause.spared.is_empty())
+    .sorted_by(cause => -cause.minutes())
+}

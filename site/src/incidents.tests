@@ -1,0 +1,49 @@
+import ./sample { sample_voyage }
+
+fn sample_incidents() -> List<Incident> { find(sample_voyage(), Limits {}) }
+
+fn incident_of(person: Int) -> Incident {
+  sample_incidents().first_where(incident => incident.person == person) else panic("they have none")
+}
+
+fn costs(incident: Incident) -> List<(Event, Int)> {
+  incident.causes.map(cause => (cause.event, cause.minutes()))
+}
+
+test "each incident is listed once, in the order that they began" {
+  calendar = sample_voyage().itinerary.calendar
+  listed = sample_incidents().map(incident => {
+    (
+      incident.person,
+      calendar.moment_text(incident.span.from),
+      calendar.moment_text(incident.span.to),
+    )
+  })
+
+  expect listed == [
+    (2, "Day 2, 22:00", "Day 3, 16:59"),
+    (0, "Day 3, 08:00", "Day 3, 22:59"),
+    (1, "Day 4, 05:59", "Day 4, 23:00"),
+  ]
+}
+
+test "an incident belongs to the kind of day on which it began" {
+  expect sample_incidents().map(incident => incident.began_on) == [:late, :tender, :sea]
+}
+
+test "a late night and an early morning look fine by calendar day, but one long day doesn't" {
+  expect incident_of(0).is_fine_by_calendar
+  expect not incident_of(2).is_fine_by_calendar
+}
+
+test "a job that's worked twice in the short windows appears once" {
+  expect incident_of(0).jobs == [:dinner, :early_breakfast, :deck_party, :fire_drill]
+  expect incident_of(2).jobs == [:bar, :deep_clean]
+}
+
+test "each event is charged with the minutes that wouldn't have been short without it" {
+  // Without either port Ana never passes 14 hours. Without the drill she recovers an hour sooner.
+  expect costs(incident_of(0)) == [(:port_call(1), 899), (:port_call(2), 899), (:drill(2), 60)]
+  expect costs(incident_of(1)) == [(:clock_change(3), 1021)]
+  expect costs(incident_of(2)) == []
+}
