@@ -2,7 +2,7 @@
 import random { Rng }
 import ./crew { Duty, Job, Person, Role }
 import ./itinerary { DrillKind, Event, Itinerary }
-import ./limits { full_day }
+import ../rules/limits { full_day }
 import ./routes { routes }
 import ./schedules { Call, Shift }
 

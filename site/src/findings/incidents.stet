@@ -1,13 +1,13 @@
 // Checks a whole crew, and notes what lay behind each incident.
-import ./calendar { Calendar }
-import ./crew { Job, Person, Role }
-import ./itinerary { Event, Itinerary }
-import ./limits { Limits }
-import ./rest { rest_in }
-import ./routes { DayKind }
-import ./shortfalls { Breach, Shortfall }
-import ./spans { Span, Stretches, merge }
-import ./voyage { Voyage }
+import ../rules/calendar { Calendar }
+import ../ship/crew { Job, Person, Role }
+import ../ship/itinerary { Event, Itinerary }
+import ../rules/limits { Limits }
+import ../rules/rest { rest_in }
+import ../ship/routes { DayKind }
+import ../rules/shortfalls { Breach, Shortfall }
+import ../rules/spans { Span, Stretches, merge }
+import ../ship/voyage { Voyage }
 import ./what_if
 
 // `spared` has the parts of an incident that wouldn't have been short without this event.

@@ -1,4 +1,4 @@
-import ./sample { sample_voyage }
+import ../ship/sample { sample_voyage }
 
 fn sample_incidents() -> List<Incident> { find(sample_voyage(), Limits {}) }
 

@@ -1,6 +1,6 @@
-import ./limits { Limits }
-import ./shortfalls
-import ./spans { Span }
+import ../rules/limits { Limits }
+import ../rules/shortfalls
+import ../rules/spans { Span }
 
 test "a number always gives the same voyage, and the next gives another" {
   expect invent(4) == invent(4)

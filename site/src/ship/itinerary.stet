@@ -1,7 +1,7 @@
 // Invents a voyage's port times and drills, and works out its clock changes.
 import random { Rng }
-import ./calendar { Calendar, ClockChange }
-import ./limits { hour }
+import ../rules/calendar { Calendar, ClockChange }
+import ../rules/limits { hour }
 import ./routes { DayKind, Route, Stop }
 
 const drill_count = 5

@@ -1,7 +1,7 @@
 // Who is aboard, and the jobs that they do.
-import ./calendar { Calendar }
+import ../rules/calendar { Calendar }
 import ./itinerary { Event }
-import ./spans { Span }
+import ../rules/spans { Span }
 
 pub table Department | title: Str {
   deck               | "Deck"
