@@ -1,12 +1,12 @@
 // Checks a whole crew, and notes what lay behind each incident.
 import ../rules/calendar { Calendar }
-import ../ship/crew { Job, Person, Role }
-import ../ship/itinerary { Event, Itinerary }
 import ../rules/limits { Limits }
 import ../rules/rest { rest_in }
-import ../ship/routes { DayKind }
 import ../rules/shortfalls { Breach, Shortfall }
 import ../rules/spans { Span, Stretches, merge }
+import ../ship/crew { Job, Person, Role }
+import ../ship/itinerary { Event, Itinerary }
+import ../ship/routes { DayKind }
 import ../ship/voyage { Voyage }
 import ./what_if
 

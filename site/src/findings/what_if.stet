@@ -1,11 +1,11 @@
 // Finds what an event cost someone, by checking their voyage again as if it hadn't happened. This
 // works on a copy of the roster, and never changes the rest that the page reports.
 import ../rules/calendar { Calendar, Day }
-import ../ship/crew { Person }
-import ../ship/itinerary { Event, Itinerary }
 import ../rules/limits { Limits }
 import ../rules/shortfalls { short_minutes }
 import ../rules/spans { Span, Stretches, merge }
+import ../ship/crew { Person }
+import ../ship/itinerary { Event, Itinerary }
 
 // `rested` has the minutes at which the person would have met every limit without the event.
 pub data Relief { event: Event, rested: Stretches }

@@ -1,7 +1,7 @@
 // Who is aboard, and the jobs that they do.
 import ../rules/calendar { Calendar }
-import ./itinerary { Event }
 import ../rules/spans { Span }
+import ./itinerary { Event }
 
 pub table Department | title: Str {
   deck               | "Deck"

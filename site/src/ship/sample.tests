@@ -1,8 +1,8 @@
 // A voyage of five days and three people, which is small enough to work out by hand.
 import ../rules/calendar { Calendar }
+import ../rules/limits { full_day, hour }
 import ./crew { Duty, Job, Person }
 import ./itinerary { DayPlan, Drill, Event, Itinerary }
-import ../rules/limits { full_day, hour }
 import ./routes { DayKind }
 import ./voyage { Voyage }
 

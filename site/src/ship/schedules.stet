@@ -1,7 +1,7 @@
 // The ship's standing orders: each role's daily routine, and the extra work that a port brings.
+import ../rules/limits { hour }
 import ./crew { Job, Role }
 import ./itinerary { DayPlan }
-import ../rules/limits { hour }
 
 // Its times are minutes past the day's midnight, and may run into the next day.
 pub data Shift { job: Job, from: Int, to: Int }

@@ -1,8 +1,8 @@
 // Invents a voyage and its crew's rosters. The same number always gives the same voyage.
 import random { Rng }
+import ../rules/limits { full_day }
 import ./crew { Duty, Job, Person, Role }
 import ./itinerary { DrillKind, Event, Itinerary }
-import ../rules/limits { full_day }
 import ./routes { routes }
 import ./schedules { Call, Shift }
 
