@@ -73,10 +73,11 @@ pub fn Calendar.day_at(self, minute: Int) -> Int {
   min(@days.partition_point(day => day.span.to <= minute), @days.size - 1)
 }
 
-// Returns a time such as "07:30".
+// Writes minutes past midnight as a time such as "07:30".
+pub fn clock_text(time: Int) -> Text { "{(time / hour).zero_pad(2)}:{(time % hour).zero_pad(2)}" }
+
 pub fn Calendar.time_text(self, minute: Int) -> Text {
-  time = @days[@day_at(minute)].clock_time(minute)
-  "{(time / hour).zero_pad(2)}:{(time % hour).zero_pad(2)}"
+  clock_text(@days[@day_at(minute)].clock_time(minute))
 }
 
 // Returns a moment such as "Day 3, 07:30".

@@ -1,6 +1,6 @@
 // Invents a voyage's port times and drills, and works out its clock changes.
 import random { Rng }
-import ../rules/calendar { Calendar, ClockChange }
+import ../rules/calendar { Calendar, ClockChange, clock_text }
 import ../rules/limits { hour }
 import ./routes { DayKind, Route, Stop }
 
@@ -84,3 +84,16 @@ pub fn Itinerary.title_of(self, event: Event) -> Text {
 }
 
 pub fn Itinerary.kind_at(self, minute: Int) -> DayKind { @plans[@calendar.day_at(minute)].kind }
+
+// Returns when the event was, and what sort it was if its title doesn't say.
+pub fn Itinerary.detail_of(self, event: Event) -> Text {
+  plan = @plans[event.day()]
+  day = "Day {event.day() + 1}"
+  match event {
+    :port_call(_) => "{day}, {plan.kind.title.lower_ascii()}"
+    :drill(_) if plan.drill is some(drill) => "{day}, {clock_text(drill.starts)}"
+    else => day
+  }
+}
+
+pub fn Itinerary.describe(self, event: Event) -> Text { "{@title_of(event)} ({@detail_of(event)})" }

@@ -1,0 +1,112 @@
+// A slow, plain model of the page's figures. It shares no code with the rules: it runs the ship's
+// clock a minute at a time, marks each minute of work, and counts.
+import ./rules/limits { Limits }
+import ./ship/crew { Duty, Person }
+import ./ship/voyage { Voyage }
+
+// Returns the time on the roster at each real minute. The hour that the clocks repeat belongs to
+// whatever was going on at 01:59.
+pub fn roster_times(cruise: Voyage) -> List<Int> {
+  var times = List<Int>()
+  for index, day in cruise.itinerary.calendar.days {
+    for time in 0..1440 {
+      if day.change == :forward and 120 <= time < 180 { continue }
+      times.push(index * 1440 + time)
+      if day.change == :back and time == 119 { times.grow_by(60, index * 1440 + time) }
+    }
+  }
+
+  times
+}
+
+pub fn work_minutes(duties: [Duty], times: [Int]) -> List<Bool> {
+  var is_rostered = List.filled(times[times.size - 1] + 1, false)
+  for duty in duties {
+    for time in max(duty.from, 0)..min(duty.to, is_rostered.size) { is_rostered[time] = true }
+  }
+
+  times.map(time => is_rostered[time])
+}
+
+// Returns each run of minutes for which `flags` has `wanted`.
+pub fn runs_of(flags: [Bool], wanted: Bool) -> List<(Int, Int)> {
+  var runs = List<(Int, Int)>(), from = 0
+  for minute in 0..=flags.size {
+    if minute < flags.size and flags[minute] == wanted { continue }
+    if from < minute { runs.push((from, minute)) }
+    from = minute + 1
+  }
+
+  runs
+}
+
+// Returns whether the daily, the weekly and the unbroken limit are broken at each minute.
+pub fn broken_limits(work: [Bool], limits: Limits) -> List<(Bool, Bool, Bool)> {
+  var is_asleep = List.filled(work.size, false)
+  for (from, to) in runs_of(work, false) {
+    if to - from >= limits.unbroken { is_asleep[from..to].fill(true) }
+  }
+
+  var broken = List<(Bool, Bool, Bool)>(), daily = 0, weekly = 0, last_asleep = -1
+  for minute, is_working in work {
+    if not is_working { (daily, weekly) = (daily + 1, weekly + 1) }
+    if minute >= 1440 and not work[minute - 1440] { daily -= 1 }
+    if minute >= 10_080 and not work[minute - 10_080] { weekly -= 1 }
+    if is_asleep[minute] { last_asleep = minute }
+    broken.push(
+      (
+        minute >= 1439 and daily < limits.daily,
+        minute >= 10_079 and weekly < limits.weekly,
+        minute - last_asleep >= 1440,
+      )
+    )
+  }
+
+  broken
+}
+
+// `seen_from` is the start of the earliest window that fell short, and `day` counts from 0.
+pub data Expected {
+  person: Person,
+  from: Int,
+  to: Int,
+  day: Int,
+  seen_from: Int,
+  is_fine_by_calendar: Bool,
+}
+
+pub fn expected_incidents(cruise: Voyage, limits: Limits) -> List<Expected> {
+  times = roster_times(cruise)
+  cruise.crew.flat_map(person => expected_for(person, times, limits)).sorted_by(one => one.from)
+}
+
+fn expected_for(person: Person, times: [Int], limits: Limits) -> List<Expected> {
+  work = work_minutes(person.duties, times)
+  broken = broken_limits(work, limits)
+  var rest_by_day = List.filled(21, 0)
+  for minute, is_working in work {
+    if not is_working { rest_by_day[times[minute] / 1440] += 1 }
+  }
+
+  runs_of(broken.map(flags => flags.0 or flags.1 or flags.2), true).map(((from, to)) => {
+    var seen_from = from
+    for minute in from..to {
+      seen_from = min(seen_from, minute + 1 - if broken[minute].1 { 10_080 } else { 1440 })
+    }
+
+    days = rest_by_day[times[seen_from] / 1440..times[to - 1] / 1440 + 1]
+    is_fine_by_calendar = days.all(rest => rest >= limits.daily)
+    Expected { person, from, to, day: times[from] / 1440, seen_from, is_fine_by_calendar }
+  })
+}
+
+// Returns the four figures at the top of the page.
+pub fn expected_figures(expected: [Expected]) -> List<Text> {
+  minutes = expected.sum(one => one.to - one.from)
+  [
+    "{expected.size}",
+    "{Set.of(expected.map(one => one.person.id)).size}",
+    "{((minutes + 30) / 60).with_commas()} h",
+    "{expected.count(one => one.is_fine_by_calendar)}",
+  ]
+}

@@ -1,0 +1,26 @@
+// How lengths of time are written, and where they're drawn.
+import ../rules/limits { hour }
+import ../rules/spans { Span }
+
+// Returns a length such as "45 min", "10 h" or "9 h 05". Nothing is rounded, so rest that's under a
+// limit never reads as if it met it.
+pub fn length_text(minutes: Int) -> Text {
+  (hours, left_over) = (minutes / hour, minutes % hour)
+  if left_over == 0 { return "{hours.with_commas()} h" }
+  if hours == 0 { "{left_over} min" } else { "{hours.with_commas()} h {left_over.zero_pad(2)}" }
+}
+
+// Returns a total to the nearest hour, unless it's less than one.
+pub fn total_text(minutes: Int) -> Text {
+  length_text(if minutes < hour { minutes } else { (minutes + hour / 2) / hour * hour })
+}
+
+pub fn percent(part: Int, whole: Int) -> F64 {
+  if whole == 0 { 0.0 } else { 100.0 * F64(part) / F64(whole) }
+}
+
+// Returns how far `minute` is across a chart that shows `range`, in percent.
+pub fn across(minute: Int, range: Span) -> F64 { percent(minute - range.from, range.length()) }
+
+expect [0, 45, 600, 545].map(length_text) == ["0 h", "45 min", "10 h", "9 h 05"]
+expect [59, 89, 90, 72_000].map(total_text) == ["59 min", "1 h", "2 h", "1,200 h"]

@@ -1,0 +1,2 @@
+.plot { height: 10rem }
+.layer { fill: var(--tone) }
