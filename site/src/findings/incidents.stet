@@ -44,9 +44,10 @@ fn incidents_of(person: Person, itinerary: Itinerary, limits: Limits) -> List<In
   if found.is_empty() { return [] }
 
   work = merge(duties)
-  reliefs = what_if.reliefs(person, itinerary, limits)
+  all_windows = found.flat_map(shortfall => shortfall.windows())
+  reliefs = what_if.reliefs(person, all_windows, itinerary, limits)
   found.map(shortfall => {
-    windows = merge(shortfall.breaches.map(breach => breach.windows))
+    windows = merge(shortfall.windows())
     Incident {
       person: person.id,
       role: person.role,

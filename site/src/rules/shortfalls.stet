@@ -60,6 +60,8 @@ pub data Breach { rule: Rule, worst: Point, windows: Span }
 
 pub data Shortfall { span: Span, breaches: List<Breach> }
 
+pub fn Shortfall.windows(self) -> List<Span> { @breaches.map(breach => breach.windows) }
+
 // Returns one Shortfall for each continuous shortfall, however many windows or limits it breaks.
 pub fn find(duties: [Span], limits: Limits, end: Int) -> List<Shortfall> {
   claim every minute: Int {
