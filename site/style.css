@@ -8,6 +8,7 @@
   --gutter: 0.85rem;
   --paper: light-dark(#f1f4f6, #0d151c);
   --navy: #0e2a3f;
+  --brass: #f5c66b;
   --alarm: light-dark(#c2372e, #ff8a7a);
   --port-shade: light-dark(#14577d0f, #9fd2f210);
 }
@@ -15,12 +16,16 @@
 html, body { background: var(--paper) }
 
 /* Whatever has a tone is drawn in its --tone. */
-.tone-deck { --tone: light-dark(#1f5f9e, #5b9fe0) }
-.tone-engine { --tone: light-dark(#6d8494, #93a9b8) }
-.tone-galley { --tone: light-dark(#e9a020, #f0b64d) }
-.tone-dining { --tone: light-dark(#d8543f, #ec7a66) }
-.tone-housekeeping { --tone: light-dark(#23998a, #45bfae) }
-.tone-guests { --tone: light-dark(#9160b5, #b88ad9) }
+.tone-deck { --hue: light-dark(#1f5f9e, #5b9fe0) }
+.tone-engine { --hue: light-dark(#6d8494, #93a9b8) }
+.tone-galley { --hue: light-dark(#e9a020, #f0b64d) }
+.tone-dining { --hue: light-dark(#d8543f, #ec7a66) }
+.tone-housekeeping { --hue: light-dark(#23998a, #45bfae) }
+.tone-guests { --hue: light-dark(#9160b5, #b88ad9) }
+.tone-plain { --hue: light-dark(#4a7896, #7fa9c5) }
+[class*="tone-"] { --tone: var(--hue) }
+.shade-1 { --tone: color-mix(in oklab, var(--hue) 55%, white) }
+.shade-2 { --tone: color-mix(in oklab, var(--hue) 65%, black) }
 
 /* The frame */
 
@@ -34,13 +39,22 @@ html, body { background: var(--paper) }
   color: #fff;
 }
 
-.masthead > svg { width: 2.2rem; height: 2.2rem; color: #f5c66b }
+.masthead > svg { width: 2.2rem; height: 2.2rem; color: var(--brass) }
 .masthead hgroup { flex: 1 1 16rem; display: block }
 .masthead h1 { margin: 0; font-size: 1.55rem }
 .masthead p { margin: 0; color: #cfe1ee }
 
-.deck { max-width: 110rem; margin-inline: auto; padding: var(--gutter) }
-.charts { display: grid; gap: var(--gutter); align-content: start; min-width: 0 }
+.deck {
+  display: grid;
+  grid-template-columns: 15.5rem minmax(0, 1fr);
+  align-items: start;
+  gap: var(--gutter);
+  max-width: 120rem;
+  margin-inline: auto;
+  padding: var(--gutter);
+}
+
+.controls, .charts { display: grid; gap: var(--gutter); align-content: start; min-width: 0 }
 
 .panel {
   min-width: 0;
@@ -73,5 +87,8 @@ html, body { background: var(--paper) }
 .placed { position: absolute; top: 0; bottom: 0 }
 .day-column { border-left: 1px solid var(--border) }
 .day-column.in-port { background: var(--port-shade) }
+.day-column.chosen { background: color-mix(in oklab, var(--brass) 22%, transparent) }
 .axis-title { position: absolute; top: 50%; left: 0; width: 3.6rem; translate: 0 -50% }
 .scale span { position: absolute; right: 0.5rem; translate: 0 50%; white-space: nowrap }
+
+.swatch { display: inline-block; width: 0.75rem; height: 0.75rem; border-radius: 3px; background: var(--tone) }

@@ -1,13 +1,19 @@
 import icons { Icon }
 import widgets/tooltips
 import ./dashboard
+import ./views/filters { CrewFilter, DayFilter, Scope }
 import ./views/summary { Summary }
 import ./views/timeline { Timeline }
 
 view Page() {
   <Masthead/>
   <main class="deck">
+    <div class="controls">
+      <CrewFilter/>
+      <DayFilter/>
+    </div>
     <div class="charts">
+      <Scope/>
       <Summary/>
       <Timeline/>
     </div>

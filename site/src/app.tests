@@ -1,14 +1,11 @@
 import test_tabs { css, open_tab }
-import ./model { expected_figures, expected_incidents }
-import ./rules/limits { Limits }
-import ./ship/voyage
+import ./model { expected_figures }
+import ./page { figures, first_incidents }
 
 with test_tabs
 
 test "the figures are those that counting each minute gives" {
-  tab = open_tab("/")
-  expect tab.texts(css(".figure"))
-    == expected_figures(expected_incidents(voyage.invent(1), Limits {}))
+  expect figures(open_tab("/")) == expected_figures(first_incidents())
 }
 
 test "the strip names each port, drill and clock change" {

@@ -1,11 +1,30 @@
 // What the page is looking at, and all that follows from it.
 import ./findings/incidents
+import ./findings/selection { Group, Selection }
 import ./rules/limits { Limits }
 import ./rules/spans { Span }
+import ./ship/routes { DayKind }
 import ./ship/voyage
+
+pub var chosen = Selection {}
 
 pub live limits = Limits {}
 pub live cruise = voyage.invent(1)
 pub live calendar = @cruise.itinerary.calendar
-pub live shown_incidents = incidents.find(@cruise, @limits)
 pub live whole_voyage = Span { from: 0, to: @calendar.end() }
+
+// Rest is checked against whole rosters, before any filter has a say.
+pub live all_incidents = incidents.find(@cruise, @limits)
+pub live shown_incidents = @chosen.pick(@all_incidents)
+pub live shown_crew = @cruise.crew.filter(person => @chosen.group.has(person.role))
+
+// Choosing a group for a second time steps back out of it.
+pub fn toggle_group(group: Group) {
+  @chosen.group = if @chosen.group == group { group.parent() } else { group }
+}
+
+pub fn toggle_day_kind(kind: DayKind) {
+  @chosen.day_kind = if @chosen.day_kind == kind { none } else { kind }
+}
+
+pub fn show_everything() { @chosen = Selection {} }

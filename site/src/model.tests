@@ -2,6 +2,7 @@
 // clock a minute at a time, marks each minute of work, and counts.
 import ./rules/limits { Limits }
 import ./ship/crew { Duty, Person }
+import ./ship/itinerary { Event }
 import ./ship/voyage { Voyage }
 
 // Returns the time on the roster at each real minute. The hour that the clocks repeat belongs to
@@ -109,4 +110,12 @@ pub fn expected_figures(expected: [Expected]) -> List<Text> {
     "{((minutes + 30) / 60).with_commas()} h",
     "{expected.count(one => one.is_fine_by_calendar)}",
   ]
+}
+
+// Returns how many of an incident's minutes would have met every limit without an event's duties.
+pub fn minutes_owed_to(event: Event, one: Expected, times: [Int], limits: Limits) -> Int {
+  kept = one.person.duties.filter(duty => duty.cause != event)
+  if kept.size == one.person.duties.size { return 0 }
+  broken = broken_limits(work_minutes(kept, times[..min(one.to + 1440, times.size)]), limits)
+  broken[one.from..one.to].count(flags => flags == (false, false, false))
 }

@@ -20,7 +20,7 @@ pub data Incident {
   role: Role,
   span: Span,
   breaches: List<Breach>,
-  began_on: DayKind,
+  day_kinds: List<DayKind>,
   // Each job that was worked in a window that fell short is here once.
   jobs: List<Job>,
   causes: List<Cause>,
@@ -48,19 +48,28 @@ fn incidents_of(person: Person, itinerary: Itinerary, limits: Limits) -> List<In
   reliefs = what_if.reliefs(person, all_windows, itinerary, limits)
   found.map(shortfall => {
     windows = merge(shortfall.windows())
+    causes = causes_of(shortfall.span, reliefs)
     Incident {
       person: person.id,
       role: person.role,
       span: shortfall.span,
       breaches: shortfall.breaches,
-      began_on: itinerary.kind_at(shortfall.span.from),
+      day_kinds: day_kinds_of(shortfall.span, causes, itinerary),
       jobs: jobs_in(windows, person, calendar),
-      causes: causes_of(shortfall.span, reliefs),
+      causes,
       is_fine_by_calendar: calendar.days.all(day => {
         not windows.overlaps(day.span) or rest_in(work, day.span) >= limits.daily
       }),
     }
   })
+}
+
+// A late night in port is often paid for the next morning. So an incident counts for the day on
+// which it began, and also for the day of any port call that caused some of it.
+fn day_kinds_of(span: Span, causes: [Cause], itinerary: Itinerary) -> List<DayKind> {
+  port_days = causes.filter(cause => cause.event is :port_call(_)).map(cause => cause.event.day())
+  days = port_days + [itinerary.calendar.day_at(span.from)]
+  DayKind.all.filter(kind => days.any(day => itinerary.plans[day].kind == kind))
 }
 
 fn jobs_in(windows: Stretches, person: Person, calendar: Calendar) -> List<Job> {

@@ -27,8 +27,9 @@ test "each incident is listed once, in the order that they began" {
   ]
 }
 
-test "an incident belongs to the kind of day on which it began" {
-  expect sample_incidents().map(incident => incident.began_on) == [:late, :tender, :sea]
+test "an incident counts for the day on which it began, and for the port calls behind it" {
+  expect sample_incidents().map(incident => incident.day_kinds)
+    == [[:late], [:tender, :late], [:sea]]
 }
 
 test "a late night and an early morning look fine by calendar day, but one long day doesn't" {

@@ -83,8 +83,6 @@ pub fn Itinerary.title_of(self, event: Event) -> Text {
   }
 }
 
-pub fn Itinerary.kind_at(self, minute: Int) -> DayKind { @plans[@calendar.day_at(minute)].kind }
-
 // Returns when the event was, and what sort it was if its title doesn't say.
 pub fn Itinerary.detail_of(self, event: Event) -> Text {
   plan = @plans[event.day()]

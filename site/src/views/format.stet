@@ -1,4 +1,5 @@
-// How lengths of time are written, and where they're drawn.
+// How things are written, placed and colored.
+import ../findings/selection { Group }
 import ../rules/limits { hour }
 import ../rules/spans { Span }
 
@@ -21,6 +22,18 @@ pub fn percent(part: Int, whole: Int) -> F64 {
 
 // Returns how far `minute` is across a chart that shows `range`, in percent.
 pub fn across(minute: Int, range: Span) -> F64 { percent(minute - range.from, range.length()) }
+
+// Returns the classes that give a group its color. A role has a shade of its department's.
+pub fn tone_of(group: Group) -> HtmlName {
+  match group {
+    :everyone => "tone-plain"
+    :department(department) => "tone-{department.name}"
+    :role(role) => {
+      shade = group.parent().parts().find(group) else panic("a role is in its department")
+      "tone-{role.department.name} shade-{shade}"
+    }
+  }
+}
 
 expect [0, 45, 600, 545].map(length_text) == ["0 h", "45 min", "10 h", "9 h 05"]
 expect [59, 89, 90, 72_000].map(total_text) == ["59 min", "1 h", "2 h", "1,200 h"]

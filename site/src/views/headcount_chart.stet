@@ -2,11 +2,12 @@
 import ../dashboard
 import ../findings/totals { headcount, peak }
 import ../rules/spans { Span }
-import ../ship/crew { Department }
+import ./format { tone_of }
 import ./track { DayColumns, Scale }
 
 pub view HeadcountChart() {
   live spans = dashboard.shown_incidents.map(incident => incident.span)
+  live parts = dashboard.chosen.group.parts()
   live most = peak(@spans)
   live step = max(1, @most.ceil_div(4))
   live top = max(1, @most.ceil_div(@step)) * @step
@@ -24,12 +25,12 @@ pub view HeadcountChart() {
         aria-label="People short of rest over the voyage, at most {@most} at once"
       >
         // Each layer takes in those under it, so drawing the tallest first stacks them.
-        for department in Department.all.reversed() {
+        for index, part in reverse @parts key part {
           stacked = dashboard.shown_incidents.filter(
-            incident => Int(incident.role.department) <= Int(department)
+            incident => @parts[..index + 1].any(under => under.has(incident.role))
           )
           <path
-            class="layer tone-{department.name}"
+            class="layer {tone_of(part)}"
             d={outline(stacked.map(incident => incident.span), @top)}
           />
         }

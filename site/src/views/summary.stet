@@ -10,7 +10,7 @@ pub view Summary() {
     <Figure
       title="People affected"
       figure="{@totals.people}"
-      note="of {dashboard.cruise.crew.size}"
+      note="of {dashboard.shown_crew.size}"
     />
     <Figure
       title="Time spent short"

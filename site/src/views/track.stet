@@ -18,11 +18,13 @@ pub view Placed(span: Span, range: Span, children: view(), ...div) {
 // One column for each day, as wide as the day really was, to go behind a chart.
 pub view DayColumns() {
   for index, day in dashboard.calendar.days key index {
+    kind = dashboard.cruise.itinerary.plans[index].kind
     <Placed
       span={day.span}
       range={dashboard.whole_voyage}
       class="day-column"
-      class.in-port={dashboard.cruise.itinerary.plans[index].kind != :sea}
+      class.in-port={kind != :sea}
+      class.chosen={dashboard.chosen.day_kind == kind}
     />
   }
 }

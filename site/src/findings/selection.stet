@@ -1,0 +1,46 @@
+// Which part of the crew and of the voyage is being looked at. A selection only picks among
+// incidents that have already been found, so it can't change anyone's rest.
+import ../ship/crew { Department, Role }
+import ../ship/routes { DayKind }
+import ./incidents { Incident }
+
+pub type Group = everyone | department(Department) | role(Role)
+
+pub fn Group.has(self, role: Role) -> Bool {
+  match self {
+    :everyone => true
+    :department(department) => role.department == department
+    :role(only) => role == only
+  }
+}
+
+pub fn Group.title(self) -> Str {
+  match self {
+    :everyone => "All crew"
+    :department(department) => department.title
+    :role(role) => role.title
+  }
+}
+
+pub fn Group.parent(self) -> Group {
+  if self is :role(role) { :department(role.department) } else { :everyone }
+}
+
+// Returns the groups that this one divides into. A role doesn't divide, so it's its own one part.
+pub fn Group.parts(self) -> List<Group> {
+  if self == :everyone {
+    return Department.all.map(department => Group.department(department))
+  }
+
+  Role.all.filter(role => @has(role)).map(role => Group.role(role))
+}
+
+pub data Selection { group: Group = :everyone, day_kind: DayKind? = none }
+
+pub fn Selection.has_day(self, kind: DayKind) -> Bool { @day_kind is none or @day_kind == kind }
+
+pub fn Selection.pick(self, incidents: [Incident]) -> List<Incident> {
+  incidents.filter(
+    incident => @group.has(incident.role) and incident.day_kinds.any(kind => @has_day(kind))
+  )
+}

@@ -1,0 +1,36 @@
+// Helpers for the page's tests.
+import test_tabs { BrowserTab, css }
+import ./model { Expected, expected_incidents }
+import ./rules/limits { Limits }
+import ./ship/voyage
+
+// Returns what the model expects of the first voyage under the usual limits.
+pub fn first_incidents() -> List<Expected> { expected_incidents(voyage.invent(1), Limits {}) }
+
+pub fn press_row(tab: BrowserTab, title: Str) { tab.click(css(".bar-button .title", text: title)) }
+
+pub fn figures(tab: BrowserTab) -> List<Text> { tab.texts(css(".figure")) }
+
+// Reads a layer of the timeline back as the number of people at each of these minutes.
+pub fn people_drawn(tab: BrowserTab, selector: Str, minutes: [Int]) -> List<Int> {
+  path = tab.attribute(css(selector), "d") else panic("there's no such layer")
+  numbers = path.words().list().filter_map(word => word.replace("H", "").replace("V", "").to_int())
+  top = numbers[0]
+  minutes.map(minute => {
+    var height = top
+    for at in 1..numbers.size by 2 {
+      if numbers[at] <= minute { height = numbers[at + 1] }
+    }
+
+    top - height
+  })
+}
+
+// Returns the minutes on each side of every start and end, which pin down a whole headcount.
+pub fn turning_points(expected: [Expected]) -> List<Int> {
+  expected.flat_map(one => [one.from - 1, one.from, one.to - 1, one.to])
+}
+
+pub fn people_expected(expected: [Expected], minutes: [Int]) -> List<Int> {
+  minutes.map(minute => expected.count(one => one.from <= minute < one.to))
+}
