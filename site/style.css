@@ -43,6 +43,12 @@ html, body { background: var(--paper) }
 .masthead hgroup { flex: 1 1 16rem; display: block }
 .masthead h1 { margin: 0; font-size: 1.55rem }
 .masthead p { margin: 0; color: #cfe1ee }
+.voyage-picker { display: flex; align-items: center; gap: 0.4rem }
+.voyage-picker p { display: grid; margin-right: 0.6rem; text-align: end }
+.voyage-picker strong { color: #fff }
+.voyage-picker small { color: inherit }
+.voyage-picker button { border-color: #ffffff55; background: #ffffff14; color: #fff }
+.voyage-picker button:hover:enabled { background: #ffffff30 }
 
 .deck {
   display: grid;

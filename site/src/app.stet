@@ -2,6 +2,7 @@ import icons { Icon }
 import widgets/tooltips
 import ./dashboard
 import ./views/filters { CrewFilter, DayFilter, Scope }
+import ./views/limits_panel { LimitsPanel }
 import ./views/summary { Summary }
 import ./views/timeline { Timeline }
 
@@ -11,6 +12,7 @@ view Page() {
     <div class="controls">
       <CrewFilter/>
       <DayFilter/>
+      <LimitsPanel/>
     </div>
     <div class="charts">
       <Scope/>
@@ -23,6 +25,7 @@ view Page() {
 
 view Masthead() {
   live itinerary = dashboard.cruise.itinerary
+  live number = dashboard.voyage_number
 
   <header class="masthead">
     <Icon name={icons.ship}/>
@@ -30,6 +33,22 @@ view Masthead() {
       <h1>"Crew Rest at Sea"</h1>
       <p>"A roster can look fine day by day, and still leave people exhausted."</p>
     </hgroup>
-    <p class="voyage-name">"{@itinerary.name}, {@itinerary.plans.size} days"</p>
+    <div class="voyage-picker">
+      <p aria-live="polite">
+        <strong>"Voyage {@number}: {@itinerary.name}"</strong>
+        <small>"{@itinerary.plans.size} days, with an invented crew and rosters"</small>
+      </p>
+      <button
+        class="icon"
+        aria-label="Previous voyage"
+        disabled={@number == 1}
+        on.click={dashboard.sail(@number - 1)}
+      >
+        <Icon name={icons.chevron_left}/>
+      </button>
+      <button on.click={dashboard.sail(@number + 1)}>
+        "Next voyage"<Icon name={icons.chevron_right}/>
+      </button>
+    </div>
   </header>
 }

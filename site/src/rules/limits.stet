@@ -5,10 +5,10 @@ pub const hour = 60
 pub const full_day = 24 * hour
 pub const full_week = 7 * full_day
 
-pub table Rule | title: Str                      | short_title: Str | window: Size {
-  daily        | "Rest in any 24 hours"          | "24 hours"       | full_day
-  weekly       | "Rest in any 7 days"            | "7 days"         | full_week
-  unbroken     | "Unbroken rest in any 24 hours" | "Unbroken"       | full_day
+pub table Rule | title: Str             | short_title: Str | window: Size {
+  daily        | "Rest in any 24 hours" | "24 hours"       | full_day
+  weekly       | "Rest in any 7 days"   | "7 days"         | full_week
+  unbroken     | "Unbroken daily rest"  | "Unbroken"       | full_day
 }
 
 pub type WithinDay = Int where 1 <= it <= full_day
@@ -28,5 +28,15 @@ pub fn Limits.least(self, rule: Rule) -> Int {
     :daily => @daily
     :weekly => @weekly
     :unbroken => @unbroken
+  }
+}
+
+pub fn Limits.set(edit self, rule: Rule, least: Int) {
+  require 1 <= least <= rule.window
+
+  match rule {
+    :daily => @daily = least
+    :weekly => @weekly = least
+    :unbroken => @unbroken = least
   }
 }
