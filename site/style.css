@@ -98,3 +98,6 @@ html, body { background: var(--paper) }
 .scale span { position: absolute; right: 0.5rem; translate: 0 50%; white-space: nowrap }
 
 .swatch { display: inline-block; width: 0.75rem; height: 0.75rem; border-radius: 3px; background: var(--tone) }
+
+.key { display: flex; flex-wrap: wrap; gap: 0.2rem 1.1rem; margin: 0.3rem 0 0; padding: 0; font-size: 0.8rem }
+.key li { display: flex; align-items: center; gap: 0.35rem; margin: 0 }

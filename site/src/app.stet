@@ -2,6 +2,7 @@ import icons { Icon }
 import widgets/tooltips
 import ./dashboard
 import ./views/filters { CrewFilter, DayFilter, Scope }
+import ./views/fragment_chart { FragmentChart }
 import ./views/limits_panel { LimitsPanel }
 import ./views/summary { Summary }
 import ./views/timeline { Timeline }
@@ -18,6 +19,7 @@ view Page() {
       <Scope/>
       <Summary/>
       <Timeline/>
+      <FragmentChart/>
     </div>
   </main>
   <tooltips.Tooltips/>

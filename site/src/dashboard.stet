@@ -25,6 +25,7 @@ pub live whole_voyage = Span { from: 0, to: @calendar.end() }
 pub live all_incidents = incidents.find(@cruise, @limits)
 pub live shown_incidents = @chosen.pick(@all_incidents)
 pub live shown_crew = @cruise.crew.filter(person => @chosen.group.has(person.role))
+pub live shown_days = @chosen.days_of(@cruise.itinerary)
 
 pub fn set_limit(rule: Rule, least: Int) { @settings.change(it => it.limits.set(rule, least)) }
 

@@ -34,3 +34,16 @@ pub fn turning_points(expected: [Expected]) -> List<Int> {
 pub fn people_expected(expected: [Expected], minutes: [Int]) -> List<Int> {
   minutes.map(minute => expected.count(one => one.from <= minute < one.to))
 }
+
+// Reads a length such as "9 h 05" back as minutes.
+pub fn minutes_in(text: Str) -> Int {
+  numbers = text.replace(",", "").words().list().filter_map(word => word.to_int())
+  if text.ends_with("min") { numbers[0] } else { numbers[0] * 60 + numbers[1..].sum() }
+}
+
+// Reads one of an element's styles, such as its width, as a percentage.
+pub fn percent_of(tab: BrowserTab, target: Str, property: Str) -> F64 {
+  style = tab.attribute(target, "style") else panic("it has no style")
+  (_, some(after)) = style.cut_text("{property}:") else panic("it has no {property}")
+  after.cut('%').0.trim().to_float() else panic("its {property} isn't a number")
+}

@@ -1,6 +1,7 @@
 // Which part of the crew and of the voyage is being looked at. A selection only picks among
 // incidents that have already been found, so it can't change anyone's rest.
 import ../ship/crew { Department, Role }
+import ../ship/itinerary { Itinerary }
 import ../ship/routes { DayKind }
 import ./incidents { Incident }
 
@@ -43,4 +44,11 @@ pub fn Selection.pick(self, incidents: [Incident]) -> List<Incident> {
   incidents.filter(
     incident => @group.has(incident.role) and incident.day_kinds.any(kind => @has_day(kind))
   )
+}
+
+// Returns the indexes of the chosen days.
+pub fn Selection.days_of(self, itinerary: Itinerary) -> List<Int> {
+  List
+    .filled_by(itinerary.plans.size, day => day)
+    .filter(day => @has_day(itinerary.plans[day].kind))
 }
