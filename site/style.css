@@ -10,6 +10,7 @@
   --navy: #0e2a3f;
   --brass: #f5c66b;
   --alarm: light-dark(#c2372e, #ff8a7a);
+  --hatch: repeating-linear-gradient(135deg, var(--input) 0 2px, var(--accent) 2px 4px);
   --port-shade: light-dark(#14577d0f, #9fd2f210);
 }
 
@@ -26,6 +27,11 @@ html, body { background: var(--paper) }
 [class*="tone-"] { --tone: var(--hue) }
 .shade-1 { --tone: color-mix(in oklab, var(--hue) 55%, white) }
 .shade-2 { --tone: color-mix(in oklab, var(--hue) 65%, black) }
+.kind-watch { --tone: light-dark(#28486b, #7d9fc7) }
+.kind-routine { --tone: light-dark(#5f93b5, #4f86aa) }
+.kind-port { --tone: light-dark(#d98a12, #eab04c) }
+.kind-drill { --tone: light-dark(#1f9484, #45bfae) }
+.kind-call_out { --tone: light-dark(#9160b5, #b88ad9) }
 
 /* The frame */
 
@@ -52,7 +58,7 @@ html, body { background: var(--paper) }
 
 .deck {
   display: grid;
-  grid-template-columns: 15.5rem minmax(0, 1fr);
+  grid-template-columns: 16rem minmax(0, 1fr) 20rem;
   align-items: start;
   gap: var(--gutter);
   max-width: 120rem;
@@ -60,7 +66,7 @@ html, body { background: var(--paper) }
   padding: var(--gutter);
 }
 
-.controls, .charts { display: grid; gap: var(--gutter); align-content: start; min-width: 0 }
+.controls, .charts, .rankings { display: grid; gap: var(--gutter); align-content: start; min-width: 0 }
 
 .panel {
   min-width: 0;
@@ -73,6 +79,7 @@ html, body { background: var(--paper) }
 .panel > header { display: block; margin-bottom: 0.6rem }
 .panel h2 { margin: 0; font: 600 1.25rem/1.25 var(--font-heading) }
 .panel > header p { margin: 0.15rem 0 0; color: var(--muted-foreground); font-size: 0.85rem }
+.nothing { margin: 0.5rem 0; color: var(--muted-foreground) }
 
 /* Charts along a line of time, each row of which has a label and then a plot */
 

@@ -1,6 +1,7 @@
 import icons { Icon }
 import widgets/tooltips
 import ./dashboard
+import ./views/causes { EventRanking, JobRanking }
 import ./views/filters { CrewFilter, DayFilter, Scope }
 import ./views/fragment_chart { FragmentChart }
 import ./views/limits_panel { LimitsPanel }
@@ -20,6 +21,10 @@ view Page() {
       <Summary/>
       <Timeline/>
       <FragmentChart/>
+    </div>
+    <div class="rankings">
+      <EventRanking/>
+      <JobRanking/>
     </div>
   </main>
   <tooltips.Tooltips/>

@@ -2,9 +2,11 @@
 import json { Json }
 import storage
 import ./findings/incidents
+import ./findings/rankings { Spotlight }
 import ./findings/selection { Group, Selection }
 import ./rules/limits { Limits, Rule }
 import ./rules/spans { Span }
+import ./ship/crew { DutyKind }
 import ./ship/routes { DayKind }
 import ./ship/voyage { VoyageNumber }
 
@@ -14,6 +16,15 @@ Settings is Json
 live settings = storage.slot("settings", Settings {})
 
 pub var chosen = Selection {}
+pub var hidden_kinds: List<DutyKind> = []
+
+// An event only means something on its own voyage, and another tab may change that at any time.
+var spotlight_on_voyage: (Spotlight, VoyageNumber)? = none
+
+pub live spotlight: Spotlight? = match @spotlight_on_voyage {
+  some((lit, number)) if number == @voyage_number => lit
+  else => none
+}
 
 pub live limits = @settings.value.limits
 pub live voyage_number = @settings.value.voyage_number
@@ -43,3 +54,17 @@ pub fn toggle_day_kind(kind: DayKind) {
 }
 
 pub fn show_everything() { @chosen = Selection {} }
+
+pub fn toggle_spotlight(next: Spotlight) {
+  @spotlight_on_voyage = if @spotlight == next { none } else { (next, @voyage_number) }
+}
+
+pub fn toggle_duty_kind(kind: DutyKind) {
+  if @hidden_kinds.has(kind) {
+    @hidden_kinds.retain(other => other != kind)
+  } else {
+    @hidden_kinds.push(kind)
+  }
+
+  if @spotlight is some(:job(job)) and @hidden_kinds.has(job.kind) { @spotlight_on_voyage = none }
+}

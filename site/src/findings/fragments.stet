@@ -9,9 +9,9 @@ pub table Piece | title: Str {
   nap           | "2 to 4 h"
   short_sleep   | "4 to 6 h"
   sleep         | "6 to 8 h"
-  long_sleep    | "8 h or more"
+  long_sleep    | "8 h and up"
   // A rest that runs off either end of the record may have been any length.
-  cut_off       | "Length unknown"
+  cut_off       | "Unknown"
 }
 
 fn piece_for(rest: Span, end: Int) -> Piece {

@@ -30,6 +30,10 @@ pub data Incident {
 
 pub fn Incident.id(self) -> Text { "{@person}-{@span.from}" }
 
+pub fn Incident.cause(self, event: Event) -> Cause? {
+  @causes.first_where(cause => cause.event == event)
+}
+
 // Returns every incident, in the order that they began.
 pub fn find(voyage: Voyage, limits: Limits) -> List<Incident> {
   voyage.crew

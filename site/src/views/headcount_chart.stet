@@ -16,7 +16,7 @@ pub view HeadcountChart() {
     <div class="axis">
       <span class="axis-title">"People short"</span><Scale top={@top} step={@step}/>
     </div>
-    <div class="plot">
+    <div class="plot" id="headcount" class.dimmed={dashboard.spotlight is not none}>
       <DayColumns/>
       <svg
         viewBox="0 0 {dashboard.whole_voyage.to} {@top}"
@@ -32,6 +32,15 @@ pub view HeadcountChart() {
           <path
             class="layer {tone_of(part)}"
             d={outline(stacked.map(incident => incident.span), @top)}
+          />
+        }
+        if dashboard.spotlight is some(spotlight) {
+          <path
+            class="lit"
+            d={outline(
+              dashboard.shown_incidents.flat_map(incident => spotlight.parts_of(incident)),
+              @top,
+            )}
           />
         }
       </svg>

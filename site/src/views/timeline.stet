@@ -1,3 +1,7 @@
+import icons { Icon }
+import ../dashboard
+import ../findings/rankings { Spotlight, cost_of }
+import ./format { total_text }
 import ./headcount_chart { HeadcountChart }
 import ./voyage_strip { VoyageStrip }
 
@@ -11,5 +15,34 @@ pub view Timeline() {
       <VoyageStrip/>
       <HeadcountChart/>
     </div>
+    <div class="caption" class.lit={dashboard.spotlight is not none} role="status">
+      if dashboard.spotlight is some(spotlight) {
+        <span class="swatch"></span>
+        <p>{spotlight_text(spotlight)}</p>
+        <button
+          class="ghost icon small"
+          aria-label="Stop picking this out"
+          on.click={dashboard.toggle_spotlight(spotlight)}
+        >
+          <Icon name={icons.x}/>
+        </button>
+      } else {
+        <p>"Press a port, a drill or a clock change to see what it cost."</p>
+      }
+    </div>
   </section>
+}
+
+fn spotlight_text(spotlight: Spotlight) -> Text {
+  shown = dashboard.shown_incidents
+  touched = shown.count(incident => not spotlight.parts_of(incident).is_empty())
+  share = "{touched} of {shown.size.with_noun("shortfall", "shortfalls")}"
+  match spotlight {
+    :job(job) => "{job.title} appears in {share}."
+    :event(event) => {
+      name = dashboard.cruise.itinerary.describe(event)
+      if touched == 0 { return "{name} added nothing to these shortfalls." }
+      "{name} cost {total_text(cost_of(event, shown).minutes)}, in {share}."
+    }
+  }
 }

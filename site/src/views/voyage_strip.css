@@ -24,8 +24,11 @@
   height: 100%;
   border-radius: 4px;
   color: var(--primary-text);
+  cursor: pointer;
 }
 
+.marker:hover { background: var(--secondary) }
+.marker[aria-pressed="true"] { background: var(--brass); color: var(--navy) }
 .marker.drill { grid-row: 3 }
 .marker.clock { grid-row: 4 }
 .shift { font-size: 0.7rem; font-weight: 700 }

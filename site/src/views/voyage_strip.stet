@@ -1,6 +1,7 @@
 // The days of the voyage, with their ports, drills and clock changes, as a heading for the charts.
 import icons { Icon }
 import ../dashboard
+import ../findings/rankings { Spotlight }
 import ../ship/itinerary { Event }
 import ../ship/routes { DayKind }
 import ./track { Placed }
@@ -30,16 +31,17 @@ pub view VoyageStrip() {
 view Marker(happening: Event) {
   live name = dashboard.cruise.itinerary.describe(happening)
 
-  <span
-    class="marker"
+  <button
+    class="plain marker"
     class.drill={happening is :drill(_)}
     class.clock={happening is :clock_change(_)}
-    role="img"
     aria-label={@name}
+    aria-pressed={dashboard.spotlight == Spotlight.event(happening)}
     data-tip={@name}
+    on.click={dashboard.toggle_spotlight(:event(happening))}
   >
     <EventIcon happening={happening}/>
-  </span>
+  </button>
 }
 
 pub view EventIcon(happening: Event) {

@@ -1,0 +1,81 @@
+import test_tabs { css, open_tab }
+import ../model { Expected, minutes_owed_to, roster_times }
+import ../page {
+  figures, first_incidents, minutes_in, people_drawn, people_expected, press_row, turning_points,
+}
+import ../rules/limits { Limits }
+import ../ship/crew { Job }
+import ../ship/voyage
+
+with test_tabs
+
+fn with_job(job: Job, expected: [Expected], times: [Int]) -> List<Expected> {
+  expected.filter(one => {
+    one.person.duties.any(
+      duty => duty.job == job and duty.from <= times[one.to - 1] and duty.to > times[one.seen_from]
+    )
+  })
+}
+
+test "duties are ranked by the shortfalls that they appear in" {
+  (tab, all, times) = (open_tab("/"), first_incidents(), roster_times(voyage.invent(1)))
+  counts = Job.all
+    .filter(job => job != :deep_clean)
+    .map(job => (job.title, with_job(job, all, times).size))
+  ranked = counts.filter(row => row.1 > 0).sorted_by(row => -row.1)
+  expect tab.count(css("#job-ranking .title")) == 8
+  tab.click("Show all {ranked.size} duties")
+  expect tab.texts(css("#job-ranking .title")) == ranked.map(row => "{row.0}")
+  expect tab.texts(css("#job-ranking .amount")) == ranked.map(row => "{row.1}")
+
+  press_row(tab, "Luggage night")
+  (luggage, minutes) = (with_job(:luggage, all, times), turning_points(all))
+  expect tab.is_visible("Luggage night appears in {luggage.size} of {all.size} shortfalls.")
+  expect people_drawn(tab, "path.lit", minutes) == people_expected(luggage, minutes)
+}
+
+test "hiding a kind of duty never turns its time into rest" {
+  tab = open_tab("/")
+  readings = [".figure", "#fragments", "#crew-filter", "#day-filter", "#event-ranking"]
+  before = readings.map(selector => tab.texts(css(selector)))
+  timeline = tab.attribute(css(".layer.tone-guests"), "d")
+  press_row(tab, "Dinner service")
+  tab.click("Routine work")
+  expect not tab.has_text(css("#job-ranking"), "Dinner service") and tab.count(css("path.lit")) == 0
+
+  for kind in ["Watches", "Port work", "Drills", "Call-outs"] { tab.click(kind) }
+  expect tab.is_visible("No recurring duty of these kinds is in a shortfall.")
+  expect readings.map(selector => tab.texts(css(selector))) == before
+  expect tab.attribute(css(".layer.tone-guests"), "d") == timeline
+
+  tab.click("Routine work")
+  expect tab.has_text(css("#job-ranking"), "Dinner service")
+}
+
+test "a port call costs the minutes that wouldn't have been short without its duties" {
+  (tab, times) = (open_tab("/"), roster_times(voyage.invent(1)))
+  dining = first_incidents().filter(one => one.person.role.department == :dining)
+  owed = dining.map(one => minutes_owed_to(:port_call(8), one, times, Limits {}))
+  hours = (owed.sum() + 30) / 60
+  press_row(tab, "Dining")
+  press_row(tab, "Genoa")
+  expect tab.texts(css("#event-ranking [aria-pressed=true] .amount")) == ["{hours} h"]
+  share = "{owed.count(minutes => minutes > 0)} of {dining.size} shortfalls"
+  expect tab.is_visible("Genoa (Day 9, turnaround) cost {hours} h, in {share}.")
+
+  amounts = tab.texts(css("#event-ranking .amount"))[..4].map(text => minutes_in(text))
+  expect amounts == amounts.sorted().reversed()
+}
+
+test "picking out an event changes no figure, and ends when the voyage changes, even elsewhere" {
+  tab = open_tab("/")
+  before = figures(tab)
+  tab.click("Fire drill (Day 3, 14:30)")
+  expect figures(tab) == before and tab.count(css("path.lit")) == 1
+  tab.click("Stop picking this out")
+  expect tab.count(css("path.lit")) == 0
+
+  tab.click("Fire drill (Day 3, 14:30)")
+  open_tab("/").click("Next voyage")
+  expect tab.is_visible("Voyage 2: Baltic") and tab.count(css("path.lit")) == 0
+}
