@@ -6,6 +6,7 @@
   --font-size: 14px;
   --font-heading: "Iowan Old Style", "Palatino Linotype", Palatino, Georgia, serif;
   --gutter: 0.85rem;
+  --chart-width: 42rem;
   --paper: light-dark(#f1f4f6, #0d151c);
   --navy: #0e2a3f;
   --brass: #f5c66b;
@@ -87,8 +88,8 @@ html, body { background: var(--paper) }
 
 .chart-row {
   display: grid;
-  grid-template-columns: 6.5rem 1fr;
-  min-width: 44rem;
+  grid-template-columns: 7.2rem 1fr;
+  min-width: var(--chart-width);
   font-size: 0.75rem;
 }
 

@@ -2,9 +2,11 @@ import icons { Icon }
 import widgets/tooltips
 import ./dashboard
 import ./views/causes { EventRanking, JobRanking }
+import ./views/close_up { CloseUp }
 import ./views/filters { CrewFilter, DayFilter, Scope }
 import ./views/fragment_chart { FragmentChart }
 import ./views/limits_panel { LimitsPanel }
+import ./views/people { People }
 import ./views/summary { Summary }
 import ./views/timeline { Timeline }
 
@@ -21,12 +23,14 @@ view Page() {
       <Summary/>
       <Timeline/>
       <FragmentChart/>
+      <People/>
     </div>
     <div class="rankings">
       <EventRanking/>
       <JobRanking/>
     </div>
   </main>
+  if dashboard.opened is some(incident) { <CloseUp incident={incident} key={incident.id()}/> }
   <tooltips.Tooltips/>
 }
 

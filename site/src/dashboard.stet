@@ -13,10 +13,11 @@ import ./ship/voyage { VoyageNumber }
 data Settings { voyage_number: VoyageNumber = 1, limits: Limits = Limits {} }
 Settings is Json
 
-live settings = storage.slot("settings", Settings {})
+live settings = storage.slot("settings", Settings {}, on.outside_change: close_incident())
 
 pub var chosen = Selection {}
 pub var hidden_kinds: List<DutyKind> = []
+var open_id: Text? = none
 
 // An event only means something on its own voyage, and another tab may change that at any time.
 var spotlight_on_voyage: (Spotlight, VoyageNumber)? = none
@@ -37,6 +38,7 @@ pub live all_incidents = incidents.find(@cruise, @limits)
 pub live shown_incidents = @chosen.pick(@all_incidents)
 pub live shown_crew = @cruise.crew.filter(person => @chosen.group.has(person.role))
 pub live shown_days = @chosen.days_of(@cruise.itinerary)
+pub live opened = @all_incidents.first_where(incident => incident.id() == @open_id)
 
 pub fn set_limit(rule: Rule, least: Int) { @settings.change(it => it.limits.set(rule, least)) }
 
@@ -68,3 +70,7 @@ pub fn toggle_duty_kind(kind: DutyKind) {
 
   if @spotlight is some(:job(job)) and @hidden_kinds.has(job.kind) { @spotlight_on_voyage = none }
 }
+
+pub fn open_incident(id: Str) { @open_id = id }
+
+pub fn close_incident() { @open_id = none }

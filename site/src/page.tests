@@ -47,3 +47,14 @@ pub fn percent_of(tab: BrowserTab, target: Str, property: Str) -> F64 {
   (_, some(after)) = style.cut_text("{property}:") else panic("it has no {property}")
   after.cut('%').0.trim().to_float() else panic("its {property} isn't a number")
 }
+
+// Writes a real minute as the page should. It's wrong in the hour that the clocks repeat.
+pub fn moment_at(minute: Int, times: [Int]) -> Text {
+  time = times[minute]
+  "Day {time / 1440 + 1}, {(time % 1440 / 60).zero_pad(2)}:{(time % 60).zero_pad(2)}"
+}
+
+// Returns the label of an incident's bar.
+pub fn bar_for(one: Expected, times: [Int]) -> Text {
+  "{one.person.name}: {moment_at(one.from, times)} to {moment_at(one.to, times)}"
+}

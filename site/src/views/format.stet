@@ -1,5 +1,6 @@
 // How things are written, placed and colored.
 import ../findings/selection { Group }
+import ../rules/calendar { Calendar }
 import ../rules/limits { hour }
 import ../rules/spans { Span }
 
@@ -14,6 +15,10 @@ pub fn length_text(minutes: Int) -> Text {
 // Returns a total to the nearest hour, unless it's less than one.
 pub fn total_text(minutes: Int) -> Text {
   length_text(if minutes < hour { minutes } else { (minutes + hour / 2) / hour * hour })
+}
+
+pub fn span_text(span: Span, calendar: Calendar) -> Text {
+  "{calendar.moment_text(span.from)} to {calendar.moment_text(span.to)}"
 }
 
 pub fn percent(part: Int, whole: Int) -> F64 {

@@ -1,0 +1,68 @@
+import test_tabs { css, open_tab, role }
+import ../model { minutes_owed_to, roster_times }
+import ../page { bar_for, figures, first_incidents, minutes_in, moment_at, percent_of, press_row }
+import ../rules/limits { Limits }
+import ../ship/voyage
+
+with test_tabs
+
+test "each shortfall has one bar, in its person's lane and at its own time" {
+  (tab, times) = (open_tab("/"), roster_times(voyage.invent(1)))
+  expect tab.count(css(".incident")) == first_incidents().size
+  deck = first_incidents().filter(one => one.person.role.department == :deck)
+  press_row(tab, "Deck")
+  short_crew = voyage.invent(1).crew.filter(person => deck.any(one => one.person.id == person.id))
+  expect tab.texts(css(".lanes .name")) == short_crew.map(person => person.name)
+  for one in deck {
+    box = css(".placed:has(> [aria-label='{bar_for(one, times)}'])")
+    expect (percent_of(tab, box, "left") * F64(times.size) / 100.0 - F64(one.from)).abs() < 0.5
+    expect (percent_of(tab, box, "width") * F64(times.size) / 100.0 - F64(one.to - one.from)).abs()
+      < 0.5
+  }
+}
+
+test "the table lists shortfalls in order, and sorts lengths as numbers" {
+  (tab, times) = (open_tab("/"), roster_times(voyage.invent(1)))
+  deck = first_incidents().filter(one => one.person.role.department == :deck)
+  press_row(tab, "Deck")
+  tab.click("As a table")
+  expect tab.texts(css("tbody .row-link")) == deck.map(one => one.person.name)
+  expect tab.texts(css("tbody td:nth-child(2)")) == deck.map(one => moment_at(one.from, times))
+  verdicts = tab.texts(css("tbody td:nth-child(5)"))
+  expect verdicts.map(text => text == "Looks fine") == deck.map(one => one.is_fine_by_calendar)
+
+  tab.click(role(:button, "Lasted"))
+  lengths = tab.texts(css("tbody td:nth-child(3)")).map(text => minutes_in(text))
+  expect lengths == deck.map(one => one.to - one.from).sorted()
+
+  tab.type("Search by name or role", "security")
+  expect tab.count(css("tbody .row-link")) == deck.count(one => one.person.role == :guard)
+  tab.click(css("tbody .row-link"))
+  expect tab.count(css("dialog")) == 1
+}
+
+test "a shortfall opens, says what would have helped, and closes" {
+  (tab, times) = (open_tab("/"), roster_times(voyage.invent(1)))
+  one = first_incidents().first_where(it => it.person.role == :steward) else panic("none")
+  expect minutes_owed_to(:port_call(1), one, times, Limits {}) == one.to - one.from
+  tab.click(bar_for(one, times))
+  expect minutes_in(tab.texts(css("#extent"))[0].cut(',').0) == one.to - one.from
+  expect tab.texts(css("#causes .words"))[0] == "Without Lisbon (Day 2, turnaround): no shortfall"
+  tab.press("escape")
+  expect tab.count(css("dialog")) == 0
+
+  tab.click(bar_for(one, times))
+  open_tab("/").click("Next voyage")
+  expect tab.count(css("dialog")) == 0
+}
+
+test "with no shortfalls, the page says so and still charts the rest" {
+  tab = open_tab("/")
+  tab.type("Rest in any 24 hours", "360")
+  tab.type("Rest in any 7 days", "3360")
+  tab.type("Unbroken daily rest", "120")
+  press_row(tab, "Engine")
+  expect figures(tab) == ["0", "0", "0 h", "0"]
+  expect tab.is_visible("Nobody here fell short. Try another filter, or a stricter limit.")
+  expect tab.count(css("#event-ranking .nothing")) == 3 and tab.count(css(".day-bar")) == 21
+}
