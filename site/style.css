@@ -7,6 +7,7 @@
   --font-heading: "Iowan Old Style", "Palatino Linotype", Palatino, Georgia, serif;
   --gutter: 0.85rem;
   --chart-width: 42rem;
+  --label-width: 7.2rem;
   --paper: light-dark(#f1f4f6, #0d151c);
   --navy: #0e2a3f;
   --brass: #f5c66b;
@@ -29,7 +30,7 @@ html, body { background: var(--paper) }
 .shade-1 { --tone: color-mix(in oklab, var(--hue) 55%, white) }
 .shade-2 { --tone: color-mix(in oklab, var(--hue) 65%, black) }
 .kind-watch { --tone: light-dark(#28486b, #7d9fc7) }
-.kind-routine { --tone: light-dark(#5f93b5, #4f86aa) }
+.kind-routine { --tone: light-dark(#477da1, #6aa0c4) }
 .kind-port { --tone: light-dark(#d98a12, #eab04c) }
 .kind-drill { --tone: light-dark(#1f9484, #45bfae) }
 .kind-call_out { --tone: light-dark(#9160b5, #b88ad9) }
@@ -88,13 +89,14 @@ html, body { background: var(--paper) }
 
 .chart-row {
   display: grid;
-  grid-template-columns: 7.2rem 1fr;
+  grid-template-columns: var(--label-width) 1fr;
   min-width: var(--chart-width);
   font-size: 0.75rem;
 }
 
 .chart-row > :first-child { color: var(--muted-foreground) }
 .chart-row + .chart-row { margin-top: 0.5rem }
+.row-title { align-self: center; padding-right: 0.8rem; text-align: end }
 .plot, .axis { position: relative }
 .plot { border-bottom: 1px solid var(--input) }
 .plot > svg { position: absolute; inset: 0; width: 100%; height: 100% }
@@ -109,3 +111,5 @@ html, body { background: var(--paper) }
 
 .key { display: flex; flex-wrap: wrap; gap: 0.2rem 1.1rem; margin: 0.3rem 0 0; padding: 0; font-size: 0.8rem }
 .key li { display: flex; align-items: center; gap: 0.35rem; margin: 0 }
+
+[role="tabpanel"] { padding-top: 0.8rem }

@@ -76,8 +76,11 @@ pub fn Calendar.day_at(self, minute: Int) -> Int {
 // Writes minutes past midnight as a time such as "07:30".
 pub fn clock_text(time: Int) -> Text { "{(time / hour).zero_pad(2)}:{(time % hour).zero_pad(2)}" }
 
+// The hour that the clocks repeat is marked, so that no two minutes read the same.
 pub fn Calendar.time_text(self, minute: Int) -> Text {
-  clock_text(@days[@day_at(minute)].clock_time(minute))
+  day = @days[@day_at(minute)]
+  is_repeat = day.change == :back and 0 <= minute - day.change_minute() < hour
+  "{clock_text(day.clock_time(minute))}{if is_repeat { " again" } else { "" }}"
 }
 
 // Returns a moment such as "Day 3, 07:30".

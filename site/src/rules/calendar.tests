@@ -29,7 +29,8 @@ test "moments are written as the ship's clocks showed them" {
   expect sample.moment_text(1440 + 119) == "Day 2, 01:59"
   expect sample.moment_text(1440 + 120) == "Day 2, 03:00"
   expect sample.moment_text(2820) == "Day 3, 00:00"
-  expect sample.moment_text(2820 + 120) == "Day 3, 01:00"
+  expect sample.moment_text(2820 + 120) == "Day 3, 01:00 again"
+  expect sample.moment_text(2820 + 180) == "Day 3, 02:00"
   expect sample.moment_text(sample.end()) == "Day 4, 24:00"
 }
 

@@ -1,9 +1,11 @@
 // One shortfall, and what lay behind it.
 import icons { Icon }
 import widgets/dialog
+import widgets/tabs
 import ../dashboard
 import ../findings/incidents { Incident }
 import ./format { length_text, span_text }
+import ./sliding_window { SlidingWindow }
 import ./voyage_strip { EventIcon }
 
 pub view CloseUp(incident: Incident) {
@@ -30,8 +32,32 @@ pub view CloseUp(incident: Incident) {
         <Icon name={icons.x}/>
       </button>
     </div>
+    <Breaches incident={incident}/>
     <Causes incident={incident}/>
   </dialog.Dialog>
+}
+
+view Breaches(incident: Incident) {
+  var chosen = incident.breaches[0]
+
+  <div>
+    <tabs.Tabs
+      id="breach"
+      aria-label="Limits broken"
+      items={incident.breaches}
+      selected={@chosen}
+      on.select={@chosen = value}
+    >
+      view label(breach) { {breach.rule.title} }
+    </tabs.Tabs>
+    <tabs.Panel id="breach">
+      <SlidingWindow
+        person={dashboard.cruise.crew[incident.person]}
+        breach={@chosen}
+        key={@chosen.rule}
+      />
+    </tabs.Panel>
+  </div>
 }
 
 view Causes(incident: Incident) {

@@ -1,0 +1,48 @@
+// One person's duties, as they're drawn around a shortfall.
+import ../rules/calendar { Calendar }
+import ../rules/rest { window_ending_with }
+import ../rules/shortfalls { Breach }
+import ../rules/spans { Span }
+import ../ship/crew { DutyKind, Job, Person }
+
+// `job` is none for a duty whose kind is hidden.
+pub data Block { span: Span, job: Job? }
+
+pub fn blocks_of(person: Person, calendar: Calendar) -> List<Block> {
+  person.duties.map(duty => Block { span: duty.span(calendar), job: duty.job })
+}
+
+// Takes the names off the hidden kinds of duty. They keep their time, so none of it looks like
+// rest.
+pub fn hide(blocks: [Block], hidden: [DutyKind]) -> List<Block> {
+  claim result.map(block => block.span) == blocks.map(block => block.span)
+  claim every index in 0..blocks.size {
+    if blocks[index].job is some(job) {
+      result[index].job == if hidden.has(job.kind) { none } else { some(job) }
+    }
+  }
+
+  blocks.map(block => {
+    is_hidden = block.job is some(job) and hidden.has(job.kind)
+    Block { span: block.span, job: if is_hidden { none } else { block.job } }
+  })
+}
+
+// Sorts blocks into rows in which none overlap, each in the first row that has room for it.
+pub fn rows_of(blocks: [Block]) -> List<List<Block>> {
+  var rows = List<List<Block>>()
+  for block in blocks {
+    free = rows.find_where(row => row.all(other => not other.span.overlaps(block.span)))
+    if free is some(index) { rows[index].push(block) } else { rows.push([block]) }
+  }
+
+  rows
+}
+
+// Returns the whole days that hold a breach's worst window, with a day to spare after it.
+pub fn days_around(breach: Breach, calendar: Calendar) -> Span {
+  window = window_ending_with(breach.worst.minute, breach.rule.window)
+  first = calendar.day_at(window.from)
+  last = min(calendar.day_at(breach.worst.minute) + 1, calendar.days.size - 1)
+  Span { from: calendar.days[first].span.from, to: calendar.days[last].span.to }
+}
