@@ -6,9 +6,9 @@
   --font-size: 14px;
   --font-heading: "Iowan Old Style", "Palatino Linotype", Palatino, Georgia, serif;
   --gutter: 0.85rem;
-  --chart-width: 42rem;
+  --chart-width: 36rem;
   --label-width: 7.2rem;
-  --paper: light-dark(#f1f4f6, #0d151c);
+  --paper: light-dark(#f1f4f6, #0d1114);
   --navy: #0e2a3f;
   --brass: #f5c66b;
   --alarm: light-dark(#c2372e, #ff8a7a);
@@ -29,7 +29,7 @@ html, body { background: var(--paper) }
 [class*="tone-"] { --tone: var(--hue) }
 .shade-1 { --tone: color-mix(in oklab, var(--hue) 55%, white) }
 .shade-2 { --tone: color-mix(in oklab, var(--hue) 65%, black) }
-.kind-watch { --tone: light-dark(#28486b, #7d9fc7) }
+.kind-watch { --tone: light-dark(#28486b, #cfdcec) }
 .kind-routine { --tone: light-dark(#477da1, #6aa0c4) }
 .kind-port { --tone: light-dark(#d98a12, #eab04c) }
 .kind-drill { --tone: light-dark(#1f9484, #45bfae) }
@@ -60,7 +60,10 @@ html, body { background: var(--paper) }
 
 .deck {
   display: grid;
-  grid-template-columns: 16rem minmax(0, 1fr) 20rem;
+  grid-template:
+    "controls charts rankings"
+    "controls details details" 1fr
+    / 16rem minmax(0, 1fr) 20rem;
   align-items: start;
   gap: var(--gutter);
   max-width: 120rem;
@@ -68,7 +71,11 @@ html, body { background: var(--paper) }
   padding: var(--gutter);
 }
 
-.controls, .charts, .rankings { display: grid; gap: var(--gutter); align-content: start; min-width: 0 }
+.deck > div { display: grid; gap: var(--gutter); align-content: start; min-width: 0 }
+.controls { grid-area: controls }
+.charts { grid-area: charts }
+.rankings { grid-area: rankings }
+.details { grid-area: details }
 
 .panel {
   min-width: 0;
@@ -113,3 +120,36 @@ html, body { background: var(--paper) }
 .key li { display: flex; align-items: center; gap: 0.35rem; margin: 0 }
 
 [role="tabpanel"] { padding-top: 0.8rem }
+
+/* Other sizes of screen */
+
+@media (min-width: 57rem) and (min-height: 56rem) {
+  .controls { position: sticky; top: var(--gutter) }
+}
+
+@media (max-width: 78rem) {
+  .deck { grid-template: "controls charts" "controls rankings" "controls details" 1fr / 16rem minmax(0, 1fr) }
+  .rankings { grid-template-columns: repeat(auto-fit, minmax(min(17rem, 100%), 1fr)) }
+}
+
+@media (width < 57rem) {
+  .deck { grid-template: "controls" "charts" "rankings" "details" / minmax(0, 1fr) }
+  .controls { grid-template-columns: repeat(3, minmax(15rem, 1fr)); overflow-x: auto; scroll-snap-type: x proximity }
+  .controls > * { scroll-snap-align: start }
+}
+
+@media (max-width: 40rem) {
+  :root { --chart-width: 20rem; --label-width: 2.7rem; --gutter: 0.6rem }
+  .panel { padding-inline: 0.75rem }
+  .chart { padding-right: 0 }
+  .chart-row { font-size: 0.62rem }
+  .axis-title { display: none }
+  .masthead { padding-inline: 1rem }
+  .masthead hgroup { flex-basis: 12rem }
+  .voyage-picker { flex: 1 1 100% }
+  .voyage-picker p { flex: 1; text-align: start }
+}
+
+@media (prefers-reduced-motion: reduce) {
+  * { transition: none !important }
+}

@@ -6,6 +6,7 @@ import ./views/close_up { CloseUp }
 import ./views/filters { CrewFilter, DayFilter, Scope }
 import ./views/fragment_chart { FragmentChart }
 import ./views/limits_panel { LimitsPanel }
+import ./views/method { Method }
 import ./views/people { People }
 import ./views/summary { Summary }
 import ./views/timeline { Timeline }
@@ -23,11 +24,14 @@ view Page() {
       <Summary/>
       <Timeline/>
       <FragmentChart/>
-      <People/>
     </div>
     <div class="rankings">
       <EventRanking/>
       <JobRanking/>
+    </div>
+    <div class="details">
+      <People/>
+      <Method/>
     </div>
   </main>
   if dashboard.opened is some(incident) { <CloseUp incident={incident} key={incident.id()}/> }

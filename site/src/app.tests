@@ -30,3 +30,26 @@ test "each voyage has its own figures, and the page comes back to the latest" {
   tab.click("Previous voyage")
   expect tab.is_visible("Voyage 2: Baltic")
 }
+
+test "the worst shortfall that daily totals miss has days that all pass, and a window that doesn't" {
+  tab = open_tab("/")
+  tab.click("See the worst one")
+  expect tab.is_visible("Looks fine by calendar day") and tab.count(css("#reading .danger")) == 1
+  expect tab.count(css(".calendar-day .success")) == tab.count(css(".calendar-day"))
+}
+
+test "the page and a close-up fit a phone, a tablet and a laptop" {
+  tab = open_tab("/")
+  for width in [360, 820, 1024, 1280] {
+    tab.resize(width, 800)
+    expect not tab.overflows_horizontally(css("html"))
+    tab.click("See the worst one")
+    expect not tab.overflows_horizontally(css("dialog"))
+    tab.click("Close")
+  }
+}
+
+test "pressing things at random breaks nothing" {
+  set_time_limit(120s)
+  open_tab("/").run_random_steps(50)
+}

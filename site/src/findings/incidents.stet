@@ -30,6 +30,10 @@ pub data Incident {
 
 pub fn Incident.id(self) -> Text { "{@person}-{@span.from}" }
 
+pub fn Incident.deepest_breach(self, limits: Limits) -> Breach {
+  @breaches.max_by(breach => breach.depth(limits)) else panic("an incident breaks some limit")
+}
+
 pub fn Incident.cause(self, event: Event) -> Cause? {
   @causes.first_where(cause => cause.event == event)
 }

@@ -1,4 +1,5 @@
 // Adds up incidents, for the figures and the timeline.
+import ../rules/limits { Limits }
 import ../rules/spans { Span }
 import ./incidents { Incident }
 
@@ -11,6 +12,14 @@ pub fn totals_of(incidents: [Incident]) -> Totals {
     minutes: incidents.sum(incident => incident.span.length()),
     fine_by_calendar: incidents.count(incident => incident.is_fine_by_calendar),
   }
+}
+
+// Of the incidents that look fine by calendar day, returns the one that fell furthest under a
+// limit.
+pub fn worst_missed(incidents: [Incident], limits: Limits) -> Incident? {
+  incidents
+    .filter(incident => incident.is_fine_by_calendar)
+    .max_by(incident => incident.deepest_breach(limits).depth(limits))
 }
 
 // From `minute` until the next step, this many people are short of rest.

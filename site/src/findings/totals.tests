@@ -1,4 +1,3 @@
-import ../rules/limits { Limits }
 import ../rules/spans { spans_of }
 import ../ship/sample { sample_voyage }
 
@@ -14,4 +13,10 @@ test "one shortfall that ends as another begins isn't two at once" {
   steps = headcount(spans).map(step => (step.minute, step.count))
   expect steps == [(0, 1), (20, 1), (30, 2), (35, 1), (40, 0)]
   expect peak(spans) == 2 and peak([]) == 0
+}
+
+test "the worst that daily totals miss is Ana's two hours, and not Ben's one" {
+  found = incidents.find(sample_voyage(), Limits {})
+  expect worst_missed(found, Limits {})?.person == 0
+  expect worst_missed(found.filter(incident => incident.person == 2), Limits {}) is none
 }

@@ -58,6 +58,9 @@ pub fn short_minutes(duties: [Span], limits: Limits, end: Int) -> Stretches {
 // that broke it to the end of the last.
 pub data Breach { rule: Rule, worst: Point, windows: Span }
 
+// Returns how many minutes of rest the worst window lacked.
+pub fn Breach.depth(self, limits: Limits) -> Int { limits.least(@rule) - @worst.rest }
+
 pub data Shortfall { span: Span, breaches: List<Breach> }
 
 pub fn Shortfall.windows(self) -> List<Span> { @breaches.map(breach => breach.windows) }

@@ -38,7 +38,7 @@ pub view CloseUp(incident: Incident) {
 }
 
 view Breaches(incident: Incident) {
-  var chosen = incident.breaches[0]
+  var chosen = incident.deepest_breach(dashboard.limits)
 
   <div>
     <tabs.Tabs

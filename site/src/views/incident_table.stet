@@ -31,7 +31,8 @@ fn row_for(incident: Incident) -> Row {
 
 pub view IncidentTable() {
   live columns = [
-    data_table.column("name", "Person", also_shows: ["role"]),
+    data_table.column("name", "Person"),
+    data_table.column("role", "Role"),
     data_table.column("began", "Began", searchable: false),
     data_table.column("lasted", "Lasted", numeric: true, searchable: false),
     data_table.column("broken", "Limits broken"),
@@ -45,12 +46,9 @@ pub view IncidentTable() {
     <data_table.Table table={@table} label="Shortfalls">
       view cell(row, field) {
         match field {
-          "name" => {
-            <button class="link row-link" on.click={dashboard.open_incident(row.id)}>
-              {row.name}
-            </button>
-            " "<small class="muted">{row.role}</small>
-          }
+          "name" => <button class="link row-link" on.click={dashboard.open_incident(row.id)}>
+            {row.name}
+          </button>
           "began" => "{dashboard.calendar.moment_text(row.began)}"
           "lasted" => "{length_text(row.lasted)}"
           else => "{@table.cell_text(row, field)}"

@@ -22,3 +22,8 @@
 .incident::after { content: ""; position: absolute; inset: -3px }
 .incident:hover { outline: 2px solid var(--foreground) }
 .incident.dimmed { opacity: 0.2 }
+
+@media (max-width: 40rem) {
+  .chart { --label-width: 4.8rem }
+  .days > :nth-child(even) { visibility: hidden }
+}

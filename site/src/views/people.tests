@@ -27,12 +27,12 @@ test "the table lists shortfalls in order, and sorts lengths as numbers" {
   press_row(tab, "Deck")
   tab.click("As a table")
   expect tab.texts(css("tbody .row-link")) == deck.map(one => one.person.name)
-  expect tab.texts(css("tbody td:nth-child(2)")) == deck.map(one => moment_at(one.from, times))
-  verdicts = tab.texts(css("tbody td:nth-child(5)"))
+  expect tab.texts(css("tbody td:nth-child(3)")) == deck.map(one => moment_at(one.from, times))
+  verdicts = tab.texts(css("tbody td:nth-child(6)"))
   expect verdicts.map(text => text == "Looks fine") == deck.map(one => one.is_fine_by_calendar)
 
   tab.click(role(:button, "Lasted"))
-  lengths = tab.texts(css("tbody td:nth-child(3)")).map(text => minutes_in(text))
+  lengths = tab.texts(css("tbody td:nth-child(4)")).map(text => minutes_in(text))
   expect lengths == deck.map(one => one.to - one.from).sorted()
 
   tab.type("Search by name or role", "security")

@@ -17,3 +17,7 @@ label { display: block; font: inherit }
 
 /* The slider sticks out by half a thumb on each side, so that its thumb is under the window's end. */
 input { width: calc(100% + 16px); max-width: none; margin-inline: -8px }
+
+@media (max-width: 40rem) {
+  .chart { --label-width: 3.8rem; padding-right: 8px }
+}

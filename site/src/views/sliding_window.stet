@@ -86,9 +86,9 @@ pub view SlidingWindow(person: Person, breach: Breach) {
 }
 
 table curve_title(rule: Rule) -> Str {
-  :daily    => "Rest in the 24 hours up to each moment"
-  :weekly   => "Rest in the 7 days up to each moment"
-  :unbroken => "Longest rest that touches the 24 hours up to each moment"
+  :daily    => "Rest in the last 24 hours"
+  :weekly   => "Rest in the last 7 days"
+  :unbroken => "Longest rest touching the last 24 hours"
 }
 
 view Reading(rule: Rule, reading: Point) {

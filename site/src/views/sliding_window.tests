@@ -99,6 +99,7 @@ test "each limit that a shortfall broke has its own tab and window" {
   expect broken.any(flags => flags.0)
     and broken.any(flags => flags.1)
     and broken.any(flags => flags.2)
+  opened.tab.click(role(:tab, "Rest in any 24 hours"))
   expect opened.rest_shown() == opened.worst_rest(1440)
   opened.tab.click(role(:tab, "Rest in any 7 days"))
   expect opened.rest_shown() == opened.worst_rest(10_080)

@@ -1,35 +1,38 @@
 import ../dashboard
-import ../findings/totals { totals_of }
+import ../findings/totals { totals_of, worst_missed }
 import ./format { total_text }
 
 pub view Summary() {
   live totals = totals_of(dashboard.shown_incidents)
 
   <dl class="figures">
-    <Figure title="Shortfalls" figure="{@totals.incidents}" note="each counted once"/>
+    <Figure title="Shortfalls" figure="{@totals.incidents}">"each counted once"</Figure>
+    <Figure title="People affected" figure="{@totals.people}">
+      "of {dashboard.shown_crew.size}"
+    </Figure>
+    <Figure title="Time spent short" figure={total_text(@totals.minutes)}>
+      "summed over people"
+    </Figure>
     <Figure
-      title="People affected"
-      figure="{@totals.people}"
-      note="of {dashboard.shown_crew.size}"
-    />
-    <Figure
-      title="Time spent short"
-      figure={total_text(@totals.minutes)}
-      note="added up over people"
-    />
-    <Figure
-      title="Fine by calendar day"
+      title="Missed by daily totals"
       figure="{@totals.fine_by_calendar}"
-      note="daily totals miss these"
-      is_stressed={true}
-    />
+      is_stressed={@totals.fine_by_calendar > 0}
+    >
+      if worst_missed(dashboard.shown_incidents, dashboard.limits) is some(incident) {
+        <button class="link" on.click={dashboard.open_incident(incident.id())}>
+          "See the worst one"
+        </button>
+      } else {
+        "of these shortfalls"
+      }
+    </Figure>
   </dl>
 }
 
-view Figure(title: Str, figure: Str, note: Str, is_stressed: Bool = false) {
+view Figure(title: Str, figure: Str, is_stressed: Bool = false, children: view()) {
   <div class="panel" class.stressed={is_stressed}>
     <dt>{title}</dt>
     <dd class="figure">{figure}</dd>
-    <dd class="note">{note}</dd>
+    <dd class="note">children()</dd>
   </div>
 }

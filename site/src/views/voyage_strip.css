@@ -32,3 +32,9 @@
 .marker.drill { grid-row: 3 }
 .marker.clock { grid-row: 4 }
 .shift { font-size: 0.7rem; font-weight: 700 }
+
+@media (max-width: 40rem) {
+  .place { left: 85%; rotate: -90deg; font-size: 0.62rem }
+  .day-number { font-size: inherit }
+  .shift { font-size: 0.5rem; letter-spacing: -0.05em }
+}
