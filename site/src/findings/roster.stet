@@ -2,7 +2,7 @@
 import ../rules/calendar { Calendar }
 import ../rules/rest { window_ending_with }
 import ../rules/shortfalls { Breach }
-import ../rules/spans { Span }
+import ../rules/spans { Span, merge }
 import ../ship/crew { DutyKind, Job, Person }
 
 // `job` is none for a duty whose kind is hidden.
@@ -37,6 +37,17 @@ pub fn rows_of(blocks: [Block]) -> List<List<Block>> {
   }
 
   rows
+}
+
+// Returns the minutes that each job takes up in `window`, in the order that they first come. The
+// hidden duties are taken together, under none.
+pub fn minutes_by_job(blocks: [Block], window: Span) -> List<(Job?, Int)> {
+  var parts = Map<Job?, List<Span>>()
+  for block in blocks {
+    if block.span.part_in(window) is some(part) { parts.get_or_insert(block.job, []).push(part) }
+  }
+
+  parts.map((job, spans) => (job, merge(spans).total_length()))
 }
 
 // Returns the whole days that hold a breach's worst window, with a day to spare after it.

@@ -28,3 +28,10 @@ test "the days around a breach stop at the end of the voyage" {
 
   expect around == spans_of([(0, 4320), (4320, 7140)])
 }
+
+test "a job's minutes stop at the window's edges, and hidden duties that overlap count once" {
+  jobs: List<Job?> = [:lunch, none, none, :lunch, :bar]
+  spans = spans_of([(0, 30), (40, 60), (50, 70), (90, 120), (100, 130)])
+  blocks = List.filled_by(5, index => Block { span: spans[index], job: jobs[index] })
+  expect minutes_by_job(blocks, Span { from: 10, to: 100 }) == [(some(Job.lunch), 30), (none, 30)]
+}

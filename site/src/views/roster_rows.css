@@ -18,7 +18,7 @@
 
 .duty { background: var(--tone); box-shadow: inset 0 0 0 0.5px var(--card); color: light-dark(#fff, #08121a); font-size: 0.68rem }
 .duty.kind-port { color: #241500 }
-.duty.unnamed { background: var(--hatch) }
+.unnamed { background: var(--hatch) }
 .duty.unnamed span { display: none }
 .rest { background: color-mix(in oklab, var(--brass) 30%, transparent); white-space: nowrap }
 .rest.proper { background: var(--success-soft); color: var(--success); font-weight: 600 }
@@ -31,3 +31,5 @@
 @container (max-width: 2.3rem) {
   .rest span { display: none }
 }
+
+#duty-key { min-height: 2.6rem; align-content: start }

@@ -1,10 +1,10 @@
 // The rows of a close-up that show the roster itself, across the days in `range`.
 import icons { Icon }
 import ../dashboard
-import ../findings/roster { Block, blocks_of, hide, rows_of }
+import ../findings/roster { Block, blocks_of, hide, minutes_by_job, rows_of }
 import ../rules/rest { rest_in }
 import ../rules/spans { Span, Stretches }
-import ../ship/crew { Person }
+import ../ship/crew { Job, Person }
 import ./format { length_text }
 import ./track { Placed }
 
@@ -46,14 +46,14 @@ pub view DutyRows(person: Person, range: Span) {
 }
 
 view DutyBlock(block: Block, range: Span) {
-  live title = block.job?.title else "Hidden duty"
+  live title = title_of(block.job)
   live words = "{@title}, {times_text(block.span)}"
 
   if block.span.part_in(range) is some(span) {
     <Placed
       span={span}
       range={range}
-      class={if block.job is some(job) { "duty kind-{job.kind.name}" } else { "duty unnamed" }}
+      class="duty {look_of(block.job)}"
       role="img"
       aria-label={@words}
       data-tip={@words}
@@ -84,6 +84,27 @@ pub view RestRow(work: Stretches, range: Span) {
       }
     </div>
   </div>
+}
+
+// Names the duties in the window, since many are too brief to carry their own names.
+pub view DutyKey(person: Person, window: Span) {
+  live blocks = hide(blocks_of(person, dashboard.calendar), dashboard.hidden_kinds)
+
+  <ul class="key" id="duty-key" aria-label="Duties in the window">
+    for (job, minutes) in minutes_by_job(@blocks, window) key job {
+      <li>
+        <span class="swatch {look_of(job)}"></span>
+        {title_of(job)}" "
+        <strong>{length_text(minutes)}</strong>
+      </li>
+    }
+  </ul>
+}
+
+fn title_of(job: Job?) -> Str { job?.title else "Hidden duties" }
+
+fn look_of(job: Job?) -> HtmlName {
+  if job is some(known) { "kind-{known.kind.name}" } else { "unnamed" }
 }
 
 fn times_text(span: Span) -> Text {

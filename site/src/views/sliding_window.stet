@@ -9,7 +9,7 @@ import ../rules/spans { merge }
 import ../ship/crew { Person }
 import ./format { length_text }
 import ./rest_curve { RestCurve }
-import ./roster_rows { CalendarRow, DutyRows, RestRow }
+import ./roster_rows { CalendarRow, DutyKey, DutyRows, RestRow }
 import ./track { Placed }
 
 pub view SlidingWindow(person: Person, breach: Breach) {
@@ -20,6 +20,7 @@ pub view SlidingWindow(person: Person, breach: Breach) {
   live work = merge(person.spans(dashboard.calendar))
   live curve = curve_for(@work, @rule, dashboard.calendar.end())
   live reading = lowest(@curve, window_ending_with(@window_end - 1, 1)) else breach.worst
+  live window = window_ending_with(@reading.minute, @rule.window)
 
   // A window can't reach back before the voyage, where there's no record.
   fn slide_to(end: Int) {
@@ -65,7 +66,7 @@ pub view SlidingWindow(person: Person, breach: Breach) {
           reading={@reading}
           title={curve_title(@rule)}
         />
-        if window_ending_with(@reading.minute, @rule.window).part_in(@range) is some(span) {
+        if @window.part_in(@range) is some(span) {
           <Placed span={span} range={@range} class="window"/>
         }
       </div>
@@ -83,6 +84,7 @@ pub view SlidingWindow(person: Person, breach: Breach) {
       </div>
     </div>
   </div>
+  <DutyKey person={person} window={@window}/>
 }
 
 table curve_title(rule: Rule) -> Str {

@@ -2,6 +2,7 @@ import test_tabs { BrowserTab, css, open_tab, role }
 import ../model { Expected, broken_limits, roster_times, runs_of, work_minutes }
 import ../page { bar_for, first_incidents, minutes_in, moment_at }
 import ../rules/limits { Limits }
+import ../ship/crew { Job }
 import ../ship/voyage
 
 with test_tabs
@@ -75,6 +76,18 @@ test "the calendar days, the rests and the curve are those of the person's roste
     [minute, y] =
       point.split(',').list().filter_map(number => number.to_int()) else panic("no point")
     expect 600 + limit_y - y == opened.rest_until(minute + 1)
+  }
+}
+
+test "the key names the duties in the window, with their time in it" {
+  opened = open_late_night()
+  end = opened.one.from
+  opened.tab.type("Slide the window", "{end}")
+  for job in [Job.show, Job.deck_party] {
+    work = work_minutes(opened.one.person.duties.filter(duty => duty.job == job), opened.times)
+    entry =
+      opened.tab.texts(css("#duty-key li")).first_where(text => text.starts_with(job.title)) else ""
+    expect minutes_in(entry) == work[end - 1440..end].count(is_working => is_working)
   }
 }
 
