@@ -87,7 +87,7 @@ fn jobs_in(windows: Stretches, person: Person, calendar: Calendar) -> List<Job> 
 
 fn causes_of(span: Span, reliefs: [what_if.Relief]) -> List<Cause> {
   reliefs
-    .map(relief => Cause { event: relief.event, spared: relief.rested.parts_in(span) })
+    .map(relief => Cause { event: relief.event, spared: relief.spared(span) })
     .filter(cause => not cause.spared.is_empty())
     .sorted_by(cause => -cause.minutes())
 }
