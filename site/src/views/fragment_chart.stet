@@ -5,6 +5,7 @@ import ./format { length_text, percent }
 import ./track { DayColumns, Placed, Scale }
 
 const broken_pieces: List<Piece> = [:scrap, :nap, :short_sleep]
+const cut_off_tip = "These rests began before the voyage or ended after it."
 
 pub view FragmentChart() {
   live tallies = tally_days(dashboard.shown_crew, dashboard.calendar)
@@ -36,7 +37,10 @@ pub view FragmentChart() {
     </div>
     <ul class="key">
       for piece in Piece.all if piece != :cut_off or @overall.average([piece]) > 0 {
-        <li class="piece-{piece.name}">
+        <li
+          class="piece-{piece.name}"
+          data-tip={if piece == :cut_off { some(cut_off_tip) } else { none }}
+        >
           <span class="swatch"></span>
           {piece.title}" "
           <strong>{length_text(@overall.average([piece]))}</strong>

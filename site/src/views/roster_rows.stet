@@ -23,7 +23,7 @@ pub view CalendarRow(work: Stretches, range: Span) {
           <strong class={if is_enough { "success" } else { "danger" }}>
             <Icon name={if is_enough { icons.check } else { icons.x }}/>{length_text(rest)}
           </strong>
-          if day.change != :steady { <span class="day-name">"Clocks {day.change.name} 1 h"</span> }
+          if day.change != :steady { <span class="day-name">"Clocks {day.change.name}"</span> }
         </Placed>
       }
     </div>
@@ -91,6 +91,7 @@ pub view DutyKey(person: Person, window: Span) {
   live blocks = hide(blocks_of(person, dashboard.calendar), dashboard.hidden_kinds)
 
   <ul class="key" id="duty-key" aria-label="Duties in the window">
+    <li class="muted" aria-hidden="true">"In the window:"</li>
     for (job, minutes) in minutes_by_job(@blocks, window) key job {
       <li>
         <span class="swatch {look_of(job)}"></span>

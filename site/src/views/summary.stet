@@ -6,7 +6,7 @@ pub view Summary() {
   live totals = totals_of(dashboard.shown_incidents)
 
   <dl class="figures">
-    <Figure title="Shortfalls" figure="{@totals.incidents}">"each counted once"</Figure>
+    <Figure title="Shortfalls" figure="{@totals.incidents}">"counted once"</Figure>
     <Figure title="People affected" figure="{@totals.people}">
       "of {dashboard.shown_crew.size}"
     </Figure>

@@ -4,7 +4,7 @@
   align-items: center;
   gap: 0.5rem;
   min-height: 2.3rem;
-  padding-inline: 0.6rem 0.2rem;
+  padding: 0.2rem 0.2rem 0.2rem 0.6rem;
   border-radius: 6px;
   background: var(--muted);
   color: var(--muted-foreground);

@@ -9,7 +9,7 @@ pub view Timeline() {
   <section class="panel" id="timeline">
     <header>
       <h2>"When rest ran short"</h2>
-      <p>"Someone is short whenever the 24 hours or 7 days just gone break a limit."</p>
+      <p>"How many people’s last 24 hours or 7 days broke a limit, minute by minute."</p>
     </header>
     <div class="chart">
       <VoyageStrip/>
