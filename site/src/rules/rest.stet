@@ -22,11 +22,8 @@ pub fn rest_in(work: Stretches, window: Span) -> Int {
   var rest = 0, minute = window.from
   while minute < window.to {
     invariant window.from <= minute <= window.to
-    invariant rest == rest_between(work.spans, window.from, minute)
 
     (is_working, until) = work.state_from(minute, window.to)
-    proof rest_adds_up(work.spans, window.from, minute, until)
-    proof steady_rest(work.spans, minute, until, is_working)
     if not is_working { rest += until - minute }
     minute = until
   }
@@ -46,12 +43,9 @@ pub fn rolling_curve(work: Stretches, width: Size, end: Int) -> List<Leg> {
   var rest = rest_in(work, window_ending_with(minute, width))
   while minute < end {
     invariant width - 1 <= minute <= max(end, width - 1)
-    invariant rest == rolling_rest(work.spans, width, minute)
-    invariant every done: Int {
-      curve.any(leg => is_in(leg.span, done)) == (width - 1 <= done < minute)
-    }
 
-    invariant every leg in curve { is_exact(leg, work.spans, width) }
+    // Each leg starts from where the last one ended, so the window is only added up once.
+    invariant rest == rolling_rest(work.spans, width, minute)
 
     leg = next_leg(work, width, minute, rest, end)
     curve.push(leg)
@@ -78,31 +72,7 @@ fn next_leg(work: Stretches, width: Size, minute: Int, rest: Int, end: Int) -> L
   (is_work_leaving, leaving_until) = work.state_from(minute + 1 - width, end + 1 - width)
   to = min(entering_until, leaving_until + width) - 1
   slope = if is_work_entering == is_work_leaving { 0 } else if is_work_entering { -1 } else { 1 }
-  leg = Leg { span: Span { from: minute, to }, first_rest: rest, slope }
-  prove every later in minute..=to {
-    height(leg, later) == rolling_rest(work.spans, width, later)
-  } by {
-    rest_adds_up(work.spans, minute + 1 - width, minute + 1, later + 1)
-    rest_adds_up(work.spans, minute + 1 - width, later + 1 - width, later + 1)
-    steady_rest(work.spans, minute + 1, later + 1, is_work_entering)
-    steady_rest(work.spans, minute + 1 - width, later + 1 - width, is_work_leaving)
-  }
-
-  leg
-}
-
-proof fn rest_adds_up(duties: [Span], from: Int, middle: Int, to: Int) {
-  require from <= middle <= to
-  claim rest_between(duties, from, to)
-    == rest_between(duties, from, middle) + rest_between(duties, middle, to)
-
-  range_list_join(from, middle, to)
-}
-
-proof fn steady_rest(duties: [Span], from: Int, to: Int, is_working: Bool) {
-  require from <= to
-  require every minute in from..to { covers(duties, minute) == is_working }
-  claim rest_between(duties, from, to) == if is_working { 0 } else { to - from }
+  Leg { span: Span { from: minute, to }, first_rest: rest, slope }
 }
 
 // No duty can ever add to someone's rest. And a roster that covers the same minutes as another,

@@ -44,6 +44,8 @@ pub fn short_minutes(duties: [Span], limits: Limits, end: Int) -> Stretches {
   daily = minutes_breaking(work, :daily, limits, end)
   weekly = minutes_breaking(work, :weekly, limits, end)
   unbroken = minutes_breaking(work, :unbroken, limits, end)
+
+  // Merging changes nothing, since each roster has all the work of the other.
   prove every minute: Int {
     is_short(work.spans, limits, end, minute) == is_short(duties, limits, end, minute)
   } by {
@@ -105,6 +107,7 @@ pub proof fn more_work_never_hides_a_shortfall(
 
   claim if is_short(lighter, limits, end, minute) { is_short(heavier, limits, end, minute) }
 
+  // It holds for the day's window and for the week's.
   more_work_is_never_more_rest(lighter, heavier, minute + 1 - 1440, minute + 1)
   more_work_is_never_more_rest(lighter, heavier, minute + 1 - 10_080, minute + 1)
 }

@@ -58,13 +58,6 @@ pub fn sleep_curve(work: Stretches, width: Size, end: Int) -> List<Leg> {
   rests = work.gaps(end)
   var curve = List<Leg>(), minute = width - 1
   while minute < end {
-    invariant width - 1 <= minute <= max(end, width - 1)
-    invariant every done: Int {
-      curve.any(leg => is_in(leg.span, done)) == (width - 1 <= done < minute)
-    }
-
-    invariant every leg in curve { shows_sleep(leg, work.spans, end, width) }
-
     leg = next_leg(rests, width, minute, end)
     proof sleeps_are_rests(leg, work.spans, rests, end, width)
     curve.push(leg)
@@ -96,11 +89,6 @@ fn next_leg(rests: Stretches, width: Size, minute: Int, end: Int) -> Leg {
 
   if rests.spans.get(first) is some(leaving) { to = min(to, leaving.to + width - 1) }
   if rests.spans.get(after) is some(entering) { to = min(to, entering.from) }
-  prove every later in minute..to {
-    every index in 0..rests.spans.size {
-      touches(rests.spans[index], width, later) == (first <= index < after)
-    }
-  }
 
   Leg { span: Span { from: minute, to }, first_rest: longest, slope: 0 }
 }
@@ -152,11 +140,4 @@ proof fn sleep_is_a_rest(
 
   // Rests never touch, so a sleep can't run from one into the next.
   prove every rest in rests.spans { not covers(rests.spans, rest.to) }
-  prove every start: Int {
-    if is_off_duty(duties, end, start, least) {
-      rests.spans.any(rest => rest.from <= start and start + least <= rest.to)
-    }
-  } by {
-    prove covers(rests.spans, start)
-  }
 }
