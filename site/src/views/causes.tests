@@ -1,7 +1,8 @@
 import test_tabs { css, open_tab }
 import ../model { Expected, minutes_owed_to, roster_times }
 import ../page {
-  figures, first_incidents, minutes_in, people_drawn, people_expected, press_row, turning_points,
+  figures, first_incidents, minutes_in, people_drawn, people_expected, percent_of, press_row,
+  turning_points,
 }
 import ../rules/limits { Limits }
 import ../ship/crew { Job }
@@ -78,4 +79,15 @@ test "picking out an event changes no figure, and ends when the voyage changes, 
   tab.click("Fire drill (Day 3, 14:30)")
   open_tab("/").click("Next voyage")
   expect tab.is_visible("Voyage 2: Baltic") and tab.count(css("path.lit")) == 0
+}
+
+test "each duty's bar is as long as its count, against the first" {
+  tab = open_tab("/")
+  counts = tab.texts(css("#job-ranking .amount")).filter_map(text => text.to_float())
+  expect counts.size == 8
+  for index, count in counts {
+    width =
+      percent_of(tab, css("#job-ranking > button:nth-of-type({index + 1}) .bar > span"), "width")
+    expect (width - 100.0 * count / counts[0]).abs() < 0.01
+  }
 }

@@ -59,3 +59,12 @@ test "late sailings are charged with the mornings after them" {
   tab.click("Clear filters")
   expect figures(tab) == expected_figures(all) and not tab.is_visible("Clear filters")
 }
+
+test "the timeline's scale is that of its drawing, and has room for the peak" {
+  (tab, all) = (open_tab("/"), first_incidents())
+  marks = tab.texts(css("#timeline .scale span")).filter_map(text => text.to_int())
+  top = marks.max() else panic("there's no scale")
+  expect tab.attribute(css("#headcount svg"), "viewBox")
+    == "0 0 {roster_times(voyage.invent(1)).size} {top}"
+  expect people_expected(all, turning_points(all)).all(count => count <= top)
+}

@@ -1,5 +1,5 @@
 import test_tabs { css, open_tab, role }
-import ../model { minutes_owed_to, roster_times }
+import ../model { broken_limits, minutes_owed_to, work_minutes, roster_times }
 import ../page { bar_for, figures, first_incidents, minutes_in, moment_at, percent_of, press_row }
 import ../rules/limits { Limits }
 import ../ship/voyage
@@ -65,4 +65,36 @@ test "with no shortfalls, the page says so and still charts the rest" {
   expect figures(tab) == ["0", "0", "0 h", "0"]
   expect tab.is_visible("Nobody here fell short. Try another filter, or a stricter limit.")
   expect tab.count(css("#event-ranking .nothing")) == 3 and tab.count(css(".day-bar")) == 21
+}
+
+test "the table names every limit that a shortfall broke" {
+  (tab, times) = (open_tab("/"), roster_times(voyage.invent(1)))
+  press_row(tab, "Galley")
+  tab.click("As a table")
+  galley = first_incidents().filter(one => one.person.role.department == :galley)
+  expect tab.texts(css("tbody td:nth-child(5)")) == galley.map(one => {
+    broken = broken_limits(work_minutes(one.person.duties, times), Limits {})[one.from..one.to]
+    var names = List<Text>()
+    if broken.any(flags => flags.0) { names.push("24 hours") }
+    if broken.any(flags => flags.1) { names.push("7 days") }
+    if broken.any(flags => flags.2) { names.push("Unbroken") }
+    names.join(", ")
+  })
+}
+
+test "picking out a port leaves lit the shortfalls that it added to, and each says by how much" {
+  (tab, times) = (open_tab("/"), roster_times(voyage.invent(1)))
+  galley = first_incidents().filter(one => one.person.role.department == :galley)
+  owed = galley.map(one => (one, minutes_owed_to(:port_call(5), one, times, Limits {})))
+  press_row(tab, "Galley")
+  press_row(tab, "Ibiza")
+  for (one, minutes) in owed {
+    expect tab.count(css(".dimmed[aria-label='{bar_for(one, times)}']"))
+      == if minutes == 0 { 1 } else { 0 }
+  }
+
+  (longest, minutes) = owed.max_by(((one, _)) => one.to - one.from) else panic("none")
+  tab.click(bar_for(longest, times))
+  line = tab.texts(css("#causes .words")).first_where(text => text.contains("Ibiza")) else ""
+  expect minutes_in(line.cut(':').1 else "") == minutes
 }

@@ -1,6 +1,6 @@
 import test_tabs { BrowserTab, css, open_tab, role }
 import ../model { Expected, broken_limits, roster_times, runs_of, work_minutes }
-import ../page { bar_for, first_incidents, minutes_in, moment_at }
+import ../page { bar_for, first_incidents, minutes_in, moment_at, percent_of }
 import ../rules/limits { Limits }
 import ../ship/crew { Job }
 import ../ship/voyage
@@ -145,4 +145,23 @@ test "the window follows a drag, and stops when the button is let go" {
   tab.pointer_up()
   tab.point_at(css(".window-track"), 300.0, 60.0)
   expect pressed != start and dragged != pressed and tab.value("Slide the window") == dragged
+}
+
+test "a week's window is drawn seven days wide, under days that are marked by their totals" {
+  opened = open_shortfall(first_incidents().max_by(one => one.to - one.from) else panic("none"))
+  tab = opened.tab
+  tab.click(role(:tab, "Rest in any 7 days"))
+  [from, to] = ["min", "max"].filter_map(
+    name => (tab.attribute("Slide the window", name) else "").to_float()
+  ) else panic("no range")
+  end = tab.value("Slide the window").to_float() else panic("it isn't a number")
+  minutes_per_percent = (to - from) / 100.0
+  expect (percent_of(tab, css(".window"), "width") * minutes_per_percent - 10_080.0).abs() < 0.5
+  expect (
+    from + percent_of(tab, css(".window"), "left") * minutes_per_percent + 10_080.0 - end
+  ).abs() < 0.5
+
+  totals = tab.texts(css(".calendar-day strong")).map(text => minutes_in(text))
+  marked = tab.texts(css(".calendar-day .danger")).map(text => minutes_in(text))
+  expect marked == totals.filter(total => total < 600) and not marked.is_empty()
 }
