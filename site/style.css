@@ -114,9 +114,23 @@ html, body { background: var(--paper) }
 .axis-title { position: absolute; top: 50%; left: 0; width: 3.6rem; translate: 0 -50% }
 .scale span { position: absolute; right: 0.5rem; translate: 0 50%; white-space: nowrap }
 
-.swatch { display: inline-block; width: 0.75rem; height: 0.75rem; border-radius: 3px; background: var(--tone) }
+.swatch {
+  display: inline-block;
+  width: 0.75rem;
+  height: 0.75rem;
+  border-radius: 3px;
+  background: var(--tone);
+}
 
-.key { display: flex; flex-wrap: wrap; gap: 0.2rem 1.1rem; margin: 0.3rem 0 0; padding: 0; font-size: 0.8rem }
+.key {
+  display: flex;
+  flex-wrap: wrap;
+  gap: 0.2rem 1.1rem;
+  margin: 0.3rem 0 0;
+  padding: 0;
+  font-size: 0.8rem;
+}
+
 .key li { display: flex; align-items: center; gap: 0.35rem; margin: 0 }
 
 [role="tabpanel"] { padding-top: 0.8rem }
@@ -134,7 +148,13 @@ html, body { background: var(--paper) }
 
 @media (width < 57rem) {
   .deck { grid-template: "controls" "charts" "rankings" "details" / minmax(0, 1fr) }
-  .controls { grid-template-columns: repeat(3, minmax(15rem, 1fr)); overflow-x: auto; scroll-snap-type: x proximity }
+
+  .controls {
+    grid-template-columns: repeat(3, minmax(15rem, 1fr));
+    overflow-x: auto;
+    scroll-snap-type: x proximity;
+  }
+
   .controls > * { scroll-snap-align: start }
 }
 

@@ -1,7 +1,21 @@
 .rank { color: var(--muted-foreground); font: 600 1rem var(--font-heading) }
 .more { font-size: 0.8rem }
-.subheading { display: flex; align-items: baseline; justify-content: space-between; margin: 0.6rem 0 0.1rem }
-.subheading h3 { margin: 0; color: var(--muted-foreground); font-size: 0.72rem; letter-spacing: 0.06em; text-transform: uppercase }
+
+.subheading {
+  display: flex;
+  align-items: baseline;
+  justify-content: space-between;
+  margin: 0.6rem 0 0.1rem;
+}
+
+.subheading h3 {
+  margin: 0;
+  color: var(--muted-foreground);
+  font-size: 0.72rem;
+  letter-spacing: 0.06em;
+  text-transform: uppercase;
+}
+
 .kinds { display: flex; flex-wrap: wrap; gap: 0.3rem; margin-bottom: 0.5rem }
 
 .kinds button {

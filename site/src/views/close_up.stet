@@ -22,7 +22,8 @@ pub view CloseUp(incident: Incident) {
           {@person.name}" "<small>"{@person.role.title}, {@person.role.department.title}"</small>
         </h2>
         <p id="extent">
-          "Short of rest for {length_text(incident.span.length())}, from {span_text(incident.span, dashboard.calendar)}."
+          "Short of rest for {length_text(incident.span.length())}, "
+          "from {span_text(incident.span, dashboard.calendar)}."
         </p>
       </hgroup>
       if incident.is_fine_by_calendar {

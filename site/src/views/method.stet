@@ -5,27 +5,33 @@ pub view Method() {
     <dl>
       <dt>"Real minutes"</dt>
       <dd>
-        "Rosters follow the ship's clocks, but rest is the time that really passed. A night from 23:00 to 06:00 is six hours if the clocks go forward in it."
+        "Rosters follow the ship's clocks, but rest is the time that really passed. A night from "
+        "23:00 to 06:00 is six hours if the clocks go forward in it."
       </dd>
       <dt>"Every window"</dt>
       <dd>
-        "A window ends at every minute, and is judged once all of it is on record. So daily checks begin at the end of day 1, and weekly checks at the end of day 7."
+        "A window ends at every minute, and is judged once all of it is on record. So daily "
+        "checks begin at the end of day 1, and weekly checks at the end of day 7."
       </dd>
       <dt>"Unbroken rest"</dt>
       <dd>
-        "Every 24 hours must touch one rest of this length. That rest counts in full, even if some of it is outside the window."
+        "Every 24 hours must touch one rest of this length. That rest counts in full, even if "
+        "some of it is outside the window."
       </dd>
       <dt>"One shortfall"</dt>
       <dd>
-        "It lasts from the minute that someone breaks any limit until they meet them all again. Duties that overlap count once."
+        "It lasts from the minute that someone breaks any limit until they meet them all again. "
+        "Duties that overlap count once."
       </dd>
       <dt>"Missed by daily totals"</dt>
       <dd>
-        "Each day that the short windows touch has enough rest in total from midnight to midnight, so a sheet of daily totals would pass it."
+        "Each day that the short windows touch has enough rest in total from midnight to "
+        "midnight, so a sheet of daily totals would pass it."
       </dd>
       <dt>"What an event cost"</dt>
       <dd>
-        "The roster is checked again without that event's duties, or with the clocks left alone. The cost is the part of each shortfall that goes away."
+        "The roster is checked again without that event's duties, or with the clocks left alone. "
+        "The cost is the part of each shortfall that goes away."
       </dd>
     </dl>
   </details>

@@ -2,7 +2,15 @@
 .backdrop { position: absolute; inset: 0 }
 .chart-row.lane { position: relative; height: 1.25rem; margin: 0 }
 .lanes .lane:hover { background: color-mix(in oklab, var(--brass) 18%, transparent) }
-.name { overflow: hidden; padding-right: 0.4rem; text-align: end; text-overflow: ellipsis; white-space: nowrap }
+
+.name {
+  overflow: hidden;
+  padding-right: 0.4rem;
+  text-align: end;
+  text-overflow: ellipsis;
+  white-space: nowrap;
+}
+
 .days, .bars { position: relative; text-align: center }
 
 .incident {

@@ -1,8 +1,30 @@
 .calendar, .duties, .rests { position: relative }
 .calendar { height: 3.9rem }
-.calendar-day { display: grid; align-content: center; justify-items: center; border-left: 1px solid var(--input); background: var(--muted) }
-.calendar-day strong { display: flex; align-items: center; gap: 0.2rem; font-size: 1.05rem; white-space: nowrap }
-.day-name { max-width: 100%; overflow: hidden; color: var(--muted-foreground); text-overflow: ellipsis; white-space: nowrap }
+
+.calendar-day {
+  display: grid;
+  align-content: center;
+  justify-items: center;
+  border-left: 1px solid var(--input);
+  background: var(--muted);
+}
+
+.calendar-day strong {
+  display: flex;
+  align-items: center;
+  gap: 0.2rem;
+  font-size: 1.05rem;
+  white-space: nowrap;
+}
+
+.day-name {
+  max-width: 100%;
+  overflow: hidden;
+  color: var(--muted-foreground);
+  text-overflow: ellipsis;
+  white-space: nowrap;
+}
+
 .duties { height: 2.3rem; margin-bottom: 2px }
 .rests { height: 1.4rem }
 
@@ -16,7 +38,13 @@
   text-align: center;
 }
 
-.duty { background: var(--tone); box-shadow: inset 0 0 0 0.5px var(--card); color: light-dark(#fff, #08121a); font-size: 0.68rem }
+.duty {
+  background: var(--tone);
+  box-shadow: inset 0 0 0 0.5px var(--card);
+  color: light-dark(#fff, #08121a);
+  font-size: 0.68rem;
+}
+
 .duty.kind-port { color: #241500 }
 .unnamed { background: var(--hatch) }
 .duty.unnamed span { display: none }

@@ -1,9 +1,23 @@
-.reading { display: flex; flex-wrap: wrap; align-items: center; gap: 0.3rem 1rem; margin-bottom: 0.7rem }
+.reading {
+  display: flex;
+  flex-wrap: wrap;
+  align-items: center;
+  gap: 0.3rem 1rem;
+  margin-bottom: 0.7rem;
+}
+
 #reading { flex: 1 1 18rem; margin: 0; font-size: 1.05rem }
 .rows { --chart-width: 0px }
 
 /* The track is just as wide as the plots, so the rows' labels hang out to its left. */
-.window-track { position: relative; margin: 0.4rem 0 0.3rem var(--label-width); padding-top: 0.5rem; cursor: ew-resize; user-select: none }
+.window-track {
+  position: relative;
+  margin: 0.4rem 0 0.3rem var(--label-width);
+  padding-top: 0.5rem;
+  cursor: ew-resize;
+  user-select: none;
+}
+
 .window-track > :global(.chart-row) { margin-left: calc(-1 * var(--label-width)) }
 
 .window {

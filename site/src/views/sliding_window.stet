@@ -95,7 +95,8 @@ table curve_title(rule: Rule) -> Str {
 
 view Reading(rule: Rule, reading: Point) {
   live missing = dashboard.limits.least(rule) - reading.rest
-  live window = "{if rule == :weekly { "7 days" } else { "24 hours" }} to {dashboard.calendar.moment_text(reading.minute + 1)}"
+  live width = if rule == :weekly { "7 days" } else { "24 hours" }
+  live window = "{@width} to {dashboard.calendar.moment_text(reading.minute + 1)}"
   live rest = length_text(reading.rest)
 
   <p id="reading">

@@ -1,4 +1,10 @@
-.figures { display: grid; grid-template-columns: 1fr 1fr 1.2fr 1.3fr; gap: var(--gutter); margin: 0 }
+.figures {
+  display: grid;
+  grid-template-columns: 1fr 1fr 1.2fr 1.3fr;
+  gap: var(--gutter);
+  margin: 0;
+}
+
 .figures > div { display: block; padding-block: 0.75rem }
 dt { color: var(--muted-foreground); font-size: 0.85rem }
 dd { margin: 0 }

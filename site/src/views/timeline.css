@@ -11,5 +11,9 @@
   font-size: 0.85rem;
 }
 
-.caption.lit { background: color-mix(in oklab, var(--brass) 25%, transparent); color: var(--foreground) }
+.caption.lit {
+  background: color-mix(in oklab, var(--brass) 25%, transparent);
+  color: var(--foreground);
+}
+
 .caption p { flex: 1; margin: 0 }
