@@ -44,7 +44,10 @@ pub fn set_limit(rule: Rule, least: Int) { @settings.change(it => it.limits.set(
 
 pub fn reset_limits() { @settings.change(it => it.limits = Limits {}) }
 
-pub fn sail(number: VoyageNumber) { @settings.change(it => it.voyage_number = number) }
+pub fn sail(number: VoyageNumber) {
+  @settings.change(it => it.voyage_number = number)
+  @spotlight_on_voyage = none
+}
 
 // Choosing a group for a second time steps back out of it.
 pub fn toggle_group(group: Group) {

@@ -76,6 +76,9 @@ test "picking out an event changes no figure, and ends when the voyage changes, 
   tab.click("Stop picking this out")
   expect tab.count(css("path.lit")) == 0
 
+  for label in ["Fire drill (Day 3, 14:30)", "Next voyage", "Previous voyage"] { tab.click(label) }
+  expect tab.count(css("path.lit")) == 0
+
   tab.click("Fire drill (Day 3, 14:30)")
   open_tab("/").click("Next voyage")
   expect tab.is_visible("Voyage 2: Baltic") and tab.count(css("path.lit")) == 0
