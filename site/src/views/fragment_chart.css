@@ -6,7 +6,7 @@
 .piece-cut_off { --tone: light-dark(#cfd5da, #4a555e) }
 
 .chart-row { margin: 0.5rem 0 1.2rem }
-.plot { height: 10rem }
+.plot { height: 11.5rem }
 .day-bar { display: flex; flex-direction: column-reverse; padding-inline: 0.55% 0.5% }
 .day-bar > div { flex: none; background: var(--tone); transition: height 0.25s }
 .day-bar:hover { filter: brightness(1.08) }
