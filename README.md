@@ -51,7 +51,8 @@ For any list of duties in real minutes, in any order and with any overlaps, and 
 - A person's incidents cover exactly the minutes at which a window breaks a limit, where rest is
   defined by counting the minutes that are in no duty. No two of their incidents overlap or touch.
 - More work never hides a shortfall, and someone with no duties never has one.
-- The rest that's reported for a calendar day, and each point of a rolling total, equals that count.
+- The rest that's worked out for one span of time, or for each minute of a rolling total, equals
+  that count.
 
 And also:
 
