@@ -1,7 +1,7 @@
 // Converts between what the ship's clocks show and real time. Rosters are written by the clocks,
 // and rest is measured in real minutes, so every duty passes through here once.
 import ./limits { full_day, hour }
-import ./spans { Span }
+import ./spans { Span, is_in }
 
 // The clocks are changed at 02:00, to 03:00 or to 01:00.
 const change_time = 2 * hour
@@ -18,17 +18,29 @@ pub type TimeOfDay = Int where 0 <= it < full_day
 pub type Day { pub readonly span: Span, pub readonly change: ClockChange }
   claim @span.to - @span.from == full_day - @change.minutes
 
+// This is what the clocks show at a real minute: they run from midnight, and jump after two hours.
+spec fn time_shown(day: Day, minute: Int) -> Int {
+  elapsed = minute - day.span.from
+  match day.change {
+    :forward if elapsed >= 120 => elapsed + 60
+    :back if elapsed >= 120 => elapsed - 60
+    else => elapsed
+  }
+}
+
 // Returns the first minute at which the clocks show `time` or later. So a time that was skipped is
 // the moment of the change, and a time that came twice is the first of the two.
 pub fn Day.real_minute(self, time: TimeOfDay) -> Int {
   claim @span.from <= result < @span.to
-  claim @clock_time(result) >= time
-  claim every earlier in @span.from..result { @clock_time(earlier) < time }
+  claim time_shown(self, result) >= time
+  claim every earlier in @span.from..result { time_shown(self, earlier) < time }
 
   @span.from + if time < change_time { time } else { max(change_time, time - @change.minutes) }
 }
 
 pub fn Day.clock_time(self, minute: Int) -> Int {
+  claim result == time_shown(self, minute)
+
   elapsed = minute - @span.from
   if elapsed < change_time { elapsed } else { elapsed + @change.minutes }
 }
@@ -39,6 +51,9 @@ pub fn Day.change_minute(self) -> Int { @span.from + change_time }
 pub type Calendar { pub readonly days: List<Day> }
   claim @days.size >= 1 and @days[0].span.from == 0
   claim every index in 1..@days.size { @days[index].span.from == @days[index - 1].span.to }
+  claim every later in 0..@days.size {
+    every earlier in 0..later { @days[earlier].span.to <= @days[later].span.from }
+  }
 
 pub fn Calendar.new(changes: [ClockChange]) -> Calendar {
   require changes.size >= 1
@@ -56,13 +71,36 @@ pub fn Calendar.new(changes: [ClockChange]) -> Calendar {
 
 pub fn Calendar.end(self) -> Int { @days[@days.size - 1].span.to }
 
+// This is the time on the roster at a real minute of the day at `index`. It's what the clocks show,
+// except that the hour which they repeat belongs to whatever was going on at 01:59.
+pub spec fn roster_time(index: Int, day: Day, minute: Int) -> Int {
+  is_repeat = day.change == :back and 120 <= minute - day.span.from < 180
+  index * 1440 + if is_repeat { 119 } else { time_shown(day, minute) }
+}
+
 // Returns the real time between two times on the ship's clocks, leaving out any that's before or
 // after the voyage. Both count from the first midnight, as if every day had 24 hours.
 pub fn Calendar.real_span(self, from: Int, to: Int) -> Span {
+  require from <= to
+  claim never panics
+  claim 0 <= result.from and result.to <= @end()
+  claim every index, day in @days {
+    every minute in day.span.from..day.span.to {
+      is_in(result, minute) == (from <= roster_time(index, day, minute) < to)
+    }
+  }
+
   Span { from: @real_minute(from), to: @real_minute(to) }
 }
 
 fn Calendar.real_minute(self, ship_time: Int) -> Int {
+  claim 0 <= result <= @end()
+  claim every index, day in @days {
+    every minute in day.span.from..day.span.to {
+      (result <= minute) == (ship_time <= roster_time(index, day, minute))
+    }
+  }
+
   if ship_time < 0 { return 0 }
   day = @days.get(ship_time / full_day) else return @end()
   day.real_minute(ship_time % full_day)
@@ -70,6 +108,10 @@ fn Calendar.real_minute(self, ship_time: Int) -> Int {
 
 // Returns the index of the day that has `minute`. The voyage's very end counts as its last day.
 pub fn Calendar.day_at(self, minute: Int) -> Int {
+  claim 0 <= result < @days.size
+  claim if 0 <= minute < @end() { is_in(@days[result].span, minute) }
+  claim if minute >= @end() { result == @days.size - 1 }
+
   min(@days.partition_point(day => day.span.to <= minute), @days.size - 1)
 }
 
@@ -90,7 +132,36 @@ pub fn Calendar.moment_text(self, minute: Int) -> Text {
 
 // Returns the calendar that there'd be if the clocks had been left alone on one day.
 pub fn Calendar.without_change_on(self, index: Int) -> Calendar {
+  claim result.days.size == @days.size
+  claim every at, day in result.days {
+    day.change == if at == index { :steady } else { @days[at].change }
+  }
+
   var changes = @days.map(day => day.change)
   changes[index] = :steady
   Calendar(changes)
+}
+
+// A clock change never makes up rest between two duties that are back to back on the roster.
+pub proof fn back_to_back_duties_leave_no_gap(
+  calendar: Calendar,
+  from: Int,
+  handover: Int,
+  to: Int,
+) {
+  require from <= handover <= to
+  claim calendar.real_span(from, handover).to == calendar.real_span(handover, to).from
+}
+
+// A duty through midnight that ends after 03:00 lasts as long as the roster says, less what the
+// clocks gained that night.
+pub proof fn a_night_is_as_long_as_it_really_was(
+  calendar: Calendar,
+  index: Int,
+  evening: TimeOfDay,
+  morning: TimeOfDay,
+) {
+  require 1 <= index < calendar.days.size and evening >= 180 and morning >= 180
+  claim calendar.real_span((index - 1) * 1440 + evening, index * 1440 + morning).length()
+    == 1440 - evening + morning - calendar.days[index].change.minutes
 }

@@ -1,6 +1,6 @@
 // Who is aboard, and the jobs that they do.
-import ../rules/calendar { Calendar }
-import ../rules/spans { Span }
+import ../rules/calendar { Calendar, roster_time }
+import ../rules/spans { Span, covers }
 import ./itinerary { Event }
 
 pub table Department | title: Str {
@@ -82,6 +82,21 @@ pub data Person { key id: Int, name: Text, role: Role, duties: List<Duty> }
 
 pub fn Duty.span(self, calendar: Calendar) -> Span { calendar.real_span(@from, @to) }
 
+// This is the work that the claims about a person's rest refer to: each real minute at which any of
+// their duties is on the roster, whatever its kind.
+pub spec fn work_of(person: Person, calendar: Calendar) -> [Span] {
+  claim every index, day in calendar.days {
+    every minute in day.span.from..day.span.to {
+      covers(result, minute)
+        == person.duties.any(duty => duty.from <= roster_time(index, day, minute) < duty.to)
+    }
+  }
+
+  person.duties.map(duty => calendar.real_span(duty.from, duty.to))
+}
+
 pub fn Person.spans(self, calendar: Calendar) -> List<Span> {
+  claim identical(result, work_of(self, calendar))
+
   @duties.map(duty => duty.span(calendar))
 }
