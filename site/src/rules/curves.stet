@@ -46,8 +46,19 @@ pub fn below(curve: [Leg], least: Int) -> Stretches {
 
 pub data Point { minute: Int, rest: Int }
 
+pub spec fn is_on(curve: [Leg], point: Point) -> Bool {
+  curve.any(leg => is_in(leg.span, point.minute) and height(leg, point.minute) == point.rest)
+}
+
 // Returns the two ends of each leg's part that's in `span`. Joining them draws the curve.
 pub fn corners(curve: [Leg], span: Span) -> List<Point> {
+  claim every point in result { is_in(span, point.minute) and is_on(curve, point) }
+  claim every leg in curve {
+    every minute in span.from..span.to {
+      if is_in(leg.span, minute) { result.any(point => point.rest <= height(leg, minute)) }
+    }
+  }
+
   var points = List<Point>()
   for leg in curve {
     part = leg.span.part_in(span) else continue
@@ -59,7 +70,20 @@ pub fn corners(curve: [Leg], span: Span) -> List<Point> {
   points
 }
 
+pub spec fn is_lowest(point: Point, curve: [Leg], span: Span) -> Bool {
+  is_in(span, point.minute) and is_on(curve, point) and every leg in curve {
+    every minute in span.from..span.to {
+      if is_in(leg.span, minute) { point.rest <= height(leg, minute) }
+    }
+  }
+}
+
 // Returns the first minute in `span` at which the curve is lowest.
 pub fn lowest(curve: [Leg], span: Span) -> Point? {
+  claim match result {
+    some(point) => is_lowest(point, curve, span)
+    none => every minute in span.from..span.to { not curve.any(leg => is_in(leg.span, minute)) }
+  }
+
   corners(curve, span).min_by(point => (point.rest, point.minute))
 }

@@ -1,9 +1,11 @@
 // Checks one person's duties against the limits.
-import ./curves { Leg, Point }
+import ./curves { Leg, Point, height, is_lowest }
 import ./limits { Limits, Rule }
 import ./rest { rolling_curve, rolling_rest, more_work_is_never_more_rest }
 import ./sleep { has_sleep, sleep_curve }
 import ./spans { Span, Stretches, covers, is_in, merge }
+
+part proofs/shortfalls
 
 // This is what it means to be short of rest at a minute: a window that ends with that minute breaks
 // a limit. A window is only judged if all of it is on record, between 0 and `end`.
@@ -19,7 +21,32 @@ spec fn breaks(duties: [Span], rule: Rule, limits: Limits, end: Int, minute: Int
   }
 }
 
+// This is whether the window that ends with `minute` has `amount` of the rest that a rule measures.
+spec fn has_rest(duties: [Span], rule: Rule, end: Int, minute: Int, amount: Int) -> Bool {
+  match rule {
+    :daily => rolling_rest(duties, 1440, minute) >= amount
+    :weekly => rolling_rest(duties, 10_080, minute) >= amount
+    :unbroken => amount <= 0 or has_sleep(duties, end, 1440, minute, amount)
+  }
+}
+
+// The curve has a height for each window that's judged, and it's the rest in that window.
+spec fn is_curve_for(curve: [Leg], duties: [Span], rule: Rule, end: Int) -> Bool {
+  (every minute: Int {
+    curve.any(leg => is_in(leg.span, minute)) == (rule.window - 1 <= minute < end)
+  })
+    and every leg in curve {
+      every minute in leg.span.from..leg.span.to {
+        every amount: Int {
+          has_rest(duties, rule, end, minute, amount) == (height(leg, minute) >= amount)
+        }
+      }
+    }
+}
+
 pub fn curve_for(work: Stretches, rule: Rule, end: Int) -> List<Leg> {
+  claim is_curve_for(result, work.spans, rule, end)
+
   match rule {
     :daily | :weekly => rolling_curve(work, rule.window, end)
     :unbroken => sleep_curve(work, rule.window, end)
@@ -63,7 +90,37 @@ pub data Breach { rule: Rule, worst: Point, windows: Span }
 // Returns how many minutes of rest the worst window lacked.
 pub fn Breach.depth(self, limits: Limits) -> Int { limits.least(@rule) - @worst.rest }
 
-pub data Shortfall { span: Span, breaches: List<Breach> }
+pub type Shortfall { pub readonly span: Span, pub readonly breaches: List<Breach> }
+  claim @breaches.size >= 1
+
+// There's a breach for just those limits that are broken at some time in `span`.
+pub spec fn has_right_breaches(
+  breaches: [Breach],
+  span: Span,
+  duties: [Span],
+  limits: Limits,
+  end: Int,
+) -> Bool {
+  (every rule: Rule {
+    breaches.any(breach => breach.rule == rule) == is_broken_in(span, duties, rule, limits, end)
+  }) and every breach in breaches { is_worst(breach.worst, span, duties, breach.rule, end) }
+}
+
+spec fn is_broken_in(span: Span, duties: [Span], rule: Rule, limits: Limits, end: Int) -> Bool {
+  any minute in span.from..span.to { breaks(duties, rule, limits, end, minute) }
+}
+
+// The window at `worst` has just the rest that it says, and no other that ends in `span` has less.
+spec fn is_worst(worst: Point, span: Span, duties: [Span], rule: Rule, end: Int) -> Bool {
+  is_in(span, worst.minute)
+    and worst.minute >= rule.window - 1
+    and (every amount: Int {
+      has_rest(duties, rule, end, worst.minute, amount) == (worst.rest >= amount)
+    })
+    and every minute in max(span.from, rule.window - 1)..min(span.to, end) {
+      has_rest(duties, rule, end, minute, worst.rest)
+    }
+}
 
 pub fn Shortfall.windows(self) -> List<Span> { @breaches.map(breach => breach.windows) }
 
@@ -78,16 +135,66 @@ pub fn find(duties: [Span], limits: Limits, end: Int) -> List<Shortfall> {
     every earlier in 0..later { result[earlier].span.to < result[later].span.from }
   }
 
+  claim every found in result {
+    has_right_breaches(found.breaches, found.span, duties, limits, end)
+  }
+
   work = merge(duties)
   by_rule = Rule.all.map(rule => (rule, curve_for(work, rule, end)))
-  short_minutes(duties, limits, end).spans.map(span => Shortfall {
-    span,
-    breaches: by_rule.filter_map(((rule, curve)) => breach_in(span, rule, curve, limits)),
+  prove every entry in by_rule { is_curve_for(entry.1, duties, entry.0, end) } by {
+    merging_keeps_the_curve(entry.1, work.spans, duties, entry.0, end)
+  }
+
+  short_minutes(duties, limits, end).spans.map(span => {
+    prove is_short(duties, limits, end, span.from)
+    breaches = breaches_in(span, by_rule, limits)
+    proof curves_give_right_breaches(breaches, span, by_rule, duties, limits, end)
+    Shortfall { span, breaches }
   })
 }
 
+spec fn dips_in(span: Span, curve: [Leg], least: Int) -> Bool {
+  any minute in span.from..span.to {
+    curve.any(leg => is_in(leg.span, minute) and height(leg, minute) < least)
+  }
+}
+
+// Each curve that dips under its limit has a breach, at its lowest point, and no other curve does.
+spec fn are_read_from(
+  breaches: [Breach],
+  span: Span,
+  by_rule: [(Rule, List<Leg>)],
+  limits: Limits,
+) -> Bool {
+  (every entry in by_rule {
+    if dips_in(span, entry.1, limits.least(entry.0)) {
+      breaches.any(breach => breach.rule == entry.0)
+    }
+  })
+    and every breach in breaches {
+      any entry in by_rule {
+        entry.0 == breach.rule
+          and dips_in(span, entry.1, limits.least(entry.0))
+          and is_lowest(breach.worst, entry.1, span)
+      }
+    }
+}
+
+fn breaches_in(span: Span, by_rule: [(Rule, List<Leg>)], limits: Limits) -> List<Breach> {
+  claim are_read_from(result, span, by_rule, limits)
+
+  by_rule.filter_map(((rule, curve)) => breach_in(span, rule, curve, limits))
+}
+
 fn breach_in(span: Span, rule: Rule, curve: [Leg], limits: Limits) -> Breach? {
+  claim (result is not none) == dips_in(span, curve, limits.least(rule))
+  claim if result is some(breach) { breach.rule == rule and is_lowest(breach.worst, curve, span) }
+
   parts = curves.below(curve, limits.least(rule)).spans.filter(part => part.overlaps(span))
+  prove every part in parts {
+    is_in(part, max(part.from, span.from)) and is_in(span, max(part.from, span.from))
+  }
+
   (first, last) = (try parts.first(), try parts.last())
   windows = Span { from: first.from + 1 - rule.window, to: last.to }
   Breach { rule, worst: try curves.lowest(curve, span), windows }
