@@ -2,9 +2,9 @@
 import ../rules/calendar { Calendar }
 import ../rules/limits { Limits }
 import ../rules/rest { rest_in }
-import ../rules/shortfalls { Breach, Shortfall }
-import ../rules/spans { Span, Stretches, merge }
-import ../ship/crew { Job, Person, Role }
+import ../rules/shortfalls { Breach, Shortfall, has_right_breaches, is_short }
+import ../rules/spans { Span, Stretches, is_in, merge }
+import ../ship/crew { Job, Person, Role, work_of }
 import ../ship/itinerary { Event, Itinerary }
 import ../ship/routes { DayKind }
 import ../ship/voyage { Voyage }
@@ -15,22 +15,25 @@ pub data Cause { event: Event, spared: List<Span> }
 
 pub fn Cause.minutes(self) -> Int { @spared.sum(span => span.length()) }
 
-pub data Incident {
-  person: Int,
-  role: Role,
-  span: Span,
-  breaches: List<Breach>,
-  day_kinds: List<DayKind>,
+pub type Incident {
+  pub readonly person: Int,
+  pub readonly role: Role,
+  pub readonly span: Span,
+  pub readonly breaches: List<Breach>,
+  pub readonly day_kinds: List<DayKind>,
   // Each job that was worked in a window that fell short is here once.
-  jobs: List<Job>,
-  causes: List<Cause>,
+  pub readonly jobs: List<Job>,
+  pub readonly causes: List<Cause>,
   // This is true if each calendar day that those windows touch has enough rest in total.
-  is_fine_by_calendar: Bool,
+  pub readonly is_fine_by_calendar: Bool,
 }
+  claim @breaches.size >= 1 and every breach in @breaches { breach.worst.rest >= 0 }
 
 pub fn Incident.id(self) -> Text { "{@person}-{@span.from}" }
 
 pub fn Incident.deepest_breach(self, limits: Limits) -> Breach {
+  claim never panics
+
   @breaches.max_by(breach => breach.depth(limits)) else panic("an incident breaks some limit")
 }
 
@@ -38,14 +41,85 @@ pub fn Incident.cause(self, event: Event) -> Cause? {
   @causes.first_where(cause => cause.event == event)
 }
 
+// One of the person's incidents is going on at `minute`.
+pub spec fn is_listed(incidents: [Incident], person: Int, minute: Int) -> Bool {
+  incidents.any(incident => incident.person == person and is_in(incident.span, minute))
+}
+
+// No two of one person's incidents overlap or even touch, so none is repeated or split in two.
+pub spec fn are_apart(incidents: [Incident]) -> Bool {
+  every later in 0..incidents.size {
+    every earlier in 0..later { is_apart(incidents[earlier], incidents[later]) }
+  }
+}
+
+spec fn is_apart(one: Incident, other: Incident) -> Bool {
+  one.person != other.person or one.span.to < other.span.from or other.span.to < one.span.from
+}
+
+spec fn is_short_on(calendar: Calendar, person: Person, limits: Limits, minute: Int) -> Bool {
+  opaque
+  is_short(work_of(person, calendar), limits, calendar.end(), minute)
+}
+
+spec fn is_about(incident: Incident, person: Person, calendar: Calendar, limits: Limits) -> Bool {
+  incident.person == person.id
+    and incident.role == person.role
+    and incident.span.from < incident.span.to
+    and has_right_breaches(
+      incident.breaches,
+      incident.span,
+      work_of(person, calendar),
+      limits,
+      calendar.end(),
+    )
+}
+
 // Returns every incident, in the order that they began.
 pub fn find(voyage: Voyage, limits: Limits) -> List<Incident> {
-  voyage.crew
-    .flat_map(person => incidents_of(person, voyage.itinerary, limits))
-    .sorted_by(incident => incident.span.from)
+  spec calendar = voyage.itinerary.calendar
+  claim every person in voyage.crew {
+    every minute: Int {
+      is_listed(result, person.id, minute) == is_short_on(calendar, person, limits, minute)
+    }
+  }
+
+  claim are_apart(result)
+  claim every incident in result {
+    0 <= incident.person < voyage.crew.size
+      and is_about(incident, voyage.crew[incident.person], calendar, limits)
+  }
+
+  claim every index in 1..result.size { result[index - 1].span.from <= result[index].span.from }
+
+  var found = List<Incident>()
+  for at, person in voyage.crew {
+    invariant every incident in found {
+      0 <= incident.person < at
+        and is_about(incident, voyage.crew[incident.person], calendar, limits)
+    }
+
+    invariant are_apart(found)
+    invariant every done in 0..at {
+      every minute: Int {
+        is_listed(found, done, minute) == is_short_on(calendar, voyage.crew[done], limits, minute)
+      }
+    }
+
+    found.append(incidents_of(person, voyage.itinerary, limits))
+  }
+
+  found.sorted_by(incident => incident.span.from)
 }
 
 fn incidents_of(person: Person, itinerary: Itinerary, limits: Limits) -> List<Incident> {
+  claim every minute: Int {
+    is_listed(result, person.id, minute) == is_short_on(itinerary.calendar, person, limits, minute)
+  }
+
+  claim are_apart(result)
+  claim every incident in result { is_about(incident, person, itinerary.calendar, limits) }
+
   calendar = itinerary.calendar
   duties = person.spans(calendar)
   found = shortfalls.find(duties, limits, calendar.end())
@@ -54,22 +128,35 @@ fn incidents_of(person: Person, itinerary: Itinerary, limits: Limits) -> List<In
   work = merge(duties)
   all_windows = found.flat_map(shortfall => shortfall.windows())
   reliefs = what_if.reliefs(person, all_windows, itinerary, limits)
-  found.map(shortfall => {
-    windows = merge(shortfall.windows())
-    causes = causes_of(shortfall.span, reliefs)
-    Incident {
-      person: person.id,
-      role: person.role,
-      span: shortfall.span,
-      breaches: shortfall.breaches,
-      day_kinds: day_kinds_of(shortfall.span, causes, itinerary),
-      jobs: jobs_in(windows, person, calendar),
-      causes,
-      is_fine_by_calendar: calendar.days.all(day => {
-        not windows.overlaps(day.span) or rest_in(work, day.span) >= limits.daily
-      }),
-    }
-  })
+  found.map(shortfall => incident_for(shortfall, person, work, reliefs, itinerary, limits))
+}
+
+fn incident_for(
+  shortfall: Shortfall,
+  person: Person,
+  work: Stretches,
+  reliefs: [what_if.Relief],
+  itinerary: Itinerary,
+  limits: Limits,
+) -> Incident {
+  claim result.person == person.id and result.role == person.role
+  claim result.span == shortfall.span and identical(result.breaches, shortfall.breaches)
+
+  calendar = itinerary.calendar
+  windows = merge(shortfall.windows())
+  causes = causes_of(shortfall.span, reliefs)
+  Incident {
+    person: person.id,
+    role: person.role,
+    span: shortfall.span,
+    breaches: shortfall.breaches,
+    day_kinds: day_kinds_of(shortfall.span, causes, itinerary),
+    jobs: jobs_in(windows, person, calendar),
+    causes,
+    is_fine_by_calendar: calendar.days.all(day => {
+      not windows.overlaps(day.span) or rest_in(work, day.span) >= limits.daily
+    }),
+  }
 }
 
 // A late night in port is often paid for the next morning. So an incident counts for the day on

@@ -9,7 +9,7 @@ part proofs/shortfalls
 
 // This is what it means to be short of rest at a minute: a window that ends with that minute breaks
 // a limit. A window is only judged if all of it is on record, between 0 and `end`.
-spec fn is_short(duties: [Span], limits: Limits, end: Int, minute: Int) -> Bool {
+pub spec fn is_short(duties: [Span], limits: Limits, end: Int, minute: Int) -> Bool {
   Rule.all.any(rule => breaks(duties, rule, limits, end, minute))
 }
 
@@ -91,7 +91,7 @@ pub data Breach { rule: Rule, worst: Point, windows: Span }
 pub fn Breach.depth(self, limits: Limits) -> Int { limits.least(@rule) - @worst.rest }
 
 pub type Shortfall { pub readonly span: Span, pub readonly breaches: List<Breach> }
-  claim @breaches.size >= 1
+  claim @breaches.size >= 1 and every breach in @breaches { breach.worst.rest >= 0 }
 
 // There's a breach for just those limits that are broken at some time in `span`.
 pub spec fn has_right_breaches(
@@ -114,6 +114,7 @@ spec fn is_broken_in(span: Span, duties: [Span], rule: Rule, limits: Limits, end
 spec fn is_worst(worst: Point, span: Span, duties: [Span], rule: Rule, end: Int) -> Bool {
   is_in(span, worst.minute)
     and worst.minute >= rule.window - 1
+    and worst.rest >= 0
     and (every amount: Int {
       has_rest(duties, rule, end, worst.minute, amount) == (worst.rest >= amount)
     })

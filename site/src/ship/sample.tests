@@ -4,7 +4,7 @@ import ../rules/limits { full_day, hour }
 import ./crew { Duty, Job, Person }
 import ./itinerary { DayPlan, Drill, Event, Itinerary }
 import ./routes { DayKind }
-import ./voyage { Voyage }
+import ./voyage { Voyage, voyage_of }
 
 // Days count from 1 here, as they do on the page.
 pub fn duty(job: Job, day: Int, from_hour: Int, to_hour: Int, cause: Event? = none) -> Duty {
@@ -31,7 +31,7 @@ pub fn sample_voyage() -> Voyage {
   ]
 
   calendar = Calendar([:steady, :steady, :steady, :forward, :steady])
-  Voyage { itinerary: Itinerary { name: "Sample", plans, calendar }, crew: [ana(), ben(), cy()] }
+  voyage_of(Itinerary { name: "Sample", plans, calendar }, [ana(), ben(), cy()])
 }
 
 // She works late in Ibiza and early in Elba, though neither day has more than 13 hours of work.

@@ -21,8 +21,8 @@ const family_names: List<Text> = [
   "Rossi", "Santos", "Sharma", "Silva", "Tan", "Torres", "Varga", "Wijaya", "Yilmaz", "Zuma",
 ]
 
-// A person's id is their position in `crew`.
-pub data Voyage { itinerary: Itinerary, crew: List<Person> }
+pub type Voyage { pub readonly itinerary: Itinerary, pub readonly crew: List<Person> }
+  claim every position, person in @crew { person.id == position }
 
 pub type VoyageNumber = Int where 1 <= it
 

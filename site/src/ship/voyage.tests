@@ -2,6 +2,10 @@ import ../rules/limits { Limits }
 import ../rules/shortfalls
 import ../rules/spans { Span }
 
+pub fn voyage_of(take itinerary: Itinerary, take crew: List<Person>) -> Voyage {
+  Voyage { itinerary, crew }
+}
+
 test "a number always gives the same voyage, and the next gives another" {
   expect invent(4) == invent(4)
   expect invent(4).crew != invent(7).crew

@@ -55,6 +55,8 @@ proof fn the_lowest_point_is_the_worst(
 ) {
   require is_curve_for(curve, duties, rule, end)
   claim if is_lowest(point, curve, span) { is_worst(point, span, duties, rule, end) }
+
+  prove has_rest(duties, rule, end, point.minute, 0)
 }
 
 proof fn curves_give_right_breaches(
