@@ -28,6 +28,8 @@ pub type Incident {
   pub readonly is_fine_by_calendar: Bool,
 }
   claim @breaches.size >= 1 and every breach in @breaches { breach.worst.rest >= 0 }
+  // An incident with no kind of day would drop out of the page, even with no filter chosen.
+  claim @day_kinds.size >= 1
 
 pub fn Incident.id(self) -> Text { "{@person}-{@span.from}" }
 
@@ -57,7 +59,7 @@ spec fn is_apart(one: Incident, other: Incident) -> Bool {
   one.person != other.person or one.span.to < other.span.from or other.span.to < one.span.from
 }
 
-spec fn is_short_on(calendar: Calendar, person: Person, limits: Limits, minute: Int) -> Bool {
+pub spec fn is_short_on(calendar: Calendar, person: Person, limits: Limits, minute: Int) -> Bool {
   opaque
   is_short(work_of(person, calendar), limits, calendar.end(), minute)
 }
@@ -162,6 +164,8 @@ fn incident_for(
 // A late night in port is often paid for the next morning. So an incident counts for the day on
 // which it began, and also for the day of any port call that caused some of it.
 fn day_kinds_of(span: Span, causes: [Cause], itinerary: Itinerary) -> List<DayKind> {
+  claim result.size >= 1
+
   port_days = causes.filter(cause => cause.event is :port_call(_)).map(cause => cause.event.day())
   days = port_days + [itinerary.calendar.day_at(span.from)]
   DayKind.all.filter(kind => days.any(day => itinerary.plans[day].kind == kind))

@@ -3,7 +3,7 @@
 import ../ship/crew { Department, Role }
 import ../ship/itinerary { Itinerary }
 import ../ship/routes { DayKind }
-import ./incidents { Incident }
+import ./incidents { Incident, are_apart }
 
 pub type Group = everyone | department(Department) | role(Role)
 
@@ -29,6 +29,8 @@ pub fn Group.parent(self) -> Group {
 
 // Returns the groups that this one divides into. A role doesn't divide, so it's its own one part.
 pub fn Group.parts(self) -> List<Group> {
+  claim every role: Role { result.any(part => part.has(role)) == @has(role) }
+
   if self == :everyone {
     return Department.all.map(department => Group.department(department))
   }
@@ -40,7 +42,17 @@ pub data Selection { group: Group = :everyone, day_kind: DayKind? = none }
 
 pub fn Selection.has_day(self, kind: DayKind) -> Bool { @day_kind is none or @day_kind == kind }
 
+pub spec fn is_chosen(selection: Selection, incident: Incident) -> Bool {
+  selection.group.has(incident.role) and match selection.day_kind {
+    some(kind) => incident.day_kinds.has(kind)
+    none => true
+  }
+}
+
 pub fn Selection.pick(self, incidents: [Incident]) -> List<Incident> {
+  claim identical(result, incidents.filter(incident => is_chosen(self, incident)))
+  claim if are_apart(incidents) { are_apart(result) }
+
   incidents.filter(
     incident => @group.has(incident.role) and incident.day_kinds.any(kind => @has_day(kind))
   )

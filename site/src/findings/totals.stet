@@ -1,6 +1,5 @@
-// Adds up incidents, for the figures and the timeline.
+// Adds up incidents, for the figures.
 import ../rules/limits { Limits }
-import ../rules/spans { Span }
 import ./incidents { Incident }
 
 pub data Totals { incidents: Int, people: Int, minutes: Int, fine_by_calendar: Int }
@@ -21,19 +20,3 @@ pub fn worst_missed(incidents: [Incident], limits: Limits) -> Incident? {
     .filter(incident => incident.is_fine_by_calendar)
     .max_by(incident => incident.deepest_breach(limits).depth(limits))
 }
-
-// From `minute` until the next step, this many people are short of rest.
-pub data Step { minute: Int, count: Int }
-
-// One person's incidents never overlap, so counting incidents at a minute counts people.
-pub fn headcount(spans: [Span]) -> List<Step> {
-  edges = Set.of(spans.flat_map(span => [span.from, span.to]))
-  var steps = List<Step>()
-  for minute in edges {
-    steps.push(Step { minute, count: spans.count(span => span.has(minute)) })
-  }
-
-  steps.sorted_by(step => step.minute)
-}
-
-pub fn peak(spans: [Span]) -> Int { headcount(spans).map(step => step.count).max() else 0 }

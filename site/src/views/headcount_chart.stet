@@ -1,13 +1,12 @@
 // How many people are short of rest at each minute of the voyage.
 import ../dashboard
-import ../findings/totals { headcount, peak }
-import ../rules/spans { Span }
+import ../findings/headcount { Step, layers, peak, steps_of }
 import ./format { tone_of }
 import ./track { DayColumns, Scale }
 
 pub view HeadcountChart() {
   live spans = dashboard.shown_incidents.map(incident => incident.span)
-  live parts = dashboard.chosen.group.parts()
+  live stack = layers(dashboard.shown_incidents, dashboard.chosen.group.parts())
   live most = peak(@spans)
   live step = max(1, @most.ceil_div(4))
   live top = max(1, @most.ceil_div(@step)) * @step
@@ -24,24 +23,12 @@ pub view HeadcountChart() {
         role="img"
         aria-label="People short of rest over the voyage, at most {@most} at once"
       >
-        // Each layer takes in those under it, so drawing the tallest first stacks them.
-        for index, part in reverse @parts key part {
-          stacked = dashboard.shown_incidents.filter(
-            incident => @parts[..index + 1].any(under => under.has(incident.role))
-          )
-          <path
-            class="layer {tone_of(part)}"
-            d={outline(stacked.map(incident => incident.span), @top)}
-          />
+        for layer in reverse @stack {
+          <path class="layer {tone_of(layer.part)}" d={outline(layer.steps, @top)}/>
         }
         if dashboard.spotlight is some(spotlight) {
-          <path
-            class="lit"
-            d={outline(
-              dashboard.shown_incidents.flat_map(incident => spotlight.parts_of(incident)),
-              @top,
-            )}
-          />
+          lit = dashboard.shown_incidents.flat_map(incident => spotlight.parts_of(incident))
+          <path class="lit" d={outline(steps_of(lit), @top)}/>
         }
       </svg>
     </div>
@@ -49,7 +36,7 @@ pub view HeadcountChart() {
 }
 
 // Returns a path round the area under the headcount, in minutes across and people down from `top`.
-fn outline(spans: [Span], top: Int) -> Text {
-  steps = headcount(spans).map(step => " H{step.minute} V{top - step.count}")
-  "M0 {top}{steps.join("")} Z"
+fn outline(steps: [Step], top: Int) -> Text {
+  moves = steps.map(step => " H{step.minute} V{top - step.count}")
+  "M0 {top}{moves.join("")} Z"
 }
