@@ -119,3 +119,18 @@ pub fn minutes_owed_to(event: Event, one: Expected, times: [Int], limits: Limits
   broken = broken_limits(work_minutes(kept, times[..min(one.to + 1440, times.size)]), limits)
   broken[one.from..one.to].count(flags => flags == (false, false, false))
 }
+
+// Returns the minutes that these people rested on each day, in rests of 0, 2, 4, 6 and 8 hours and
+// up, and last in shorter rests that run off the record.
+pub fn expected_pieces(crew: [Person], times: [Int]) -> List<List<Int>> {
+  var days = List.filled(times[times.size - 1] / 1440 + 1, List.filled(6, 0))
+  for person in crew {
+    for (from, to) in runs_of(work_minutes(person.duties, times), false) {
+      is_cut_off = to - from < 480 and (from == 0 or to == times.size)
+      piece = if is_cut_off { 5 } else { min((to - from) / 120, 4) }
+      for time in times[from..to] { days[time / 1440][piece] += 1 }
+    }
+  }
+
+  days
+}

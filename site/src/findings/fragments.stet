@@ -1,8 +1,11 @@
 // How rest was broken up: each minute of it is classed by the length of the rest that it was in.
-import ../rules/calendar { Calendar }
+import ../rules/calendar { Calendar, Day }
 import ../rules/limits { hour }
-import ../rules/spans { Span, merge }
-import ../ship/crew { Person }
+import ../rules/rest { rest_between }
+import ../rules/spans { Span, covers, is_in, merge }
+import ../ship/crew { Person, work_of }
+
+part proofs/fragments
 
 pub table Piece | title: Str {
   scrap         | "Under 2 h"
@@ -31,33 +34,127 @@ fn piece_for(rest: Span, end: Int) -> Piece {
 
 // The minutes of rest in each kind of piece, added up over some people's days.
 pub type Tally { minutes: List<Int> = List.filled(Piece.all.size, 0), person_days: Int = 0 }
+  claim @minutes.size == Piece.all.size and @person_days >= 0
+  claim every amount in @minutes { amount >= 0 }
+
+spec fn total(tally: Tally) -> Int {
+  claim result == Piece.all.sum(piece => tally.minutes[Int(piece)])
+
+  tally.minutes.sum()
+}
 
 // Returns the minutes that one person spent in these pieces on an average day, to the nearest.
 pub fn Tally.average(self, pieces: [Piece]) -> Int {
+  spec exact = pieces.sum(piece => @minutes[Int(piece)])
+  claim if @person_days > 0 {
+    -@person_days <= 2 * (result * @person_days - exact) <= @person_days
+  }
+
   if @person_days == 0 { return 0 }
   (pieces.sum(piece => @minutes[Int(piece)]) + @person_days / 2) / @person_days
 }
 
 pub fn combine(tallies: [Tally]) -> Tally {
+  claim every piece: Piece {
+    result.minutes[Int(piece)] == tallies.sum(tally => tally.minutes[Int(piece)])
+  }
+
+  claim result.person_days == tallies.sum(tally => tally.person_days)
+
   Tally {
     minutes: Piece.all.map(piece => tallies.sum(tally => tally.minutes[Int(piece)])),
     person_days: tallies.sum(tally => tally.person_days),
   }
 }
 
+spec fn rest_on(day: Day, person: Person, calendar: Calendar) -> Int {
+  rest_between(work_of(person, calendar), day.span.from, day.span.to)
+}
+
 // Returns a tally for each day. A rest that crosses midnight is classed by its whole length, and
 // then each day gets its own share of the minutes.
 pub fn tally_days(crew: [Person], calendar: Calendar) -> List<Tally> {
+  claim result.size == calendar.days.size
+  claim every index, day in calendar.days {
+    result[index].person_days == crew.size
+      and total(result[index]) == crew.sum(person => rest_on(day, person, calendar))
+  }
+
   var tallies = List.filled(calendar.days.size, Tally { person_days: crew.size })
-  for person in crew {
-    for rest in merge(person.spans(calendar)).gaps(calendar.end()).spans {
-      piece = piece_for(rest, calendar.end())
-      for day in calendar.day_at(rest.from)..=calendar.day_at(rest.to - 1) {
-        share = rest.part_in(calendar.days[day].span) else panic("the rest reaches this day")
-        tallies[day].minutes[Int(piece)] += share.length()
-      }
-    }
+  spec empty = tallies
+  for at, person in crew {
+    invariant has_gained(
+      tallies,
+      empty,
+      calendar,
+      day => crew[..at].sum(done => rest_on(day, done, calendar)),
+    )
+
+    add_person(edit tallies, person, calendar)
   }
 
   tallies
+}
+
+// Each day's pieces have grown by `gain` in all, and are still over as many people.
+spec fn has_gained(
+  after: [Tally],
+  before: [Tally],
+  calendar: Calendar,
+  gain: fn(Day) -> Int,
+) -> Bool {
+  after.size == before.size == calendar.days.size and every index, day in calendar.days {
+    after[index].person_days == before[index].person_days
+      and total(after[index]) == total(before[index]) + gain(day)
+  }
+}
+
+spec fn overlap(one: Span, other: Span) -> Int {
+  max(0, min(one.to, other.to) - max(one.from, other.from))
+}
+
+fn add_person(edit tallies: List<Tally>, person: Person, calendar: Calendar) {
+  proved require tallies.size == calendar.days.size
+  claim has_gained(tallies, old tallies, calendar, day => rest_on(day, person, calendar))
+
+  rests = merge(person.spans(calendar)).gaps(calendar.end()).spans
+  prove every rest in rests { covers(rests, rest.from) and covers(rests, rest.to - 1) }
+  for at, rest in rests {
+    invariant has_gained(
+      tallies,
+      old tallies,
+      calendar,
+      day => rests[..at].sum(done => overlap(done, day.span)),
+    )
+
+    add_rest(edit tallies, rest, calendar)
+  }
+
+  prove every day in calendar.days {
+    rests.sum(rest => overlap(rest, day.span)) == rest_on(day, person, calendar)
+  } by {
+    overlaps_add_up(rests, day.span)
+    count_same(
+      range_list(day.span.from, day.span.to),
+      minute => covers(rests, minute),
+      minute => not covers(work_of(person, calendar), minute),
+    )
+  }
+}
+
+fn add_rest(edit tallies: List<Tally>, rest: Span, calendar: Calendar) {
+  proved require tallies.size == calendar.days.size and 0 <= rest.from < rest.to <= calendar.end()
+  claim has_gained(tallies, old tallies, calendar, day => overlap(rest, day.span))
+
+  piece = piece_for(rest, calendar.end())
+  for index in calendar.day_at(rest.from)..calendar.day_at(rest.to - 1) + 1 {
+    invariant tallies.size == calendar.days.size and every at, day in calendar.days {
+      tallies[at].person_days == (old tallies)[at].person_days
+        and total(tallies[at])
+          == total((old tallies)[at]) + if at < index { overlap(rest, day.span) } else { 0 }
+    }
+
+    share = rest.part_in(calendar.days[index].span) else panic("the rest reaches this day")
+    tallies[index].minutes[Int(piece)] += share.length()
+  }
 }

@@ -1,5 +1,5 @@
 import test_tabs { css, open_tab }
-import ../model { roster_times, runs_of, work_minutes }
+import ../model { expected_pieces, roster_times, runs_of, work_minutes }
 import ../page { minutes_in, percent_of, press_row }
 import ../ship/voyage
 
@@ -48,4 +48,24 @@ test "the sentence over the chart adds up the same rest" {
   // Each of the model's five averages is rounded by itself.
   expect (minutes_in(all) - rest.sum()).abs() <= 2
   expect (minutes_in(broken.cut_text("of it").0) - rest[..3].sum()).abs() <= 1
+}
+
+test "the bars of a 23-hour day and a 25-hour day show the rest that there really was" {
+  (tab, cruise) = (open_tab("/"), voyage.invent(1))
+  times = roster_times(cruise)
+  pieces = expected_pieces(cruise.crew, times)
+  top = minutes_in(tab.texts(css("#fragments .scale span:last-child"))[0])
+  for (day, hours) in [(2, 23), (16, 25)] {
+    expect times.count(time => time / 1440 == day) == hours * 60
+    bar = ".day-bar[aria-label^='Day {day + 1},']"
+    for index, minutes in pieces[day] {
+      height = percent_of(tab, css("{bar} > :nth-child({index + 1})"), "height")
+      expect (height * F64(top) / 100.0 - F64((minutes + 30) / 60)).abs() < 0.01
+    }
+
+    label = (tab.attribute(css(bar), "aria-label") else "").cut(':').1 else ""
+    (all, some(broken)) = label.cut_text(" of rest, with ") else panic("it has no amounts")
+    expect minutes_in(all) == (pieces[day].sum() + 30) / 60
+    expect minutes_in(broken.cut_text(" in pieces").0) == (pieces[day][..3].sum() + 30) / 60
+  }
 }

@@ -1,0 +1,45 @@
+// Adding up the parts of separate spans in a window is the same as counting their minutes in it.
+part of fragments
+
+proof fn overlap_is_a_count(span: Span, from: Int, to: Int) {
+  claim range_list(from, to).count(minute => is_in(span, minute))
+    == max(0, min(span.to, to) - max(span.from, from))
+  decreases max(0, to - from)
+
+  if from < to { overlap_is_a_count(span, from, to - 1) }
+}
+
+proof fn counts_of_separate_spans_add_up(
+  spans: [Span],
+  others: [Span],
+  last: Span,
+  from: Int,
+  to: Int,
+) {
+  require identical(spans, others + [last])
+  require every other in others { other.to <= last.from }
+  claim range_list(from, to).count(minute => covers(spans, minute))
+    == range_list(from, to).count(minute => covers(others, minute))
+      + range_list(from, to).count(minute => is_in(last, minute))
+  decreases max(0, to - from)
+
+  if from < to {
+    counts_of_separate_spans_add_up(spans, others, last, from, to - 1)
+  }
+}
+
+proof fn overlaps_add_up(spans: [Span], window: Span) {
+  require every later in 0..spans.size {
+    every earlier in 0..later { spans[earlier].to <= spans[later].from }
+  }
+
+  claim spans.sum(span => overlap(span, window))
+    == range_list(window.from, window.to).count(minute => covers(spans, minute))
+
+  if spans.last() is some(last) {
+    others = spans[..spans.size - 1]
+    overlaps_add_up(others, window)
+    overlap_is_a_count(last, window.from, window.to)
+    counts_of_separate_spans_add_up(spans, others, last, window.from, window.to)
+  }
+}
