@@ -1,19 +1,21 @@
 // A slow, plain model of the page's figures. It shares no code with the rules: it runs the ship's
 // clock a minute at a time, marks each minute of work, and counts.
+import ./rules/calendar { ClockChange }
 import ./rules/limits { Limits }
 import ./ship/crew { Duty, Person }
 import ./ship/itinerary { Event }
 import ./ship/voyage { Voyage }
 
 // Returns the time on the roster at each real minute. The hour that the clocks repeat belongs to
-// whatever was going on at 01:59.
-pub fn roster_times(cruise: Voyage) -> List<Int> {
+// whatever was going on at 01:59. On `steady_day` the clocks are left alone.
+pub fn roster_times(cruise: Voyage, steady_day: Int? = none) -> List<Int> {
   var times = List<Int>()
   for index, day in cruise.itinerary.calendar.days {
+    change = if index == steady_day { ClockChange.steady } else { day.change }
     for time in 0..1440 {
-      if day.change == :forward and 120 <= time < 180 { continue }
+      if change == :forward and 120 <= time < 180 { continue }
       times.push(index * 1440 + time)
-      if day.change == :back and time == 119 { times.grow_by(60, index * 1440 + time) }
+      if change == :back and time == 119 { times.grow_by(60, index * 1440 + time) }
     }
   }
 
@@ -118,6 +120,94 @@ pub fn minutes_owed_to(event: Event, one: Expected, times: [Int], limits: Limits
   if kept.size == one.person.duties.size { return 0 }
   broken = broken_limits(work_minutes(kept, times[..min(one.to + 1440, times.size)]), limits)
   broken[one.from..one.to].count(flags => flags == (false, false, false))
+}
+
+pub fn short_flags(duties: [Duty], times: [Int], limits: Limits) -> List<Bool> {
+  broken_limits(work_minutes(duties, times), limits).map(flags => flags.0 or flags.1 or flags.2)
+}
+
+// `minutes` are those of one incident that are charged to an event.
+pub data Charge { event: Event, one: Expected, minutes: List<Int> }
+
+// Checks everyone who was short again without each of `events`, however far away it was.
+pub fn expected_charges(
+  events: [Event],
+  expected: [Expected],
+  cruise: Voyage,
+  limits: Limits,
+) -> List<Charge> {
+  times = roster_times(cruise)
+  var charges = List<Charge>()
+  for person in cruise.crew {
+    theirs = expected.filter(one => one.person.id == person.id)
+    if theirs.is_empty() { continue }
+    short = short_flags(person.duties, times, limits)
+    for event in events {
+      kept = person.duties.filter(duty => duty.cause != event)
+      is_spared = match event {
+        :clock_change(day) => spared_by_steady_clocks(
+          person,
+          short,
+          times,
+          roster_times(cruise, steady_day: day),
+          limits,
+        )
+        _ if kept.size < person.duties.size =>
+          short_flags(kept, times, limits).map(is_short => not is_short)
+        else => continue
+      }
+
+      for one in theirs {
+        minutes = List.filled_by(one.to - one.from, at => one.from + at).filter(at => is_spared[at])
+        if not minutes.is_empty() { charges.push(Charge { event, one, minutes }) }
+      }
+    }
+  }
+
+  charges
+}
+
+// Shortfalls on the two voyages are compared together if their times on the roster run into each
+// other. What they shrink by is taken from the first real minutes that wouldn't have been short.
+fn spared_by_steady_clocks(
+  person: Person,
+  short: [Bool],
+  times: [Int],
+  steady: [Int],
+  limits: Limits,
+) -> List<Bool> {
+  (twins, would_be_short) = (twins_of(times, steady), short_flags(person.duties, steady, limits))
+  remaining = runs_of(would_be_short, true)
+  either = List.filled_by(times.size, minute => short[minute] or would_be_short[twins[minute]])
+  var is_spared = List.filled(times.size, false)
+  for (from, to) in runs_of(either, true) {
+    var owed = short[from..to].count(is_short => is_short)
+    for (first, after) in remaining {
+      if from <= twins.partition_point(twin => twin < first) <= to { owed -= after - first }
+    }
+
+    for minute in from..to {
+      is_extra = twins[minute] == twins[minute - 1]
+      is_spared[minute] =
+        owed > 0 and short[minute] and (is_extra or not would_be_short[twins[minute]])
+      if is_spared[minute] { owed -= 1 }
+    }
+  }
+
+  is_spared
+}
+
+// Returns, for each real minute, the minute of the steady voyage that's at the same time on the
+// roster. An hour that's only repeated on the real voyage stays with the minute before it.
+fn twins_of(times: [Int], steady: [Int]) -> List<Int> {
+  var twins: List<Int> = [0], twin = 0
+  for time in times[1..] {
+    if steady[twin + 1] <= time { twin += 1 }
+    while steady[twin] < time { twin += 1 }
+    twins.push(twin)
+  }
+
+  twins
 }
 
 // Returns the minutes that these people rested on each day, in rests of 0, 2, 4, 6 and 8 hours and

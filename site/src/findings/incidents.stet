@@ -129,7 +129,8 @@ fn incidents_of(person: Person, itinerary: Itinerary, limits: Limits) -> List<In
 
   work = merge(duties)
   all_windows = found.flat_map(shortfall => shortfall.windows())
-  reliefs = what_if.reliefs(person, all_windows, itinerary, limits)
+  short = merge(found.map(shortfall => shortfall.span))
+  reliefs = what_if.reliefs(person, short, all_windows, itinerary, limits)
   found.map(shortfall => incident_for(shortfall, person, work, reliefs, itinerary, limits))
 }
 
@@ -178,7 +179,7 @@ fn jobs_in(windows: Stretches, person: Person, calendar: Calendar) -> List<Job> 
 
 fn causes_of(span: Span, reliefs: [what_if.Relief]) -> List<Cause> {
   reliefs
-    .map(relief => Cause { event: relief.event, spared: relief.spared(span) })
+    .map(relief => Cause { event: relief.event, spared: relief.spared.parts_in(span) })
     .filter(cause => not cause.spared.is_empty())
     .sorted_by(cause => -cause.minutes())
 }

@@ -3,38 +3,18 @@
 import ../rules/calendar { Calendar, Day }
 import ../rules/limits { Limits, hour }
 import ../rules/shortfalls { short_minutes }
-import ../rules/spans { Span, merge }
+import ../rules/spans { Span, Stretches, merge }
 import ../ship/crew { Person }
 import ../ship/itinerary { Event, Itinerary }
 
-// A shortfall that there would still have been. `parts` are where it would lie on the real voyage.
-data Remaining { length: Int, parts: List<Span> }
-
-// What would be left of a person's shortfalls without the event.
-pub type Relief { pub readonly event: Event, remaining: List<Remaining> }
-
-// Returns the parts of a real shortfall that would go. Leaving the clocks alone can move a
-// shortfall without shortening it, so these never add up to more than it would shrink by.
-pub fn Relief.spared(self, shortfall: Span) -> List<Span> {
-  left = @remaining.filter(one => one.parts.any(part => part.overlaps(shortfall)))
-  rested = merge(left.flat_map(one => one.parts)).gaps(shortfall.to).parts_in(shortfall)
-  first_minutes(rested, shortfall.length() - left.sum(one => one.length))
-}
-
-fn first_minutes(spans: [Span], count: Int) -> List<Span> {
-  var taken = List<Span>(), wanted = count
-  for span in spans {
-    if wanted <= 0 { break }
-    taken.push(Span { from: span.from, to: min(span.to, span.from + wanted) })
-    wanted -= span.length()
-  }
-
-  taken
-}
+// `spared` has the parts of a person's shortfalls that would go without the event.
+pub data Relief { event: Event, spared: Stretches }
 
 // Returns a Relief for each event that could bear on `windows`, which are those that fell short.
+// `short` is all the time that the person really was short.
 pub fn reliefs(
   person: Person,
+  short: Stretches,
   windows: [Span],
   itinerary: Itinerary,
   limits: Limits,
@@ -46,48 +26,75 @@ pub fn reliefs(
   calendar = itinerary.calendar
   nearby = person.duties.filter(duty => reach.overlaps(duty.span(calendar)))
   itinerary.events().filter_map(event => {
-    remaining = match event {
+    spared = match event {
       :clock_change(day) if reach.overlaps(calendar.days[day].span) =>
-        remaining_if_unchanged(day, person, calendar, limits)
+        spared_if_unchanged(day, person, short, calendar, limits)
       _ if nearby.any(duty => duty.cause == event) =>
-        remaining_if_excused(event, person, calendar, limits)
+        spared_if_excused(event, person, short, calendar, limits)
       else => return none
     }
 
-    Relief { event, remaining }
+    Relief { event, spared }
   })
 }
 
-fn remaining_if_excused(
+fn spared_if_excused(
   event: Event,
   person: Person,
+  short: Stretches,
   calendar: Calendar,
   limits: Limits,
-) -> List<Remaining> {
+) -> Stretches {
   kept = person.duties.filter(duty => duty.cause != event)
-  short = short_minutes(kept.map(duty => duty.span(calendar)), limits, calendar.end())
-  short.spans.map(span => Remaining { length: span.length(), parts: [span] })
+  remaining = short_minutes(kept.map(duty => duty.span(calendar)), limits, calendar.end())
+  short.without(remaining, calendar.end())
 }
 
-fn remaining_if_unchanged(
+// Leaving the clocks alone can move a shortfall without shortening it, or join two into one. So
+// those that run into each other are taken together, and spared no more than they'd shrink by.
+fn spared_if_unchanged(
   index: Int,
   person: Person,
+  short: Stretches,
   calendar: Calendar,
   limits: Limits,
-) -> List<Remaining> {
-  unchanged = calendar.without_change_on(index)
-  short = short_minutes(person.spans(unchanged), limits, unchanged.end())
-  short.spans.map(span => Remaining {
-    length: span.length(),
-    parts: on_real_voyage(span, calendar.days[index]),
-  })
+) -> Stretches {
+  (day, unchanged) = (calendar.days[index], calendar.without_change_on(index))
+  remaining = short_minutes(person.spans(unchanged), limits, unchanged.end()).spans
+  moved = merge(remaining.map(span => on_real_voyage(span, day)))
+
+  // An hour that the clocks repeated wouldn't have happened at all.
+  repeated = Span {
+    from: day.change_minute(),
+    to: day.change_minute() + max(0, -day.change.minutes),
+  }
+
+  rested = short.without(moved.without(merge([repeated]), calendar.end()), calendar.end())
+  merge(merge(short.spans + moved.spans).spans.flat_map(run => {
+    real_minutes = short.parts_in(run).sum(span => span.length())
+    left = remaining.filter(span => run.from <= on_real_voyage(span, day).from <= run.to)
+    first_minutes(rested.parts_in(run), real_minutes - left.sum(span => span.length()))
+  }))
 }
 
 // Without the change, everything after it would have happened an hour earlier or later. This moves
 // a span to where the same times on the clocks really fell, so that the two can be compared.
-fn on_real_voyage(span: Span, day: Day) -> List<Span> {
-  (change, shift) = (day.change_minute(), day.change.minutes)
-  before = (span.from, min(span.to, change))
-  after = (max(span.from - shift, change + max(0, -shift)), span.to - shift)
-  [before, after].filter(((from, to)) => from < to).map(((from, to)) => Span { from, to })
+fn on_real_voyage(span: Span, day: Day) -> Span {
+  Span { from: real_minute(span.from, day), to: real_minute(span.to, day) }
+}
+
+fn real_minute(minute: Int, day: Day) -> Int {
+  change = day.change_minute()
+  if minute < change { minute } else { max(change, minute - day.change.minutes) }
+}
+
+fn first_minutes(spans: [Span], count: Int) -> List<Span> {
+  var taken = List<Span>(), wanted = count
+  for span in spans {
+    if wanted <= 0 { break }
+    taken.push(Span { from: span.from, to: min(span.to, span.from + wanted) })
+    wanted -= span.length()
+  }
+
+  taken
 }

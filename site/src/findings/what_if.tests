@@ -1,13 +1,17 @@
+import random
+import ../model { expected_charges, expected_incidents, roster_times, short_flags }
 import ../rules/calendar { ClockChange }
 import ../rules/shortfalls
 import ../ship/crew { Duty }
+import ../ship/itinerary { DayPlan }
 import ../ship/sample { duty, sample_voyage }
-import ../ship/voyage
+import ../ship/voyage { Voyage, voyage_of }
+import ./incidents
 
 // Returns the parts of the shortfalls that each event accounts for.
 fn spared(found: [shortfalls.Shortfall], each_relief: [Relief]) -> List<(Event, List<Span>)> {
   each_relief
-    .map(relief => (relief.event, found.flat_map(one => relief.spared(one.span))))
+    .map(relief => (relief.event, found.flat_map(one => relief.spared.parts_in(one.span))))
     .filter(((_, parts)) => not parts.is_empty())
 }
 
@@ -18,8 +22,9 @@ test "skipping the events that are far from a shortfall loses none that mattered
   end = cruise.itinerary.calendar.end()
   for person in cruise.crew {
     found = shortfalls.find(person.spans(cruise.itinerary.calendar), limits, end)
-    near = reliefs(person, found.flat_map(one => one.windows()), cruise.itinerary, limits)
-    everywhere = reliefs(person, [Span { from: 0, to: end }], cruise.itinerary, limits)
+    short = merge(found.map(one => one.span))
+    near = reliefs(person, short, found.flat_map(one => one.windows()), cruise.itinerary, limits)
+    everywhere = reliefs(person, short, [Span { from: 0, to: end }], cruise.itinerary, limits)
     expect spared(found, near) == spared(found, everywhere)
   }
 }
@@ -31,8 +36,9 @@ fn cost_of_change(change: ClockChange, duties: List<Duty>) -> Int {
   person = Person { id: 0, name: "Di", role: :cook, duties }
   found = shortfalls.find(person.spans(calendar), Limits {}, calendar.end())
   expect found.size == 1
-  [relief] = reliefs(person, found[0].windows(), itinerary, Limits {}) else panic("expected one")
-  relief.spared(found[0].span).sum(span => span.length())
+  [relief] = reliefs(person, merge([found[0].span]), found[0].windows(), itinerary, Limits {})
+    else panic("expected one")
+  relief.spared.total_length()
 }
 
 test "a shortfall that runs through a clock change is charged just the extra hour, if there's one" {
@@ -45,4 +51,89 @@ test "a clock change that only moves a shortfall is charged nothing" {
   // The shortfall ends a day after 09:00 on day 2, whatever the clocks then show.
   one_long_day = [duty(:dinner, 2, 8, 23)]
   expect cost_of_change(each(ClockChange.forward, ClockChange.back), one_long_day) == 0
+}
+
+// These are within the sliders' ranges, and leave many people short for days on end.
+const strict = Limits { daily: 12 * hour, weekly: 90 * hour, unbroken: 7 * hour }
+
+// Expects the very minutes that the model charges to every event, in every incident.
+fn expect_charges_as_modeled(cruise: Voyage, limits: Limits) {
+  events = cruise.itinerary.events()
+  charges = expected_charges(events, expected_incidents(cruise, limits), cruise, limits)
+  found = incidents.find(cruise, limits)
+  expect found.sum(incident => incident.causes.size) == charges.size
+  for incident in found {
+    modeled = charges.filter(
+      it => it.one.person.id == incident.person and it.one.from == incident.span.from
+    )
+    for charge in modeled {
+      minutes = charge.minutes.map(minute => Span { from: minute, to: minute + 1 })
+      expect incident.cause(charge.event)?.spared == merge(minutes).spans
+    }
+  }
+}
+
+// However shortfalls are matched up, a clock change can't be let off time that it really added.
+fn expect_no_clock_change_undercharged(cruise: Voyage, limits: Limits) {
+  found = incidents.find(cruise, limits)
+  for event in cruise.itinerary.events() {
+    :clock_change(day) = event else continue
+    steady = roster_times(cruise, steady_day: day)
+    for person in cruise.crew {
+      theirs = found.filter(incident => incident.person == person.id)
+      remaining = short_flags(person.duties, steady, limits).count(is_short => is_short)
+      charged = theirs.sum(incident => incident.cause(event)?.minutes() else 0)
+      expect charged >= theirs.sum(incident => incident.span.length()) - remaining
+    }
+  }
+}
+
+test "every port call, drill and clock change is charged with the minutes that the model finds" {
+  set_time_limit(120s)
+  (number, limits) = each((1, Limits {}), (2, Limits {}), (3, strict))
+  cruise = voyage.invent(number)
+  expect_charges_as_modeled(cruise, limits)
+  expect_no_clock_change_undercharged(cruise, limits)
+
+  causes = incidents.find(cruise, limits).flat_map(incident => incident.causes)
+  expect causes.any(cause => cause.event is :port_call(_))
+  expect causes.any(cause => cause.event is :drill(_))
+  expect causes.any(cause => cause.event is :clock_change(_))
+}
+
+// The invented routes never change the clocks on their first or last day, and few of their duties
+// start or stop near a change. These rosters have work at any time, and any limits.
+test "so is every event on a short voyage that's made at random" (seed: u32) {
+  var rng = random.new(seed)
+  day_count = rng.between(2, 9)
+  calendar = Calendar(List.filled_by(day_count, _ => ClockChange.all[rng.below(3)]))
+  var duties = List<Duty>()
+  for day in 0..day_count {
+    for cause in [none, none, some(Event.port_call(day))] {
+      from = day * 1440 + 15 * rng.between(-8, 96)
+      duties.push(Duty { job: :bar, from, to: from + 15 * rng.below(32), cause })
+    }
+  }
+
+  plan = DayPlan { place: "Elba", kind: :docked, arrives: 7 * hour, departs: 18 * hour }
+  itinerary = Itinerary { name: "Random", plans: List.filled(day_count, plan), calendar }
+  limits = Limits {
+    daily: rng.between(6 * hour, 16 * hour),
+    weekly: rng.between(56 * hour, 112 * hour),
+    unbroken: rng.between(2 * hour, 10 * hour),
+  }
+
+  cruise = voyage_of(itinerary, [Person { id: 0, name: "Di", role: :cook, duties }])
+  expect_charges_as_modeled(cruise, limits)
+  expect_no_clock_change_undercharged(cruise, limits)
+}
+
+test "a shortfall that would join two real ones is set against them once" {
+  // Without day 7's lost hour, the weekly check would begin before this cook's 319-minute
+  // shortfall ends. That takes back 60 of its minutes, and not all of them.
+  found = incidents.find(voyage.invent(3), strict)
+  theirs = found.filter(incident => incident.person == 24 and incident.span.from >= 9710)
+  expect theirs.map(
+    incident => (incident.span.length(), incident.cause(:clock_change(6))?.minutes() else 0)
+  ) == [(319, 259), (20_161, 0)]
 }

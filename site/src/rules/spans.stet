@@ -66,6 +66,11 @@ pub fn Stretches.gaps(self, end: Int) -> Stretches {
   Stretches { spans: gaps }
 }
 
+// Returns the minutes from 0 up to `end` that are in this set and not in `other`.
+pub fn Stretches.without(self, other: Stretches, end: Int) -> Stretches {
+  merge(@gaps(end).spans + other.spans).gaps(end)
+}
+
 // Returns whether `minute` is in the set, and the minute up to which that stays so. It looks no
 // further than `horizon`.
 pub fn Stretches.state_from(self, minute: Int, horizon: Int) -> (Bool, Int) {
