@@ -3,17 +3,17 @@ import ../rules/calendar { Calendar }
 import ../rules/limits { Limits }
 import ../rules/rest { rest_in }
 import ../rules/shortfalls { Breach, Shortfall, has_right_breaches, is_short }
-import ../rules/spans { Span, Stretches, is_in, merge }
+import ../rules/spans { Span, Stretches, covers, is_in, merge }
 import ../ship/crew { Job, Person, Role, work_of }
 import ../ship/itinerary { Event, Itinerary }
 import ../ship/routes { DayKind }
 import ../ship/voyage { Voyage }
-import ./what_if
+import ./what_if { Relief, is_short_without }
 
 // `spared` has the parts of an incident that wouldn't have been short without this event.
-pub data Cause { event: Event, spared: List<Span> }
+pub data Cause { event: Event, spared: Stretches }
 
-pub fn Cause.minutes(self) -> Int { @spared.sum(span => span.length()) }
+pub fn Cause.minutes(self) -> Int { @spared.total_length() }
 
 pub type Incident {
   pub readonly person: Int,
@@ -75,6 +75,39 @@ spec fn is_about(incident: Incident, person: Person, calendar: Calendar, limits:
       limits,
       calendar.end(),
     )
+    and every cause in incident.causes { is_fair(cause, incident.span, person, calendar, limits) }
+}
+
+// No event is charged with time outside the incident. A port call or a drill is charged with just
+// the minutes at which the person wouldn't have been short without its duties.
+spec fn is_fair(
+  cause: Cause,
+  span: Span,
+  person: Person,
+  calendar: Calendar,
+  limits: Limits,
+) -> Bool {
+  every minute: Int {
+    if cause.event is :clock_change(_) {
+      is_in(span, minute) or not covers(cause.spared.spans, minute)
+    } else {
+      covers(cause.spared.spans, minute)
+        == (is_in(span, minute)
+          and not is_short_without(cause.event, person, calendar, limits, minute))
+    }
+  }
+}
+
+// Each cause has the part of one of the reliefs that's in `span`.
+spec fn are_cut_from(causes: [Cause], reliefs: [Relief], span: Span) -> Bool {
+  every cause in causes {
+    any relief in reliefs {
+      relief.event == cause.event and every minute: Int {
+        covers(cause.spared.spans, minute)
+          == (covers(relief.spared.spans, minute) and is_in(span, minute))
+      }
+    }
+  }
 }
 
 // Returns every incident, in the order that they began.
@@ -138,12 +171,13 @@ fn incident_for(
   shortfall: Shortfall,
   person: Person,
   work: Stretches,
-  reliefs: [what_if.Relief],
+  reliefs: [Relief],
   itinerary: Itinerary,
   limits: Limits,
 ) -> Incident {
   claim result.person == person.id and result.role == person.role
   claim result.span == shortfall.span and identical(result.breaches, shortfall.breaches)
+  claim are_cut_from(result.causes, reliefs, shortfall.span)
 
   calendar = itinerary.calendar
   windows = merge(shortfall.windows())
@@ -177,9 +211,11 @@ fn jobs_in(windows: Stretches, person: Person, calendar: Calendar) -> List<Job> 
   Job.all.filter(job => worked.any(duty => duty.job == job))
 }
 
-fn causes_of(span: Span, reliefs: [what_if.Relief]) -> List<Cause> {
+fn causes_of(span: Span, reliefs: [Relief]) -> List<Cause> {
+  claim are_cut_from(result, reliefs, span)
+
   reliefs
-    .map(relief => Cause { event: relief.event, spared: relief.spared.parts_in(span) })
-    .filter(cause => not cause.spared.is_empty())
+    .map(relief => Cause { event: relief.event, spared: merge(relief.spared.parts_in(span)) })
+    .filter(cause => not cause.spared.spans.is_empty())
     .sorted_by(cause => -cause.minutes())
 }

@@ -14,6 +14,8 @@ pub fn cost_of(event: Event, incidents: [Incident]) -> EventCost {
 
 // Returns the events that cost anything, with the costliest first.
 pub fn rank_events(events: [Event], incidents: [Incident]) -> List<EventCost> {
+  claim every index in 1..result.size { result[index - 1].minutes >= result[index].minutes }
+
   events
     .map(event => cost_of(event, incidents))
     .filter(cost => cost.minutes > 0)
@@ -64,7 +66,7 @@ pub type Spotlight = event(Event) | job(Job)
 
 pub fn Spotlight.parts_of(self, incident: Incident) -> List<Span> {
   match self {
-    :event(event) => incident.cause(event)?.spared else []
+    :event(event) => incident.cause(event)?.spared.spans else []
     :job(job) => if incident.jobs.has(job) { [incident.span] } else { [] }
   }
 }

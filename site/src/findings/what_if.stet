@@ -2,13 +2,26 @@
 // works on a copy of the roster, and never changes the rest that the page reports.
 import ../rules/calendar { Calendar, Day }
 import ../rules/limits { Limits, hour }
-import ../rules/shortfalls { short_minutes }
-import ../rules/spans { Span, Stretches, merge }
+import ../rules/shortfalls { is_short, short_minutes }
+import ../rules/spans { Span, Stretches, covers, merge }
 import ../ship/crew { Person }
 import ../ship/itinerary { Event, Itinerary }
 
 // `spared` has the parts of a person's shortfalls that would go without the event.
 pub data Relief { event: Event, spared: Stretches }
+
+// This is whether someone would be short at `minute` if they'd been let off an event's duties.
+pub spec fn is_short_without(
+  event: Event,
+  person: Person,
+  calendar: Calendar,
+  limits: Limits,
+  minute: Int,
+) -> Bool {
+  opaque
+  kept = person.duties.filter(duty => duty.cause != event)
+  is_short(kept.map(duty => calendar.real_span(duty.from, duty.to)), limits, calendar.end(), minute)
+}
 
 // Returns a Relief for each event that could bear on `windows`, which are those that fell short.
 // `short` is all the time that the person really was short.
@@ -19,6 +32,12 @@ pub fn reliefs(
   itinerary: Itinerary,
   limits: Limits,
 ) -> List<Relief> {
+  claim every relief in result {
+    if relief.event is not :clock_change(_) {
+      is_excused_time(relief.spared, relief.event, person, short, itinerary.calendar, limits)
+    }
+  }
+
   // Checking again is slow, so events that are too far away to matter are skipped. A duty just
   // outside a window can still matter, by cutting short a sleep that reaches into it.
   margin = limits.unbroken + hour
@@ -38,6 +57,21 @@ pub fn reliefs(
   })
 }
 
+pub spec fn is_excused_time(
+  spared: Stretches,
+  event: Event,
+  person: Person,
+  short: Stretches,
+  calendar: Calendar,
+  limits: Limits,
+) -> Bool {
+  every minute in 0..calendar.end() {
+    covers(spared.spans, minute)
+      == (covers(short.spans, minute)
+        and not is_short_without(event, person, calendar, limits, minute))
+  }
+}
+
 fn spared_if_excused(
   event: Event,
   person: Person,
@@ -45,6 +79,8 @@ fn spared_if_excused(
   calendar: Calendar,
   limits: Limits,
 ) -> Stretches {
+  claim is_excused_time(result, event, person, short, calendar, limits)
+
   kept = person.duties.filter(duty => duty.cause != event)
   remaining = short_minutes(kept.map(duty => duty.span(calendar)), limits, calendar.end())
   short.without(remaining, calendar.end())

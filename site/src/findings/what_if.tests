@@ -68,7 +68,7 @@ fn expect_charges_as_modeled(cruise: Voyage, limits: Limits) {
     )
     for charge in modeled {
       minutes = charge.minutes.map(minute => Span { from: minute, to: minute + 1 })
-      expect incident.cause(charge.event)?.spared == merge(minutes).spans
+      expect incident.cause(charge.event)?.spared == merge(minutes)
     }
   }
 }

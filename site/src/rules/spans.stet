@@ -68,6 +68,11 @@ pub fn Stretches.gaps(self, end: Int) -> Stretches {
 
 // Returns the minutes from 0 up to `end` that are in this set and not in `other`.
 pub fn Stretches.without(self, other: Stretches, end: Int) -> Stretches {
+  claim every minute: Int {
+    covers(result.spans, minute)
+      == (0 <= minute < end and covers(@spans, minute) and not covers(other.spans, minute))
+  }
+
   merge(@gaps(end).spans + other.spans).gaps(end)
 }
 
@@ -88,5 +93,9 @@ pub fn Stretches.total_length(self) -> Int { @spans.sum(span => span.length()) }
 pub fn Stretches.overlaps(self, other: Span) -> Bool { @spans.any(span => span.overlaps(other)) }
 
 pub fn Stretches.parts_in(self, window: Span) -> List<Span> {
+  claim every minute: Int {
+    covers(result, minute) == (covers(@spans, minute) and is_in(window, minute))
+  }
+
   @spans.filter_map(span => span.part_in(window))
 }
