@@ -1,11 +1,12 @@
-import test_tabs { css, open_tab }
-import ../model { Expected, minutes_owed_to, roster_times }
+import test_tabs { BrowserTab, css, open_tab }
+import ../model { Charge, Expected, expected_charges, minutes_owed_to, roster_times }
 import ../page {
   figures, first_incidents, minutes_in, people_drawn, people_expected, percent_of, press_row,
   turning_points,
 }
 import ../rules/limits { Limits }
-import ../ship/crew { Job }
+import ../ship/crew { Department, Job }
+import ../ship/itinerary { Event }
 import ../ship/voyage
 
 with test_tabs
@@ -66,6 +67,71 @@ test "a port call costs the minutes that wouldn't have been short without its du
 
   amounts = tab.texts(css("#event-ranking .amount"))[..4].map(text => minutes_in(text))
   expect amounts == amounts.sorted().reversed()
+}
+
+fn first_charges() -> List<Charge> {
+  cruise = voyage.invent(1)
+  expected_charges(cruise.itinerary.events(), first_incidents(), cruise, Limits {})
+}
+
+fn cost_text(charges: [Charge]) -> Text {
+  minutes = charges.sum(charge => charge.minutes.size)
+  if minutes < 60 { "{minutes} min" } else { "{(minutes + 30) / 60} h" }
+}
+
+// Expects a row for just the events that cost anything, with the costliest first in each list.
+fn expect_events_ranked(tab: BrowserTab, charges: [Charge]) {
+  itinerary = voyage.invent(1).itinerary
+  rows = itinerary.events()
+    .map(event => (event, charges.filter(charge => charge.event == event)))
+    .filter(((_, own)) => not own.is_empty())
+    .sorted_by(((event, own)) => (list_of(event), -own.sum(charge => charge.minutes.size)))
+  expect tab.texts(css("#event-ranking .title")) == rows.map(row => itinerary.title_of(row.0))
+  expect tab.texts(css("#event-ranking small")) == rows.map(row => itinerary.detail_of(row.0))
+  expect tab.texts(css("#event-ranking .amount")) == rows.map(row => cost_text(row.1))
+}
+
+table list_of(event: Event) -> Int {
+  :port_call(_)    => 0
+  :drill(_)        => 1
+  :clock_change(_) => 2
+}
+
+test "every port call, drill and clock change is ranked by its cost, in every department" {
+  set_time_limit(120s)
+  (tab, charges) = (open_tab("/"), first_charges())
+  for list in ["port calls", "drills", "clock changes"] {
+    tab.click(css("#event-ranking .more[aria-label$='{list}']"))
+  }
+
+  expect_events_ranked(tab, charges)
+  for department in Department.all {
+    press_row(tab, department.title)
+    expect_events_ranked(
+      tab,
+      charges.filter(charge => charge.one.person.role.department == department),
+    )
+  }
+}
+
+test "picking out a port, a drill or a clock change lights up the people and minutes that it cost" {
+  set_time_limit(120s)
+  (tab, charges) = (open_tab("/"), first_charges())
+  shown = first_incidents().size
+  for (event, label) in [
+    (Event.port_call(5), "Ibiza (Day 6, late sailing)"),
+    (Event.drill(2), "Fire drill (Day 3, 14:30)"),
+    (Event.clock_change(2), "Clocks forward (Day 3)"),
+    (Event.clock_change(16), "Clocks back (Day 17)"),
+  ] {
+    own = charges.filter(charge => charge.event == event)
+    tab.click(label)
+    expect tab.is_visible("{label} cost {cost_text(own)}, in {own.size} of {shown} shortfalls.")
+
+    var people = List.filled(roster_times(voyage.invent(1)).size, 0)
+    for minute in own.flat_map(charge => charge.minutes) { people[minute] += 1 }
+    expect people_drawn(tab, "path.lit", List.filled_by(people.size, minute => minute)) == people
+  }
 }
 
 test "picking out an event changes no figure, and ends when the voyage changes, even elsewhere" {
