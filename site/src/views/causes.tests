@@ -1,11 +1,14 @@
 import test_tabs { BrowserTab, css, open_tab }
-import ../model { Charge, Expected, expected_charges, minutes_owed_to, roster_times }
+import ../model {
+  Charge, Expected, expected_charges, expected_figures, expected_incidents, minutes_owed_to,
+  roster_times,
+}
 import ../page {
   figures, first_incidents, minutes_in, people_drawn, people_expected, percent_of, press_row,
   turning_points,
 }
 import ../rules/limits { Limits }
-import ../ship/crew { Department, Job }
+import ../ship/crew { Department, DutyKind, Job }
 import ../ship/itinerary { Event }
 import ../ship/voyage
 
@@ -52,6 +55,71 @@ test "hiding a kind of duty never turns its time into rest" {
 
   tab.click("Routine work")
   expect tab.has_text(css("#job-ranking"), "Dinner service")
+}
+
+// Returns all that the page says or draws about rest, which is everything but the duties' ranking.
+fn rest_shown(tab: BrowserTab) -> List<Text> {
+  panels = [
+    ".figures", "#crew-filter", "#day-filter", "#event-ranking", "#timeline", "#fragments",
+    "#people",
+  ]
+  var shown = panels.flat_map(selector => tab.texts(css(selector)))
+  for place in 1..=tab.count(css(".layer")) {
+    shown.push(tab.attribute(css(".layer:nth-of-type({place})"), "d") else panic("it has no path"))
+  }
+
+  for day in tab.texts(css(".day-label")) {
+    shown.push(
+      tab.attribute(css(".day-bar[aria-label^='Day {day},']"), "aria-label")
+        else panic("it has no label")
+    )
+  }
+
+  shown.push("{tab.count(css(".incident"))} bars")
+  shown
+}
+
+type Move = row(Text) | limit(Text, Int) | button(Text)
+
+fn make(move: Move, tab: BrowserTab) {
+  match move {
+    :row(title) => press_row(tab, title)
+    :limit(title, minutes) => tab.type(title, "{minutes}")
+    :button(label) => tab.click(label)
+  }
+}
+
+test "hiding changes nothing under any filter or limit, whether that's chosen before or after" {
+  set_time_limit(120s)
+  (hiding, plain) = (open_tab("/"), open_tab("/", browser: "another"))
+  moves: List<Move> = [
+    :row("Galley"), :row("Late sailing"), :limit("Rest in any 24 hours", 690), :row("Cook"),
+    :limit("Unbroken daily rest", 420), :row("Turnaround"), :button("Next voyage"), :row("Deck"),
+    :button("Reset limits"), :button("Clear filters"), :limit("Rest in any 7 days", 5040),
+  ]
+
+  for kind in DutyKind.all { hiding.click(kind.title) }
+  for move in moves {
+    before = rest_shown(plain)
+    make(move, hiding)
+    make(move, plain)
+    expected = rest_shown(plain)
+    expect expected != before and figures(plain)[0] != "0"
+    expect rest_shown(hiding) == expected
+
+    // Each kind comes back in turn, and then they're all hidden again.
+    for kind in DutyKind.all {
+      hiding.click(kind.title)
+      expect rest_shown(hiding) == expected
+    }
+
+    for kind in DutyKind.all { hiding.click(kind.title) }
+    expect rest_shown(hiding) == expected
+  }
+
+  expect hiding.is_visible("No recurring duty of these kinds is in a shortfall.")
+  expect figures(hiding)
+    == expected_figures(expected_incidents(voyage.invent(2), Limits { weekly: 5040 }))
 }
 
 test "a port call costs the minutes that wouldn't have been short without its duties" {

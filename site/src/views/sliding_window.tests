@@ -1,8 +1,8 @@
 import test_tabs { BrowserTab, css, open_tab, role }
-import ../model { Expected, broken_limits, roster_times, runs_of, work_minutes }
-import ../page { bar_for, first_incidents, minutes_in, moment_at, percent_of }
+import ../model { Expected, broken_limits, expected_incidents, roster_times, runs_of, work_minutes }
+import ../page { bar_for, first_incidents, minutes_in, moment_at, percent_of, press_row }
 import ../rules/limits { Limits }
-import ../ship/crew { Job }
+import ../ship/crew { DutyKind, Job }
 import ../ship/voyage
 
 with test_tabs
@@ -103,6 +103,34 @@ test "a hidden kind of duty is still drawn as work" {
   expect tab.count(css(".duty.unnamed")) == port_duties and tab.count(css(".duty.kind-port")) == 0
   expect (tab.count(css(".duty")), tab.texts(css(".rest")), opened.rest_shown())
     == (duties, rests, reading)
+}
+
+test "with every kind hidden, a shortfall under a new filter and limit has the roster's real rest" {
+  (tab, cruise) = (open_tab("/"), voyage.invent(1))
+  for kind in DutyKind.all { tab.click(kind.title) }
+  press_row(tab, "Guest services")
+  tab.type("Rest in any 24 hours", "660")
+
+  one = expected_incidents(cruise, Limits { daily: 660 })
+      .first_where(it => it.person.role == :performer)
+    else panic("none")
+  times = roster_times(cruise)
+  tab.click(bar_for(one, times))
+  opened = Opened { tab, one, work: work_minutes(one.person.duties, times), times }
+  worst = opened.worst_rest(1440)
+  expect opened.rest_shown() == worst
+  expect tab.count(css(".duty")) == tab.count(css(".duty.unnamed"))
+  expect tab.texts(css("#duty-key strong")).map(text => minutes_in(text)) == [1440 - worst]
+
+  days = tab.texts(css(".calendar-day .day-name:first-child"))
+    .filter_map(text => text.cut(',').0.replace("Day ", "").to_int())
+  rested = days.map(
+    day => List
+      .filled_by(times.size, at => at)
+      .count(at => times[at] / 1440 == day - 1 and not opened.work[at])
+  )
+  expect days.size >= 3
+    and tab.texts(css(".calendar-day strong")).map(text => minutes_in(text)) == rested
 }
 
 test "each limit that a shortfall broke has its own tab and window" {
