@@ -1,10 +1,11 @@
 import test_tabs { css, open_tab }
-import ../model { expected_figures, minutes_owed_to, roster_times }
+import ../model { Expected, expected_charges, expected_figures, minutes_owed_to, roster_times }
 import ../page {
   figures, first_incidents, people_drawn, people_expected, press_row, turning_points,
 }
 import ../rules/limits { Limits }
-import ../ship/crew { Department }
+import ../ship/crew { Department, Role }
+import ../ship/routes { DayKind }
 import ../ship/voyage
 
 with test_tabs
@@ -58,6 +59,43 @@ test "late sailings are charged with the mornings after them" {
 
   tab.click("Clear filters")
   expect figures(tab) == expected_figures(all) and not tab.is_visible("Clear filters")
+}
+
+// Counts each person once at each of these minutes, however many incidents they have.
+fn people_short(expected: [Expected], minutes: [Int]) -> List<Int> {
+  minutes.map(
+    minute => Set.of(
+      expected.filter(one => one.from <= minute < one.to).map(one => one.person.id)
+    ).size
+  )
+}
+
+test "every department on every kind of day has the model's figures, and stacks its roles" {
+  set_time_limit(120s)
+  (tab, all, cruise) = (open_tab("/"), first_incidents(), voyage.invent(1))
+  ports = cruise.itinerary.events().filter(event => event is :port_call(_))
+  charges = expected_charges(ports, all, cruise, Limits {})
+  minutes = turning_points(all)
+  for kind in DayKind.all {
+    on_kind = all.filter(one => {
+      days =
+        charges.filter(charge => charge.one == one).map(charge => charge.event.day()) + [one.day]
+      days.any(day => cruise.itinerary.plans[day].kind == kind)
+    })
+
+    press_row(tab, kind.title)
+    for department in Department.all {
+      press_row(tab, department.title)
+      shown = on_kind.filter(one => one.person.role.department == department)
+      expect figures(tab) == expected_figures(shown)
+
+      roles = Role.all.filter(role => role.department == department)
+      for shade in 0..roles.size {
+        stacked = shown.filter(one => roles[..shade + 1].has(one.person.role))
+        expect people_drawn(tab, ".layer.shade-{shade}", minutes) == people_short(stacked, minutes)
+      }
+    }
+  }
 }
 
 test "the timeline's scale is that of its drawing, and has room for the peak" {
