@@ -35,6 +35,8 @@ pub fn Incident.id(self) -> Text { "{@person}-{@span.from}" }
 
 pub fn Incident.deepest_breach(self, limits: Limits) -> Breach {
   claim never panics
+  claim @breaches.has(result)
+  claim every breach in @breaches { breach.depth(limits) <= result.depth(limits) }
 
   @breaches.max_by(breach => breach.depth(limits)) else panic("an incident breaks some limit")
 }

@@ -1,4 +1,5 @@
-import ../ship/sample { sample_voyage }
+import ../model { expected_charges, expected_incidents, roster_times }
+import ../ship/sample { random_voyage, sample_voyage }
 
 fn sample_incidents() -> List<Incident> { find(sample_voyage(), Limits {}) }
 
@@ -47,4 +48,25 @@ test "each event is charged with the minutes that wouldn't have been short witho
   expect costs(incident_of(0)) == [(:port_call(1), 899), (:port_call(2), 899), (:drill(2), 60)]
   expect costs(incident_of(1)) == [(:clock_change(3), 1021)]
   expect costs(incident_of(2)) == []
+}
+
+test "an incident's duties, kinds of day and daily totals are the model's, on any voyage" (
+  seed: u32,
+) {
+  (cruise, limits) = random_voyage(seed)
+  (found, expected) = (find(cruise, limits), expected_incidents(cruise, limits))
+  expect found.map(it => (it.span.from, it.span.to, it.is_fine_by_calendar))
+    == expected.map(it => (it.from, it.to, it.is_fine_by_calendar))
+
+  ports = cruise.itinerary.events().filter(event => event is :port_call(_))
+  (charges, times) = (expected_charges(ports, expected, cruise, limits), roster_times(cruise))
+  for index, one in expected {
+    seen = times[one.seen_from..one.to]
+    worked = one.person.duties.filter(duty => seen.any(time => duty.from <= time < duty.to))
+    expect found[index].jobs == Job.all.filter(job => worked.any(duty => duty.job == job))
+
+    days = charges.filter(charge => charge.one == one).map(charge => charge.event.day()) + [one.day]
+    kinds = days.map(day => cruise.itinerary.plans[day].kind)
+    expect found[index].day_kinds == DayKind.all.filter(kind => kinds.has(kind))
+  }
 }

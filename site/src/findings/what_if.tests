@@ -1,11 +1,9 @@
-import random
 import ../model { expected_charges, expected_incidents, roster_times, short_flags }
 import ../rules/calendar { ClockChange }
 import ../rules/shortfalls
 import ../ship/crew { Duty }
-import ../ship/itinerary { DayPlan }
-import ../ship/sample { duty, sample_voyage }
-import ../ship/voyage { Voyage, voyage_of }
+import ../ship/sample { duty, random_voyage, sample_voyage }
+import ../ship/voyage { Voyage }
 import ./incidents
 
 // Returns the parts of the shortfalls that each event accounts for.
@@ -101,29 +99,8 @@ test "every port call, drill and clock change is charged with the minutes that t
   expect causes.any(cause => cause.event is :clock_change(_))
 }
 
-// The invented routes never change the clocks on their first or last day, and few of their duties
-// start or stop near a change. These rosters have work at any time, and any limits.
 test "so is every event on a short voyage that's made at random" (seed: u32) {
-  var rng = random.new(seed)
-  day_count = rng.between(2, 9)
-  calendar = Calendar(List.filled_by(day_count, _ => ClockChange.all[rng.below(3)]))
-  var duties = List<Duty>()
-  for day in 0..day_count {
-    for cause in [none, none, some(Event.port_call(day))] {
-      from = day * 1440 + 15 * rng.between(-8, 96)
-      duties.push(Duty { job: :bar, from, to: from + 15 * rng.below(32), cause })
-    }
-  }
-
-  plan = DayPlan { place: "Elba", kind: :docked, arrives: 7 * hour, departs: 18 * hour }
-  itinerary = Itinerary { name: "Random", plans: List.filled(day_count, plan), calendar }
-  limits = Limits {
-    daily: rng.between(6 * hour, 16 * hour),
-    weekly: rng.between(56 * hour, 112 * hour),
-    unbroken: rng.between(2 * hour, 10 * hour),
-  }
-
-  cruise = voyage_of(itinerary, [Person { id: 0, name: "Di", role: :cook, duties }])
+  (cruise, limits) = random_voyage(seed)
   expect_charges_as_modeled(cruise, limits)
   expect_no_clock_change_undercharged(cruise, limits)
 }

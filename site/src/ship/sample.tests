@@ -1,6 +1,7 @@
 // A voyage of five days and three people, which is small enough to work out by hand.
-import ../rules/calendar { Calendar }
-import ../rules/limits { full_day, hour }
+import random
+import ../rules/calendar { Calendar, ClockChange }
+import ../rules/limits { Limits, full_day, hour }
 import ./crew { Duty, Job, Person }
 import ./itinerary { DayPlan, Drill, Event, Itinerary }
 import ./routes { DayKind }
@@ -59,4 +60,30 @@ fn cy() -> Person {
     role: :bartender,
     duties: daily(:bar, 8, 16) + [duty(:deep_clean, 2, 16, 23)],
   }
+}
+
+// The invented routes never change the clocks on their first or last day, and few of their duties
+// start or stop near a change. This has one person with work at any time, and limits to go with it.
+pub fn random_voyage(seed: u32) -> (Voyage, Limits) {
+  var rng = random.new(seed)
+  day_count = rng.between(2, 9)
+  calendar = Calendar(List.filled_by(day_count, _ => ClockChange.all[rng.below(3)]))
+  plans = List.filled_by(day_count, _ => plan("Elba", DayKind.all[rng.between(1, 4)]))
+  var duties = List<Duty>()
+  for day in 0..day_count {
+    for cause in [none, none, some(Event.port_call(day))] {
+      from = day * full_day + 15 * rng.between(-8, 96)
+      job = Job.all[rng.below(Job.all.size)]
+      duties.push(Duty { job, from, to: from + 15 * rng.below(32), cause })
+    }
+  }
+
+  limits = Limits {
+    daily: rng.between(6 * hour, 16 * hour),
+    weekly: rng.between(56 * hour, 112 * hour),
+    unbroken: rng.between(2 * hour, 10 * hour),
+  }
+
+  crew = [Person { id: 0, name: "Di", role: :cook, duties }]
+  (voyage_of(Itinerary { name: "Random", plans, calendar }, crew), limits)
 }

@@ -182,6 +182,12 @@ test "every port call, drill and clock change is ranked by its cost, in every de
   }
 }
 
+fn expect_lit(tab: BrowserTab, charges: [Charge]) {
+  var people = List.filled(roster_times(voyage.invent(1)).size, 0)
+  for minute in charges.flat_map(charge => charge.minutes) { people[minute] += 1 }
+  expect people_drawn(tab, "path.lit", List.filled_by(people.size, minute => minute)) == people
+}
+
 test "picking out a port, a drill or a clock change lights up the people and minutes that it cost" {
   set_time_limit(120s)
   (tab, charges) = (open_tab("/"), first_charges())
@@ -195,10 +201,11 @@ test "picking out a port, a drill or a clock change lights up the people and min
     own = charges.filter(charge => charge.event == event)
     tab.click(label)
     expect tab.is_visible("{label} cost {cost_text(own)}, in {own.size} of {shown} shortfalls.")
+    expect_lit(tab, own)
 
-    var people = List.filled(roster_times(voyage.invent(1)).size, 0)
-    for minute in own.flat_map(charge => charge.minutes) { people[minute] += 1 }
-    expect people_drawn(tab, "path.lit", List.filled_by(people.size, minute => minute)) == people
+    press_row(tab, "Galley")
+    expect_lit(tab, own.filter(charge => charge.one.person.role.department == :galley))
+    tab.click("Clear filters")
   }
 }
 

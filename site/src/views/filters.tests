@@ -91,6 +91,8 @@ test "every department on every kind of day has the model's figures, and stacks 
 
       roles = Role.all.filter(role => role.department == department)
       for shade in 0..roles.size {
+        // A taller layer has to be drawn first, or it would cover those under it.
+        expect tab.count(css(".layer.shade-{shade}:nth-of-type({roles.size - shade})")) == 1
         stacked = shown.filter(one => roles[..shade + 1].has(one.person.role))
         expect people_drawn(tab, ".layer.shade-{shade}", minutes) == people_short(stacked, minutes)
       }

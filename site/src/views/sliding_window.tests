@@ -133,6 +133,36 @@ test "with every kind hidden, a shortfall under a new filter and limit has the r
     and tab.texts(css(".calendar-day strong")).map(text => minutes_in(text)) == rested
 }
 
+test "a close-up judges its window, its days and its rests by the company's own limits" {
+  (tab, cruise) = (open_tab("/"), voyage.invent(1))
+  tab.type("Rest in any 24 hours", "780")
+  tab.type("Unbroken daily rest", "240")
+  one = expected_incidents(cruise, Limits { daily: 780, unbroken: 240 })
+      .first_where(it => it.person.role == :waiter)
+    else panic("none")
+  times = roster_times(cruise)
+  tab.click(bar_for(one, times))
+  worst = Opened { tab, one, work: work_minutes(one.person.duties, times), times }.worst_rest(1440)
+  expect minutes_in(tab.texts(css("#reading .danger"))[0].replace(" short.", "")) == 780 - worst
+  expect tab.is_visible("Limit 13 h")
+
+  // Some days and some rests are between the usual limit and this one, so the two can be told
+  // apart.
+  totals = tab.texts(css(".calendar-day strong")).map(text => minutes_in(text))
+  marked = tab.texts(css(".calendar-day .danger")).map(text => minutes_in(text))
+  expect marked == totals.filter(total => total < 780) and marked.any(total => total >= 600)
+
+  var rests = List<Int>()
+  for place in 1..=tab.count(css(".rest")) {
+    label = tab.attribute(css(".rest:nth-child({place})"), "aria-label") else panic("it has none")
+    rest = minutes_in(label.cut_text(" of rest").0)
+    expect (tab.count(css(".proper:nth-child({place})")) == 1) == (rest >= 240)
+    rests.push(rest)
+  }
+
+  expect rests.any(rest => 240 <= rest < 360)
+}
+
 test "each limit that a shortfall broke has its own tab and window" {
   set_time_limit(120s)
   opened = open_shortfall(first_incidents().max_by(one => one.to - one.from) else panic("none"))
