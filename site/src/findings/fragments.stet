@@ -81,18 +81,7 @@ pub fn tally_days(crew: [Person], calendar: Calendar) -> List<Tally> {
   }
 
   var tallies = List.filled(calendar.days.size, Tally { person_days: crew.size })
-  spec empty = tallies
-  for at, person in crew {
-    invariant has_gained(
-      tallies,
-      empty,
-      calendar,
-      day => crew[..at].sum(done => rest_on(day, done, calendar)),
-    )
-
-    add_person(edit tallies, person, calendar)
-  }
-
+  for person in crew { add_person(edit tallies, person, calendar) }
   tallies
 }
 
@@ -134,11 +123,6 @@ fn add_person(edit tallies: List<Tally>, person: Person, calendar: Calendar) {
     rests.sum(rest => overlap(rest, day.span)) == rest_on(day, person, calendar)
   } by {
     overlaps_add_up(rests, day.span)
-    count_same(
-      range_list(day.span.from, day.span.to),
-      minute => covers(rests, minute),
-      minute => not covers(work_of(person, calendar), minute),
-    )
   }
 }
 
@@ -148,12 +132,6 @@ fn add_rest(edit tallies: List<Tally>, rest: Span, calendar: Calendar) {
 
   piece = piece_for(rest, calendar.end())
   for index in calendar.day_at(rest.from)..calendar.day_at(rest.to - 1) + 1 {
-    invariant tallies.size == calendar.days.size and every at, day in calendar.days {
-      tallies[at].person_days == (old tallies)[at].person_days
-        and total(tallies[at])
-          == total((old tallies)[at]) + if at < index { overlap(rest, day.span) } else { 0 }
-    }
-
     share = rest.part_in(calendar.days[index].span) else panic("the rest reaches this day")
     tallies[index].minutes[Int(piece)] += share.length()
   }

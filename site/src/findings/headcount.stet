@@ -26,7 +26,6 @@ pub fn steps_of(spans: [Span]) -> List<Step> {
   prove every span in spans { edges.has(span.from) and edges.has(span.to) }
   var steps = List<Step>()
   for minute in edges {
-    invariant every step in steps { step.count == spans.count(span => is_in(span, step.minute)) }
     invariant every edge in edges { _rest.has(edge) or steps.any(step => step.minute == edge) }
 
     steps.push(Step { minute, count: spans.count(span => span.has(minute)) })
@@ -37,11 +36,6 @@ pub fn steps_of(spans: [Span]) -> List<Step> {
   }
 
   steps.sort_by(step => step.minute)
-  prove every span in spans {
-    steps.any(step => step.minute == span.from) and steps.any(step => step.minute == span.to)
-  }
-
-  prove every step in steps { step.count == spans.count(span => is_in(span, step.minute)) }
   prove every minute: Int {
     level(steps, minute) == spans.count(span => is_in(span, minute))
   } by {

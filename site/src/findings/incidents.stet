@@ -137,6 +137,8 @@ pub fn find(voyage: Voyage, limits: Limits) -> List<Incident> {
     }
 
     invariant are_apart(found)
+
+    // Adding one person's incidents leaves everyone else's as they were.
     invariant every done in 0..at {
       every minute: Int {
         is_listed(found, done, minute) == is_short_on(calendar, voyage.crew[done], limits, minute)

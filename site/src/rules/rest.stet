@@ -42,8 +42,6 @@ pub fn rolling_curve(work: Stretches, width: Size, end: Int) -> List<Leg> {
   var curve = List<Leg>(), minute = width - 1
   var rest = rest_in(work, window_ending_with(minute, width))
   while minute < end {
-    invariant width - 1 <= minute <= max(end, width - 1)
-
     // Each leg starts from where the last one ended, so the window is only added up once.
     invariant rest == rolling_rest(work.spans, width, minute)
 

@@ -77,6 +77,8 @@ pub fn short_minutes(duties: [Span], limits: Limits, end: Int) -> Stretches {
     is_short(work.spans, limits, end, minute) == is_short(duties, limits, end, minute)
   } by {
     more_work_never_hides_a_shortfall(duties, work.spans, limits, end, minute)
+
+    // And the other way round.
     more_work_never_hides_a_shortfall(work.spans, duties, limits, end, minute)
   }
 

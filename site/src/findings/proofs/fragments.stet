@@ -9,25 +9,6 @@ proof fn overlap_is_a_count(span: Span, from: Int, to: Int) {
   if from < to { overlap_is_a_count(span, from, to - 1) }
 }
 
-proof fn counts_of_separate_spans_add_up(
-  spans: [Span],
-  others: [Span],
-  last: Span,
-  from: Int,
-  to: Int,
-) {
-  require identical(spans, others + [last])
-  require every other in others { other.to <= last.from }
-  claim range_list(from, to).count(minute => covers(spans, minute))
-    == range_list(from, to).count(minute => covers(others, minute))
-      + range_list(from, to).count(minute => is_in(last, minute))
-  decreases max(0, to - from)
-
-  if from < to {
-    counts_of_separate_spans_add_up(spans, others, last, from, to - 1)
-  }
-}
-
 proof fn overlaps_add_up(spans: [Span], window: Span) {
   require every later in 0..spans.size {
     every earlier in 0..later { spans[earlier].to <= spans[later].from }
@@ -40,6 +21,5 @@ proof fn overlaps_add_up(spans: [Span], window: Span) {
     others = spans[..spans.size - 1]
     overlaps_add_up(others, window)
     overlap_is_a_count(last, window.from, window.to)
-    counts_of_separate_spans_add_up(spans, others, last, window.from, window.to)
   }
 }

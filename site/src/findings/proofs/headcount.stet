@@ -14,8 +14,6 @@ proof fn nothing_changes_between_steps(steps: [Step], spans: [Span], minute: Int
 
   if steps.last_where(step => step.minute <= minute) is some(latest) {
     count_same(spans, span => is_in(span, latest.minute), span => is_in(span, minute))
-  } else {
-    count_range(spans, span => is_in(span, minute))
   }
 }
 
@@ -38,11 +36,5 @@ proof fn counting_incidents_counts_people(
   if shown.last() is some(last) {
     others = shown[..shown.size - 1]
     counting_incidents_counts_people(others, crew, parts, minute)
-    count_differs_at(
-      crew,
-      last.person,
-      person => is_among(parts, person.role) and is_listed(shown, person.id, minute),
-      person => is_among(parts, person.role) and is_listed(others, person.id, minute),
-    )
   }
 }

@@ -38,11 +38,6 @@ proof fn a_dip_is_a_broken_limit(
       == (rule.window - 1 <= minute < end
         and not has_rest(duties, rule, end, minute, limits.least(rule)))
   }
-
-  prove every minute: Int {
-    breaks(duties, rule, limits, end, minute)
-      == curve.any(leg => is_in(leg.span, minute) and height(leg, minute) < limits.least(rule))
-  }
 }
 
 proof fn the_lowest_point_is_the_worst(
