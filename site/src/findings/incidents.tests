@@ -1,4 +1,4 @@
-import ../model { expected_charges, expected_incidents, roster_times }
+import ../model { broken_limits, expected_charges, expected_incidents, roster_times, work_minutes }
 import ../ship/sample { random_voyage, sample_voyage }
 
 fn sample_incidents() -> List<Incident> { find(sample_voyage(), Limits {}) }
@@ -68,5 +68,24 @@ test "an incident's duties, kinds of day and daily totals are the model's, on an
     days = charges.filter(charge => charge.one == one).map(charge => charge.event.day()) + [one.day]
     kinds = days.map(day => cruise.itinerary.plans[day].kind)
     expect found[index].day_kinds == DayKind.all.filter(kind => kinds.has(kind))
+  }
+}
+
+test "a breach's windows run from the first that broke its limit to the last" (seed: u32) {
+  (cruise, limits) = random_voyage(seed)
+  broken = broken_limits(work_minutes(cruise.crew[0].duties, roster_times(cruise)), limits)
+  for incident in find(cruise, limits) {
+    for breach in incident.breaches {
+      (width, flags) = match breach.rule {
+        :daily => (1440, broken.map(it => it.0))
+        :weekly => (10_080, broken.map(it => it.1))
+        :unbroken => (1440, broken.map(it => it.2))
+      }
+
+      from = incident.span.from
+      ends =
+        List.filled_by(incident.span.length(), at => from + at + 1).filter(end => flags[end - 1])
+      expect breach.windows == Span { from: ends[0] - width, to: ends[ends.size - 1] }
+    }
   }
 }
