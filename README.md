@@ -43,38 +43,76 @@ The brief leaves these open, so they're this page's own choices:
 - An event's cost is how much the shortfalls shrink when the roster is checked again without its
   duties, or with the clocks left alone. Two events can each be charged with the same hours. Any rest
   that an event gives back elsewhere isn't set against its cost.
+- Leaving the clocks alone can move, join or split shortfalls. Those that run into each other on the
+  roster are compared together, and what they shrink by is charged to the earliest minutes that would
+  go.
+- In the chart of broken rest, each piece's average is rounded to the minute by itself. So the pieces
+  can come to as much as three minutes more or less than the total that's written over them.
 
 ## What's proved
 
-For any list of duties in real minutes, in any order and with any overlaps, and for any limits:
+These hold for any voyage and any limits, with duties in any order and with any overlaps.
 
-- A person's incidents cover exactly the minutes at which a window breaks a limit, where rest is
-  defined by counting the minutes that are in no duty. No two of their incidents overlap or touch.
+**Real minutes**
+
+- Days follow one another with no gap, and last 23, 24 or 25 hours as their clock change says.
+- A duty covers just the real minutes of the voyage at which it's on the roster, across any number of
+  midnights and clock changes. The repeated hour belongs to whatever was going on at 01:59.
+- So a duty from one day to the next, which starts and ends at 03:00 or later, lasts as long as the
+  roster says, less what the clocks gained. And duties that are back to back leave no rest between.
+
+**Incidents**
+
+- In the list of the whole crew's incidents, each person's cover exactly the minutes at which a
+  window breaks a limit. Rest there is defined by counting the minutes that are in none of their
+  duties, of any kind.
+- No two of one person's incidents overlap or touch. Each belongs to someone in the crew and has their
+  role, and the list is in the order that they began.
+- An incident names just the limits that were broken during it, and at least one. For each it has a
+  window with the least rest, and how much that was. Picking the deepest of them can't panic.
 - More work never hides a shortfall, and someone with no duties never has one.
-- The rest that's worked out for one span of time, or for each minute of a rolling total, equals
-  that count.
 
-And also:
+**Charts and rankings**
 
-- Days follow one another with no gap, and last 23, 24 or 25 hours as their clock change says. Within
-  a day, a rostered time becomes the first real minute at which the clocks show it or later.
-- Hiding kinds of duty leaves every duty's time in the roster as it was.
+- The filters keep just the incidents whose role and kinds of day match, and change none of them.
+- At every minute, each layer of the timeline is as high as the number of different people, in it and
+  under it, who have an incident showing. With no kind of day chosen, those who have one showing are
+  just the people in the group who are short of rest.
+- Each day's pieces of broken rest add up to the minutes that those people really rested that day,
+  however long it was. Over several days, each piece is the sum of the days', and an average is to
+  the nearest minute.
+- No event is charged with time outside a shortfall, or twice with one minute of it. Where a port call
+  or a drill is listed as a cause, it's charged with just the minutes that wouldn't have been short
+  without its duties. The events' ranking is in order.
 - The ranking of duties is in order, and has each recurring duty that isn't hidden and is in some
-  incident, with the number of incidents that list it. Which duties recur, and which an incident
-  lists, are only tested.
+  incident, with the number of incidents that list it.
+- Hiding kinds of duty leaves every block of a drawn roster with the time that it had.
 
-The proofs are about calls that return. They don't rule out a panic.
+The proofs are about calls that return. Except for converting a duty's times and picking the deepest
+breach, they don't rule out a panic.
 
 ## What's only tested
 
-Everything else: inventing the voyage, finding the day that a rostered time is in, gathering the
-crew's incidents, the filters, each shortfall's worst window, the calendar-day comparison, the events'
-costs, the chart of broken rest, saving, and all that's drawn. That the filters never reach the rest
-check is a matter of how the code is wired, which a page test checks.
+- **The page's wiring and drawing.** No proof covers a view or dashboard.stet. So it's only tested
+  that hiding a duty changes no figure. One tab hides every kind and another doesn't, and they have to
+  agree as the filters, limits and voyage change, and as kinds are brought back and hidden again.
+- **Events' costs,** beyond the above: how much a clock change is charged, that no cause is left out,
+  the sums in the ranking, and the highlight on the timeline.
+- **What's noted about an incident:** its kinds of day, its duties, where its short windows begin and
+  end, and whether it looks fine by calendar day.
+- **Which piece a rest is classed in,** which roles a group has, and which duties recur.
+- The four figures at the top, the close-up, inventing the voyage, and saving.
 
-The findings are tested on a five-day voyage that was worked out by hand. The page tests read back the
-figures, lists and drawings, and compare them with a slow model that counts a minute at a time and
-shares no code with the rules (site/src/model.tests).
+The findings are tested on a five-day voyage that was worked out by hand, and against a slow model
+that counts a minute at a time and shares no code with the rules (site/src/model.tests). The model
+checks the very minutes that are charged to every port call, drill and clock change, on all three
+routes and on short random voyages. The page tests read back the figures, lists and drawings, and
+compare them with the same model.
+
+## What's checked as it runs
+
+A span or a duty that ends before it starts would panic, as would an index that's out of range. Saved
+limits that are out of range give way to the usual ones.
 
 ## The code
 
@@ -83,6 +121,7 @@ shares no code with the rules (site/src/model.tests).
 | rules/ | Spans of time, the ship's calendar, and the rest check. Start with shortfalls.stet |
 | ship/ | The invented routes, crew and rosters |
 | findings/ | Incidents, their causes, and the sums and rankings over them |
+| rules/proofs/, findings/proofs/ | Lemmas that the claims beside the code rely on |
 | dashboard.stet | The page's state |
 | app.stet, views/ | What's drawn |
 
