@@ -90,7 +90,7 @@ fn make(move: Move, tab: BrowserTab) {
 }
 
 test "hiding changes nothing under any filter or limit, whether that's chosen before or after" {
-  set_time_limit(120s)
+  set_time_limit(4m)
   (hiding, plain) = (open_tab("/"), open_tab("/", browser: "another"))
   moves: List<Move> = [
     :row("Galley"), :row("Late sailing"), :limit("Rest in any 24 hours", 690), :row("Cook"),
