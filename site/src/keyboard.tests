@@ -1,5 +1,7 @@
 // What a mouse can find out on the page, a keyboard can too.
 import test_tabs { BrowserTab, css, open_tab, role, wait }
+import ./page { longest_bar }
+import ./rules/limits { Rule }
 
 with test_tabs
 
@@ -29,4 +31,25 @@ test "Tab reaches a day's amounts of rest, and what an unknown piece is" {
     == ["Day 2, Lisbon: 12 h 31 of rest, with 3 h 14 in pieces under 6 hours"]
   expect tip_after_tabbing_to(tab, css("li.piece-cut_off"))
     == ["These rests began before the voyage or ended after it."]
+}
+
+// A lane's name is left out, since each of its bars opens a close-up with that name and role.
+fn expect_every_tooltip_on_a_tab_stop(tab: BrowserTab) {
+  tips = "[data-tip]:not(.lanes .name)"
+  stops = "{tips}:is(button:enabled:not([tabindex]), [tabindex='0'])"
+  expect tab.count(css(tips)) > 0 and tab.count(css(stops)) == tab.count(css(tips))
+}
+
+test "whatever has a tooltip can be reached by Tab, on the page and in each kind of close-up" {
+  tab = open_tab("/")
+  expect_every_tooltip_on_a_tab_stop(tab)
+  tab.click("As a table")
+  expect_every_tooltip_on_a_tab_stop(tab)
+
+  for label in ["By person", "Port work"] { tab.click(label) }
+  tab.click(longest_bar())
+  for rule in Rule.all {
+    tab.click(role(:tab, rule.title))
+    expect_every_tooltip_on_a_tab_stop(tab)
+  }
 }

@@ -1,6 +1,6 @@
 // Helpers for the page's tests.
 import test_tabs { BrowserTab, css }
-import ./model { Expected, expected_incidents }
+import ./model { Expected, expected_incidents, roster_times }
 import ./rules/limits { Limits }
 import ./ship/voyage
 
@@ -57,4 +57,10 @@ pub fn moment_at(minute: Int, times: [Int]) -> Text {
 // Returns the label of an incident's bar.
 pub fn bar_for(one: Expected, times: [Int]) -> Text {
   "{one.person.name}: {moment_at(one.from, times)} to {moment_at(one.to, times)}"
+}
+
+// Returns the label of the first voyage's longest incident, which breaks all three limits.
+pub fn longest_bar() -> Text {
+  longest = first_incidents().max_by(one => one.to - one.from) else panic("there are none")
+  bar_for(longest, roster_times(voyage.invent(1)))
 }
