@@ -24,6 +24,14 @@ test "Tab reaches a duty's times and a rest's, in a close-up" {
   }
 }
 
+test "Tab comes to the slider before the duties and rests" {
+  tab = open_tab("/")
+  tab.press_in("See the worst one", "enter")
+  tab.focus(role(:tabpanel, "Unbroken daily rest"))
+  tab.press("tab")
+  expect tab.is_focused("Slide the window")
+}
+
 test "Tab reaches a day's amounts of rest, and what an unknown piece is" {
   tab = open_tab("/")
   tab.focus("Trapani (Day 20, tender port)")

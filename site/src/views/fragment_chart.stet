@@ -39,6 +39,7 @@ pub view FragmentChart() {
       for piece in Piece.all if piece != :cut_off or @overall.average([piece]) > 0 {
         <li
           class="piece-{piece.name}"
+          tabindex={if piece == :cut_off { some(0) } else { none }}
           data-tip={if piece == :cut_off { some(cut_off_tip) } else { none }}
         >
           <span class="swatch"></span>
@@ -58,6 +59,7 @@ view DayBar(day: Int, tally: Tally, top: Int) {
     range={dashboard.whole_voyage}
     class="day-bar"
     role="img"
+    tabindex="0"
     aria-label={@words}
     data-tip={@words}
   >

@@ -55,6 +55,7 @@ view DutyBlock(block: Block, range: Span) {
       range={range}
       class="duty {look_of(block.job)}"
       role="img"
+      tabindex="0"
       aria-label={@words}
       data-tip={@words}
     >
@@ -76,6 +77,7 @@ pub view RestRow(work: Stretches, range: Span) {
           class="rest"
           class.proper={rest.length() >= dashboard.limits.unbroken}
           role="img"
+          tabindex="0"
           aria-label={words}
           data-tip={words}
         >

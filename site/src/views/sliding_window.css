@@ -7,7 +7,9 @@
 }
 
 #reading { flex: 1 1 18rem; margin: 0; font-size: 1.05rem }
-.rows { --chart-width: 0px }
+.rows { --chart-width: 0px; display: flex; flex-direction: column }
+.slider { order: 1 }
+.slider + :global(.chart-row) { margin-top: 0 }
 
 /* The track is just as wide as the plots, so the rows' labels hang out to its left. */
 .window-track {

@@ -46,6 +46,19 @@ pub view SlidingWindow(person: Person, breach: Breach) {
   </div>
   <div class="chart">
     <div class="rows" style.min-width="{@range.length() / full_day * 5 + 6}rem">
+      // The slider is drawn last, but comes first so that Tab needn't pass every duty to reach it.
+      <div class="chart-row slider">
+        <label class="row-title" for="window-end">"Slide the window"</label>
+        <input
+          id="window-end"
+          type="range"
+          min={@range.from}
+          max={@range.to}
+          aria-valuetext="ending {dashboard.calendar.moment_text(@window_end)}"
+          value={@window_end}
+          on.input={slide_to(value)}
+        />
+      </div>
       <CalendarRow work={@work} range={@range}/>
       <div
         class="window-track"
@@ -69,18 +82,6 @@ pub view SlidingWindow(person: Person, breach: Breach) {
         if @window.part_in(@range) is some(span) {
           <Placed span={span} range={@range} class="window"/>
         }
-      </div>
-      <div class="chart-row">
-        <label class="row-title" for="window-end">"Slide the window"</label>
-        <input
-          id="window-end"
-          type="range"
-          min={@range.from}
-          max={@range.to}
-          aria-valuetext="ending {dashboard.calendar.moment_text(@window_end)}"
-          value={@window_end}
-          on.input={slide_to(value)}
-        />
       </div>
     </div>
   </div>
