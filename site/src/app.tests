@@ -1,6 +1,6 @@
-import test_tabs { css, open_tab }
+import test_tabs { css, open_tab, role }
 import ./model { expected_figures, expected_incidents }
-import ./page { figures, first_incidents }
+import ./page { figures, first_incidents, longest_bar }
 import ./rules/limits { Limits }
 import ./ship/voyage
 
@@ -47,6 +47,15 @@ test "the page and a close-up fit a phone, a tablet and a laptop" {
     expect not tab.overflows_horizontally(css("dialog"))
     tab.click("Close")
   }
+}
+
+test "on a phone, a week's close-up has room for each day's total" {
+  tab = open_tab("/")
+  tab.resize(360, 800)
+  tab.click(longest_bar())
+  tab.click(role(:tab, "Rest in any 7 days"))
+  expect tab.texts(css(".calendar-day strong"))[0] == "10 h 30"
+  expect not tab.overflows_horizontally(css(".calendar-day"))
 }
 
 test "pressing things at random breaks nothing" {
