@@ -1,7 +1,7 @@
 import test_tabs { css, open_tab, role }
 import ./model { expected_figures, expected_incidents }
 import ./page { figures, first_incidents, longest_bar }
-import ./rules/limits { Limits }
+import ./rules/limits { Limits, Rule }
 import ./ship/voyage
 
 with test_tabs
@@ -56,6 +56,20 @@ test "on a phone, a week's close-up has room for each day's total" {
   tab.click(role(:tab, "Rest in any 7 days"))
   expect tab.texts(css(".calendar-day strong"))[0] == "10 h 30"
   expect not tab.overflows_horizontally(css(".calendar-day"))
+}
+
+test "no length of time is cut off at any width, on the page or in any kind of close-up" {
+  set_time_limit(120s)
+  tab = open_tab("/")
+  tab.click(longest_bar())
+  for rule in Rule.all {
+    tab.click(role(:tab, rule.title))
+    for width in 320..=1280 by 30 {
+      tab.resize(width, 800)
+      boxes = [".figure", ".bar-button", ".key", ".calendar-day", ".rest", "#causes li"]
+      expect boxes.filter(box => tab.overflows_horizontally(css(box))) == []
+    }
+  }
 }
 
 test "pressing things at random breaks nothing" {
