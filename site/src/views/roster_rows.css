@@ -2,6 +2,7 @@
 .calendar { height: 3.9rem }
 
 .calendar-day {
+  container-type: inline-size;
   display: grid;
   align-content: center;
   justify-items: center;
@@ -15,6 +16,10 @@
   gap: 0.2rem;
   font-size: 1.05rem;
   white-space: nowrap;
+}
+
+@container (max-width: 5.4rem) {
+  .calendar-day strong { font-size: 0.8rem }
 }
 
 .day-name {
@@ -56,7 +61,7 @@
   .duty span { display: none }
 }
 
-@container (max-width: 2.3rem) {
+@container (max-width: 2.7rem) {
   .rest span { display: none }
 }
 
