@@ -225,6 +225,13 @@ test "picking out an event changes no figure, and ends when the voyage changes, 
   expect tab.is_visible("Voyage 2: Baltic") and tab.count(css("path.lit")) == 0
 }
 
+test "a highlight doesn't come back when another tab leaves the voyage and returns" {
+  (tab, other) = (open_tab("/"), open_tab("/"))
+  tab.click("Fire drill (Day 3, 14:30)")
+  for label in ["Next voyage", "Previous voyage"] { other.click(label) }
+  expect tab.is_visible("Voyage 1: Mediterranean") and tab.count(css("path.lit")) == 0
+}
+
 test "each duty's bar is as long as its count, against the first" {
   tab = open_tab("/")
   counts = tab.texts(css("#job-ranking .amount")).filter_map(text => text.to_float())
