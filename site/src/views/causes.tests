@@ -232,6 +232,19 @@ test "a highlight doesn't come back when another tab leaves the voyage and retur
   expect tab.is_visible("Voyage 1: Mediterranean") and tab.count(css("path.lit")) == 0
 }
 
+test "a highlight lasts just until the voyage changes, whichever tab changes what" {
+  set_time_limit(120s)
+  tabs = [open_tab("/"), open_tab("/")]
+  press_row(tabs[0], each("Genoa", "Dinner service"))
+  (first, second) = (tabs[each(0, 1)], tabs[each(0, 1)])
+  first.type("Rest in any 24 hours", "615")
+  expect tabs[0].count(css("path.lit")) == 1
+  first.click("Next voyage")
+  expect tabs[0].count(css("path.lit")) == 0
+  second.click("Previous voyage")
+  expect tabs[0].count(css("path.lit")) == 0
+}
+
 test "each duty's bar is as long as its count, against the first" {
   tab = open_tab("/")
   counts = tab.texts(css("#job-ranking .amount")).filter_map(text => text.to_float())
