@@ -13,7 +13,7 @@ import ./ship/voyage { VoyageNumber }
 data Settings { voyage_number: VoyageNumber = 1, limits: Limits = Limits {} }
 Settings is Json
 
-live settings = storage.slot("settings", Settings {}, on.outside_change: close_incident())
+live settings = storage.slot("settings", Settings {}, on.outside_change: follow_other_tab())
 
 pub var chosen = Selection {}
 pub var hidden_kinds: List<DutyKind> = []
@@ -47,6 +47,13 @@ pub fn reset_limits() { @settings.change(it => it.limits = Limits {}) }
 pub fn sail(number: VoyageNumber) {
   @settings.change(it => it.voyage_number = number)
   @spotlight_on_voyage = none
+}
+
+fn follow_other_tab() {
+  close_incident()
+
+  // A highlight that has gone with its voyage is forgotten, or it would come back with it.
+  if @spotlight is none { @spotlight_on_voyage = none }
 }
 
 // Choosing a group for a second time steps back out of it.
