@@ -63,8 +63,8 @@ view Lanes() {
 }
 
 view Lane(person: Person, theirs: [Incident]) {
-  live part =
-    dashboard.chosen.group.parts().first_where(group => group.has(person.role)) else :everyone
+  live part = dashboard.chosen.group.parts().first_where(group => group.has(person.role))
+    else panic("only the chosen group has lanes")
 
   <div class="chart-row lane {tone_of(@part)}">
     <span class="name" data-tip="{person.name}, {person.role.title.lower_ascii()}">

@@ -19,7 +19,8 @@ pub view SlidingWindow(person: Person, breach: Breach) {
   live range = days_around(breach, dashboard.calendar)
   live work = merge(person.spans(dashboard.calendar))
   live curve = curve_for(@work, @rule, dashboard.calendar.end())
-  live reading = lowest(@curve, window_ending_with(@window_end - 1, 1)) else breach.worst
+  live reading = lowest(@curve, window_ending_with(@window_end - 1, 1))
+    else panic("the window is kept within the voyage")
   live window = window_ending_with(@reading.minute, @rule.window)
 
   // A window can't reach back before the voyage, where there's no record.
