@@ -1,7 +1,7 @@
 // Finds what an event cost someone, by checking their voyage again as if it hadn't happened. This
 // works on a copy of the roster, and never changes the rest that the page reports.
 import ../rules/calendar { Calendar, Day }
-import ../rules/limits { Limits, hour }
+import ../rules/limits { Limits }
 import ../rules/shortfalls { is_short, short_minutes }
 import ../rules/spans { Span, Stretches, covers, merge }
 import ../ship/crew { Person }
@@ -38,10 +38,9 @@ pub fn reliefs(
     }
   }
 
-  // Checking again is slow, so events that are too far away to matter are skipped. A duty just
-  // outside a window can still matter, by cutting short a sleep that reaches into it.
-  margin = limits.unbroken + hour
-  reach = merge(windows.map(window => Span { from: window.from - margin, to: window.to + margin }))
+  // Checking again is slow, so events outside the windows are skipped. That loses no broken sleep,
+  // since the windows that lack one run from the end of one good sleep to the start of the next.
+  reach = merge(windows)
   calendar = itinerary.calendar
   nearby = person.duties.filter(duty => reach.overlaps(duty.span(calendar)))
   itinerary.events().filter_map(event => {

@@ -1,5 +1,6 @@
 import ../model { expected_charges, expected_incidents, roster_times, short_flags }
 import ../rules/calendar { ClockChange }
+import ../rules/limits { hour }
 import ../rules/shortfalls
 import ../ship/crew { Duty }
 import ../ship/sample { duty, random_voyage, sample_voyage }
