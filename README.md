@@ -81,9 +81,9 @@ These hold for any voyage and any limits, with duties in any order and with any 
 - Each day's pieces of broken rest add up to the minutes that those people really rested that day,
   however long it was. Over several days, each piece is the sum of the days', and an average is to
   the nearest minute.
-- No event is charged with time outside a shortfall, or twice with one minute of it. Where a port call
-  or a drill is listed as a cause, it's charged with just the minutes that wouldn't have been short
-  without its duties. The events' ranking is in order.
+- The minutes that are marked for a listed cause are all within its shortfall. For a port call or a
+  drill, they're just those that wouldn't have been short without its duties. Adding them up is only
+  tested. The events' ranking is in order, and that it has the right rows is only tested.
 - The ranking of duties is in order, and has each recurring duty that isn't hidden and is in some
   incident, with the number of incidents that list it.
 - Hiding kinds of duty leaves every block of a drawn roster with the time that it had.
@@ -96,12 +96,14 @@ breach, they don't rule out a panic.
 - **The page's wiring and drawing.** No proof covers a view or dashboard.stet. So it's only tested
   that hiding a duty changes no figure. One tab hides every kind and another doesn't, and they have to
   agree as the filters, limits and voyage change, and as kinds are brought back and hidden again.
-- **Events' costs,** beyond the above: how much a clock change is charged, that no cause is left out,
-  the sums in the ranking, and the highlight on the timeline.
+- **Events' costs,** beyond the above: how much a clock change is charged, that no cause is left out
+  or listed twice, every cost that's written as a number, and the highlight on the timeline.
 - **What's noted about an incident:** its kinds of day, its duties, where its short windows begin and
-  end, and whether it looks fine by calendar day.
+  end, whether it looks fine by calendar day, and how far under its limit a breach is, which decides
+  the deepest breach and "the worst one".
 - **Which piece a rest is classed in,** which roles a group has, and which duties recur.
 - The four figures at the top, the close-up, inventing the voyage, and saving.
+- That Tab reaches what the tooltips say, and that lengths of time fit their boxes at any width.
 
 The findings are tested on a five-day voyage that was worked out by hand, and against a slow model
 that counts a minute at a time and shares no code with the rules (site/src/model.tests). The model

@@ -153,8 +153,8 @@ pub proof fn back_to_back_duties_leave_no_gap(
   claim calendar.real_span(from, handover).to == calendar.real_span(handover, to).from
 }
 
-// A duty through midnight that ends after 03:00 lasts as long as the roster says, less what the
-// clocks gained that night.
+// A duty through midnight that starts and ends at 03:00 or later lasts as long as the roster says,
+// less what the clocks gained that night.
 pub proof fn a_night_is_as_long_as_it_really_was(
   calendar: Calendar,
   index: Int,
