@@ -18,6 +18,34 @@ Chromium. The rosters are made up, and it isn't a test of legal compliance.
     stet prove          # proves the claims
     stet release        # writes the site to site/dist
 
+## Open questions for the owner
+
+The brief settles none of these, and each can mislead a crew manager. The figures are for voyage 1,
+under the usual limits unless they say otherwise.
+
+1. **Should a clock change be credited with the rest that it gives back?** It isn't now. Day 19's
+   change back is ranked as costing 3 h, though the crew would be short for 111 h more without it.
+   The page could show the net figure, or both.
+2. **How long may someone go between two proper sleeps?** Anything under 24 hours passes now, since a
+   window need only touch one. Nine gaps of over 18 hours have no shortfall. A cap of 24 hours less
+   the unbroken limit would catch them.
+3. **Is a rest that runs off the voyage's start or end too short, or unknown?** The chart calls it
+   unknown, but the check counts only its recorded part. With an unbroken limit of 8 hours, that makes
+   12 shortfalls begin six hours or more early, and six run on to the end. Such windows could go
+   unjudged.
+4. **Should the first week be checked by the week?** No week is judged until day 7 ends, and the
+   timeline doesn't mark that. With a weekly limit of 90 hours, 18 shortfalls all begin then, and count
+   for day 7's kind. A week of roster could be invented before the voyage, or the gap could be marked.
+5. **Does "looks fine by calendar day" mean just that the day's total is enough?** It does now. In 9 of
+   the 62 that look fine, some calendar day has no unbroken 6 hours, and "the worst one" is among
+   them. That limit could be checked by calendar day too.
+6. **Should a kind of port day take in the next morning in the chart of broken rest?** It does in the
+   timeline, but the chart stops at midnight. For guest services, "Late sailing" shows Ibiza's 3 h of
+   broken rest, and leaves out the next day's 3 h 58.
+7. **Should a shortfall's times be those at which its windows end?** They're a minute earlier now, as
+   each names a window's last minute. One that begins at 23:59 counts for the day that's ending, and
+   its close-up says that the 24 hours to 23:59 had enough rest.
+
 ## The rules that it keeps
 
 1. **Rest is real elapsed minutes,** whatever the ship's clocks did.
