@@ -18,34 +18,6 @@ Chromium. The rosters are made up, and it isn't a test of legal compliance.
     stet prove          # proves the claims
     stet release        # writes the site to site/dist
 
-## Open questions for the owner
-
-The brief settles none of these, and each can mislead a crew manager. The figures are for voyage 1,
-under the usual limits unless they say otherwise.
-
-1. **Should a clock change be credited with the rest that it gives back?** It isn't now. Day 19's
-   change back is ranked as costing 3 h, though the crew would be short for 111 h more without it.
-   The page could show the net figure, or both.
-2. **How long may someone go between two proper sleeps?** Anything under 24 hours passes now, since a
-   window need only touch one. Nine gaps of over 18 hours have no shortfall. A cap of 24 hours less
-   the unbroken limit would catch them.
-3. **Is a rest that runs off the voyage's start or end too short, or unknown?** The chart calls it
-   unknown, but the check counts only its recorded part. With an unbroken limit of 8 hours, that makes
-   12 shortfalls begin six hours or more early, and six run on to the end. Such windows could go
-   unjudged.
-4. **Should the first week be checked by the week?** No week is judged until day 7 ends, and the
-   timeline doesn't mark that. With a weekly limit of 90 hours, 18 shortfalls all begin then, and count
-   for day 7's kind. A week of roster could be invented before the voyage, or the gap could be marked.
-5. **Does "looks fine by calendar day" mean just that the day's total is enough?** It does now. In 9 of
-   the 62 that look fine, some calendar day has no unbroken 6 hours, and "the worst one" is among
-   them. That limit could be checked by calendar day too.
-6. **Should a kind of port day take in the next morning in the chart of broken rest?** It does in the
-   timeline, but the chart stops at midnight. For guest services, "Late sailing" shows Ibiza's 3 h of
-   broken rest, and leaves out the next day's 3 h 58.
-7. **Should a shortfall's times be those at which its windows end?** They're a minute earlier now, as
-   each names a window's last minute. One that begins at 23:59 counts for the day that's ending, and
-   its close-up says that the 24 hours to 23:59 had enough rest.
-
 ## The rules that it keeps
 
 1. **Rest is real elapsed minutes,** whatever the ship's clocks did.
@@ -53,15 +25,37 @@ under the usual limits unless they say otherwise.
 3. **One continuous shortfall is one incident,** however many windows, midnights or limits it spans.
 4. **Hiding a kind of duty never turns that time into rest.** It leaves the ranking, and is drawn
    hatched in a roster. No figure changes.
+5. **A clock change's balance is exactly the difference in real minutes spent short,** so the
+   departments' balances add up to the whole crew's, before rounding.
 
-The brief leaves these open, so they're this page's own choices:
+The brief leaves these open, and the owner has settled them:
+
+- A clock change has a balance as well as a cost. That's the chosen people's time spent short over
+  the whole voyage, less what it would be with that day's clocks left alone. It follows the department
+  or role and the limits, ignores the kind of day, and is rounded as other totals are.
+- Pressing any clock change gives its balance under the timeline, even if it added nothing. Its row in
+  "What eroded rest" gives the balance only if that's a saving. The rows, their order and the
+  highlight go by cost alone.
+- No day is judged before the first 24 hours end, and no week before the first 168. The timeline marks
+  both, and says so. They're real hours, so on voyage 1 the first week ends at 01:00 on day 8.
+- A shortfall is "missed by daily totals" if each calendar day that its short windows touch has enough
+  rest in total. Otherwise it's "caught". Such a day needn't have an unbroken rest.
+- With a kind of port day chosen, the chart of broken rest also draws each day that follows one, unless
+  it's of that kind itself. Those bars are marked as days after, and have a sentence of their own. The
+  first sentence and the key cover only the chosen days.
+- The unbroken limit allows anything under 24 hours between two proper sleeps.
+- Only the recorded part of a rest counts at the voyage's start or end, since a false alarm is safer
+  than a missed one.
+- A shortfall's times name its windows' last minutes. So one that begins at 23:59 counts for the day
+  that's ending, and its first short window is the one to 00:00.
+
+These are the page's own choices:
 
 - There are three limits: rest in any 24 hours, rest in any 168 hours, and one unbroken rest in any
   24 hours. They start at 10, 77 and 6 hours. Rest that's exactly at a limit is enough.
-- A window ends at every minute, and is only judged if all of it is within the voyage. So the first
-  daily check is at the end of day 1, and the first weekly one at the end of day 7.
+- A window ends at every minute, and is only judged if all of it is within the voyage.
 - An unbroken rest counts in full for any window that touches it. Otherwise a window that ended at
-  03:00 would cut two good nights in half. Time outside the voyage doesn't count toward one.
+  03:00 would cut two good nights in half.
 - Clocks change at 02:00. A rostered time that's skipped means the moment of the change, and one
   that comes twice means the first. The page writes the second as "01:30 again".
 - A shortfall counts for the kind of day on which it began, and for that of any port call that caused
