@@ -121,7 +121,7 @@ breach, they don't rule out a panic.
 - **Events' costs,** beyond the above: how much a clock change is charged, that no cause is left out
   or listed twice, every cost that's written as a number, and the highlight on the timeline.
 - **What's noted about an incident:** its kinds of day, its duties, where its short windows begin and
-  end, whether it looks fine by calendar day, and how far under its limit a breach is, which decides
+  end, whether daily totals miss it, and how far under its limit a breach is, which decides
   the deepest breach and "the worst one".
 - **Which piece a rest is classed in,** which roles a group has, and which duties recur.
 - The four figures at the top, the close-up, inventing the voyage, and saving.

@@ -34,7 +34,10 @@ test "each voyage has its own figures, and the page comes back to the latest" {
 test "the worst shortfall that daily totals miss has days that all pass, and a window that doesn't" {
   tab = open_tab("/")
   tab.click("See the worst one")
-  expect tab.is_visible("Looks fine by calendar day") and tab.count(css("#reading .danger")) == 1
+  expect tab.has_text(css("dialog h2"), "Lucia Reyes")
+  expect tab.has_text(css("#extent"), "from Day 18, 23:59")
+  expect tab.texts(css("dialog .badge")) == ["Missed by daily totals"]
+  expect tab.count(css("#reading .danger")) == 1
   expect tab.count(css(".calendar-day .success")) == tab.count(css(".calendar-day"))
 }
 

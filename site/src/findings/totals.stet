@@ -13,8 +13,7 @@ pub fn totals_of(incidents: [Incident]) -> Totals {
   }
 }
 
-// Of the incidents that look fine by calendar day, returns the one that fell furthest under a
-// limit.
+// Of the incidents that daily totals miss, returns the one that fell furthest under a limit.
 pub fn worst_missed(incidents: [Incident], limits: Limits) -> Incident? {
   incidents
     .filter(incident => incident.is_fine_by_calendar)

@@ -27,7 +27,7 @@ pub view CloseUp(incident: Incident) {
         </p>
       </hgroup>
       if incident.is_fine_by_calendar {
-        <span class="badge danger">"Looks fine by calendar day"</span>
+        <span class="badge danger">"Missed by daily totals"</span>
       }
       <button class="ghost icon" aria-label="Close" on.click={dashboard.close_incident()}>
         <Icon name={icons.x}/>

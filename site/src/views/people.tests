@@ -29,7 +29,7 @@ test "the table lists shortfalls in order, and sorts lengths as numbers" {
   expect tab.texts(css("tbody .row-link")) == deck.map(one => one.person.name)
   expect tab.texts(css("tbody td:nth-child(3)")) == deck.map(one => moment_at(one.from, times))
   verdicts = tab.texts(css("tbody td:nth-child(6)"))
-  expect verdicts.map(text => text == "Looks fine") == deck.map(one => one.is_fine_by_calendar)
+  expect verdicts.map(text => text == "Missed") == deck.map(one => one.is_fine_by_calendar)
 
   tab.click(role(:button, "Lasted"))
   lengths = tab.texts(css("tbody td:nth-child(4)")).map(text => minutes_in(text))
@@ -39,6 +39,19 @@ test "the table lists shortfalls in order, and sorts lengths as numbers" {
   expect tab.count(css("tbody .row-link")) == deck.count(one => one.person.role == :guard)
   tab.click(css("tbody .row-link"))
   expect tab.count(css("dialog")) == 1
+}
+
+test "the table says that daily totals missed 62 shortfalls, and caught 31" {
+  tab = open_tab("/")
+  tab.click("As a table")
+  expect tab.texts(css("thead th:nth-child(6)")) == ["Daily totals"]
+  var verdicts = tab.texts(css("tbody td:nth-child(6)"))
+  while not tab.is_disabled("Next page") {
+    tab.click("Next page")
+    verdicts.append(tab.texts(css("tbody td:nth-child(6)")))
+  }
+
+  expect verdicts.sorted() == List<Text>.filled(31, "Caught") + List<Text>.filled(62, "Missed")
 }
 
 test "a shortfall opens, says what would have helped, and closes" {
