@@ -1,8 +1,15 @@
 // How many people are short of rest at each minute of the voyage.
 import ../dashboard
 import ../findings/headcount { Step, layers, peak, steps_of }
-import ./format { tone_of }
+import ../rules/limits { Rule }
+import ./format { across, tone_of }
 import ./track { DayColumns, Scale }
+
+// Nothing is judged until a whole window is on record, so the chart would look good before then.
+table Period | rule: Rule {
+  day        | :daily
+  week       | :weekly
+}
 
 pub view HeadcountChart() {
   live spans = dashboard.shown_incidents.map(incident => incident.span)
@@ -31,8 +38,32 @@ pub view HeadcountChart() {
           <path class="lit" d={outline(steps_of(lit), @top)}/>
         }
       </svg>
+      for period in Period.all {
+        <div
+          class="first-check {period.name}"
+          style.left="{across(period.rule.window, dashboard.whole_voyage)}%"
+        ></div>
+      }
     </div>
   </div>
+  <div class="chart-row">
+    <span></span>
+    <div>
+      for period in Period.all { <Unjudged period={period}/> }
+    </div>
+  </div>
+}
+
+// A band from the voyage's start to the end of its first day or week, and what it means.
+view Unjudged(period: Period) {
+  live end = period.rule.window
+
+  <p class="unjudged {period.name}">
+    <span class="band" style.width="{across(@end, dashboard.whole_voyage)}%"></span>
+    <span class="words">
+      "No {period.name} is judged before {dashboard.calendar.moment_text(@end)}"
+    </span>
+  </p>
 }
 
 // Returns a path round the area under the headcount, in minutes across and people down from `top`.

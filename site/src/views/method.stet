@@ -11,12 +11,19 @@ pub view Method() {
       <dt>"Every window"</dt>
       <dd>
         "A window ends at every minute, and is judged once all of it is on record. So daily "
-        "checks begin at the end of day 1, and weekly checks at the end of day 7."
+        "checks begin after the first 24 hours, and weekly checks after the first 168. Those are "
+        "real hours, whatever the clocks did, and the timeline marks where each ends."
       </dd>
       <dt>"Unbroken rest"</dt>
       <dd>
         "Every 24 hours must touch one rest of this length. That rest counts in full, even if "
-        "some of it is outside the window."
+        "some of it is outside the window. So the limit allows anything under 24 hours between "
+        "two proper sleeps."
+      </dd>
+      <dt>"The voyage's start and end"</dt>
+      <dd>
+        "Only the recorded part of a rest counts there, since a false alarm is safer than a "
+        "missed one."
       </dd>
       <dt>"One shortfall"</dt>
       <dd>
