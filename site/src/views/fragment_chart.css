@@ -11,3 +11,16 @@
 .day-bar > div { flex: none; background: var(--tone); transition: height 0.25s }
 .day-bar:hover { filter: brightness(1.08) }
 .day-label { position: absolute; inset: 100% 0 auto; padding-top: 0.15rem; text-align: center }
+
+.day-after > div {
+  background: repeating-linear-gradient(135deg, var(--tone) 0 4px, var(--card) 4px 6px);
+}
+
+.after-label { flex: none; align-self: center; color: var(--muted-foreground); font-style: italic }
+
+/* A bar may reach the top of the scale, and its label still needs room. */
+.chart-row:has(.day-after) { margin-top: 1.6rem }
+
+@media (max-width: 40rem) {
+  .after-label { padding-bottom: 0.2rem; line-height: 1; writing-mode: vertical-rl }
+}

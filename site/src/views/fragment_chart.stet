@@ -10,16 +10,18 @@ const cut_off_tip = "These rests began before the voyage or ended after it."
 pub view FragmentChart() {
   live tallies = tally_days(dashboard.shown_crew, dashboard.calendar)
   live overall = combine(dashboard.shown_days.map(day => @tallies[day]))
+  live days_after = dashboard.chosen.days_after(dashboard.cruise.itinerary)
+  live after = combine(@days_after.map(day => @tallies[day]))
   live top_hours =
     (@tallies.map(tally => tally.average(Piece.all)).max() else 0).ceil_div(4 * hour) * 4
 
   <section class="panel" id="fragments">
     <header>
       <h2>"How rest was broken up"</h2>
-      <p>
-        "An average day had {length_text(@overall.average(Piece.all))} of rest, and "
-        "{length_text(@overall.average(broken_pieces))} of it came in pieces under 6 hours."
-      </p>
+      <p>{average_sentence("An average day", @overall)}</p>
+      if not @days_after.is_empty() {
+        <p>{average_sentence("An average day after, drawn striped,", @after)}</p>
+      }
     </header>
     <div class="chart">
       <div class="chart-row">
@@ -29,8 +31,13 @@ pub view FragmentChart() {
         </div>
         <div class="plot">
           <DayColumns/>
-          for day in dashboard.shown_days {
-            <DayBar day={day} tally={@tallies[day]} top={@top_hours * hour}/>
+          for day in (dashboard.shown_days + @days_after).sorted() {
+            <DayBar
+              day={day}
+              is_after={@days_after.has(day)}
+              tally={@tallies[day]}
+              top={@top_hours * hour}
+            />
           }
         </div>
       </div>
@@ -51,13 +58,16 @@ pub view FragmentChart() {
   </section>
 }
 
-view DayBar(day: Int, tally: Tally, top: Int) {
-  live words = "Day {day + 1}, {dashboard.cruise.itinerary.plans[day].place}: {amounts_text(tally)}"
+view DayBar(day: Int, is_after: Bool, tally: Tally, top: Int) {
+  live plans = dashboard.cruise.itinerary.plans
+  live follows = if is_after { ", the day after {@plans[day - 1].place}" } else { "" }
+  live words = "Day {day + 1}, {@plans[day].place}{@follows}: {amounts_text(tally)}"
 
   <Placed
     span={dashboard.calendar.days[day].span}
     range={dashboard.whole_voyage}
     class="day-bar"
+    class.day-after={is_after}
     role="img"
     tabindex="0"
     aria-label={@words}
@@ -66,8 +76,14 @@ view DayBar(day: Int, tally: Tally, top: Int) {
     for piece in Piece.all {
       <div class="piece-{piece.name}" style.height="{percent(tally.average([piece]), top)}%"></div>
     }
+    if is_after { <span class="after-label">"after"</span> }
     <span class="day-label">"{day + 1}"</span>
   </Placed>
+}
+
+fn average_sentence(subject: Str, tally: Tally) -> Text {
+  (all, broken) = (length_text(tally.average(Piece.all)), length_text(tally.average(broken_pieces)))
+  "{subject} had {all} of rest, and {broken} of it came in pieces under 6 hours."
 }
 
 fn amounts_text(tally: Tally) -> Text {

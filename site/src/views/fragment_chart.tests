@@ -1,6 +1,8 @@
-import test_tabs { css, open_tab }
+import test_tabs { BrowserTab, css, open_tab }
 import ../model { expected_pieces, roster_times, runs_of, work_minutes }
 import ../page { minutes_in, percent_of, press_row }
+import ../ship/crew { Department }
+import ../ship/routes { DayKind }
 import ../ship/voyage
 
 with test_tabs
@@ -20,12 +22,17 @@ fn stewards_rest(days: [Int]) -> List<Int> {
   sums.map(sum => (F64(sum) / F64(6 * days.size)).round().to_int_clamped(0, 1500))
 }
 
+// Returns the numbers under the chosen days' bars, and under those of the days after.
+fn days_drawn(tab: BrowserTab) -> (List<Text>, List<Text>) {
+  (tab.texts(css(".day-bar:not(.day-after) .day-label")), tab.texts(css(".day-after .day-label")))
+}
+
 test "a role and a kind of day reshape the bars and the key" {
   tab = open_tab("/")
   expect tab.count(css(".day-bar")) == 21 and tab.count(css("#fragments .key li")) == 6
   for title in ["Housekeeping", "Cabin steward", "Turnaround"] { press_row(tab, title) }
 
-  expect tab.texts(css(".day-label")) == ["2", "9", "16"]
+  expect days_drawn(tab) == (["2", "9", "16"], ["3", "10", "17"])
   expect tab.texts(css("#fragments .key strong")).map(text => minutes_in(text))
     == stewards_rest([1, 8, 15])
 
@@ -67,5 +74,76 @@ test "the bars of a 23-hour day and a 25-hour day show the rest that there reall
     (all, some(broken)) = label.cut_text(" of rest, with ") else panic("it has no amounts")
     expect minutes_in(all) == (pieces[day].sum() + 30) / 60
     expect minutes_in(broken.cut_text(" in pieces").0) == (pieces[day][..3].sum() + 30) / 60
+  }
+}
+
+fn sentences(tab: BrowserTab) -> List<Text> { tab.texts(css("#fragments header p")) }
+
+test "the days after a late sailing are drawn too, and are marked and averaged apart" {
+  tab = open_tab("/")
+  for title in ["Housekeeping", "Late sailing"] { press_row(tab, title) }
+  expect days_drawn(tab) == (["6", "14", "18"], ["7", "15", "19"])
+  expect tab.texts(css(".day-label")) == ["6", "7", "14", "15", "18", "19"]
+  expect tab.texts(css(".day-after .after-label")) == ["after", "after", "after"]
+  expect tab.count(css(".after-label")) == 3 and tab.count(css(".day-bar[data-tip*=after]")) == 3
+  expect sentences(tab) == [
+    "An average day had 13 h 12 of rest, and 2 h 07 of it came in pieces under 6 hours.",
+    "An average day after, drawn striped, had 13 h 27 of rest, and 2 h 45 of it came in pieces under 6 hours.",
+  ]
+
+  press_row(tab, "Guest services")
+  expect tab.attribute(css(".day-bar[aria-label^='Day 7,']"), "data-tip")
+    == "Day 7, Menorca, the day after Ibiza: 12 h 34 of rest, with 3 h 58 in pieces under 6 hours"
+}
+
+test "a second day in a docked port isn't a day after, and a sea day has none" {
+  tab = open_tab("/")
+  expect days_drawn(tab).1 == [] and sentences(tab).size == 1
+  press_row(tab, "Docked port")
+  expect days_drawn(tab) == (["3", "4", "10", "12", "19"], ["5", "11", "13", "20"])
+  expect sentences(tab) == [
+    "An average day had 13 h 11 of rest, and 2 h 31 of it came in pieces under 6 hours.",
+    "An average day after, drawn striped, had 13 h 14 of rest, and 2 h 20 of it came in pieces under 6 hours.",
+  ]
+
+  press_row(tab, "Sea day")
+  expect days_drawn(tab) == (["1", "5", "8", "11", "15", "17", "21"], [])
+  expect sentences(tab).size == 1
+}
+
+test "on every route, the days after each kind of port day have the model's rest" {
+  set_time_limit(120s)
+  tab = open_tab("/")
+  for number in 1..=3 {
+    cruise = voyage.invent(number)
+    (plans, pieces) = (cruise.itinerary.plans, expected_pieces(cruise.crew, roster_times(cruise)))
+    for kind in DayKind.all {
+      if kind == :sea { continue }
+      press_row(tab, kind.title)
+      days = List
+        .filled_by(20, day => day + 1)
+        .filter(day => plans[day - 1].kind == kind and plans[day].kind != kind)
+      expect days_drawn(tab).1 == days.map(day => "{day + 1}")
+
+      count = cruise.crew.size * days.size
+      (all, some(broken)) = sentences(tab)[1].cut_text(", and") else panic("no comma")
+      expect minutes_in(all) == (days.sum(day => pieces[day].sum()) + count / 2) / count
+      expect minutes_in(broken.cut_text("of it").0)
+        == (days.sum(day => pieces[day][..3].sum()) + count / 2) / count
+    }
+
+    tab.click("Next voyage")
+  }
+}
+
+test "on a phone, a day after's label is in the chart, however tall its bar" {
+  tab = open_tab("/")
+  tab.resize(375, 800)
+  press_row(tab, "Tender port")
+  for department in Department.all {
+    press_row(tab, department.title)
+    chart = tab.bounding_box(css("#fragments .chart"))
+    label = tab.bounding_box(css(".day-bar[aria-label^='Day 21,'] .after-label"))
+    expect label.y >= chart.y and not tab.overflows_horizontally(css("#fragments .chart"))
   }
 }
