@@ -126,6 +126,16 @@ pub fn short_flags(duties: [Duty], times: [Int], limits: Limits) -> List<Bool> {
   broken_limits(work_minutes(duties, times), limits).map(flags => flags.0 or flags.1 or flags.2)
 }
 
+// Returns the minutes that these people spent short, less what they would have with a day's clocks
+// left alone.
+pub fn expected_balance(day: Int, people: [Person], cruise: Voyage, limits: Limits) -> Int {
+  (times, steady) = (roster_times(cruise), roster_times(cruise, steady_day: day))
+  people.sum(person => {
+    short_flags(person.duties, times, limits).count(is_short => is_short)
+      - short_flags(person.duties, steady, limits).count(is_short => is_short)
+  })
+}
+
 // `minutes` are those of one incident that are charged to an event.
 pub data Charge { event: Event, one: Expected, minutes: List<Int> }
 

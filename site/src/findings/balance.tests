@@ -1,0 +1,50 @@
+import ../model { expected_balance }
+import ../rules/limits { hour }
+import ../ship/crew { Department }
+import ../ship/sample { random_voyage, sample_voyage }
+import ../ship/voyage
+
+// Days count from 1 here, as they do on the page.
+fn usual_balance(number: Int, day: Int, group: Group = :everyone) -> Int {
+  balance_of(day - 1, voyage.invent(number), group, Limits {})
+}
+
+test "the balances are those that the owner worked out" {
+  expect usual_balance(1, 19) == -6633 and usual_balance(1, 3) == 2392
+  expect usual_balance(1, 20, group: :department(:deck)) == -320
+  expect usual_balance(1, 19, group: :department(:guests)) == -1472
+  expect usual_balance(2, 19) == -4157 and usual_balance(3, 7) == 0
+}
+
+test "the hour that Ben lost is all that the sample's clock change did" {
+  expect balance_of(3, sample_voyage(), :everyone, Limits {}) == 1021
+  expect balance_of(3, sample_voyage(), :role(:cook), Limits {}) == 1021
+  expect balance_of(3, sample_voyage(), :department(:dining), Limits {}) == 0
+}
+
+fn expect_balances_as_modeled(cruise: Voyage, limits: Limits) {
+  for event in cruise.itinerary.events() {
+    :clock_change(day) = event else continue
+    var total = 0
+    for department in Department.all {
+      theirs = cruise.crew.filter(person => person.role.department == department)
+      modeled = expected_balance(day, theirs, cruise, limits)
+      expect balance_of(day, cruise, :department(department), limits) == modeled
+      total += modeled
+    }
+
+    expect balance_of(day, cruise, :everyone, limits) == total
+  }
+}
+
+test "each department's balance is the model's, and they add up to the whole crew's" {
+  set_time_limit(120s)
+  strict = Limits { daily: 12 * hour, weekly: 90 * hour, unbroken: 7 * hour }
+  (number, limits) = each((1, Limits {}), (2, Limits {}), (3, strict))
+  expect_balances_as_modeled(voyage.invent(number), limits)
+}
+
+test "so it is on a short voyage that's made at random" (seed: u32) {
+  (cruise, limits) = random_voyage(seed)
+  expect_balances_as_modeled(cruise, limits)
+}
