@@ -23,6 +23,7 @@
 small { color: var(--muted-foreground); font-size: 0.78rem }
 .amount { font-weight: 600; font-variant-numeric: tabular-nums }
 .bar { grid-column: 2 / -1; height: 4px; border-radius: 2px; background: var(--border) }
+.remark { grid-column: 2 / -1; font-size: 0.78rem; white-space: normal }
 
 .bar > span {
   display: block;

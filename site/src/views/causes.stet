@@ -2,8 +2,9 @@
 import ../dashboard
 import ../findings/rankings { EventCost, Spotlight, rank_events, rank_jobs, recurring_jobs }
 import ../ship/crew { DutyKind }
+import ../ship/itinerary { Event }
 import ./bar_button { BarButton }
-import ./format { total_text }
+import ./format { balance_text, total_text }
 import ./voyage_strip { EventIcon }
 
 const usual_job_rows = 8
@@ -58,6 +59,7 @@ view EventList(title: Str, costs: [EventCost], most: Int, usual_rows: Int) {
       class="tone-plain"
       title={@itinerary.title_of(cost.event)}
       detail={@itinerary.detail_of(cost.event)}
+      remark={saving_text(cost.event)}
       figure={total_text(cost.minutes)}
       amount={cost.minutes}
       most={most}
@@ -68,6 +70,13 @@ view EventList(title: Str, costs: [EventCost], most: Int, usual_rows: Int) {
     </BarButton>
   }
   if costs.is_empty() { <p class="nothing">"None added to these shortfalls."</p> }
+}
+
+// A clock change can cost a few people some rest and still be worth keeping.
+fn saving_text(event: Event) -> Text {
+  :clock_change(day) = event else return ""
+  balance = dashboard.balance_on(day)
+  if balance < 0 { balance_text(balance) } else { "" }
 }
 
 pub view JobRanking() {

@@ -1,15 +1,14 @@
 import test_tabs { BrowserTab, css, open_tab }
 import ../model {
-  Charge, Expected, expected_charges, expected_figures, expected_incidents, minutes_owed_to,
-  roster_times,
+  Charge, Expected, expected_balance, expected_charges, expected_figures, expected_incidents,
+  minutes_owed_to, roster_times,
 }
 import ../page {
   figures, first_incidents, minutes_in, people_drawn, people_expected, percent_of, press_row,
   turning_points,
 }
-import ../rules/limits { Limits }
+import ../rules/limits { Limits, Rule }
 import ../ship/crew { Department, DutyKind, Job }
-import ../ship/itinerary { Event }
 import ../ship/voyage
 
 with test_tabs
@@ -253,5 +252,81 @@ test "each duty's bar is as long as its count, against the first" {
     width =
       percent_of(tab, css("#job-ranking > button:nth-of-type({index + 1}) .bar > span"), "width")
     expect (width - 100.0 * count / counts[0]).abs() < 0.01
+  }
+}
+
+fn caption(tab: BrowserTab) -> Text { tab.texts(css(".caption p"))[0] }
+
+// Returns the cost in the row that's pressed, and then any remark under it.
+fn pressed_row(tab: BrowserTab) -> List<Text> {
+  tab.texts(css("#event-ranking [aria-pressed=true] :is(.amount, .remark)"))
+}
+
+test "a clock change's caption gives its balance, and so does its row if that's a saving" {
+  tab = open_tab("/")
+  tab.click("Show all 5 clock changes")
+  tab.click("Clocks back (Day 19)")
+  saving = "On balance it saved 111 h over the whole voyage."
+  expect caption(tab) == "Clocks back (Day 19) cost 3 h, in 3 of 93 shortfalls. {saving}"
+  expect pressed_row(tab) == ["3 h", saving]
+
+  tab.click("Clocks forward (Day 3)")
+  expect caption(tab).starts_with("Clocks forward (Day 3) cost 42 h, in ")
+  expect caption(tab).ends_with(" shortfalls. On balance it cost 40 h over the whole voyage.")
+  expect pressed_row(tab) == ["42 h"]
+
+  // A port call on the same day has no balance.
+  tab.click("Tunis (Day 19, docked port)")
+  expect tab.count(css(".caption .balance")) == 0
+}
+
+test "a balance follows the department, and ignores the kind of day" {
+  tab = open_tab("/")
+  tab.click("Show all 5 clock changes")
+  press_row(tab, "Deck")
+  tab.click("Clocks forward (Day 20)")
+  saving = "On balance it saved 5 h over the whole voyage."
+  expect caption(tab).starts_with("Clocks forward (Day 20) cost 3 h, in ")
+  expect caption(tab).ends_with(saving) and pressed_row(tab) == ["3 h", saving]
+
+  for title in ["Guest services", "Late sailing"] { press_row(tab, title) }
+  tab.click("Clocks back (Day 19)")
+  expect caption(tab)
+    == "Clocks back (Day 19) added nothing to these shortfalls. On balance it saved 25 h over the whole voyage."
+  expect pressed_row(tab) == []
+}
+
+test "a clock change that added nothing still has a balance, on any voyage" {
+  tab = open_tab("/")
+  for label in ["Next voyage", "Clocks back (Day 19)"] { tab.click(label) }
+  expect caption(tab)
+    == "Clocks back (Day 19) added nothing to these shortfalls. On balance it saved 69 h over the whole voyage."
+  for label in ["Next voyage", "Clocks forward (Day 7)"] { tab.click(label) }
+  expect caption(tab)
+    == "Clocks forward (Day 7) added nothing to these shortfalls. On balance it made no difference over the whole voyage."
+}
+
+test "a role's balance follows each limit as it moves" {
+  (tab, cruise) = (open_tab("/"), voyage.invent(1))
+  cooks = cruise.crew.filter(person => person.role == :cook)
+  for title in ["Galley", "Cook"] { press_row(tab, title) }
+  tab.click("Clocks back (Day 19)")
+  var limits = Limits {}
+  for (rule, least) in [(Rule.daily, 660), (Rule.unbroken, 480), (Rule.weekly, 5040)] {
+    before = tab.texts(css(".caption .balance"))
+    tab.type(rule.title, "{least}")
+    limits.set(rule, least)
+    expected = [balance_text(expected_balance(18, cooks, cruise, limits))]
+    expect tab.texts(css(".caption .balance")) == expected and before != expected
+  }
+}
+
+test "a balance fits a phone, in the caption and in its row" {
+  tab = open_tab("/")
+  for label in ["Show all 5 clock changes", "Clocks back (Day 19)"] { tab.click(label) }
+  for width in [320, 360, 820, 1280] {
+    tab.resize(width, 800)
+    boxes = ["html", ".caption", ".bar-button", ".remark"]
+    expect boxes.filter(box => tab.overflows_horizontally(css(box))) == []
   }
 }

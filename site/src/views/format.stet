@@ -17,6 +17,13 @@ pub fn total_text(minutes: Int) -> Text {
   length_text(if minutes < hour { minutes } else { (minutes + hour / 2) / hour * hour })
 }
 
+// Says what a clock change's balance comes to. A saving is negative.
+pub fn balance_text(minutes: Int) -> Text {
+  verb = if minutes < 0 { "saved" } else { "cost" }
+  outcome = if minutes == 0 { "made no difference" } else { "{verb} {total_text(minutes.abs())}" }
+  "On balance it {outcome} over the whole voyage."
+}
+
 pub fn span_text(span: Span, calendar: Calendar) -> Text {
   "{calendar.moment_text(span.from)} to {calendar.moment_text(span.to)}"
 }
@@ -42,3 +49,10 @@ pub fn tone_of(group: Group) -> HtmlName {
 
 expect [0, 45, 600, 545].map(length_text) == ["0 h", "45 min", "10 h", "9 h 05"]
 expect [59, 89, 90, 72_000].map(total_text) == ["59 min", "1 h", "2 h", "1,200 h"]
+
+expect [-90, -1, 0, 89].map(balance_text) == [
+  "On balance it saved 2 h over the whole voyage.",
+  "On balance it saved 1 min over the whole voyage.",
+  "On balance it made no difference over the whole voyage.",
+  "On balance it cost 1 h over the whole voyage.",
+]

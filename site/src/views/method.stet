@@ -40,6 +40,12 @@ pub view Method() {
         "The roster is checked again without that event's duties, or with the clocks left alone. "
         "The cost is the part of each shortfall that goes away."
       </dd>
+      <dt>"A clock change's balance"</dt>
+      <dd>
+        "A change can also give rest back, which its cost leaves out. The balance is the chosen "
+        "people's time spent short over the whole voyage, less what it would be with that day's "
+        "clocks left alone. It ignores the kind of day."
+      </dd>
     </dl>
   </details>
 }

@@ -1,7 +1,7 @@
 import icons { Icon }
 import ../dashboard
 import ../findings/rankings { Spotlight, cost_of }
-import ./format { total_text }
+import ./format { balance_text, total_text }
 import ./headcount_chart { HeadcountChart }
 import ./voyage_strip { VoyageStrip }
 
@@ -18,7 +18,12 @@ pub view Timeline() {
     <div class="caption" class.lit={dashboard.spotlight is not none} role="status">
       if dashboard.spotlight is some(spotlight) {
         <span class="swatch"></span>
-        <p>{spotlight_text(spotlight)}</p>
+        <p>
+          <span>{spotlight_text(spotlight)}</span>
+          if spotlight is :event(:clock_change(day)) {
+            " "<span class="balance">{balance_text(dashboard.balance_on(day))}</span>
+          }
+        </p>
         <button
           class="ghost icon small"
           aria-label="Stop picking this out"
