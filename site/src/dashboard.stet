@@ -1,7 +1,7 @@
 // What the page is looking at, and all that follows from it.
 import json { Json }
 import storage
-import ./findings/balance
+import ./findings/balance { ClockTrials }
 import ./findings/incidents
 import ./findings/rankings { Spotlight }
 import ./findings/selection { Group, Selection }
@@ -41,8 +41,10 @@ pub live shown_crew = @cruise.crew.filter(person => @chosen.group.has(person.rol
 pub live shown_days = @chosen.days_of(@cruise.itinerary)
 pub live opened = @all_incidents.first_where(incident => incident.id() == @open_id)
 
+live clock_trials = ClockTrials(@cruise)
+
 // A balance is over the whole voyage, whichever kind of day is chosen.
-pub fn balance_on(day: Int) -> Int { balance.balance_of(day, @cruise, @chosen.group, @limits) }
+pub fn balance_on(day: Int) -> Int { @clock_trials.balance(day, @chosen.group, @limits) }
 
 pub fn set_limit(rule: Rule, least: Int) { @settings.change(it => it.limits.set(rule, least)) }
 

@@ -6,7 +6,7 @@ import ../ship/voyage
 
 // Days count from 1 here, as they do on the page.
 fn usual_balance(number: Int, day: Int, group: Group = :everyone) -> Int {
-  balance_of(day - 1, voyage.invent(number), group, Limits {})
+  ClockTrials(voyage.invent(number)).balance(day - 1, group, Limits {})
 }
 
 test "the balances are those that the owner worked out" {
@@ -17,23 +17,25 @@ test "the balances are those that the owner worked out" {
 }
 
 test "the hour that Ben lost is all that the sample's clock change did" {
-  expect balance_of(3, sample_voyage(), :everyone, Limits {}) == 1021
-  expect balance_of(3, sample_voyage(), :role(:cook), Limits {}) == 1021
-  expect balance_of(3, sample_voyage(), :department(:dining), Limits {}) == 0
+  trials = ClockTrials(sample_voyage())
+  expect trials.balance(3, :everyone, Limits {}) == 1021
+  expect trials.balance(3, :role(:cook), Limits {}) == 1021
+  expect trials.balance(3, :department(:dining), Limits {}) == 0
 }
 
 fn expect_balances_as_modeled(cruise: Voyage, limits: Limits) {
+  trials = ClockTrials(cruise)
   for event in cruise.itinerary.events() {
     :clock_change(day) = event else continue
     var total = 0
     for department in Department.all {
       theirs = cruise.crew.filter(person => person.role.department == department)
       modeled = expected_balance(day, theirs, cruise, limits)
-      expect balance_of(day, cruise, :department(department), limits) == modeled
+      expect trials.balance(day, :department(department), limits) == modeled
       total += modeled
     }
 
-    expect balance_of(day, cruise, :everyone, limits) == total
+    expect trials.balance(day, :everyone, limits) == total
   }
 }
 

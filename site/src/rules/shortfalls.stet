@@ -85,6 +85,33 @@ pub fn short_minutes(duties: [Span], limits: Limits, end: Int) -> Stretches {
   merge(daily.spans + weekly.spans + unbroken.spans)
 }
 
+// One person's rest under each rule. No limit bears on it, so it can be kept while the limits move.
+pub type RestCurves {
+  pub readonly duties: List<Span>,
+  pub readonly end: Int,
+  daily: List<Leg>,
+  weekly: List<Leg>,
+  unbroken: List<Leg>,
+}
+
+pub fn RestCurves.new(duties: [Span], end: Int) -> RestCurves {
+  work = merge(duties)
+  RestCurves {
+    duties,
+    end,
+    daily: curve_for(work, :daily, end),
+    weekly: curve_for(work, :weekly, end),
+    unbroken: curve_for(work, :unbroken, end),
+  }
+}
+
+pub fn RestCurves.short_minutes(self, limits: Limits) -> Stretches {
+  daily = curves.below(@daily, limits.daily)
+  weekly = curves.below(@weekly, limits.weekly)
+  unbroken = curves.below(@unbroken, limits.unbroken)
+  merge(daily.spans + weekly.spans + unbroken.spans)
+}
+
 // How one limit was broken during a shortfall. `windows` runs from the start of the first window
 // that broke it to the end of the last.
 pub data Breach { rule: Rule, worst: Point, windows: Span }
