@@ -6,7 +6,8 @@ changes erode it. Many of the shortfalls that it finds would pass on a sheet of 
 
 - **Press a department, a role or a kind of day** to reshape the timeline, the chart of how rest was
   broken up, and both rankings. Press it again to step back.
-- **Press a port, a drill, a clock change or a duty** to pick out its share of the timeline.
+- **Press a port, a drill, a clock change or a duty** to pick out its share of the timeline. A clock
+  change also says what it cost or saved on balance.
 - **Press a shortfall,** or "See the worst one", and slide the window along that person's roster.
 - **Move the company's limits,** or go on to the next voyage. The browser remembers both.
 
@@ -64,12 +65,14 @@ These are the page's own choices:
   begun on more than one day.
 - An event's cost is how much the shortfalls shrink when the roster is checked again without its
   duties, or with the clocks left alone. Two events can each be charged with the same hours. Any rest
-  that an event gives back elsewhere isn't set against its cost.
+  that an event gives back elsewhere isn't set against its cost, though a clock change's balance counts it.
 - Leaving the clocks alone can move, join or split shortfalls. Those that run into each other on the
   roster are compared together, and what they shrink by is charged to the earliest minutes that would
   go.
 - In the chart of broken rest, each piece's average is rounded to the minute by itself. So the pieces
   can come to as much as three minutes more or less than the total that's written over them.
+- The key has "Unknown" only if the chosen days have such rest. So when the last day is drawn as a day
+  after, its gray piece isn't in the key.
 
 ## What's proved
 
@@ -103,12 +106,20 @@ These hold for any voyage and any limits, with duties in any order and with any 
 - Each day's pieces of broken rest add up to the minutes that those people really rested that day,
   however long it was. Over several days, each piece is the sum of the days', and an average is to
   the nearest minute.
+- The days after are just those that follow the chosen kind of port day and aren't of that kind.
 - The minutes that are marked for a listed cause are all within its shortfall. For a port call or a
   drill, they're just those that wouldn't have been short without its duties. Adding them up is only
   tested. The events' ranking is in order, and that it has the right rows is only tested.
 - The ranking of duties is in order, and has each recurring duty that isn't hidden and is in some
   incident, with the number of incidents that list it.
 - Hiding kinds of duty leaves every block of a drawn roster with the time that it had.
+
+**Balances**
+
+- A clock change's balance is the number of real minutes at which each person in the group is short,
+  added up, less the same count with that day's clocks left alone. That's proved from the rosters,
+  through the measurements that are kept while the limits move.
+- The departments' balances add up to the whole crew's, before rounding.
 
 The proofs are about calls that return. Except for converting a duty's times and picking the deepest
 breach, they don't rule out a panic.
@@ -120,6 +131,9 @@ breach, they don't rule out a panic.
   agree as the filters, limits and voyage change, and as kinds are brought back and hidden again.
 - **Events' costs,** beyond the above: how much a clock change is charged, that no cause is left out
   or listed twice, every cost that's written as a number, and the highlight on the timeline.
+- **How a balance is shown:** that the page asks for the chosen group's under the current limits, its
+  rounding and words, and which rows have it.
+- The marks where checking begins, and the bars and sentence of the days after.
 - **What's noted about an incident:** its kinds of day, its duties, where its short windows begin and
   end, whether daily totals miss it, and how far under its limit a breach is, which decides
   the deepest breach and "the worst one".
@@ -129,9 +143,9 @@ breach, they don't rule out a panic.
 
 The findings are tested on a five-day voyage that was worked out by hand, and against a slow model
 that counts a minute at a time and shares no code with the rules (site/src/model.tests). The model
-checks the very minutes that are charged to every port call, drill and clock change, on all three
-routes and on short random voyages. The page tests read back the figures, lists and drawings, and
-compare them with the same model.
+checks the very minutes that are charged to every port call, drill and clock change, and each
+department's balances, on all three routes and on short random voyages. The page tests read back the
+figures, lists and drawings, and compare them with the same model.
 
 ## What's checked as it runs
 
@@ -144,7 +158,7 @@ limits that are out of range give way to the usual ones.
 |-|-|
 | rules/ | Spans of time, the ship's calendar, and the rest check. Start with shortfalls.stet |
 | ship/ | The invented routes, crew and rosters |
-| findings/ | Incidents, their causes, and the sums and rankings over them |
+| findings/ | Incidents, their causes, the sums and rankings over them, and clock changes' balances |
 | rules/proofs/, findings/proofs/ | Lemmas that the claims beside the code rely on |
 | dashboard.stet | The page's state |
 | app.stet, views/ | What's drawn |

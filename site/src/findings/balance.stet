@@ -2,10 +2,12 @@
 // would be with that day's clocks left alone. A saving is negative.
 import ../rules/calendar { Calendar }
 import ../rules/limits { Limits }
-import ../rules/shortfalls { RestCurves }
-import ../ship/crew { Person, Role }
+import ../rules/shortfalls { RestCurves, count_short }
+import ../ship/crew { Department, Person, Role, work_of }
 import ../ship/voyage { Voyage }
 import ./selection { Group }
+
+part proofs/balance
 
 data Measured { role: Role, rest: RestCurves }
 
@@ -14,9 +16,16 @@ data Measured { role: Role, rest: RestCurves }
 pub type ClockTrials { real: List<Measured>, without: Map<Int, List<Measured>> }
 
 pub fn ClockTrials.new(voyage: Voyage) -> ClockTrials {
+  claim is_measure_of(result.real, voyage.crew, voyage.itinerary.calendar)
+  claim every index in 0..voyage.itinerary.calendar.days.size {
+    is_tried(index, result.without, voyage)
+  }
+
   calendar = voyage.itinerary.calendar
   var without = Map<Int, List<Measured>>()
   for index, day in calendar.days {
+    invariant every done in 0..index { is_tried(done, without, voyage) }
+
     if day.change != :steady {
       without[index] = measure(voyage.crew, calendar.without_change_on(index))
     }
@@ -25,7 +34,24 @@ pub fn ClockTrials.new(voyage: Voyage) -> ClockTrials {
   ClockTrials { real: measure(voyage.crew, calendar), without }
 }
 
+spec fn is_tried(day: Int, without: Map<Int, List<Measured>>, voyage: Voyage) -> Bool {
+  calendar = voyage.itinerary.calendar
+  if calendar.days[day].change != :steady and calendar.without_change_on(day) returns steady {
+    without.get(day) is some(measured) and is_measure_of(measured, voyage.crew, steady)
+  }
+}
+
+spec fn is_measure_of(measured: [Measured], crew: [Person], calendar: Calendar) -> Bool {
+  measured.size == crew.size and every index, person in crew {
+    measured[index].role == person.role
+      and identical(measured[index].rest.duties, work_of(person, calendar))
+      and measured[index].rest.end == calendar.end()
+  }
+}
+
 fn measure(crew: [Person], calendar: Calendar) -> List<Measured> {
+  claim is_measure_of(result, crew, calendar)
+
   crew.map(person => Measured {
     role: person.role,
     rest: RestCurves(person.spans(calendar), calendar.end()),
@@ -33,15 +59,83 @@ fn measure(crew: [Person], calendar: Calendar) -> List<Measured> {
 }
 
 pub fn ClockTrials.balance(self, day: Int, group: Group, limits: Limits) -> Int {
+  claim @without.get(day) is some(steady)
+    and result == measured_short(@real, group, limits) - measured_short(steady, group, limits)
+
   steady = @without.get(day) else panic("the clocks didn't change that day")
   time_short(@real, group, limits) - time_short(steady, group, limits)
 }
 
 // Everyone in the group counts, since someone who was never short may have the change to thank.
 fn time_short(crew: [Measured], group: Group, limits: Limits) -> Int {
+  claim result == measured_short(crew, group, limits)
+
+  crew.sum(one => if group.has(one.role) { one.rest.time_short(limits) } else { 0 })
+}
+
+spec fn measured_short(crew: [Measured], group: Group, limits: Limits) -> Int {
   crew.sum(one => if group.has(one.role) {
-    one.rest.short_minutes(limits).total_length()
+    count_short(one.rest.duties, limits, one.rest.end)
   } else {
     0
   })
+}
+
+// These are the real minutes that a group's people spend short, on a voyage with this calendar.
+spec fn really_short(crew: [Person], calendar: Calendar, group: Group, limits: Limits) -> Int {
+  crew.sum(person => if group.has(person.role) {
+    count_short(work_of(person, calendar), limits, calendar.end())
+  } else {
+    0
+  })
+}
+
+spec fn true_balance(
+  crew: [Person],
+  real: Calendar,
+  steady: Calendar,
+  group: Group,
+  limits: Limits,
+) -> Int {
+  really_short(crew, real, group, limits) - really_short(crew, steady, group, limits)
+}
+
+// This makes the calls that the page does, from the rosters to a balance.
+pub proof fn a_balance_is_the_difference_in_real_minutes(
+  voyage: Voyage,
+  day: Int,
+  group: Group,
+  limits: Limits,
+) {
+  require 0 <= day < voyage.itinerary.calendar.days.size
+  require voyage.itinerary.calendar.days[day].change != :steady
+
+  spec calendar = voyage.itinerary.calendar
+  claim if ClockTrials(voyage) returns trials
+      and trials.balance(day, group, limits) returns balance
+      and calendar.without_change_on(day) returns steady {
+    balance == true_balance(voyage.crew, calendar, steady, group, limits)
+  }
+
+  if ClockTrials(voyage) returns trials
+      and calendar.without_change_on(day) returns steady
+      and trials.without.get(day) is some(measured) {
+    measuring_loses_nothing(trials.real, voyage.crew, calendar, group, limits)
+    measuring_loses_nothing(measured, voyage.crew, steady, group, limits)
+  }
+}
+
+// No minute is lost between the departments, or counted in two of them.
+pub proof fn the_departments_add_up_to_the_crew(
+  crew: [Person],
+  real: Calendar,
+  steady: Calendar,
+  limits: Limits,
+) {
+  claim true_balance(crew, real, steady, :everyone, limits) == Department.all.sum(
+    department => true_balance(crew, real, steady, :department(department), limits)
+  )
+
+  everyone_is_in_one_department(crew, real, limits)
+  everyone_is_in_one_department(crew, steady, limits)
 }

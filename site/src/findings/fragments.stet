@@ -2,7 +2,7 @@
 import ../rules/calendar { Calendar, Day }
 import ../rules/limits { hour }
 import ../rules/rest { rest_between }
-import ../rules/spans { Span, covers, is_in, merge }
+import ../rules/spans { Span, covers, merge, overlap_is_a_count }
 import ../ship/crew { Person, work_of }
 
 part proofs/fragments

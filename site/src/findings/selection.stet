@@ -67,18 +67,22 @@ pub fn Selection.days_of(self, itinerary: Itinerary) -> List<Int> {
 
 // Returns the indexes of the days that follow the chosen kind of port day, and aren't of that kind.
 pub fn Selection.days_after(self, itinerary: Itinerary) -> List<Int> {
-  spec plans = itinerary.plans
+  spec stops = itinerary.plans
   claim every day: Int {
     result.has(day)
-      == (1 <= day < plans.size
-        and @day_kind == plans[day - 1].kind
-        and plans[day - 1].kind != :sea
-        and plans[day].kind != plans[day - 1].kind)
+      == (1 <= day < stops.size
+        and @day_kind == stops[day - 1].kind
+        and stops[day - 1].kind != :sea
+        and stops[day].kind != stops[day - 1].kind)
   }
 
-  if @day_kind is none or @day_kind == DayKind.sea { return [] }
-  chosen = @days_of(itinerary)
-  List
-    .filled_by(itinerary.plans.size, day => day)
-    .filter(day => chosen.has(day - 1) and not chosen.has(day))
+  kind = @day_kind else return []
+  if kind == :sea { return [] }
+  plans = itinerary.plans
+  var days = List<Int>()
+  for day in 1..plans.size {
+    if plans[day - 1].kind == kind and plans[day].kind != kind { days.push(day) }
+  }
+
+  days
 }

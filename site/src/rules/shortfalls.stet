@@ -3,7 +3,7 @@ import ./curves { Leg, Point, height, is_lowest }
 import ./limits { Limits, Rule }
 import ./rest { rolling_curve, rolling_rest, more_work_is_never_more_rest }
 import ./sleep { has_sleep, sleep_curve }
-import ./spans { Span, Stretches, covers, is_in, merge }
+import ./spans { Span, Stretches, covers, is_in, length_is_a_count, merge }
 
 part proofs/shortfalls
 
@@ -93,23 +93,61 @@ pub type RestCurves {
   weekly: List<Leg>,
   unbroken: List<Leg>,
 }
+  claim is_curve_for(@daily, @duties, :daily, @end)
+  claim is_curve_for(@weekly, @duties, :weekly, @end)
+  claim is_curve_for(@unbroken, @duties, :unbroken, @end)
 
 pub fn RestCurves.new(duties: [Span], end: Int) -> RestCurves {
+  claim identical(result.duties, duties) and result.end == end
+
   work = merge(duties)
-  RestCurves {
-    duties,
-    end,
-    daily: curve_for(work, :daily, end),
-    weekly: curve_for(work, :weekly, end),
-    unbroken: curve_for(work, :unbroken, end),
-  }
+  daily = curve_for(work, :daily, end)
+  weekly = curve_for(work, :weekly, end)
+  unbroken = curve_for(work, :unbroken, end)
+  proof merging_keeps_the_curve(daily, work.spans, duties, :daily, end)
+  proof merging_keeps_the_curve(weekly, work.spans, duties, :weekly, end)
+  proof merging_keeps_the_curve(unbroken, work.spans, duties, :unbroken, end)
+  RestCurves { duties, end, daily, weekly, unbroken }
 }
 
-pub fn RestCurves.short_minutes(self, limits: Limits) -> Stretches {
-  daily = curves.below(@daily, limits.daily)
-  weekly = curves.below(@weekly, limits.weekly)
-  unbroken = curves.below(@unbroken, limits.unbroken)
+// This is what time spent short means: the number of real minutes at which someone is short.
+pub spec fn count_short(duties: [Span], limits: Limits, end: Int) -> Int {
+  opaque
+  range_list(0, end).count(minute => is_short(duties, limits, end, minute))
+}
+
+pub fn RestCurves.time_short(self, limits: Limits) -> Int {
+  claim result == count_short(@duties, limits, @end)
+
+  short = @short_minutes(limits)
+  proof length_is_a_count(short.spans, @end)
+  short.total_length()
+}
+
+fn RestCurves.short_minutes(self, limits: Limits) -> Stretches {
+  claim every minute: Int {
+    covers(result.spans, minute) == is_short(@duties, limits, @end, minute)
+  }
+
+  daily = @minutes_under(@daily, :daily, limits)
+  weekly = @minutes_under(@weekly, :weekly, limits)
+  unbroken = @minutes_under(@unbroken, :unbroken, limits)
   merge(daily.spans + weekly.spans + unbroken.spans)
+}
+
+fn RestCurves.minutes_under(self, curve: [Leg], rule: Rule, limits: Limits) -> Stretches {
+  proved require is_curve_for(curve, @duties, rule, @end)
+  claim every minute: Int {
+    covers(result.spans, minute) == breaks(@duties, rule, limits, @end, minute)
+  }
+
+  prove every minute: Int {
+    breaks(@duties, rule, limits, @end, minute)
+      == (rule.window - 1 <= minute < @end
+        and not has_rest(@duties, rule, @end, minute, limits.least(rule)))
+  }
+
+  curves.below(curve, limits.least(rule))
 }
 
 // How one limit was broken during a shortfall. `windows` runs from the start of the first window

@@ -99,3 +99,31 @@ pub fn Stretches.parts_in(self, window: Span) -> List<Span> {
 
   @spans.filter_map(span => span.part_in(window))
 }
+
+// Adding up the lengths of separate spans is the same as counting their minutes.
+pub proof fn length_is_a_count(spans: [Span], end: Int) {
+  require every later in 0..spans.size {
+    every earlier in 0..later { spans[earlier].to <= spans[later].from }
+  }
+
+  require every minute: Int {
+    if covers(spans, minute) { 0 <= minute < end }
+  }
+
+  claim spans.sum(span => span.to - span.from)
+    == range_list(0, end).count(minute => covers(spans, minute))
+
+  if spans.last() is some(last) {
+    prove if last.from < last.to { covers(spans, last.from) and covers(spans, last.to - 1) }
+    length_is_a_count(spans[..spans.size - 1], end)
+    overlap_is_a_count(last, 0, end)
+  }
+}
+
+pub proof fn overlap_is_a_count(span: Span, from: Int, to: Int) {
+  claim range_list(from, to).count(minute => is_in(span, minute))
+    == max(0, min(span.to, to) - max(span.from, from))
+  decreases max(0, to - from)
+
+  if from < to { overlap_is_a_count(span, from, to - 1) }
+}

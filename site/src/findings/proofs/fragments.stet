@@ -1,14 +1,6 @@
 // Adding up the parts of separate spans in a window is the same as counting their minutes in it.
 part of fragments
 
-proof fn overlap_is_a_count(span: Span, from: Int, to: Int) {
-  claim range_list(from, to).count(minute => is_in(span, minute))
-    == max(0, min(span.to, to) - max(span.from, from))
-  decreases max(0, to - from)
-
-  if from < to { overlap_is_a_count(span, from, to - 1) }
-}
-
 proof fn overlaps_add_up(spans: [Span], window: Span) {
   require every later in 0..spans.size {
     every earlier in 0..later { spans[earlier].to <= spans[later].from }
