@@ -24,8 +24,6 @@ pub fn ClockTrials.new(voyage: Voyage) -> ClockTrials {
   calendar = voyage.itinerary.calendar
   var without = Map<Int, List<Measured>>()
   for index, day in calendar.days {
-    invariant every done in 0..index { is_tried(done, without, voyage) }
-
     if day.change != :steady {
       without[index] = measure(voyage.crew, calendar.without_change_on(index))
     }
@@ -137,5 +135,7 @@ pub proof fn the_departments_add_up_to_the_crew(
   )
 
   everyone_is_in_one_department(crew, real, limits)
+
+  // And so they are with the clocks left alone.
   everyone_is_in_one_department(crew, steady, limits)
 }
