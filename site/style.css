@@ -7,7 +7,7 @@
   --font-heading: "Iowan Old Style", "Palatino Linotype", Palatino, Georgia, serif;
   --gutter: 0.85rem;
   --chart-width: 36rem;
-  --label-width: 7.2rem;
+  --chart-label-width: 7.2rem;
   --paper: light-dark(#f1f4f6, #0d1114);
   --navy: #0e2a3f;
   --brass: #f5c66b;
@@ -96,7 +96,7 @@ html, body { background: var(--paper) }
 
 .chart-row {
   display: grid;
-  grid-template-columns: var(--label-width) 1fr;
+  grid-template-columns: var(--chart-label-width) 1fr;
   min-width: var(--chart-width);
   font-size: 0.75rem;
 }
@@ -159,7 +159,7 @@ html, body { background: var(--paper) }
 }
 
 @media (max-width: 40rem) {
-  :root { --chart-width: 20rem; --label-width: 2.7rem; --gutter: 0.6rem }
+  :root { --chart-width: 20rem; --chart-label-width: 2.7rem; --gutter: 0.6rem }
   .panel { padding-inline: 0.75rem }
   .chart { padding-right: 0 }
   .chart-row { font-size: 0.62rem }

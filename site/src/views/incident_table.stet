@@ -51,7 +51,7 @@ pub view IncidentTable() {
           </button>
           "began" => "{dashboard.calendar.moment_text(row.began)}"
           "lasted" => "{length_text(row.lasted)}"
-          else => "{@table.cell_text(row, field)}"
+          else => <span>{@table.cell_text(row, field)}</span>
         }
       }
     </data_table.Table>

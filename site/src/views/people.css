@@ -32,6 +32,6 @@
 .incident.dimmed { opacity: 0.2 }
 
 @media (max-width: 40rem) {
-  .chart { --label-width: 4.8rem }
+  .chart { --chart-label-width: 4.8rem }
   .days > :nth-child(even) { visibility: hidden }
 }

@@ -54,6 +54,16 @@ test "the table says that daily totals missed 62 shortfalls, and caught 31" {
   expect verdicts.sorted() == List<Text>.filled(31, "Caught") + List<Text>.filled(62, "Missed")
 }
 
+test "on a phone, a verdict has room beside it for its column's name" {
+  tab = open_tab("/")
+  tab.click("As a table")
+  tab.resize(360, 800)
+
+  // The name is drawn by a style, so a test can only measure the space that it's given.
+  cell = "tbody tr:first-child td:nth-child(6)"
+  expect tab.bounding_box(css("{cell} span")).x - tab.bounding_box(css(cell)).x >= 80.0
+}
+
 test "a shortfall opens, says what would have helped, and closes" {
   (tab, times) = (open_tab("/"), roster_times(voyage.invent(1)))
   one = first_incidents().first_where(it => it.person.role == :steward) else panic("none")

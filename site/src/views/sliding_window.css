@@ -14,13 +14,13 @@
 /* The track is just as wide as the plots, so the rows' labels hang out to its left. */
 .window-track {
   position: relative;
-  margin: 0.4rem 0 0.3rem var(--label-width);
+  margin: 0.4rem 0 0.3rem var(--chart-label-width);
   padding-top: 0.5rem;
   cursor: ew-resize;
   user-select: none;
 }
 
-.window-track > :global(.chart-row) { margin-left: calc(-1 * var(--label-width)) }
+.window-track > :global(.chart-row) { margin-left: calc(-1 * var(--chart-label-width)) }
 
 .window {
   border: 2px solid var(--primary-text);
@@ -35,5 +35,5 @@ label { display: block; font: inherit }
 input { width: calc(100% + 16px); max-width: none; margin-inline: -8px }
 
 @media (max-width: 40rem) {
-  .chart { --label-width: 3.8rem; padding-right: 8px }
+  .chart { --chart-label-width: 3.8rem; padding-right: 8px }
 }
