@@ -47,7 +47,7 @@ test "the page and a close-up fit a phone, a tablet and a laptop" {
     tab.resize(width, 800)
     expect not tab.overflows_horizontally(css("html"))
     tab.click("See the worst one")
-    expect not tab.overflows_horizontally(css("dialog"))
+    expect not tab.overflows_horizontally(css("dialog")) and tab.is_visible(css("dialog .badge"))
     tab.click("Close")
   }
 }

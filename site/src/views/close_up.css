@@ -26,5 +26,7 @@ li { display: flex; align-items: center; gap: 0.4rem; margin: 0 }
 }
 
 @media (max-width: 40rem) {
-  .heading .badge { display: none }
+  .heading { flex-wrap: wrap; row-gap: 0 }
+  .heading hgroup { flex-basis: 70% }
+  .heading .badge { order: 1 }
 }
