@@ -65,7 +65,8 @@ These are the page's own choices:
   begun on more than one day.
 - An event's cost is how much the shortfalls shrink when the roster is checked again without its
   duties, or with the clocks left alone. Two events can each be charged with the same hours. Any rest
-  that an event gives back elsewhere isn't set against its cost, though a clock change's balance counts it.
+  that an event gives back elsewhere isn't set against its cost, though a clock change's balance
+  counts it.
 - Leaving the clocks alone can move, join or split shortfalls. Those that run into each other on the
   roster are compared together, and what they shrink by is charged to the earliest minutes that would
   go.
