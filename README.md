@@ -28,6 +28,34 @@ Chromium. The rosters are made up, and it isn't a test of legal compliance.
    hatched in a roster. No figure changes.
 5. **A clock change's balance is exactly the difference in real minutes spent short,** so the
    departments' balances add up to the whole crew's, before rounding.
+6. **A plan never loses or invents work.** Each duty is worked by exactly one person in its role, at
+   its own times, and everyone attends each drill in full.
+7. **A saving is exactly the fall in the crew's real minutes spent short** when that change is made.
+8. **With an empty plan, every figure is that of the rosters as they were invented.**
+
+A plan is an ordered list of changes to one voyage's rosters, and the whole page follows it:
+
+- A handover gives one whole duty, other than a drill, to a colleague in the same role. It's allowed
+  only if none of the colleague's duties, drills aside, shares a real minute with it. It keeps its
+  times and cause, and can be handed on.
+- A drill can move, for everyone, to any hour or half hour from 08:00 to 18:00 that day. Moving it
+  again replaces its earlier move, and choosing its original time removes the move.
+- A change's saving is for the whole crew and the whole voyage, from the plan as it stands. It's
+  written to the minute, and follows the limits. Filters and hidden kinds alter no saving or offer.
+- A handover is safe if it adds nothing to the colleague's time spent short, and none of their short
+  windows would hold any of the duty.
+- A close-up offers every allowed handover from that person that shortens that shortfall and saves
+  time. The greatest saving comes first. Ties go to the shorter duty in real minutes, then the
+  earlier, then by giver and colleague in the order of the lanes in "Who was short".
+- A drill's best time is the earliest with the greatest saving, if any saves.
+- "Suggest handovers" adds the first safe offer for the chosen department's or role's shortfalls, on
+  any kind of day, and repeats until none is left.
+- While there's a plan, the four figures also give their values without it. Whatever the filters, the
+  plan names everyone who's short for longer than without it.
+- A change can be taken back unless a later one would then not be allowed, and the page names the
+  first such one. "Clear plan" asks first.
+- Each voyage's plan is saved, and other tabs follow it. A saved change that isn't allowed is dropped,
+  and the page says so.
 
 The brief leaves these open, and the owner has settled them:
 
