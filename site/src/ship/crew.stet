@@ -1,4 +1,5 @@
 // Who is aboard, and the jobs that they do.
+import json { Json }
 import ../rules/calendar { Calendar, roster_time }
 import ../rules/spans { Span, covers }
 import ./itinerary { Event }
@@ -73,6 +74,8 @@ pub table Job     | title: Str             | kind: DutyKind {
   disturbance     | "Guest disturbance"    | :call_out
   deep_clean      | "Emergency deep clean" | :call_out
 }
+
+pub Job is Json
 
 // `from` and `to` are ship's times, as `Calendar.real_span` takes them. `cause` is the port call or
 // the drill that the duty is part of.

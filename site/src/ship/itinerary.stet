@@ -75,6 +75,8 @@ pub fn Itinerary.events(self) -> List<Event> {
   events
 }
 
+pub fn Itinerary.drill_on(self, day: Int) -> Drill? { (try @plans.get(day)).drill }
+
 pub fn Itinerary.title_of(self, event: Event) -> Text {
   match event {
     :port_call(day) => @plans[day].place

@@ -2,7 +2,7 @@
 import random { Rng }
 import ../rules/limits { full_day }
 import ./crew { Duty, Job, Person, Role }
-import ./itinerary { DrillKind, Event, Itinerary }
+import ./itinerary { Drill, DrillKind, Event, Itinerary }
 import ./routes { routes }
 import ./schedules { Call, Shift }
 
@@ -23,6 +23,13 @@ const family_names: List<Text> = [
 
 pub type Voyage { pub readonly itinerary: Itinerary, pub readonly crew: List<Person> }
   claim every position, person in @crew { person.id == position }
+
+pub fn Voyage.set_duties(edit self, id: Int, take duties: List<Duty>) {
+  @crew[id].duties = duties
+}
+
+// This only changes the itinerary. Moving everyone's duties to match is up to the caller.
+pub fn Voyage.set_drill(edit self, day: Int, drill: Drill) { @itinerary.plans[day].drill = drill }
 
 pub type VoyageNumber = Int where 1 <= it
 

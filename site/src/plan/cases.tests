@@ -1,0 +1,31 @@
+// Changes to the first voyage, written as the owner writes them. Days count from 1.
+import ../ship/crew { Job, Person }
+import ../ship/voyage
+import ./changes { Change, DrillMove, Handover, name_of }
+
+pub fn named(name: Str) -> Person {
+  voyage.invent(1).crew.first_where(person => person.name == name) else panic("nobody is {name}")
+}
+
+// `time` is as on a roster, so 630 is 06:30.
+pub fn drill_at(day: Int, time: Int) -> Change {
+  :drill_move(DrillMove { day: day - 1, starts: time / 100 * 60 + time % 100 })
+}
+
+// The duty is the first of this job that begins at that time, whoever had it to start with.
+pub fn handing(giver: Str, job: Job, day: Int, time: Int, taker: Str) -> Change {
+  from = (day - 1) * 1440 + time / 100 * 60 + time % 100
+  duty = (named(giver).duties + voyage.invent(1).crew.flat_map(person => person.duties))
+      .first_where(it => it.job == job and it.from == from)
+    else panic("there's no such duty")
+  :handover(Handover { giver: named(giver).id, taker: named(taker).id, duty: name_of(duty) })
+}
+
+// The ticket's sixth case, in which the third change is only allowed after the second.
+pub fn luggage_plan() -> List<Change> {
+  [
+    drill_at(18, 800),
+    handing("Oksana Haddad", :luggage, 8, 2230, "Dario Moreau"),
+    handing("Ines Alvarez", :luggage, 8, 2230, "Oksana Haddad"),
+  ]
+}

@@ -1,0 +1,61 @@
+// A plan: an ordered list of changes, and the voyage that they lead to.
+import ../ship/voyage { Voyage }
+import ./changes { Change, DrillMove }
+
+pub type Plan {
+  pub readonly original: Voyage,
+  pub readonly changes: List<Change>,
+  pub readonly voyage: Voyage,
+}
+
+// Makes each of `changes` in turn. Also returns the indexes of those that weren't allowed when
+// their turn came, which are left out.
+pub fn replay(original: Voyage, changes: [Change]) -> (Plan, List<Int>) {
+  claim identical(result.0.original, original)
+  claim if changes.is_empty() { identical(result.0.voyage, original) }
+
+  var plan = Plan { original, changes: [], voyage: original }, refused = List<Int>()
+  for index, change in changes {
+    if not plan.add(change) { refused.push(index) }
+  }
+
+  (plan, refused)
+}
+
+// Returns false, and changes nothing, if the change isn't allowed.
+pub fn Plan.add(edit self, change: Change) -> Bool {
+  claim result == change.is_allowed(old @voyage)
+  claim if not result { identical(self, old self) }
+  claim identical(@original, old @original)
+
+  if not change.is_allowed(@voyage) { return false }
+  change.make(edit @voyage)
+  match change {
+    :handover(_) => @changes.push(change)
+    :drill_move(move) => list_move(edit @changes, move, @original)
+  }
+
+  true
+}
+
+// A drill has one place in the list, for as long as it's away from its original time.
+fn list_move(edit changes: List<Change>, move: DrillMove, original: Voyage) {
+  is_back = original.itinerary.drill_on(move.day)?.starts == move.starts
+  match changes.find_where(change => change is :drill_move(other) and other.day == move.day) {
+    some(at) if is_back => _ = changes.remove(at)
+    some(at) => changes[at] = :drill_move(move)
+    none => if not is_back { changes.push(:drill_move(move)) }
+  }
+}
+
+// If a later change wouldn't be allowed without this one, returns the index of the first such, and
+// changes nothing.
+pub fn Plan.take_back(edit self, index: Int) -> Int? {
+  require 0 <= index < @changes.size
+  claim if result is not none { identical(self, old self) }
+
+  (shorter, refused) = replay(@original, @changes[..index] + @changes[index + 1..])
+  if refused.first() is some(blocked) { return blocked + 1 }
+  self = shorter
+  none
+}

@@ -1,0 +1,112 @@
+import random { Rng }
+import ../ship/crew { Duty, Role }
+import ../ship/voyage
+import ./cases { drill_at, handing, luggage_plan }
+import ./changes { DutyName, Handover, name_of }
+import ./model { changed, planned }
+
+fn first_plan(changes: [Change]) -> Plan {
+  (plan, refused) = replay(voyage.invent(1), changes)
+  expect refused == []
+  plan
+}
+
+test "a change can't be taken back while a later one needs it" {
+  var plan = first_plan(luggage_plan())
+  expect replay(plan.original, luggage_plan()[2..]).1 == [0]
+  expect plan.take_back(1) == 2 and plan == first_plan(luggage_plan())
+  for index in [0, 1, 0] { expect plan.take_back(index) is none }
+  expect plan.changes == [] and plan.voyage == plan.original
+}
+
+test "a duty can be handed on, and back, and then it's the first later change that's named" {
+  var plan = first_plan([
+    handing("Lucia Reyes", :mooring, 19, 530, "Arjun Horvat"),
+    drill_at(3, 800),
+    handing("Arjun Horvat", :mooring, 19, 530, "Lucia Reyes"),
+    handing("Lucia Reyes", :mooring, 19, 530, "Arjun Horvat"),
+  ])
+  expect plan.take_back(0) == 2 and plan.take_back(2) == 3 and plan.take_back(3) is none
+}
+
+test "moving a drill again replaces its move, and its original time removes it" {
+  var plan = first_plan(luggage_plan())
+  expect plan.add(drill_at(18, 1800))
+  expect plan.changes == [drill_at(18, 1800)] + luggage_plan()[1..]
+  for _ in 0..2 {
+    expect plan.add(drill_at(18, 1430)) and plan == first_plan(luggage_plan()[1..])
+  }
+}
+
+test "a drill can't be handed over, or moved outside its hours, and nobody takes their own duty" {
+  :handover(mooring) =
+    handing("Lucia Reyes", :mooring, 19, 530, "Arjun Horvat") else panic("it's one")
+  wishes: List<Change> = [
+    handing("Lucia Reyes", :fire_drill, 18, 1430, "Arjun Horvat"),
+    handing("Lucia Reyes", :mooring, 19, 530, "Lucia Reyes"),
+    handing("Lucia Reyes", :mooring, 19, 530, "Dario Moreau"),
+    :handover(Handover { ..mooring, giver: -1 }),
+    :handover(Handover { ..mooring, taker: 60 }),
+    :handover(Handover { ..mooring, duty: DutyName { ..mooring.duty, to: 0 } }),
+    drill_at(18, 730),
+    drill_at(18, 1830),
+    drill_at(18, 815),
+    drill_at(17, 800),
+    drill_at(0, 800),
+    drill_at(22, 800),
+  ]
+
+  expect replay(voyage.invent(1), wishes) == (first_plan([]), List.filled_by(12, index => index))
+}
+
+// Most of these are among a few people's first duties, so that they bear on one another.
+fn random_change(cruise: Voyage, edit rng: Rng) -> Change {
+  if rng.chance(0.3) {
+    return drill_at(rng.between(2, 7), 50 * rng.between(15, 37) - 20 * rng.below(2))
+  }
+
+  (giver, taker) = (cruise.crew[rng.below(4)], rng.below(4))
+  early = giver.duties.filter(duty => 1440 <= duty.from < 3 * 1440)
+  duty = early.get(rng.below(12)) else giver.duties[0]
+  :handover(Handover { giver: giver.id, taker, duty: name_of(duty) })
+}
+
+fn work_by_role(cruise: Voyage) -> Map<(Role, Duty), Int> {
+  var work = Map<(Role, Duty), Int>()
+  for person in cruise.crew {
+    for duty in person.duties {
+      if duty.job.kind != :drill { work.get_or_insert((person.role, duty), 0) += 1 }
+    }
+  }
+
+  work
+}
+
+test "random changes and takings back match the model, lose no work, and replay" (seed: u32) {
+  set_time_limit(120s)
+  var rng = random.new(seed)
+  original = voyage.invent(1 + rng.below(3))
+  var plan = replay(original, []).0
+  for _ in 0..30 {
+    if plan.changes.is_empty() or rng.chance(0.85) {
+      change = random_change(plan.voyage, edit rng)
+      expected = changed(plan.voyage, change)
+      expect plan.add(change) == (expected is not none)
+      if expected is some(cruise) { expect plan.voyage == cruise }
+    } else {
+      (index, before) = (rng.below(plan.changes.size), plan.changes)
+      others = before[..index] + before[index + 1..]
+      match plan.take_back(index) {
+        none => expect plan.changes == others and plan.voyage == planned(original, others)
+        some(later) => {
+          expect plan.changes == before and planned(original, others[..later - 1]) is not none
+          expect planned(original, others[..later]) is none
+        }
+      }
+    }
+
+    expect replay(original, plan.changes) == (plan, [])
+  }
+
+  expect work_by_role(plan.voyage) == work_by_role(original)
+}
