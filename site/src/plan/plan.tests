@@ -3,7 +3,7 @@ import ../ship/crew { Duty, Role }
 import ../ship/voyage
 import ./cases { drill_at, handing, luggage_plan }
 import ./changes { DutyName, Handover, name_of }
-import ./model { changed, planned }
+import ./plan_model { changed, planned }
 
 fn first_plan(changes: [Change]) -> Plan {
   (plan, refused) = replay(voyage.invent(1), changes)

@@ -124,7 +124,7 @@ pub fn RestCurves.time_short(self, limits: Limits) -> Int {
   short.total_length()
 }
 
-fn RestCurves.short_minutes(self, limits: Limits) -> Stretches {
+pub fn RestCurves.short_minutes(self, limits: Limits) -> Stretches {
   claim every minute: Int {
     covers(result.spans, minute) == is_short(@duties, limits, @end, minute)
   }
@@ -133,6 +133,42 @@ fn RestCurves.short_minutes(self, limits: Limits) -> Stretches {
   weekly = @minutes_under(@weekly, :weekly, limits)
   unbroken = @minutes_under(@unbroken, :unbroken, limits)
   merge(daily.spans + weekly.spans + unbroken.spans)
+}
+
+// This is whether a window that breaks a limit has `minute` in it.
+pub spec fn is_in_short_window(duties: [Span], limits: Limits, end: Int, minute: Int) -> Bool {
+  Rule.all.any(rule => is_in_window_breaking(duties, rule, limits, end, minute))
+}
+
+spec fn is_in_window_breaking(
+  duties: [Span],
+  rule: Rule,
+  limits: Limits,
+  end: Int,
+  minute: Int,
+) -> Bool {
+  any last in minute..minute + rule.window { breaks(duties, rule, limits, end, last) }
+}
+
+pub fn RestCurves.short_windows(self, limits: Limits) -> Stretches {
+  claim every minute: Int {
+    covers(result.spans, minute) == is_in_short_window(@duties, limits, @end, minute)
+  }
+
+  daily = @windows_under(@daily, :daily, limits)
+  weekly = @windows_under(@weekly, :weekly, limits)
+  unbroken = @windows_under(@unbroken, :unbroken, limits)
+  merge(daily + weekly + unbroken)
+}
+
+fn RestCurves.windows_under(self, curve: [Leg], rule: Rule, limits: Limits) -> List<Span> {
+  proved require is_curve_for(curve, @duties, rule, @end)
+  claim every minute: Int {
+    covers(result, minute) == is_in_window_breaking(@duties, rule, limits, @end, minute)
+  }
+
+  short = @minutes_under(curve, rule, limits)
+  short.spans.map(span => Span { from: span.from + 1 - rule.window, to: span.to })
 }
 
 fn RestCurves.minutes_under(self, curve: [Leg], rule: Rule, limits: Limits) -> Stretches {

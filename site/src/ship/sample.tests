@@ -1,5 +1,5 @@
 // A voyage of five days and three people, which is small enough to work out by hand.
-import random
+import random { Rng }
 import ../rules/calendar { Calendar, ClockChange }
 import ../rules/limits { Limits, full_day, hour }
 import ./crew { Duty, Job, Person }
@@ -62,6 +62,20 @@ fn cy() -> Person {
   }
 }
 
+// This is `random_voyage` with three cooks, who can hand duties to one another, and a host.
+pub fn random_crew(seed: u32) -> (Voyage, Limits) {
+  (cruise, limits) = random_voyage(seed)
+  var rng = random.new(seed +% 1)
+  crew = List.filled_by(4, id => Person {
+    id,
+    name: "Person {id}",
+    role: if id == 2 { :host } else { :cook },
+    duties: random_duties(cruise.itinerary.plans.size, edit rng),
+  })
+
+  (voyage_of(cruise.itinerary, crew), limits)
+}
+
 // The invented routes never change the clocks on their first or last day, and few of their duties
 // start or stop near a change. This has one person with work at any time, and limits to go with it.
 pub fn random_voyage(seed: u32) -> (Voyage, Limits) {
@@ -69,6 +83,18 @@ pub fn random_voyage(seed: u32) -> (Voyage, Limits) {
   day_count = rng.between(2, 9)
   calendar = Calendar(List.filled_by(day_count, _ => ClockChange.all[rng.below(3)]))
   plans = List.filled_by(day_count, _ => plan("Elba", DayKind.all[rng.between(1, 4)]))
+  duties = random_duties(day_count, edit rng)
+  limits = Limits {
+    daily: rng.between(6 * hour, 16 * hour),
+    weekly: rng.between(56 * hour, 112 * hour),
+    unbroken: rng.between(2 * hour, 10 * hour),
+  }
+
+  crew = [Person { id: 0, name: "Di", role: :cook, duties }]
+  (voyage_of(Itinerary { name: "Random", plans, calendar }, crew), limits)
+}
+
+fn random_duties(day_count: Int, edit rng: Rng) -> List<Duty> {
   var duties = List<Duty>()
   for day in 0..day_count {
     for cause in [none, none, some(Event.port_call(day))] {
@@ -78,12 +104,5 @@ pub fn random_voyage(seed: u32) -> (Voyage, Limits) {
     }
   }
 
-  limits = Limits {
-    daily: rng.between(6 * hour, 16 * hour),
-    weekly: rng.between(56 * hour, 112 * hour),
-    unbroken: rng.between(2 * hour, 10 * hour),
-  }
-
-  crew = [Person { id: 0, name: "Di", role: :cook, duties }]
-  (voyage_of(Itinerary { name: "Random", plans, calendar }, crew), limits)
+  duties
 }

@@ -1,0 +1,102 @@
+// A slow, plain model of a plan, from the ticket's words. It shares no code with the rules.
+import ../model { broken_limits, roster_times, short_flags, work_minutes }
+import ../rules/limits { Limits }
+import ../ship/crew { Duty, Person }
+import ../ship/itinerary { Drill }
+import ../ship/voyage { Voyage, voyage_of }
+import ./changes { Change, DutyName, Handover }
+
+// Returns the real minutes at which the person has a duty other than a drill.
+pub fn busy_minutes(person: Person, times: [Int]) -> List<Bool> {
+  work_minutes(person.duties.filter(duty => duty.job.kind != :drill), times)
+}
+
+// Returns the first real minute of a duty, and the one after its last.
+pub fn real_times(duty: Duty, times: [Int]) -> (Int, Int) {
+  (times.partition_point(time => time < duty.from), times.partition_point(time => time < duty.to))
+}
+
+// Returns the voyage after a change, or none if that isn't allowed.
+pub fn changed(cruise: Voyage, change: Change) -> Voyage? {
+  var itinerary = cruise.itinerary, crew = cruise.crew
+  match change {
+    :handover(wish) => {
+      (giver, taker) = (try cruise.crew.get(wish.giver), try cruise.crew.get(wish.taker))
+      duty = try giver.duties.first_where(
+        own => (own.job, own.from, own.to) == (wish.duty.job, wish.duty.from, wish.duty.to)
+      )
+      times = roster_times(cruise)
+      (from, to) = real_times(duty, times)
+      if duty.job.kind == :drill or giver.id == taker.id or giver.role != taker.role { return none }
+      if busy_minutes(taker, times)[from..to].has(true) { return none }
+      crew[giver.id].duties.retain(own => own != duty)
+      crew[taker.id].duties.push(duty)
+    }
+    :drill_move(wish) => {
+      kind = (try (try itinerary.plans.get(wish.day)).drill).kind
+      if wish.starts < 480 or wish.starts > 1080 or wish.starts % 30 != 0 { return none }
+      itinerary.plans[wish.day].drill = Drill { kind, starts: wish.starts }
+      from = wish.day * 1440 + wish.starts
+      for edit person in crew {
+        for edit duty in person.duties {
+          if duty.cause == :drill(wish.day) { duty = Duty { ..duty, from, to: from + kind.minutes } }
+        }
+      }
+    }
+  }
+
+  voyage_of(itinerary, crew)
+}
+
+pub fn planned(cruise: Voyage, changes: [Change]) -> Voyage? {
+  var so_far = cruise
+  for change in changes { so_far = try changed(so_far, change) }
+  so_far
+}
+
+pub fn minutes_short(duties: [Duty], times: [Int], limits: Limits) -> Int {
+  short_flags(duties, times, limits).count(is_short => is_short)
+}
+
+// `freed` has the minutes at which the giver would no longer be short.
+pub data Modeled { handover: Handover, saving: Int, added: Int, is_safe: Bool, freed: List<Int> }
+
+// Tries each of the givers' duties on everyone, and returns those that save time, in order.
+pub fn modeled_offers(givers: [Person], cruise: Voyage, limits: Limits) -> List<Modeled> {
+  times = roster_times(cruise)
+  var offers = List<(Modeled, Int, Int)>()
+  for giver in givers {
+    short = short_flags(giver.duties, times, limits)
+    if not short.has(true) { continue }
+    colleagues = cruise.crew
+      .filter(other => other.role == giver.role and other.id != giver.id)
+      .map(other => (other, busy_minutes(other, times), minutes_short(other.duties, times, limits)))
+    for duty in giver.duties {
+      (from, to) = real_times(duty, times)
+      free = colleagues.filter(entry => not entry.1[from..to].has(true))
+      if duty.job.kind == :drill or free.is_empty() { continue }
+      left = short_flags(giver.duties.filter(own => own != duty), times, limits)
+      var freed = List<Int>()
+      for minute, was_short in short {
+        if was_short and not left[minute] { freed.push(minute) }
+      }
+
+      if freed.is_empty() { continue }
+      for (taker, _, before) in free {
+        broken = broken_limits(work_minutes(taker.duties + [duty], times), limits)
+        added = broken.count(flags => flags.0 or flags.1 or flags.2) - before
+        is_held = broken[from..min(to + 1439, times.size)].any(flags => flags.0 or flags.2)
+          or broken[from..min(to + 10_079, times.size)].any(flags => flags.1)
+        name = DutyName { job: duty.job, from: duty.from, to: duty.to }
+        handover = Handover { giver: giver.id, taker: taker.id, duty: name }
+        saving = freed.size - added
+        offer = Modeled { handover, saving, added, is_safe: added == 0 and not is_held, freed }
+        if saving > 0 { offers.push((offer, to - from, from)) }
+      }
+    }
+  }
+
+  offers
+    .sorted_by(((it, length, from)) => (-it.saving, length, from, it.handover.giver, it.handover.taker))
+    .map(entry => entry.0)
+}
