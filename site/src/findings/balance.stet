@@ -9,7 +9,7 @@ import ./selection { Group }
 
 part proofs/balance
 
-data Measured { role: Role, rest: RestCurves }
+pub data Measured { role: Role, rest: RestCurves }
 
 // The crew's rest on the real voyage, and again without each day's clock change. Measuring it is
 // the slow part, and is done once for a voyage, so that moving a limit stays smooth.
@@ -39,7 +39,7 @@ spec fn is_tried(day: Int, without: Map<Int, List<Measured>>, voyage: Voyage) ->
   }
 }
 
-spec fn is_measure_of(measured: [Measured], crew: [Person], calendar: Calendar) -> Bool {
+pub spec fn is_measure_of(measured: [Measured], crew: [Person], calendar: Calendar) -> Bool {
   measured.size == crew.size and every index, person in crew {
     measured[index].role == person.role
       and identical(measured[index].rest.duties, work_of(person, calendar))
@@ -47,7 +47,7 @@ spec fn is_measure_of(measured: [Measured], crew: [Person], calendar: Calendar) 
   }
 }
 
-fn measure(crew: [Person], calendar: Calendar) -> List<Measured> {
+pub fn measure(crew: [Person], calendar: Calendar) -> List<Measured> {
   claim is_measure_of(result, crew, calendar)
 
   crew.map(person => Measured {
@@ -65,13 +65,13 @@ pub fn ClockTrials.balance(self, day: Int, group: Group, limits: Limits) -> Int 
 }
 
 // Everyone in the group counts, since someone who was never short may have the change to thank.
-fn time_short(crew: [Measured], group: Group, limits: Limits) -> Int {
+pub fn time_short(crew: [Measured], group: Group, limits: Limits) -> Int {
   claim result == measured_short(crew, group, limits)
 
   crew.sum(one => if group.has(one.role) { one.rest.time_short(limits) } else { 0 })
 }
 
-spec fn measured_short(crew: [Measured], group: Group, limits: Limits) -> Int {
+pub spec fn measured_short(crew: [Measured], group: Group, limits: Limits) -> Int {
   crew.sum(one => if group.has(one.role) {
     count_short(one.rest.duties, limits, one.rest.end)
   } else {
@@ -80,7 +80,7 @@ spec fn measured_short(crew: [Measured], group: Group, limits: Limits) -> Int {
 }
 
 // These are the real minutes that a group's people spend short, on a voyage with this calendar.
-spec fn really_short(crew: [Person], calendar: Calendar, group: Group, limits: Limits) -> Int {
+pub spec fn really_short(crew: [Person], calendar: Calendar, group: Group, limits: Limits) -> Int {
   crew.sum(person => if group.has(person.role) {
     count_short(work_of(person, calendar), limits, calendar.end())
   } else {

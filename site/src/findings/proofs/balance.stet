@@ -1,6 +1,6 @@
 part of balance
 
-proof fn measuring_loses_nothing(
+pub proof fn measuring_loses_nothing(
   measured: [Measured],
   crew: [Person],
   calendar: Calendar,
