@@ -143,7 +143,8 @@ html, body { background: var(--paper) }
 
 @media (max-width: 78rem) {
   .deck { grid-template: "controls charts" "controls rankings" "controls details" 1fr / 16rem minmax(0, 1fr) }
-  .rankings { grid-template-columns: repeat(auto-fit, minmax(min(17rem, 100%), 1fr)) }
+  .rankings { grid-template-columns: repeat(auto-fit, minmax(min(max(17rem, 40%), 100%), 1fr)) }
+  #plan { grid-column: 1 / -1 }
 }
 
 @media (width < 57rem) {

@@ -1,4 +1,5 @@
 import icons { Icon }
+import widgets/dialog
 import widgets/tooltips
 import ./dashboard
 import ./views/causes { EventRanking, JobRanking }
@@ -8,6 +9,7 @@ import ./views/fragment_chart { FragmentChart }
 import ./views/limits_panel { LimitsPanel }
 import ./views/method { Method }
 import ./views/people { People }
+import ./views/plan_panel { PlanPanel }
 import ./views/summary { Summary }
 import ./views/timeline { Timeline }
 
@@ -26,6 +28,7 @@ view Page() {
       <FragmentChart/>
     </div>
     <div class="rankings">
+      <PlanPanel/>
       <EventRanking/>
       <JobRanking/>
     </div>
@@ -35,6 +38,7 @@ view Page() {
     </div>
   </main>
   if dashboard.opened is some(incident) { <CloseUp incident={incident} key={incident.id()}/> }
+  <dialog.ConfirmDialog/>
   <tooltips.Tooltips/>
 }
 

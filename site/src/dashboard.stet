@@ -5,6 +5,8 @@ import ./findings/balance { ClockTrials }
 import ./findings/incidents
 import ./findings/rankings { Spotlight }
 import ./findings/selection { Group, Selection }
+import ./plan/changes { Change }
+import ./plan/plan { Plan, replay }
 import ./rules/limits { Limits, Rule }
 import ./rules/spans { Span }
 import ./ship/crew { DutyKind }
@@ -15,6 +17,15 @@ data Settings { voyage_number: VoyageNumber = 1, limits: Limits = Limits {} }
 Settings is Json
 
 live settings = storage.slot("settings", Settings {}, on.outside_change: follow_other_tab())
+
+// Each voyage's changes are under its number.
+data SavedPlans { by_voyage: Map<Int, List<Change>> = Map() }
+SavedPlans is Json
+
+live plans = storage.slot("plans", SavedPlans {}, on.outside_change: follow_other_tab())
+
+// This is the index of a change that couldn't be taken back, and of the later one that needs it.
+pub var refusal: (Int, Int)? = none
 
 pub var chosen = Selection {}
 pub var hidden_kinds: List<DutyKind> = []
@@ -30,7 +41,15 @@ pub live spotlight: Spotlight? = match @spotlight_on_voyage {
 
 pub live limits = @settings.value.limits
 pub live voyage_number = @settings.value.voyage_number
-pub live cruise = voyage.invent(@voyage_number)
+pub live original = voyage.invent(@voyage_number)
+live saved_changes: List<Change> = @plans.value.by_voyage.get(@voyage_number) else []
+live replayed = replay(@original, @saved_changes)
+pub live changes = @replayed.0.changes
+pub live dropped_count = @replayed.1.size
+pub live are_plans_unreadable = @plans.is_unreadable
+
+// Everything that's drawn follows the planned rosters.
+pub live cruise = @replayed.0.voyage
 pub live calendar = @cruise.itinerary.calendar
 pub live whole_voyage = Span { from: 0, to: @calendar.end() }
 
@@ -53,10 +72,41 @@ pub fn reset_limits() { @settings.change(it => it.limits = Limits {}) }
 pub fn sail(number: VoyageNumber) {
   @settings.change(it => it.voyage_number = number)
   @spotlight_on_voyage = none
+  forget_news()
 }
+
+// This works on the newest saved plan, so that no change from another tab is lost.
+fn edit_plan<R: Owned>(make_change: pure fn(edit Plan) -> R) -> R {
+  (number, start) = (@voyage_number, @original)
+  forget_news()
+  @plans.change(it => {
+    var newest = replay(start, it.by_voyage.get(number) else []).0
+    answer = make_change(edit newest)
+    it.by_voyage[number] = newest.changes
+    answer
+  })
+}
+
+pub fn take_back(index: Int) {
+  // If another tab has just changed the list, the index may be that of some other change.
+  seen = @changes[index]
+  later = edit_plan(it => if it.changes.get(index) == seen { it.take_back(index) } else { none })
+  if later is some(blocked) { @refusal = (index, blocked) }
+}
+
+pub fn clear_plan(number: VoyageNumber) {
+  forget_news()
+  @plans.change(it => _ = it.by_voyage.swap_remove(number))
+}
+
+// Saves the plan as it stands, without whatever was dropped from it.
+pub fn forget_dropped() { edit_plan(_ => {}) }
+
+fn forget_news() { @refusal = none }
 
 fn follow_other_tab() {
   close_incident()
+  forget_news()
 
   // A highlight that has gone with its voyage is forgotten, or it would come back with it.
   if @spotlight is none { @spotlight_on_voyage = none }

@@ -1,6 +1,8 @@
 // Helpers for the page's tests.
-import test_tabs { BrowserTab, css }
+import json
+import test_tabs { BrowserTab, css, open_blank_tab }
 import ./model { Expected, expected_incidents, roster_times }
+import ./plan/changes { Change }
 import ./rules/limits { Limits }
 import ./ship/voyage
 
@@ -64,3 +66,15 @@ pub fn longest_bar() -> Text {
   longest = first_incidents().max_by(one => one.to - one.from) else panic("there are none")
   bar_for(longest, roster_times(voyage.invent(1)))
 }
+
+pub fn saved_text(changes: [Change]) -> Text { "\{\"by_voyage\":[[1,{json.encode(changes)}]]}" }
+
+// Opens the page with these changes saved as the first voyage's plan.
+pub fn open_with_plan(changes: [Change]) -> BrowserTab {
+  tab = open_blank_tab()
+  tab.store(:local, "plans", saved_text(changes))
+  tab.visit("/")
+  tab
+}
+
+pub fn listed(tab: BrowserTab) -> List<Text> { tab.texts(css("#changes .change")) }

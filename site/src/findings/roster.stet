@@ -8,8 +8,9 @@ import ../ship/crew { DutyKind, Job, Person }
 // `job` is none for a duty whose kind is hidden.
 pub data Block { span: Span, job: Job? }
 
+// A plan can leave someone's duties out of order.
 pub fn blocks_of(person: Person, calendar: Calendar) -> List<Block> {
-  person.duties.map(duty => Block { span: duty.span(calendar), job: duty.job })
+  person.duties.sorted_by(duty => duty.from).map(duty => Block { span: duty.span(calendar), job: duty.job })
 }
 
 // Takes the names off the hidden kinds of duty. They keep their time, so none of it looks like

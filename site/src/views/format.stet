@@ -28,6 +28,11 @@ pub fn span_text(span: Span, calendar: Calendar) -> Text {
   "{calendar.moment_text(span.from)} to {calendar.moment_text(span.to)}"
 }
 
+// Returns a duty's day and times, such as "Day 8, 22:30 to 01:30".
+pub fn duty_times_text(span: Span, calendar: Calendar) -> Text {
+  "{calendar.moment_text(span.from)} to {calendar.time_text(span.to)}"
+}
+
 pub fn percent(part: Int, whole: Int) -> F64 {
   if whole == 0 { 0.0 } else { 100.0 * F64(part) / F64(whole) }
 }

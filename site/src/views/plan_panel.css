@@ -1,0 +1,19 @@
+#plan:focus:not(:focus-visible) { outline: none }
+
+#dropped { display: flex; align-items: center; gap: 0.5rem; margin-bottom: 0.6rem }
+#dropped p { flex: 1; margin: 0 }
+
+#changes { max-height: 20rem; margin: 0.6rem 0 0; padding: 0; overflow-y: auto; font-size: 0.85rem }
+
+#changes li {
+  display: grid;
+  grid-template-columns: 1.5rem minmax(0, 1fr) auto;
+  align-items: center;
+  gap: 0.2rem 0.35rem;
+  margin: 0;
+  padding: 0.35rem 3px 0.35rem 0;
+  border-top: 1px solid var(--border);
+}
+
+.place { color: var(--muted-foreground); font: 600 1rem var(--font-heading); text-align: center }
+#refusal { grid-column: 2 / -1; margin: 0 }

@@ -1,0 +1,106 @@
+// The plan, in words, and the buttons that take it back.
+import icons { Icon }
+import widgets/dialog
+import ../dashboard
+import ../plan/changes { Change }
+import ../rules/calendar { clock_text }
+import ./format { duty_times_text }
+
+pub view PlanPanel() {
+  action clear() {
+    skip if running
+
+    // Another tab may change the voyage while the question is open.
+    number = dashboard.voyage_number
+    if await dialog.confirm(
+      "Clear the plan for voyage {number}?",
+      detail: "Every change in it will be taken back.",
+      accept: "Clear it",
+      decline: "Keep it",
+      is_destructive: true,
+    ) {
+      dashboard.clear_plan(number)
+      Window.focus("plan")
+    }
+  }
+
+  <section class="panel" id="plan" tabindex="-1" aria-labelledby="plan-title">
+    <header>
+      <h2 id="plan-title">"Plan"</h2>
+      <p id="plan-size" aria-live="polite">
+        if dashboard.changes.is_empty() {
+          "No changes yet. Press a shortfall to hand over a duty, or a drill to move it."
+        } else {
+          "{dashboard.changes.size.with_noun("change", "changes")} to this voyage's rosters."
+        }
+      </p>
+    </header>
+    <Dropped/>
+    if not dashboard.changes.is_empty() {
+      <div class="row"><button class="small ghost" on.click={clear()}>"Clear plan"</button></div>
+      <ol id="changes">
+        for index, change in dashboard.changes key index { <Entry index={index} change={change}/> }
+      </ol>
+    }
+  </section>
+}
+
+view Dropped() {
+  live count = dashboard.dropped_count
+
+  if dashboard.are_plans_unreadable or @count > 0 {
+    <div class="alert warning" id="dropped" role="alert">
+      <p>
+        if dashboard.are_plans_unreadable {
+          "The saved plans couldn't be read, so they were dropped."
+        } else if @count == 1 {
+          "1 saved change wasn't allowed, so it was dropped."
+        } else {
+          "{@count} saved changes weren't allowed, so they were dropped."
+        }
+      </p>
+      <button class="small" on.click={dashboard.forget_dropped()}>"Dismiss"</button>
+    </div>
+  }
+}
+
+view Entry(index: Int, change: Change) {
+  live words = change_text(change)
+
+  <li>
+    <span class="place" aria-hidden="true">"{index + 1}"</span>
+    <span class="change">{@words}</span>
+    <button
+      class="ghost icon small"
+      aria-label="Take back change {index + 1}"
+      data-tip="Take back"
+      on.click={
+        dashboard.take_back(index)
+        if dashboard.refusal is not none { Window.scroll_into_view("refusal") }
+      }
+    >
+      <Icon name={icons.undo_2}/>
+    </button>
+    if dashboard.refusal is some((refused, later)) and refused == index {
+      <p class="danger" id="refusal" role="alert">
+        "This can't be taken back, since change {later + 1} wouldn't then be allowed: "
+        "{change_text(dashboard.changes[later])}."
+      </p>
+    }
+  </li>
+}
+
+pub fn change_text(change: Change) -> Text {
+  match change {
+    :handover(handover) => {
+      (crew, duty) = (dashboard.original.crew, handover.duty)
+      times = duty_times_text(dashboard.calendar.real_span(duty.from, duty.to), dashboard.calendar)
+      "{duty.job.title}, {times}, from {crew[handover.giver].name} to {crew[handover.taker].name}"
+    }
+    :drill_move(move) => {
+      drill = dashboard.original.itinerary.drill_on(move.day) else panic("that day has a drill")
+      times = "from {clock_text(drill.starts)} to {clock_text(move.starts)}"
+      "{drill.kind.title}, Day {move.day + 1}, moved {times}"
+    }
+  }
+}

@@ -1,0 +1,94 @@
+import test_tabs { BrowserTab, css, open_tab, role }
+import ../model { expected_figures, expected_incidents }
+import ../page { figures, listed, open_with_plan, saved_text }
+import ../plan/cases { drill_at, handing, luggage_plan }
+import ../plan/plan_model { planned }
+import ../rules/limits { Limits }
+import ../ship/voyage
+
+with test_tabs
+
+const at_the_start: List<Text> = ["93", "41", "1,336 h", "62"]
+
+const luggage_words: List<Text> = [
+  "Fire drill, Day 18, moved from 14:30 to 08:00",
+  "Luggage night, Day 8, 22:30 to 01:30, from Oksana Haddad to Dario Moreau",
+  "Luggage night, Day 8, 22:30 to 01:30, from Ines Alvarez to Oksana Haddad",
+]
+
+fn figures_with(changes: [Change]) -> List<Text> {
+  cruise = planned(voyage.invent(1), changes) else panic("the plan is allowed")
+  expected_figures(expected_incidents(cruise, Limits {}))
+}
+
+test "a change can be taken back unless a later one needs it, which is then named" {
+  tab = open_with_plan(luggage_plan())
+  tab.click("Take back change 2")
+  expect tab.texts(css("#refusal"))
+    == ["This can't be taken back, since change 3 wouldn't then be allowed: {luggage_words[2]}."]
+  expect listed(tab) == luggage_words and figures(tab) == figures_with(luggage_plan())
+
+  tab.click("Take back change 1")
+  expect listed(tab) == luggage_words[1..] and figures(tab) == figures_with(luggage_plan()[1..])
+  expect tab.count(css("#refusal")) == 0
+  for number in [2, 1] { tab.press_in("Take back change {number}", "enter") }
+  expect listed(tab) == [] and figures(tab) == at_the_start and tab.is_focused(css("#plan"))
+}
+
+test "clearing asks first, and other tabs follow" {
+  (tab, other) = (open_with_plan(luggage_plan()), open_tab("/"))
+  for label in ["Clear plan", "Keep it"] { tab.click(label) }
+  expect listed(tab) == luggage_words and listed(other) == luggage_words
+
+  other.click("Take back change 2")
+  for label in ["Clear plan", "Clear it"] { tab.click(label) }
+  expect listed(tab) == [] and figures(tab) == at_the_start and tab.is_focused(css("#plan"))
+  expect listed(other) == [] and figures(other) == at_the_start
+  tab.reload()
+  expect listed(tab) == []
+}
+
+test "a refusal goes when the plan or the voyage changes, in any tab" {
+  (tab, other) = (open_with_plan(luggage_plan()), open_tab("/"))
+  tab.click("Take back change 2")
+  for label in ["Next voyage", "Previous voyage"] { [tab, other][each(0, 1)].click(label) }
+  expect tab.count(css("#refusal")) == 0
+  tab.click("Take back change 2")
+  other.click("Take back change 3")
+  expect listed(tab) == luggage_words[..2] and tab.count(css("#refusal")) == 0
+}
+
+test "a tab that hasn't yet heard of another's change loses none of it" {
+  tab = open_with_plan(luggage_plan())
+  tab.store(:local, "plans", saved_text(luggage_plan() + [drill_at(3, 900)]), is_heard: false)
+  tab.click("Take back change 3")
+  expect listed(tab) == luggage_words[..2] + ["Fire drill, Day 3, moved from 14:30 to 09:00"]
+
+  // The first row is now another change, which nobody asked to take back.
+  tab.store(:local, "plans", saved_text(luggage_plan()[1..2]), is_heard: false)
+  tab.click("Take back change 1")
+  expect listed(tab) == luggage_words[1..2]
+}
+
+test "saved changes that aren't allowed are dropped, and the page says so" {
+  stranger = handing("Lucia Reyes", :mooring, 19, 530, "Dario Moreau")
+  tab = open_with_plan([luggage_plan()[2], drill_at(3, 700), stranger] + luggage_plan()[..2])
+  expect tab.texts(css("#dropped p")) == ["3 saved changes weren't allowed, so they were dropped."]
+  expect listed(tab) == luggage_words[..2] and figures(tab) == figures_with(luggage_plan()[..2])
+
+  tab.click("Dismiss")
+  tab.reload()
+  expect listed(tab) == luggage_words[..2] and tab.count(css("#dropped")) == 0
+  tab.store(:local, "plans", saved_text([stranger]))
+  expect tab.texts(css("#dropped p")) == ["1 saved change wasn't allowed, so it was dropped."]
+}
+
+test "saved plans that can't be read are dropped too, and the limits stay" {
+  tab = open_tab("/")
+  tab.type("Unbroken daily rest", "300")
+  tab.store(:local, "plans", `{"by_voyage":[[1,[{"swap":3}]]]}`)
+  tab.reload()
+  expect tab.is_visible("The saved plans couldn't be read, so they were dropped.")
+  tab.click("Dismiss")
+  expect tab.count(css("#dropped")) == 0 and tab.value("Unbroken daily rest") == "300"
+}
