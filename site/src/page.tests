@@ -78,3 +78,7 @@ pub fn open_with_plan(changes: [Change]) -> BrowserTab {
 }
 
 pub fn listed(tab: BrowserTab) -> List<Text> { tab.texts(css("#changes .change")) }
+
+pub fn unplanned(tab: BrowserTab) -> List<Text> { tab.texts(css(".unplanned strong")) }
+
+pub fn worse_off(tab: BrowserTab) -> List<Text> { tab.texts(css("#worse-off li")) }

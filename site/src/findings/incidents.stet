@@ -112,8 +112,9 @@ spec fn are_cut_from(causes: [Cause], reliefs: [Relief], span: Span) -> Bool {
   }
 }
 
-// Returns every incident, in the order that they began.
-pub fn find(voyage: Voyage, limits: Limits) -> List<Incident> {
+// Returns every incident, in the order that they began. Finding causes is the slow part, so a caller
+// that only needs some can name them as `suspects`.
+pub fn find(voyage: Voyage, limits: Limits, suspects: [Event]? = none) -> List<Incident> {
   spec calendar = voyage.itinerary.calendar
   claim every person in voyage.crew {
     every minute: Int {
@@ -145,13 +146,13 @@ pub fn find(voyage: Voyage, limits: Limits) -> List<Incident> {
       }
     }
 
-    found.append(incidents_of(person, voyage.itinerary, limits))
+    found.append(incidents_of(person, voyage.itinerary, limits, suspects))
   }
 
   found.sorted_by(incident => incident.span.from)
 }
 
-fn incidents_of(person: Person, itinerary: Itinerary, limits: Limits) -> List<Incident> {
+fn incidents_of(person: Person, itinerary: Itinerary, limits: Limits, suspects: [Event]?) -> List<Incident> {
   claim every minute: Int {
     is_listed(result, person.id, minute) == is_short_on(itinerary.calendar, person, limits, minute)
   }
@@ -167,7 +168,7 @@ fn incidents_of(person: Person, itinerary: Itinerary, limits: Limits) -> List<In
   work = merge(duties)
   all_windows = found.flat_map(shortfall => shortfall.windows())
   short = merge(found.map(shortfall => shortfall.span))
-  reliefs = what_if.reliefs(person, short, all_windows, itinerary, limits)
+  reliefs = what_if.reliefs(person, short, all_windows, itinerary, limits, suspects: suspects)
   found.map(shortfall => incident_for(shortfall, person, work, reliefs, itinerary, limits))
 }
 

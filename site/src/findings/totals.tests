@@ -1,4 +1,7 @@
+import ../ship/routes { DayKind }
 import ../ship/sample { sample_voyage }
+import ../ship/voyage
+import ./selection { Group }
 
 test "the totals count a person once, however many incidents they have" {
   found = incidents.find(sample_voyage(), Limits {})
@@ -11,4 +14,17 @@ test "the worst that daily totals miss is Ana's two hours, and not Ben's one" {
   found = incidents.find(sample_voyage(), Limits {})
   expect worst_missed(found, Limits {})?.person == 0
   expect worst_missed(found.filter(incident => incident.person == 2), Limits {}) is none
+}
+
+test "the quick totals are those of the whole check, under every filter" {
+  set_time_limit(120s)
+  cruise = voyage.invent(each(1, 2, 3))
+  limits = each(Limits {}, Limits { daily: 690, weekly: 5280 })
+  found = incidents.find(cruise, limits)
+  for day_kind in DayKind.all.map(kind => some(kind)) + [none] {
+    for group in [Group.everyone, Group.department(:galley)] {
+      chosen = Selection { group, day_kind }
+      expect totals_for(cruise, chosen, limits) == totals_of(chosen.pick(found))
+    }
+  }
 }

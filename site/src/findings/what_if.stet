@@ -24,13 +24,15 @@ pub spec fn is_short_without(
 }
 
 // Returns a Relief for each event that could bear on `windows`, which are those that fell short.
-// `short` is all the time that the person really was short.
+// `short` is all the time that the person really was short. If there are `suspects`, no other event
+// is tried.
 pub fn reliefs(
   person: Person,
   short: Stretches,
   windows: [Span],
   itinerary: Itinerary,
   limits: Limits,
+  suspects: [Event]? = none,
 ) -> List<Relief> {
   claim every relief in result {
     if relief.event is not :clock_change(_) {
@@ -44,6 +46,7 @@ pub fn reliefs(
   calendar = itinerary.calendar
   nearby = person.duties.filter(duty => reach.overlaps(duty.span(calendar)))
   itinerary.events().filter_map(event => {
+    if suspects is some(only) and not only.has(event) { return none }
     spared = match event {
       :clock_change(day) if reach.overlaps(calendar.days[day].span) =>
         spared_if_unchanged(day, person, short, calendar, limits)

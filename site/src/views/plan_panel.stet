@@ -2,9 +2,11 @@
 import icons { Icon }
 import widgets/dialog
 import ../dashboard
+import ../findings/balance { measure }
 import ../plan/changes { Change }
+import ../plan/worse_off { worse_off }
 import ../rules/calendar { clock_text }
-import ./format { duty_times_text }
+import ./format { duty_times_text, length_text }
 
 pub view PlanPanel() {
   action clear() {
@@ -38,6 +40,7 @@ pub view PlanPanel() {
     <Dropped/>
     if not dashboard.changes.is_empty() {
       <div class="row"><button class="small ghost" on.click={clear()}>"Clear plan"</button></div>
+      <WorseOff/>
       <ol id="changes">
         for index, change in dashboard.changes key index { <Entry index={index} change={change}/> }
       </ol>
@@ -62,6 +65,27 @@ view Dropped() {
       <button class="small" on.click={dashboard.forget_dropped()}>"Dismiss"</button>
     </div>
   }
+}
+
+// No filter has a say in this, so that none can hide who pays for the plan.
+view WorseOff() {
+  live before = measure(dashboard.original.crew, dashboard.calendar)
+  live after = measure(dashboard.cruise.crew, dashboard.calendar)
+  live losses = worse_off(@before, @after, dashboard.limits)
+
+  <div id="worse-off" class.warned={not @losses.is_empty()}>
+    if @losses.is_empty() {
+      <p>"Nobody is worse off than without the plan."</p>
+    } else {
+      <p><strong>"Worse off than without the plan:"</strong></p>
+      <ul>
+        for loss in @losses {
+          name = dashboard.cruise.crew[loss.person].name
+          <li>"{name} is short for {length_text(loss.minutes)} longer."</li>
+        }
+      </ul>
+    }
+  </div>
 }
 
 view Entry(index: Int, change: Change) {

@@ -1,6 +1,6 @@
-import test_tabs { BrowserTab, css, open_tab, role }
+import test_tabs { css, open_tab }
 import ../model { expected_figures, expected_incidents }
-import ../page { figures, listed, open_with_plan, saved_text }
+import ../page { figures, listed, open_with_plan, press_row, saved_text, unplanned }
 import ../plan/cases { drill_at, handing, luggage_plan }
 import ../plan/plan_model { planned }
 import ../rules/limits { Limits }
@@ -51,7 +51,8 @@ test "clearing asks first, and other tabs follow" {
 test "a refusal goes when the plan or the voyage changes, in any tab" {
   (tab, other) = (open_with_plan(luggage_plan()), open_tab("/"))
   tab.click("Take back change 2")
-  for label in ["Next voyage", "Previous voyage"] { [tab, other][each(0, 1)].click(label) }
+  sailor = [tab, other][each(0, 1)]
+  for label in ["Next voyage", "Previous voyage"] { sailor.click(label) }
   expect tab.count(css("#refusal")) == 0
   tab.click("Take back change 2")
   other.click("Take back change 3")
@@ -91,4 +92,31 @@ test "saved plans that can't be read are dropped too, and the limits stay" {
   expect tab.is_visible("The saved plans couldn't be read, so they were dropped.")
   tab.click("Dismiss")
   expect tab.count(css("#dropped")) == 0 and tab.value("Unbroken daily rest") == "300"
+}
+
+test "a plan follows the limits, and is kept for its own voyage across reloads and tabs" {
+  set_time_limit(120s)
+  tab = open_with_plan([drill_at(18, 800)])
+  tab.type("Rest in any 24 hours", "660")
+  tab.reload()
+  for one in [tab, open_tab("/")] {
+    expect figures(one) == ["137", "50", "2,350 h", "66"]
+    expect unplanned(one) == ["140", "50", "2,435 h", "63"]
+    expect page.worse_off(one)
+      == ["Thandi Alvarez is short for 1 h longer.", "Goran Putra is short for 30 min longer."]
+  }
+
+  tab.click("Next voyage")
+  expect listed(tab) == [] and unplanned(tab) == [] and tab.count(css("#dropped, #worse-off")) == 0
+  tab.click("Previous voyage")
+  expect listed(tab) == luggage_words[..1] and figures(tab)[0] == "137"
+}
+
+test "the figures without the plan are those that a page with none shows, under the same filters" {
+  set_time_limit(120s)
+  (tab, plain) = (open_with_plan(luggage_plan()), open_tab("/", browser: "another"))
+  for title in ["Late sailing", "Dining", "Waiter", "Turnaround"] {
+    for one in [tab, plain] { press_row(one, title) }
+    expect unplanned(tab) == figures(plain) and unplanned(plain) == []
+  }
 }

@@ -10,6 +10,7 @@ dt { color: var(--muted-foreground); font-size: 0.85rem }
 dd { margin: 0 }
 .figure { font: 600 2rem/1.2 var(--font-heading); white-space: nowrap }
 .note { color: var(--muted-foreground); font-size: 0.8rem }
+.unplanned { margin-top: 0.4rem; padding-top: 0.3rem; border-top: 1px solid var(--border); font-size: 0.8rem }
 .stressed .figure { color: var(--alarm) }
 
 @media (max-width: 40rem) {
