@@ -1,5 +1,6 @@
 import icons { Icon }
 import widgets/dialog
+import widgets/toasts
 import widgets/tooltips
 import ./dashboard
 import ./views/causes { EventRanking, JobRanking }
@@ -39,6 +40,7 @@ view Page() {
   </main>
   if dashboard.opened is some(incident) { <CloseUp incident={incident} key={incident.id()}/> }
   <dialog.ConfirmDialog/>
+  <toasts.ToastList/>
   <tooltips.Tooltips/>
 }
 

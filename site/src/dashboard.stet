@@ -87,6 +87,9 @@ fn edit_plan<R: Owned>(make_change: pure fn(edit Plan) -> R) -> R {
   })
 }
 
+// Returns false if the change isn't allowed.
+pub fn add_change(change: Change) -> Bool { edit_plan(it => it.add(change)) }
+
 pub fn take_back(index: Int) {
   // If another tab has just changed the list, the index may be that of some other change.
   seen = @changes[index]
@@ -100,7 +103,9 @@ pub fn clear_plan(number: VoyageNumber) {
 }
 
 // Saves the plan as it stands, without whatever was dropped from it.
-pub fn forget_dropped() { edit_plan(_ => {}) }
+pub fn forget_dropped() {
+  edit_plan(_ => {})
+}
 
 fn forget_news() { @refusal = none }
 

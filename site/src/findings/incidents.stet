@@ -112,8 +112,8 @@ spec fn are_cut_from(causes: [Cause], reliefs: [Relief], span: Span) -> Bool {
   }
 }
 
-// Returns every incident, in the order that they began. Finding causes is the slow part, so a caller
-// that only needs some can name them as `suspects`.
+// Returns every incident, in the order that they began. Finding causes is the slow part, so a
+// caller that only needs some can name them as `suspects`.
 pub fn find(voyage: Voyage, limits: Limits, suspects: [Event]? = none) -> List<Incident> {
   spec calendar = voyage.itinerary.calendar
   claim every person in voyage.crew {
@@ -152,7 +152,12 @@ pub fn find(voyage: Voyage, limits: Limits, suspects: [Event]? = none) -> List<I
   found.sorted_by(incident => incident.span.from)
 }
 
-fn incidents_of(person: Person, itinerary: Itinerary, limits: Limits, suspects: [Event]?) -> List<Incident> {
+fn incidents_of(
+  person: Person,
+  itinerary: Itinerary,
+  limits: Limits,
+  suspects: [Event]?,
+) -> List<Incident> {
   claim every minute: Int {
     is_listed(result, person.id, minute) == is_short_on(itinerary.calendar, person, limits, minute)
   }

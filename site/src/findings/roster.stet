@@ -10,7 +10,9 @@ pub data Block { span: Span, job: Job? }
 
 // A plan can leave someone's duties out of order.
 pub fn blocks_of(person: Person, calendar: Calendar) -> List<Block> {
-  person.duties.sorted_by(duty => duty.from).map(duty => Block { span: duty.span(calendar), job: duty.job })
+  person.duties
+    .sorted_by(duty => duty.from)
+    .map(duty => Block { span: duty.span(calendar), job: duty.job })
 }
 
 // Takes the names off the hidden kinds of duty. They keep their time, so none of it looks like

@@ -15,9 +15,9 @@ pub fn drill_at(day: Int, time: Int) -> Change {
 // The duty is the first of this job that begins at that time, whoever had it to start with.
 pub fn handing(giver: Str, job: Job, day: Int, time: Int, taker: Str) -> Change {
   from = (day - 1) * 1440 + time / 100 * 60 + time % 100
-  duty = (named(giver).duties + voyage.invent(1).crew.flat_map(person => person.duties))
-      .first_where(it => it.job == job and it.from == from)
-    else panic("there's no such duty")
+  duty = (
+    named(giver).duties + voyage.invent(1).crew.flat_map(person => person.duties)
+  ).first_where(it => it.job == job and it.from == from) else panic("there's no such duty")
   :handover(Handover { giver: named(giver).id, taker: named(taker).id, duty: name_of(duty) })
 }
 

@@ -6,7 +6,8 @@ import ../rules/spans { is_in }
 import ../ship/crew { Duty, Job, Person }
 import ../ship/voyage { Voyage }
 
-// Says which of someone's duties is meant. Changes are saved, so they may come back with any numbers.
+// Says which of someone's duties is meant. Changes are saved, so they may come back with any
+// numbers.
 pub data DutyName { job: Job, from: Int, to: Int }
 
 // `giver` and `taker` are people's ids.

@@ -39,7 +39,9 @@ pub fn changed(cruise: Voyage, change: Change) -> Voyage? {
       from = wish.day * 1440 + wish.starts
       for edit person in crew {
         for edit duty in person.duties {
-          if duty.cause == :drill(wish.day) { duty = Duty { ..duty, from, to: from + kind.minutes } }
+          if duty.cause == :drill(wish.day) {
+            duty = Duty { ..duty, from, to: from + kind.minutes }
+          }
         }
       }
     }
@@ -97,6 +99,8 @@ pub fn modeled_offers(givers: [Person], cruise: Voyage, limits: Limits) -> List<
   }
 
   offers
-    .sorted_by(((it, length, from)) => (-it.saving, length, from, it.handover.giver, it.handover.taker))
+    .sorted_by(
+      ((it, length, from)) => (-it.saving, length, from, it.handover.giver, it.handover.taker)
+    )
     .map(entry => entry.0)
 }

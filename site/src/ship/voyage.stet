@@ -24,9 +24,7 @@ const family_names: List<Text> = [
 pub type Voyage { pub readonly itinerary: Itinerary, pub readonly crew: List<Person> }
   claim every position, person in @crew { person.id == position }
 
-pub fn Voyage.set_duties(edit self, id: Int, take duties: List<Duty>) {
-  @crew[id].duties = duties
-}
+pub fn Voyage.set_duties(edit self, id: Int, take duties: List<Duty>) { @crew[id].duties = duties }
 
 // This only changes the itinerary. Moving everyone's duties to match is up to the caller.
 pub fn Voyage.set_drill(edit self, day: Int, drill: Drill) { @itinerary.plans[day].drill = drill }

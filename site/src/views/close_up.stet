@@ -5,6 +5,7 @@ import widgets/tabs
 import ../dashboard
 import ../findings/incidents { Incident }
 import ./format { length_text, span_text }
+import ./handovers { Handovers }
 import ./sliding_window { SlidingWindow }
 import ./voyage_strip { EventIcon }
 
@@ -34,6 +35,7 @@ pub view CloseUp(incident: Incident) {
       </button>
     </div>
     <Breaches incident={incident}/>
+    <Handovers incident={incident}/>
     <Causes incident={incident}/>
   </dialog.Dialog>
 }

@@ -30,6 +30,28 @@
   white-space: nowrap;
 }
 
+.hours { position: relative; height: 1.3rem; margin-block: -0.3rem -0.4rem }
+.hour { container-type: inline-size; top: 75%; border-left: 1px solid var(--input) }
+.hour.sixth { border-color: var(--muted-foreground) }
+
+.hour span {
+  position: absolute;
+  bottom: 100%;
+  translate: -50% 0;
+  color: var(--muted-foreground);
+  font-size: 0.65rem;
+  line-height: 1.3;
+}
+
+/* Narrow hours are named every three, and then every six. */
+@container (max-width: 1.1rem) {
+  .hour:not(.third) span { display: none }
+}
+
+@container (max-width: 0.4rem) {
+  .hour:not(.sixth) span { display: none }
+}
+
 .duties { height: 2.3rem; margin-bottom: 2px }
 .rests { height: 1.4rem }
 

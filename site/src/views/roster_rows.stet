@@ -2,6 +2,7 @@
 import icons { Icon }
 import ../dashboard
 import ../findings/roster { Block, blocks_of, hide, minutes_by_job, rows_of }
+import ../rules/limits { hour }
 import ../rules/rest { rest_in }
 import ../rules/spans { Span, Stretches }
 import ../ship/crew { Job, Person }
@@ -25,6 +26,30 @@ pub view CalendarRow(work: Stretches, range: Span) {
           </strong>
           if day.change != :steady { <span class="day-name">"Clocks {day.change.name}"</span> }
         </Placed>
+      }
+    </div>
+  </div>
+}
+
+// A mark for each real hour, by the ship's clocks. So an hour that's skipped has none, and one
+// that's repeated has two.
+pub view HourRow(range: Span) {
+  <div class="chart-row" aria-hidden="true">
+    <span class="row-title">"Hour"</span>
+    <div class="hours">
+      for index, day in dashboard.calendar.days if day.span.overlaps(range) key index {
+        for minute in day.span.from..day.span.to by hour {
+          shown = day.clock_time(minute) / hour
+          <Placed
+            span={Span { from: minute, to: minute + hour }}
+            range={range}
+            class="hour"
+            class.third={shown % 3 == 0}
+            class.sixth={shown % 6 == 0}
+          >
+            <span>{shown.zero_pad(2)}</span>
+          </Placed>
+        }
       }
     </div>
   </div>

@@ -9,7 +9,7 @@ import ../rules/spans { merge }
 import ../ship/crew { Person }
 import ./format { length_text }
 import ./rest_curve { RestCurve }
-import ./roster_rows { CalendarRow, DutyKey, DutyRows, RestRow }
+import ./roster_rows { CalendarRow, DutyKey, DutyRows, HourRow, RestRow }
 import ./track { Placed }
 
 pub view SlidingWindow(person: Person, breach: Breach) {
@@ -61,6 +61,7 @@ pub view SlidingWindow(person: Person, breach: Breach) {
         />
       </div>
       <CalendarRow work={@work} range={@range}/>
+      <HourRow range={@range}/>
       <div
         class="window-track"
         on.pointerdown={

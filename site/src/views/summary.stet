@@ -49,7 +49,13 @@ pub view Summary() {
   </dl>
 }
 
-view Figure(title: Str, figure: Str, unplanned: Text?, is_stressed: Bool = false, children: view()) {
+view Figure(
+  title: Str,
+  figure: Str,
+  unplanned: Text?,
+  is_stressed: Bool = false,
+  children: view(),
+) {
   <div class="panel" class.stressed={is_stressed}>
     <dt>{title}</dt>
     <dd class="figure">{figure}</dd>

@@ -1,0 +1,142 @@
+import test_tabs { BrowserTab, css, open_tab }
+import ../page { figures, listed, press_row, saved_text, unplanned, worse_off }
+import ../plan/cases { handing }
+
+with test_tabs
+
+// Returns each offer's cells, apart from its button.
+fn offered(tab: BrowserTab) -> List<Text> {
+  tab.texts(css("#handovers tbody td")).chunks(7).map(cells => cells[..6].join(" | "))
+}
+
+// `start` is how its bar's label begins.
+fn open_bar(tab: BrowserTab, start: Str) { tab.click(css(".incident[aria-label^='{start}']")) }
+
+fn offer_button(place: Int) -> Text { css("#handovers tbody tr:nth-child({place}) button") }
+
+const lucias_offers: List<Text> = [
+  "Mooring stations | Day 19, 05:30 to 07:00 | Arjun Horvat | 13 h 40 | Doesn't end it | Safe",
+  "Bridge watch | Day 19, 00:00 to 04:00 | Arjun Horvat | 1 h 27 | Ends it | Not safe: adds 17 h 14 to their time short",
+]
+
+test "the worst shortfall has two offers, whatever is hidden, and the first shortens it" {
+  tab = open_tab("/")
+  tab.click("See the worst one")
+  expect offered(tab) == lucias_offers
+  for label in ["Close", "Watches", "Port work", "See the worst one"] { tab.click(label) }
+  expect offered(tab) == lucias_offers
+
+  tab.click(offer_button(1))
+  expect tab.count(css("dialog")) == 0 and figures(tab) == ["93", "41", "1,322 h", "62"]
+  expect listed(tab)
+    == ["Mooring stations, Day 19, 05:30 to 07:00, from Lucia Reyes to Arjun Horvat"]
+  expect tab.is_visible("Nobody is worse off than without the plan.")
+  press_row(tab, "Deck")
+  expect figures(tab)[2] == "198 h" and unplanned(tab)[2] == "212 h"
+  open_bar(tab, "Lucia Reyes: Day 18")
+  expect tab.has_text(css("#extent"), "Short of rest for 5 h 01,")
+}
+
+test "an offer that isn't safe leaves the colleague worse off, with a shortfall and offers" {
+  tab = open_tab("/")
+  tab.click("See the worst one")
+  tab.click(offer_button(2))
+  expect figures(tab)[2] == "1,334 h"
+  for _ in 0..2 {
+    press_row(tab, "Galley")
+    expect worse_off(tab) == ["Arjun Horvat is short for 17 h 14 longer."]
+  }
+
+  open_bar(tab, "Arjun Horvat: Day 19, 02:15")
+  expect offered(tab)[0]
+    .starts_with("Logs and inspections | Day 19, 12:00 to 13:30 | Ines Pereira | 5 h 45 |")
+  expect tab.count(css(".duty[aria-label='Bridge watch, 00:00 to 04:00']")) == 1
+}
+
+// Returns each offer's duty, start, colleague and saving.
+fn in_brief(tab: BrowserTab) -> List<Text> {
+  offered(tab).map(offer => {
+    cells = offer.split_text(" | ").list()
+    "{cells[0]}, {cells[1].cut_text(" to ").0}, {cells[2]}, {cells[3]}"
+  })
+}
+
+test "ties go to the shorter duty, then the earlier, then by colleague, and some have no offer" {
+  tab = open_tab("/")
+  open_bar(tab, "Paolo Haddad")
+  expect in_brief(tab) == [
+    "Engine standby, Day 18, 21:00, Farah Horvat, 11 h 56",
+    "Engine standby, Day 18, 21:00, Luis Lim, 11 h 56",
+    "Engine alarm, Day 19, 02:00, Farah Horvat, 11 h 56",
+    "Engine alarm, Day 19, 02:00, Luis Lim, 11 h 56",
+  ]
+
+  tab.click("Close")
+  open_bar(tab, "Dewi Pereira: Day 12, 08:59")
+  [first, second, _, _] = in_brief(tab) else panic("there aren't four")
+  expect first.starts_with("Engine standby, Day 12, 06:00,") and first.ends_with(", 15 h 01")
+  expect second.starts_with("Engine watch, Day 11, 20:00,") and second.ends_with(", 15 h 01")
+
+  tab.click("Close")
+  open_bar(tab, "Marisol Torres")
+  expect offered(tab) == []
+    and tab.is_visible("No handover would shorten this shortfall and save time.")
+}
+
+test "a colleague who's short already isn't safe, even if nothing is added" {
+  tab = open_tab("/")
+  tab.type("Rest in any 7 days", "5400")
+  open_bar(tab, "Arjun Horvat: Day 20, 20:59")
+  expect offered(tab) == [
+    "Bridge watch | Day 20, 20:00 to 00:00 | Lucia Reyes | 3 h 01 | Ends it | Not safe: adds nothing, but they're short already",
+  ]
+}
+
+test "a handover can make room for one that wasn't offered before" {
+  tab = open_tab("/")
+  second = "Hand over Luggage night, Day 8, 22:30 to 01:30, to Oksana Haddad"
+  open_bar(tab, "Ines Alvarez: Day 9")
+  expect offered(tab).size > 0 and not tab.is_visible(second)
+  tab.click("Close")
+  open_bar(tab, "Oksana Haddad: Day 9")
+  tab.click("Hand over Luggage night, Day 8, 22:30 to 01:30, to Dario Moreau")
+  open_bar(tab, "Ines Alvarez: Day 9")
+  tab.click(second)
+  expect listed(tab).size == 2
+}
+
+test "another tab's change closes the close-up, and one that's not yet heard of is respected" {
+  (tab, other) = (open_tab("/"), open_tab("/"))
+  for one in [tab, other] { one.click("See the worst one") }
+  other.click(offer_button(2))
+  expect tab.count(css("dialog")) == 0 and listed(tab) == listed(other) and listed(tab).size == 1
+
+  tab.click("Take back change 1")
+  tab.click("See the worst one")
+  taken = handing("Lucia Reyes", :mooring, 19, 530, "Arjun Horvat")
+  tab.store(:local, "plans", saved_text([taken]), is_heard: false)
+  tab.click(offer_button(1))
+  expect tab.is_visible("Another tab has changed the plan, so that's no longer allowed.")
+  expect listed(tab).size == 1 and tab.count(css("#dropped")) == 0
+}
+
+test "the keyboard stays among the lanes, even when the handover takes its shortfall away" {
+  tab = open_tab("/")
+  tab.press_in(css(".incident[aria-label^='Lucia Reyes: Day 18']"), "enter")
+  tab.press_in(offer_button(2), "enter")
+  expect listed(tab).size == 1 and tab.count(css("#people:focus-within")) == 1
+}
+
+test "the hour marks follow the ship's clocks, and line up with the duties" {
+  tab = open_tab("/")
+  tab.resize(1280, 900)
+  tab.click("See the worst one")
+
+  // The clocks go back on day 19, which is the second day here.
+  expect tab.count(css(".hour")) == 49
+  mark = tab.bounding_box(css(".hour:nth-child(38)"))
+  watch = tab.bounding_boxes(css(".duty[aria-label='Bridge watch, 12:00 to 16:00']"))[1]
+  expect tab.texts(css(".hour:nth-child(38)")) == ["12"] and (mark.x - watch.x).abs() < 1.0
+  tab.resize(320, 800)
+  expect tab.texts(css(".hour span")) == ["00", "06", "12", "18", "00", "06", "12", "18"]
+}
