@@ -11,6 +11,9 @@ const usual_job_rows = 8
 
 fn pick_out(spotlight: Spotlight) {
   dashboard.toggle_spotlight(spotlight)
+
+  // A drill's times are a long way back from its row by Tab.
+  if dashboard.spotlight is some(:event(:drill(_))) { Window.focus("drill-times-title") }
   Window.scroll_into_view("headcount")
 }
 

@@ -24,6 +24,12 @@ pub fn balance_text(minutes: Int) -> Text {
   "On balance it {outcome} over the whole voyage."
 }
 
+// Says what a change would do, to the minute. A cost is negative.
+pub fn effect_text(saving: Int) -> Text {
+  if saving == 0 { return "no change" }
+  "{if saving > 0 { "saves" } else { "costs" }} {length_text(saving.abs())}"
+}
+
 pub fn span_text(span: Span, calendar: Calendar) -> Text {
   "{calendar.moment_text(span.from)} to {calendar.moment_text(span.to)}"
 }
@@ -54,6 +60,7 @@ pub fn tone_of(group: Group) -> HtmlName {
 
 expect [0, 45, 600, 545].map(length_text) == ["0 h", "45 min", "10 h", "9 h 05"]
 expect [59, 89, 90, 72_000].map(total_text) == ["59 min", "1 h", "2 h", "1,200 h"]
+expect [-64, 0, 1].map(effect_text) == ["costs 1 h 04", "no change", "saves 1 min"]
 
 expect [-90, -1, 0, 89].map(balance_text) == [
   "On balance it saved 2 h over the whole voyage.",

@@ -1,6 +1,7 @@
 import icons { Icon }
 import ../dashboard
 import ../findings/rankings { Spotlight, cost_of }
+import ./drill_picker { DrillPicker }
 import ./format { balance_text, total_text }
 import ./headcount_chart { HeadcountChart }
 import ./voyage_strip { VoyageStrip }
@@ -35,6 +36,7 @@ pub view Timeline() {
         <p>"Press a port, a drill or a clock change to see what it cost."</p>
       }
     </div>
+    if dashboard.spotlight is some(:event(:drill(day))) { <DrillPicker day={day}/> }
   </section>
 }
 

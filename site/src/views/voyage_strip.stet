@@ -38,7 +38,10 @@ view Marker(happening: Event) {
     aria-label={@name}
     aria-pressed={dashboard.spotlight == Spotlight.event(happening)}
     data-tip={@name}
-    on.click={dashboard.toggle_spotlight(:event(happening))}
+    on.click={
+      dashboard.toggle_spotlight(:event(happening))
+      if dashboard.spotlight is some(:event(:drill(_))) { Window.scroll_into_view("drill-times-title") }
+    }
   >
     <EventIcon happening={happening}/>
   </button>
