@@ -7,6 +7,7 @@ import ./findings/rankings { Spotlight }
 import ./findings/selection { Group, Selection }
 import ./plan/changes { Change }
 import ./plan/plan { Plan, replay }
+import ./plan/suggest { suggest }
 import ./rules/limits { Limits, Rule }
 import ./rules/spans { Span }
 import ./ship/crew { DutyKind }
@@ -26,6 +27,9 @@ live plans = storage.slot("plans", SavedPlans {}, on.outside_change: follow_othe
 
 // This is the index of a change that couldn't be taken back, and of the later one that needs it.
 pub var refusal: (Int, Int)? = none
+
+// This is how many handovers were last suggested, and for whom.
+pub var suggested: (Int, Group)? = none
 
 pub var chosen = Selection {}
 pub var hidden_kinds: List<DutyKind> = []
@@ -90,6 +94,12 @@ fn edit_plan<R: Owned>(make_change: pure fn(edit Plan) -> R) -> R {
 // Returns false if the change isn't allowed.
 pub fn add_change(change: Change) -> Bool { edit_plan(it => it.add(change)) }
 
+pub fn suggest_handovers() {
+  (group, least) = (@chosen.group, @limits)
+  count = edit_plan(it => suggest(edit it, group, least))
+  @suggested = (count, group)
+}
+
 pub fn take_back(index: Int) {
   // If another tab has just changed the list, the index may be that of some other change.
   seen = @changes[index]
@@ -107,7 +117,10 @@ pub fn forget_dropped() {
   edit_plan(_ => {})
 }
 
-fn forget_news() { @refusal = none }
+fn forget_news() {
+  @refusal = none
+  @suggested = none
+}
 
 fn follow_other_tab() {
   close_incident()

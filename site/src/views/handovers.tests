@@ -140,3 +140,15 @@ test "the hour marks follow the ship's clocks, and line up with the duties" {
   tab.resize(320, 800)
   expect tab.texts(css(".hour span")) == ["00", "06", "12", "18", "00", "06", "12", "18"]
 }
+
+test "an offer's button is in sight at any width, even beside the longest words" {
+  set_time_limit(120s)
+  tab = open_tab("/")
+  tab.type("Rest in any 7 days", "5400")
+  open_bar(tab, "Arjun Horvat: Day 20, 20:59")
+  for width in 320..=1120 by 40 {
+    tab.resize(width, 800)
+    (frame, button) = (tab.bounding_box(css("dialog")), tab.bounding_box(offer_button(1)))
+    expect button.x + button.width < frame.x + frame.width
+  }
+}

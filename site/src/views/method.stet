@@ -46,6 +46,16 @@ pub view Method() {
         "people's time spent short over the whole voyage, less what it would be with that day's "
         "clocks left alone. It ignores the kind of day."
       </dd>
+      <dt>"What a change saves"</dt>
+      <dd>
+        "It's how far the change would lower the whole crew's time spent short over the whole "
+        "voyage, from the plan as it stands. It follows the limits, and ignores the filters."
+      </dd>
+      <dt>"A safe handover"</dt>
+      <dd>
+        "It adds nothing to the colleague's time spent short, and none of their short windows "
+        "would hold any of the duty."
+      </dd>
     </dl>
   </details>
 }

@@ -3,12 +3,21 @@ import icons { Icon }
 import widgets/dialog
 import ../dashboard
 import ../findings/balance { measure }
+import ../findings/selection { Group }
 import ../plan/changes { Change }
 import ../plan/worse_off { worse_off }
 import ../rules/calendar { clock_text }
 import ./format { duty_times_text, length_text }
 
 pub view PlanPanel() {
+  action suggest() {
+    skip if running
+
+    // The work holds up the page, so it first has two frames in which to say that it's busy.
+    for _ in 0..2 { _ = await Window.next_frame() }
+    dashboard.suggest_handovers()
+  }
+
   action clear() {
     skip if running
 
@@ -38,14 +47,37 @@ pub view PlanPanel() {
       </p>
     </header>
     <Dropped/>
+    <div class="row">
+      <button class="small primary" aria-busy={suggest.running} on.click={suggest()}>
+        "Suggest handovers"
+      </button>
+      if not dashboard.changes.is_empty() {
+        <button class="small" on.click={clear()}>"Clear plan"</button>
+      }
+    </div>
+    <p id="suggested" role="status">
+      if suggest.running {
+        "Looking for safe handovers…"
+      } else if dashboard.suggested is some((count, group)) {
+        {suggested_text(count, group)}
+      }
+    </p>
     if not dashboard.changes.is_empty() {
-      <div class="row"><button class="small ghost" on.click={clear()}>"Clear plan"</button></div>
       <WorseOff/>
       <ol id="changes">
         for index, change in dashboard.changes key index { <Entry index={index} change={change}/> }
       </ol>
     }
   </section>
+}
+
+fn suggested_text(count: Int, group: Group) -> Text {
+  whom = if group == :everyone { "all crew" } else { group.title() }
+  if count == 0 {
+    return "Added no handovers for {whom}, since no safe one was left."
+  }
+
+  "Added {count.with_noun("handover", "handovers")} for {whom}."
 }
 
 view Dropped() {

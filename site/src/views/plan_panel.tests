@@ -1,4 +1,4 @@
-import test_tabs { css, open_tab }
+import test_tabs { BrowserTab, css, open_tab, wait }
 import ../model { expected_figures, expected_incidents }
 import ../page { figures, listed, open_with_plan, press_row, saved_text, unplanned }
 import ../plan/cases { drill_at, handing, luggage_plan }
@@ -118,5 +118,68 @@ test "the figures without the plan are those that a page with none shows, under 
   for title in ["Late sailing", "Dining", "Waiter", "Turnaround"] {
     for one in [tab, plain] { press_row(one, title) }
     expect unplanned(tab) == figures(plain) and unplanned(plain) == []
+  }
+}
+
+// Returns what the page says that it did.
+fn press_suggest(tab: BrowserTab) -> Text {
+  tab.click("Suggest handovers")
+  wait(1s)
+  tab.texts(css("#suggested"))[0]
+}
+
+test "suggesting adds every safe handover, and says how many, even none" {
+  set_time_limit(120s)
+  tab = open_tab("/")
+  expect press_suggest(tab) == "Added 33 handovers for all crew." and listed(tab).size == 33
+  expect listed(tab)[0]
+    == "Early breakfast, Day 10, 05:30 to 08:00, from Thandi Sharma to Hana Alvarez"
+  expect figures(tab) == ["71", "32", "830 h", "51"] and unplanned(tab) == at_the_start
+  expect tab.is_visible("Nobody is worse off than without the plan.")
+  expect press_suggest(tab) == "Added no handovers for all crew, since no safe one was left."
+  expect listed(tab).size == 33 and tab.is_focused("Suggest handovers")
+}
+
+test "suggesting follows the department, and ignores the kind of day" {
+  set_time_limit(120s)
+  (tab, at_sea) = (open_tab("/"), open_tab("/", browser: "another"))
+  press_row(at_sea, "Sea day")
+  for one in [tab, at_sea] {
+    press_row(one, "Housekeeping")
+    expect press_suggest(one) == "Added 6 handovers for Housekeeping."
+  }
+
+  expect listed(at_sea) == listed(tab) and listed(tab).size == 6
+  expect (figures(tab)[0], figures(tab)[2]) == ("4", "55 h")
+  expect (unplanned(tab)[0], unplanned(tab)[2]) == ("10", "158 h")
+}
+
+// Returns all that's said or drawn about the rosters.
+fn findings(tab: BrowserTab) -> List<Text> {
+  panels = [".figures", ".controls", "#timeline", "#fragments", "#event-ranking", "#job-ranking"]
+  panels.flat_map(selector => tab.texts(css(selector)))
+    + [tab.attribute(css(".layer.tone-guests"), "d") else panic("it has no path")]
+}
+
+test "a plan that's been cleared leaves the page as it was" {
+  set_time_limit(120s)
+  tab = open_tab("/")
+  before = findings(tab)
+  tab.store(:local, "plans", saved_text(luggage_plan()))
+  _ = press_suggest(tab)
+  expect findings(tab).all(text => not before.has(text))
+  for label in ["Clear plan", "Clear it"] { tab.click(label) }
+  expect findings(tab) == before and tab.is_visible("Suggest handovers")
+}
+
+test "a long plan and a drill's times fit a phone, a tablet and a laptop" {
+  set_time_limit(240s)
+  tab = open_with_plan(luggage_plan())
+  _ = press_suggest(tab)
+  for label in ["Take back change 2", "Fire drill (Day 18, 08:00)"] { tab.click(label) }
+  for width in [320, 360, 820, 1024, 1280] {
+    tab.resize(width, 800)
+    boxes = ["html", "#plan", "#changes", "#refusal", ".unplanned", ".time"]
+    expect boxes.filter(box => tab.overflows_horizontally(css(box))) == []
   }
 }
