@@ -37,6 +37,8 @@ pub fn below(curve: [Leg], least: Int) -> Stretches {
 
   var short = List<Span>()
   for leg in curve {
+    // Most legs are nowhere near the limit, and this is the quickest way past them.
+    if leg.first_rest >= least and leg.rest_at(leg.span.to) >= least { continue }
     part = leg.below(least)
     if part.from < part.to { short.push(part) }
   }

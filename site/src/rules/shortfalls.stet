@@ -243,13 +243,9 @@ pub fn find(duties: [Span], limits: Limits, end: Int) -> List<Shortfall> {
     has_right_breaches(found.breaches, found.span, duties, limits, end)
   }
 
-  work = merge(duties)
-  by_rule = Rule.all.map(rule => (rule, curve_for(work, rule, end)))
-  prove every entry in by_rule { is_curve_for(entry.1, duties, entry.0, end) } by {
-    merging_keeps_the_curve(entry.1, work.spans, duties, entry.0, end)
-  }
-
-  short_minutes(duties, limits, end).spans.map(span => {
+  rest = RestCurves(duties, end)
+  by_rule = [(Rule.daily, rest.daily), (Rule.weekly, rest.weekly), (Rule.unbroken, rest.unbroken)]
+  rest.short_minutes(limits).spans.map(span => {
     prove is_short(duties, limits, end, span.from)
     breaches = breaches_in(span, by_rule, limits)
     proof curves_give_right_breaches(breaches, span, by_rule, duties, limits, end)

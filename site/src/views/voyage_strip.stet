@@ -40,7 +40,9 @@ view Marker(happening: Event) {
     data-tip={@name}
     on.click={
       dashboard.toggle_spotlight(:event(happening))
-      if dashboard.spotlight is some(:event(:drill(_))) { Window.scroll_into_view("drill-times-title") }
+      if dashboard.spotlight is some(:event(:drill(_))) {
+        Window.scroll_into_view("drill-times-title")
+      }
     }
   >
     <EventIcon happening={happening}/>
