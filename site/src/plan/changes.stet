@@ -3,7 +3,8 @@ import json { Json }
 import ../rules/calendar { Calendar }
 import ../rules/limits { hour }
 import ../rules/spans { is_in }
-import ../ship/crew { Duty, Job, Person }
+import ../ship/crew { Duty, Job, Person, Role }
+import ../ship/itinerary { Itinerary }
 import ../ship/voyage { Voyage }
 
 // Says which of someone's duties is meant. Changes are saved, so they may come back with any
@@ -62,16 +63,73 @@ pub fn Change.is_allowed(self, voyage: Voyage) -> Bool {
   }
 }
 
-pub fn Change.make(self, edit voyage: Voyage) {
-  proved require @is_allowed(voyage)
+// The same people are aboard, and each role has the same duties, each as many times. Everyone has
+// as many drills, and attends each in full if they did before.
+pub spec fn has_same_work(after: Voyage, before: Voyage) -> Bool {
+  identical(after.itinerary.calendar, before.itinerary.calendar)
+    and after.crew.size == before.crew.size
+    and (every role: Role {
+      every duty: Duty {
+        duty.job.kind == :drill
+          or times_worked(duty, role, after.crew) == times_worked(duty, role, before.crew)
+      }
+    })
+    and every id, person in after.crew {
+      person.role == before.crew[id].role
+        and drill_count(person) == drill_count(before.crew[id])
+        and every day: Int {
+          times_attended(day, person, after.itinerary)
+            == times_attended(day, before.crew[id], before.itinerary)
+        }
+    }
+}
+
+spec fn times_worked(duty: Duty, role: Role, crew: [Person]) -> Int {
+  crew.sum(person => if person.role == role { person.duties.count(own => own == duty) } else { 0 })
+}
+
+spec fn drill_count(person: Person) -> Int { person.duties.count(duty => duty.job.kind == :drill) }
+
+// This counts the duties that run from the start of that day's drill to its end.
+spec fn times_attended(day: Int, person: Person, itinerary: Itinerary) -> Int {
+  drill = itinerary.drill_on(day) else return 0
+  person.duties.count(duty => {
+    duty.job.kind == :drill
+      and duty.cause == :drill(day)
+      and duty.from == day * 1440 + drill.starts
+      and duty.to == duty.from + drill.kind.minutes
+  })
+}
+
+// The duty has gone from the giver to the taker, and nobody else's roster has changed.
+pub spec fn is_handed_over(handover: Handover, after: [Person], before: [Person]) -> Bool {
+  (giver, taker) = (before[handover.giver], before[handover.taker])
+  handover.duty.find_in(giver) is some(at)
+    and after.size == before.size
+    and identical(after[giver.id].duties, giver.duties.without(at))
+    and identical(after[taker.id].duties, taker.duties + [giver.duties[at]])
+    and every id, person in before {
+      id == giver.id or id == taker.id or identical(after[id], person)
+    }
+}
+
+pub fn Change.made_to(self, take voyage: Voyage) -> Voyage {
+  require @is_allowed(voyage)
+  claim has_same_work(result, old voyage)
+  claim if self is :handover(handover) { is_handed_over(handover, result.crew, old voyage.crew) }
 
   match self {
     :handover(handover) => hand_over(edit voyage, handover)
     :drill_move(move) => move_drill(edit voyage, move)
   }
+
+  voyage
 }
 
 fn hand_over(edit voyage: Voyage, handover: Handover) {
+  proved require Change.handover(handover).is_allowed(voyage)
+  claim has_same_work(voyage, old voyage) and is_handed_over(handover, voyage.crew, old voyage.crew)
+
   at = handover.duty.find_in(voyage.crew[handover.giver]) else panic("the giver has the duty")
   var kept = voyage.crew[handover.giver].duties
   duty = kept.remove(at)
@@ -80,6 +138,8 @@ fn hand_over(edit voyage: Voyage, handover: Handover) {
 }
 
 fn move_drill(edit voyage: Voyage, move: DrillMove) {
+  claim has_same_work(voyage, old voyage)
+
   var drill = voyage.itinerary.drill_on(move.day) else panic("that day has a drill")
   delay = move.starts - drill.starts
   for id in 0..voyage.crew.size {

@@ -1,11 +1,14 @@
 // The handovers that would help a shortfall, and what each would do.
+import ../findings/balance { really_short }
 import ../rules/calendar { Calendar }
 import ../rules/limits { Limits }
-import ../rules/shortfalls { RestCurves }
+import ../rules/shortfalls { RestCurves, count_short, is_in_short_window }
 import ../rules/spans { Span }
-import ../ship/crew { Person }
+import ../ship/crew { Person, work_of }
 import ../ship/voyage { Voyage }
-import ./changes { DutyName, Handover, can_take, name_of }
+import ./changes { Change, DutyName, Handover, can_take, is_handed_over, name_of }
+
+part proofs/offers
 
 // `span` is the duty's real time. `added` is what the colleague's time spent short would grow by,
 // and `saving` is what's left of the giver's gain after that.
@@ -28,20 +31,58 @@ pub fn rest_of(person: Person, calendar: Calendar) -> RestCurves {
 }
 
 pub fn rest_without(name: DutyName, giver: Person, calendar: Calendar) -> RestCurves {
+  claim name.find_in(giver) is some(at)
+    and identical(result.duties, work_of(giver, calendar).without(at))
+  claim result.end == calendar.end()
+
   var spans = giver.spans(calendar)
   _ = spans.remove(name.find_in(giver) else panic("the giver has the duty"))
   RestCurves(spans, calendar.end())
 }
 
+spec fn time_added(duty: Span, work: [Span], limits: Limits, end: Int) -> Int {
+  count_short(work + [duty], limits, end) - count_short(work, limits, end)
+}
+
+// The duty adds nothing to the colleague's time spent short, and is in none of their short windows.
+spec fn is_safe_with(duty: Span, work: [Span], limits: Limits, end: Int) -> Bool {
+  time_added(duty, work, limits, end) == 0 and every minute in duty.from..duty.to {
+    not is_in_short_window(work + [duty], limits, end, minute)
+  }
+}
+
 // Returns the time that a duty would add to someone's time spent short, and whether it's safe.
 pub fn burden(duty: Span, taker: RestCurves, limits: Limits) -> (Int, Bool) {
+  claim result.0 == time_added(duty, taker.duties, limits, taker.end)
+  claim result.1 == is_safe_with(duty, taker.duties, limits, taker.end)
+
   after = RestCurves(taker.duties + [duty], taker.end)
   added = after.time_short(limits) - taker.time_short(limits)
   (added, added == 0 and not after.short_windows(limits).overlaps(duty))
 }
 
+// The offer is allowed, and its figures are true of its two people's rosters.
+spec fn is_true(offer: Offer, voyage: Voyage, limits: Limits) -> Bool {
+  if not Change.handover(offer.handover).is_allowed(voyage) { return false }
+  (calendar, giver) = (voyage.itinerary.calendar, voyage.crew[offer.handover.giver])
+  (given, taken) = (work_of(giver, calendar), work_of(voyage.crew[offer.handover.taker], calendar))
+  offer.handover.duty.find_in(giver) is some(at)
+    and offer.span == given[at]
+    and offer.added == time_added(offer.span, taken, limits, calendar.end())
+    and offer.is_safe == is_safe_with(offer.span, taken, limits, calendar.end())
+    and offer.saving + offer.added
+      == count_short(given, limits, calendar.end())
+        - count_short(given.without(at), limits, calendar.end())
+}
+
 // Returns every allowed handover from this person that shortens `shortfall` and saves time.
 pub fn offers_for(shortfall: Span, id: Int, voyage: Voyage, limits: Limits) -> List<Offer> {
+  claim every offer in result {
+    offer.handover.giver == id and offer.saving > 0 and is_true(offer, voyage, limits)
+  }
+
+  claim every index in 1..result.size { result[index - 1].saving >= result[index].saving }
+
   (giver, calendar) = (voyage.crew[id], voyage.itinerary.calendar)
   before = rest_of(giver, calendar).time_short(limits)
   var offers = List<Offer>()
@@ -67,4 +108,42 @@ pub fn offers_for(shortfall: Span, id: Int, voyage: Voyage, limits: Limits) -> L
   }
 
   offers.sorted_by(offer => rank(offer.handover, offer.span, offer.saving))
+}
+
+// This makes the calls that the page does, from the rosters to an offer and then to the handover.
+pub proof fn an_offers_saving_is_the_fall_in_real_minutes(
+  shortfall: Span,
+  id: Int,
+  index: Int,
+  voyage: Voyage,
+  limits: Limits,
+) {
+  spec calendar = voyage.itinerary.calendar
+  claim if offers_for(shortfall, id, voyage, limits) returns offers
+      and offers.get(index) is some(offer)
+      and Change.handover(offer.handover).made_to(voyage) returns after {
+    offer.saving
+      == really_short(voyage.crew, calendar, :everyone, limits)
+        - really_short(after.crew, after.itinerary.calendar, :everyone, limits)
+  }
+
+  // Nobody at all pays for an offer that's called safe.
+  claim if offers_for(shortfall, id, voyage, limits) returns offers
+      and offers.get(index) is some(offer)
+      and offer.is_safe
+      and Change.handover(offer.handover).made_to(voyage) returns after {
+    every at, person in voyage.crew {
+      time_short_of(after.crew[at], calendar, limits) <= time_short_of(person, calendar, limits)
+    }
+  }
+
+  if offers_for(shortfall, id, voyage, limits) returns offers
+      and offers.get(index) is some(offer)
+      and Change.handover(offer.handover).made_to(voyage) returns after {
+    only_two_people_change(offer, after.crew, voyage, limits)
+  }
+}
+
+spec fn time_short_of(person: Person, calendar: Calendar, limits: Limits) -> Int {
+  count_short(work_of(person, calendar), limits, calendar.end())
 }

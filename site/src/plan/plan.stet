@@ -1,12 +1,14 @@
 // A plan: an ordered list of changes, and the voyage that they lead to.
 import ../ship/voyage { Voyage }
-import ./changes { Change, DrillMove }
+import ./changes { Change, DrillMove, has_same_work }
 
 pub type Plan {
   pub readonly original: Voyage,
   pub readonly changes: List<Change>,
   pub readonly voyage: Voyage,
 }
+  // A plan never loses or invents work.
+  claim has_same_work(@voyage, @original)
 
 // Makes each of `changes` in turn. Also returns the indexes of those that weren't allowed when
 // their turn came, which are left out.
@@ -25,11 +27,12 @@ pub fn replay(original: Voyage, changes: [Change]) -> (Plan, List<Int>) {
 // Returns false, and changes nothing, if the change isn't allowed.
 pub fn Plan.add(edit self, change: Change) -> Bool {
   claim result == change.is_allowed(old @voyage)
+  claim if result and change.made_to(old @voyage) returns next { identical(@voyage, next) }
   claim if not result { identical(self, old self) }
   claim identical(@original, old @original)
 
   if not change.is_allowed(@voyage) { return false }
-  change.make(edit @voyage)
+  @voyage = change.made_to(@voyage)
   match change {
     :handover(_) => @changes.push(change)
     :drill_move(move) => list_move(edit @changes, move, @original)

@@ -25,6 +25,10 @@ pub fn worse_off(before: [Measured], after: [Measured], limits: Limits) -> List<
 
   var losses = List<Loss>()
   for person in 0..before.size {
+    invariant every id in 0..person {
+      losses.any(loss => loss.person == id) == (longer(before[id], after[id], limits) > 0)
+    }
+
     minutes = after[person].rest.time_short(limits) - before[person].rest.time_short(limits)
     if minutes > 0 { losses.push(Loss { person, minutes }) }
   }

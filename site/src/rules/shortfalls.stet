@@ -168,6 +168,12 @@ fn RestCurves.windows_under(self, curve: [Leg], rule: Rule, limits: Limits) -> L
   }
 
   short = @minutes_under(curve, rule, limits)
+  prove every span in short.spans {
+    every minute in span.from + 1 - rule.window..span.to {
+      breaks(@duties, rule, limits, @end, max(minute, span.from))
+    }
+  }
+
   short.spans.map(span => Span { from: span.from + 1 - rule.window, to: span.to })
 }
 

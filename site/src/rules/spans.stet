@@ -90,7 +90,15 @@ pub fn Stretches.state_from(self, minute: Int, horizon: Int) -> (Bool, Int) {
 
 pub fn Stretches.total_length(self) -> Int { @spans.sum(span => span.length()) }
 
-pub fn Stretches.overlaps(self, other: Span) -> Bool { @spans.any(span => span.overlaps(other)) }
+pub fn Stretches.overlaps(self, other: Span) -> Bool {
+  claim result == any minute in other.from..other.to { covers(@spans, minute) }
+
+  prove every span in @spans {
+    if span.overlaps(other) { covers(@spans, max(span.from, other.from)) }
+  }
+
+  @spans.any(span => span.overlaps(other))
+}
 
 pub fn Stretches.parts_in(self, window: Span) -> List<Span> {
   claim every minute: Int {
