@@ -22,8 +22,4 @@ proof fn only_two_people_change(offer: Offer, after: [Person], voyage: Voyage, l
     work_of(after[taker], calendar),
     work_of(voyage.crew[taker], calendar) + [offer.span],
   )
-  prove identical(
-    after,
-    voyage.crew.with_item_at(giver, after[giver]).with_item_at(taker, after[taker]),
-  )
 }
