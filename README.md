@@ -9,7 +9,11 @@ changes erode it. Many of the shortfalls that it finds would pass on a sheet of 
 - **Press a port, a drill, a clock change or a duty** to pick out its share of the timeline. A clock
   change also says what it cost or saved on balance.
 - **Press a shortfall,** or "See the worst one", and slide the window along that person's roster.
-- **Move the company's limits,** or go on to the next voyage. The browser remembers both.
+- **Plan remedies.** A shortfall's close-up offers duties to hand over, a pressed drill offers other
+  times, and "Suggest handovers" adds the safe ones. The whole page then shows what the plan would
+  do.
+- **Move the company's limits,** or go on to the next voyage. The browser remembers both, and each
+  voyage's plan.
 
 It's written in Stet, whose pages are experimental. It has no server, and has only been tried in
 Chromium. The rosters are made up, and it isn't a test of legal compliance.
@@ -50,12 +54,12 @@ A plan is an ordered list of changes to one voyage's rosters, and the whole page
 - A drill's best time is the earliest with the greatest saving, if any saves.
 - "Suggest handovers" adds the first safe offer for the chosen department's or role's shortfalls, on
   any kind of day, and repeats until none is left.
-- While there's a plan, the four figures also give their values without it. Whatever the filters, the
-  plan names everyone who's short for longer than without it.
+- While there's a plan, the four figures also give their values without it. Whatever the filters,
+  the plan names everyone who's short for longer than without it.
 - A change can be taken back unless a later one would then not be allowed, and the page names the
   first such one. "Clear plan" asks first.
-- Each voyage's plan is saved, and other tabs follow it. A saved change that isn't allowed is dropped,
-  and the page says so.
+- Each voyage's plan is saved, and other tabs follow it. A saved change that isn't allowed is
+  dropped, and the page says so.
 
 The brief leaves these open, and the owner has settled them:
 
@@ -102,6 +106,16 @@ These are the page's own choices:
   can come to as much as three minutes more or less than the total that's written over them.
 - The key has "Unknown" only if the chosen days have such rest. So when the last day is drawn as a day
   after, its gray piece isn't in the key.
+- A drill that's moved again keeps its place in the plan's list. Those who are worse off are listed
+  with the greatest loss first.
+- An offer ends a shortfall if none of that shortfall's minutes would still be short. Its duty is
+  named even if that kind is hidden. A long list of offers comes in pages.
+- A close-up's roster still shows just the days round the worst window, so a long shortfall can
+  offer a duty that isn't drawn. Its hour marks follow the ship's clocks.
+- The page goes on saying that saved changes were dropped until that's dismissed or the plan
+  changes. If the saved text can't be read at all, every voyage's plan is dropped, and the page says
+  that.
+- Another tab's change to a plan closes an open close-up, as its change to a limit does.
 
 ## What's proved
 
@@ -150,6 +164,24 @@ These hold for any voyage and any limits, with duties in any order and with any 
   through the measurements that are kept while the limits move.
 - The departments' balances add up to the whole crew's, before rounding.
 
+**Plans**
+
+- Whatever is added, replayed or taken back, each role has the same duties as without the plan, with
+  the same times and causes, and each as many times. Everyone has as many drills, and attends each
+  in full at its planned time if they did at its original one. That they did is only tested.
+- A handover is only made to a colleague in the same role, none of whose duties, drills aside,
+  shares a real minute with it, and is never of a drill. It changes nobody else's roster.
+- A change that's refused, or that can't be taken back, leaves the plan as it was. With no saved
+  changes, the planned voyage is the invented one.
+- Each offer is allowed and saves time, and they're in order of saving. An offer's saving, and that
+  of each of a drill's times, is the fall in the whole crew's real minutes spent short when that
+  change is made to the planned rosters.
+- An offer's added time is the colleague's, and it's called safe just when the rule says. A safe
+  offer leaves nobody at all short for longer.
+- A drill's best time is the earliest with the greatest saving, and there's none if none saves.
+- From the crew's measured rest, those who are listed as worse off are just those who are short for
+  longer, each by the right amount.
+
 The proofs are about calls that return. Except for converting a duty's times and picking the deepest
 breach, they don't rule out a panic.
 
@@ -162,6 +194,11 @@ breach, they don't rule out a panic.
   or listed twice, every cost that's written as a number, and the highlight on the timeline.
 - **How a balance is shown:** that the page asks for the chosen group's under the current limits, its
   rounding and words, and which rows have it.
+- **The rest of a plan:** that no offer is left out, that each shortens its shortfall and whether it
+  ends it, the order of ties, and what "Suggest handovers" adds. So is the plan's list: how a
+  drill's move is replaced or removed, which change blocks a taking back, and that replaying the
+  saved list gives the rosters that the savings were worked out for.
+- The figures without the plan, the hour marks, and keeping plans across reloads and tabs.
 - The marks where checking begins, and the bars and sentence of the days after.
 - **What's noted about an incident:** its kinds of day, its duties, where its short windows begin and
   end, whether daily totals miss it, and how far under its limit a breach is, which decides
@@ -174,12 +211,15 @@ The findings are tested on a five-day voyage that was worked out by hand, and ag
 that counts a minute at a time and shares no code with the rules (site/src/model.tests). The model
 checks the very minutes that are charged to every port call, drill and clock change, and each
 department's balances, on all three routes and on short random voyages. The page tests read back the
-figures, lists and drawings, and compare them with the same model.
+figures, lists and drawings, and compare them with the same model. A second model
+(site/src/plan/plan_model.tests) builds on it, and tries every duty on every colleague and every
+drill at every time.
 
 ## What's checked as it runs
 
 A span or a duty that ends before it starts would panic, as would an index that's out of range. Saved
-limits that are out of range give way to the usual ones.
+limits that are out of range give way to the usual ones. Each saved change is checked again whenever
+its plan is loaded.
 
 ## The code
 
@@ -188,11 +228,13 @@ limits that are out of range give way to the usual ones.
 | rules/ | Spans of time, the ship's calendar, and the rest check. Start with shortfalls.stet |
 | ship/ | The invented routes, crew and rosters |
 | findings/ | Incidents, their causes, the sums and rankings over them, and clock changes' balances |
-| rules/proofs/, findings/proofs/ | Lemmas that the claims beside the code rely on |
+| plan/ | Changes and plans, the offers and drill times with their savings, and suggestions |
+| rules/proofs/, findings/proofs/, plan/proofs/ | Lemmas that the claims beside the code rely on |
 | dashboard.stet | The page's state |
 | app.stet, views/ | What's drawn |
 
-The page uses Stet's look, icons, data table, dialog, tabs and tooltips. It leaves out
+The page uses Stet's look, icons, data table, dialog, tabs, toasts and tooltips. It leaves out
 extra/tree_view for departments and roles, since those rows are toggles with bars that have to match
 the other three lists. It leaves out extra/zoomable, since scaling a timeline as a picture wouldn't
-show the roster behind it, as the close-up does.
+show the roster behind it, as the close-up does. It leaves out extra/undo and extra/sortable for the
+plan, since any change can be taken back and not just the last, and their order can't be changed.

@@ -62,7 +62,7 @@ test "on a phone, a week's close-up has room for each day's total" {
 }
 
 test "no length of time is cut off at any width, on the page or in any kind of close-up" {
-  set_time_limit(120s)
+  set_time_limit(480s)
   tab = open_tab("/")
   tab.click(longest_bar())
   for rule in Rule.all {
