@@ -109,7 +109,7 @@ These are the page's own choices:
 - A drill that's moved again keeps its place in the plan's list. Those who are worse off are listed
   with the greatest loss first.
 - An offer ends a shortfall if none of that shortfall's minutes would still be short. Its duty is
-  named even if that kind is hidden. A long list of offers comes in pages.
+  named even if that kind is hidden.
 - A close-up's roster still shows just the days round the worst window, so a long shortfall can
   offer a duty that isn't drawn. Its hour marks follow the ship's clocks.
 - The page goes on saying that saved changes were dropped until that's dismissed or the plan

@@ -64,7 +64,8 @@ view OfferTable(offers: [Offer]) {
     data_table.actions_column("Add to the plan", width: 110),
   ]
   live rows = List.filled_by(offers.size, index => row_for(index, offers[index]))
-  live table = data_table.table(@rows, row => "{row.index}", @columns)
+  live one_page = data_table.Query { page_size: offers.size }
+  live table = data_table.table(@rows, row => "{row.index}", @columns, query: @one_page)
 
   <data_table.Table table={@table} label="Handovers" class="in-pane">
     view cell(row, field) {
@@ -83,7 +84,6 @@ view OfferTable(offers: [Offer]) {
       }
     }
   </data_table.Table>
-  if @table.page_count > 1 { <data_table.Footer table={@table}/> }
 }
 
 // The plan may be off the screen, so this says what happened.

@@ -92,6 +92,17 @@ test "a colleague who's short already isn't safe, even if nothing is added" {
   ]
 }
 
+test "a long shortfall shows all its offers at once, and the last can be chosen" {
+  tab = open_tab("/")
+  tab.type("Rest in any 7 days", "5400")
+  open_bar(tab, "Jomar Varga: Day 8, 00:59")
+  offers = offered(tab)
+  expect offers.size == 38
+  cells = offers[37].split_text(" | ").list()
+  tab.click(offer_button(38))
+  expect listed(tab) == ["{cells[0]}, {cells[1]}, from Jomar Varga to {cells[2]}"]
+}
+
 test "a handover can make room for one that wasn't offered before" {
   tab = open_tab("/")
   second = "Hand over Luggage night, Day 8, 22:30 to 01:30, to Oksana Haddad"
