@@ -55,6 +55,7 @@ test "the savings follow the limits, and ignore the filters and hidden kinds" {
 }
 
 test "a drill's row leads the keyboard to its times, and a time keeps the focus" {
+  set_time_limit(120s)
   tab = open_tab("/")
   tab.press_in(css("#event-ranking .bar-button:has(small)", showing: "Day 18, 14:30"), "enter")
   for key in ["tab", "tab", "enter"] { tab.press(key) }

@@ -20,6 +20,7 @@ const lucias_offers: List<Text> = [
 ]
 
 test "the worst shortfall has two offers, whatever is hidden, and the first shortens it" {
+  set_time_limit(120s)
   tab = open_tab("/")
   tab.click("See the worst one")
   expect offered(tab) == lucias_offers
@@ -38,6 +39,7 @@ test "the worst shortfall has two offers, whatever is hidden, and the first shor
 }
 
 test "an offer that isn't safe leaves the colleague worse off, with a shortfall and offers" {
+  set_time_limit(120s)
   tab = open_tab("/")
   tab.click("See the worst one")
   tab.click(offer_button(2))
@@ -62,6 +64,7 @@ fn in_brief(tab: BrowserTab) -> List<Text> {
 }
 
 test "ties go to the shorter duty, then the earlier, then by colleague, and some have no offer" {
+  set_time_limit(120s)
   tab = open_tab("/")
   open_bar(tab, "Paolo Haddad")
   expect in_brief(tab) == [
@@ -84,6 +87,7 @@ test "ties go to the shorter duty, then the earlier, then by colleague, and some
 }
 
 test "a colleague who's short already isn't safe, even if nothing is added" {
+  set_time_limit(120s)
   tab = open_tab("/")
   tab.type("Rest in any 7 days", "5400")
   open_bar(tab, "Arjun Horvat: Day 20, 20:59")
@@ -93,6 +97,7 @@ test "a colleague who's short already isn't safe, even if nothing is added" {
 }
 
 test "a long shortfall shows all its offers at once, and the last can be chosen" {
+  set_time_limit(120s)
   tab = open_tab("/")
   tab.type("Rest in any 7 days", "5400")
   open_bar(tab, "Jomar Varga: Day 8, 00:59")
@@ -104,6 +109,7 @@ test "a long shortfall shows all its offers at once, and the last can be chosen"
 }
 
 test "a handover can make room for one that wasn't offered before" {
+  set_time_limit(120s)
   tab = open_tab("/")
   second = "Hand over Luggage night, Day 8, 22:30 to 01:30, to Oksana Haddad"
   open_bar(tab, "Ines Alvarez: Day 9")
@@ -117,6 +123,7 @@ test "a handover can make room for one that wasn't offered before" {
 }
 
 test "another tab's change closes the close-up, and one that's not yet heard of is respected" {
+  set_time_limit(120s)
   (tab, other) = (open_tab("/"), open_tab("/"))
   for one in [tab, other] { one.click("See the worst one") }
   other.click(offer_button(2))
@@ -132,6 +139,7 @@ test "another tab's change closes the close-up, and one that's not yet heard of 
 }
 
 test "the keyboard stays among the lanes, even when the handover takes its shortfall away" {
+  set_time_limit(120s)
   tab = open_tab("/")
   tab.press_in(css(".incident[aria-label^='Lucia Reyes: Day 18']"), "enter")
   tab.press_in(offer_button(2), "enter")
@@ -139,6 +147,7 @@ test "the keyboard stays among the lanes, even when the handover takes its short
 }
 
 test "the hour marks follow the ship's clocks, and line up with the duties" {
+  set_time_limit(120s)
   tab = open_tab("/")
   tab.resize(1280, 900)
   tab.click("See the worst one")

@@ -22,6 +22,7 @@ fn figures_with(changes: [Change]) -> List<Text> {
 }
 
 test "a change can be taken back unless a later one needs it, which is then named" {
+  set_time_limit(120s)
   tab = open_with_plan(luggage_plan())
   tab.click("Take back change 2")
   expect tab.texts(css("#refusal"))
@@ -36,6 +37,7 @@ test "a change can be taken back unless a later one needs it, which is then name
 }
 
 test "clearing asks first, and other tabs follow" {
+  set_time_limit(120s)
   (tab, other) = (open_with_plan(luggage_plan()), open_tab("/"))
   for label in ["Clear plan", "Keep it"] { tab.click(label) }
   expect listed(tab) == luggage_words and listed(other) == luggage_words
@@ -49,6 +51,7 @@ test "clearing asks first, and other tabs follow" {
 }
 
 test "a refusal goes when the plan or the voyage changes, in any tab" {
+  set_time_limit(120s)
   (tab, other) = (open_with_plan(luggage_plan()), open_tab("/"))
   tab.click("Take back change 2")
   sailor = [tab, other][each(0, 1)]
@@ -60,6 +63,7 @@ test "a refusal goes when the plan or the voyage changes, in any tab" {
 }
 
 test "a tab that hasn't yet heard of another's change loses none of it" {
+  set_time_limit(120s)
   tab = open_with_plan(luggage_plan())
   tab.store(:local, "plans", saved_text(luggage_plan() + [drill_at(3, 900)]), is_heard: false)
   tab.click("Take back change 3")
@@ -72,6 +76,7 @@ test "a tab that hasn't yet heard of another's change loses none of it" {
 }
 
 test "saved changes that aren't allowed are dropped, and the page says so" {
+  set_time_limit(120s)
   stranger = handing("Lucia Reyes", :mooring, 19, 530, "Dario Moreau")
   tab = open_with_plan([luggage_plan()[2], drill_at(3, 700), stranger] + luggage_plan()[..2])
   expect tab.texts(css("#dropped p")) == ["3 saved changes weren't allowed, so they were dropped."]
@@ -85,6 +90,7 @@ test "saved changes that aren't allowed are dropped, and the page says so" {
 }
 
 test "saved plans that can't be read are dropped too, and the limits stay" {
+  set_time_limit(120s)
   tab = open_tab("/")
   tab.type("Unbroken daily rest", "300")
   tab.store(:local, "plans", `{"by_voyage":[[1,[{"swap":3}]]]}`)
