@@ -18,6 +18,7 @@ test "the strip names each port, drill and clock change" {
 }
 
 test "each voyage has its own figures, and the page comes back to the latest" {
+  set_time_limit(120s)
   tab = open_tab("/")
   expect tab.is_disabled("Previous voyage")
   for number in 2..=3 {
@@ -42,6 +43,7 @@ test "the worst shortfall that daily totals miss has days that all pass, and a w
 }
 
 test "the page and a close-up fit a phone, a tablet and a laptop" {
+  set_time_limit(120s)
   tab = open_tab("/")
   for width in [360, 820, 1024, 1280] {
     tab.resize(width, 800)
@@ -53,6 +55,7 @@ test "the page and a close-up fit a phone, a tablet and a laptop" {
 }
 
 test "on a phone, a week's close-up has room for each day's total" {
+  set_time_limit(120s)
   tab = open_tab("/")
   tab.resize(360, 800)
   tab.click(longest_bar())

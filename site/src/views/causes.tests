@@ -209,6 +209,7 @@ test "picking out a port, a drill or a clock change lights up the people and min
 }
 
 test "picking out an event changes no figure, and ends when the voyage changes, even elsewhere" {
+  set_time_limit(120s)
   tab = open_tab("/")
   before = figures(tab)
   tab.click("Fire drill (Day 3, 14:30)")

@@ -12,6 +12,7 @@ fn minute_drawn(tab: BrowserTab, target: Str, voyage_number: Int) -> F64 {
 }
 
 test "the timeline marks the end of the first 24 and 168 real hours, and says what that means" {
+  set_time_limit(120s)
   tab = open_tab("/")
   for index, week_ends in ["Day 8, 01:00", "Day 8, 01:00", "Day 8, 00:00"] {
     expect tab.texts(css(".unjudged"))

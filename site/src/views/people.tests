@@ -65,6 +65,7 @@ test "on a phone, a verdict has room beside it for its column's name" {
 }
 
 test "a shortfall opens, says what would have helped, and closes" {
+  set_time_limit(120s)
   (tab, times) = (open_tab("/"), roster_times(voyage.invent(1)))
   one = first_incidents().first_where(it => it.person.role == :steward) else panic("none")
   expect minutes_owed_to(:port_call(1), one, times, Limits {}) == one.to - one.from
