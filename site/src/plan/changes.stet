@@ -51,6 +51,14 @@ pub spec fn may_take(taker: Person, duty: Duty, giver: Person, calendar: Calenda
 }
 
 pub fn Change.is_allowed(self, voyage: Voyage) -> Bool {
+  claim if self is :handover(handover) {
+    result
+      == (voyage.crew.get(handover.giver) is some(giver)
+        and voyage.crew.get(handover.taker) is some(taker)
+        and handover.duty.find_in(giver) is some(at)
+        and may_take(taker, giver.duties[at], giver, voyage.itinerary.calendar))
+  }
+
   match self {
     :handover(handover) => {
       giver = voyage.crew.get(handover.giver) else return false

@@ -23,6 +23,22 @@ test "everyone has their own name, and attends every drill" {
   }
 }
 
+test "everyone's drills run from the itinerary's start to its end" {
+  made = invent(each(1, 2, 3))
+  for day, today in made.itinerary.plans {
+    drill = today.drill else continue
+    from = day * full_day + drill.starts
+    expected = Duty {
+      job: job_for(drill.kind),
+      from,
+      to: from + drill.kind.minutes,
+      cause: :drill(day),
+    }
+
+    expect made.crew.all(person => person.duties.has(expected))
+  }
+}
+
 test "just the port work and the drills have a cause" {
   made = invent(each(1, 2, 3))
   events = made.itinerary.events()
