@@ -9,9 +9,9 @@ changes erode it. Many of the shortfalls that it finds would pass on a sheet of 
 - **Press a port, a drill, a clock change or a duty** to pick out its share of the timeline. A clock
   change also says what it cost or saved on balance.
 - **Press a shortfall,** or "See the worst one", and slide the window along that person's roster.
-- **Plan remedies.** A shortfall's close-up offers duties to hand over, a pressed drill offers other
-  times, and "Suggest handovers" adds the safe ones. The whole page then shows what the plan would
-  do.
+- **Plan remedies.** A shortfall's close-up offers duties to hand over, whole or in part, a pressed
+  drill offers other times, and "Suggest handovers" adds the safe whole duties. The whole page then
+  shows what the plan would do.
 - **Move the company's limits,** or go on to the next voyage. The browser remembers both, and each
   voyage's plan.
 
@@ -32,28 +32,39 @@ Chromium. The rosters are made up, and it isn't a test of legal compliance.
    hatched in a roster. No figure changes.
 5. **A clock change's balance is exactly the difference in real minutes spent short,** so the
    departments' balances add up to the whole crew's, before rounding.
-6. **A plan never loses or invents work.** Each duty is worked by exactly one person in its role, at
-   its own times, and everyone attends each drill in full.
+6. **A plan never loses or invents work.** Each minute of a duty is worked by exactly one person in
+   its role, at its own time, and everyone attends each drill in full.
 7. **A saving is exactly the fall in the crew's real minutes spent short** when that change is made.
 8. **With an empty plan, every figure is that of the rosters as they were invented.**
+9. **Taking a part back leaves the duty whole,** as if it had never been divided.
+10. **Parts make no difference to a plan that has none,** even one that was saved before there were
+    any. It has the same figures and the same offers of whole duties.
 
 A plan is an ordered list of changes to one voyage's rosters, and the whole page follows it:
 
 - A handover gives one whole duty, other than a drill, to a colleague in the same role. It's allowed
   only if none of the colleague's duties, drills aside, shares a real minute with it. It keeps its
   times and cause, and can be handed on.
+- A handover can also give a part: the first or last hour, or the first or last two hours, of a
+  longer duty. The giver keeps the remainder. Drills, and duties that run over the voyage's start or
+  end, aren't divided. A part is allowed, and safe, by the same tests, applied to the part alone.
+- Both pieces keep the duty's name and cause. Each can be handed on like any duty, whole or in part,
+  and while one has been, the change that divided them can't be taken back.
 - A drill can move, for everyone, to any hour or half hour from 08:00 to 18:00 that day. Moving it
   again replaces its earlier move, and choosing its original time removes the move.
 - A change's saving is for the whole crew and the whole voyage, from the plan as it stands. It's
   written to the minute, and follows the limits. Filters and hidden kinds alter no saving or offer.
 - A handover is safe if it adds nothing to the colleague's time spent short, and none of their short
-  windows would hold any of the duty.
-- A close-up offers every allowed handover from that person that shortens that shortfall and saves
-  time. The greatest saving comes first. Ties go to the shorter duty in real minutes, then the
-  earlier, then by giver and colleague in the order of the lanes in "Who was short".
+  windows would hold any of the duty. A suggestion need only be safe under the limits at the time.
+- A close-up offers every allowed handover of a whole duty from that person that shortens that
+  shortfall and saves time. The greatest saving comes first. Ties go to the shorter duty in real
+  minutes, then the earlier, then by giver and colleague in the order of the lanes in "Who was
+  short".
+- Under those, it offers the first five safe handovers of a part that would shorten the shortfall,
+  or says that there's none. They're in the same order, by the part's own length and start.
 - A drill's best time is the earliest with the greatest saving, if any saves.
 - "Suggest handovers" adds the first safe offer for the chosen department's or role's shortfalls, on
-  any kind of day, and repeats until none is left.
+  any kind of day, and repeats until none is left. It divides nothing.
 - While there's a plan, the four figures also give their values without it. Whatever the filters,
   the plan names everyone who's short for longer than without it.
 - A change can be taken back unless a later one would then not be allowed, and the page names the
@@ -108,6 +119,13 @@ These are the page's own choices:
   after, its gray piece isn't in the key.
 - A drill that's moved again keeps its place in the plan's list. Those who are worse off are listed
   with the greatest loss first.
+- A part's hours are real hours, and so is the length of the duty that has to be longer. When the
+  clocks go back, the first two hours of a watch from 00:00 end at "01:00 again". When they go
+  forward, those hours end at 03:00.
+- With that day's clocks left alone, as for a cost or a balance, pieces keep the times that they're
+  listed with. A cut in the hour that the clocks repeat is then at 02:00.
+- Pieces aren't joined again if they come back to one person. "Suggest handovers" can hand on a
+  piece whole, and dividing a duty across midnight doesn't make it recur.
 - An offer ends a shortfall if none of that shortfall's minutes would still be short. Its duty is
   named even if that kind is hidden.
 - A close-up's roster still shows just the days round the worst window, so a long shortfall can
