@@ -62,7 +62,7 @@ html, body { background: var(--paper) }
   display: grid;
   grid-template:
     "controls charts rankings"
-    "controls details details" 1fr
+    "controls details rankings" 1fr
     / 16rem minmax(0, 1fr) 20rem;
   align-items: start;
   gap: var(--gutter);

@@ -122,3 +122,16 @@ test "picking out a port leaves lit the shortfalls that it added to, and each sa
   line = tab.texts(css("#causes .words")).first_where(text => text.contains("Ibiza")) else ""
   expect minutes_in(line.cut(':').1 else "") == minutes
 }
+
+test "the table's last column is in sight on a laptop, even when every limit is broken" {
+  set_time_limit(120s)
+  tab = open_tab("/")
+  tab.click("As a table")
+  tab.type("Search by name or role", "Thandi Sharma")
+  expect tab.is_visible("24 hours, 7 days, Unbroken")
+  for width in [1250, 1280, 1366, 1440] {
+    tab.resize(width, 900)
+    (frame, table) = (tab.bounding_box(css("#people")), tab.bounding_box(css("#people table")))
+    expect table.x + table.width < frame.x + frame.width
+  }
+}

@@ -189,3 +189,20 @@ test "a long plan and a drill's times fit a phone, a tablet and a laptop" {
     expect boxes.filter(box => tab.overflows_horizontally(css(box))) == []
   }
 }
+
+test "on a laptop, a long plan leaves no blank above the people who were short" {
+  set_time_limit(120s)
+  tab = open_tab("/")
+  expect press_suggest(tab) == "Added 33 handovers for all crew."
+  for width in [1280, 1440, 1920] {
+    tab.resize(width, 900)
+    usual = gap_between(tab, "#timeline", "#fragments")
+    expect usual > 0.0 and (gap_between(tab, "#fragments", "#people") - usual).abs() < 0.5
+    expect not tab.bounding_box(css("#people")).overlaps(tab.bounding_box(css(".rankings")))
+  }
+}
+
+fn gap_between(tab: BrowserTab, upper: Str, lower: Str) -> F64 {
+  above = tab.bounding_box(css(upper))
+  tab.bounding_box(css(lower)).y - (above.y + above.height)
+}
