@@ -1,6 +1,6 @@
 import test_tabs { css, open_tab, role }
 import ./model { expected_figures, expected_incidents }
-import ./page { figures, first_incidents, longest_bar }
+import ./page { figures, first_incidents, longest_bar, unbroken }
 import ./rules/limits { Limits, Rule }
 import ./ship/voyage
 
@@ -76,6 +76,14 @@ test "no length of time is cut off at any width, on the page or in any kind of c
       expect boxes.filter(box => tab.overflows_horizontally(css(box))) == []
     }
   }
+}
+
+test "on a phone, a length of time has no space at which a line could break" {
+  tab = open_tab("/")
+  tab.resize(390, 800)
+  tab.click("See the worst one")
+  expect tab.is_visible("That's {unbroken("2 h 20")} short.")
+  expect tab.has_text(css("#extent"), unbroken("18 h 41"))
 }
 
 test "pressing things at random breaks nothing" {

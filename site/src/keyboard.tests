@@ -1,6 +1,6 @@
 // What a mouse can find out on the page, a keyboard can too.
 import test_tabs { BrowserTab, css, open_tab, role, wait }
-import ./page { longest_bar }
+import ./page { as_read, longest_bar, unbroken }
 import ./rules/limits { Rule }
 
 with test_tabs
@@ -19,8 +19,8 @@ fn tip_after_tabbing_to(tab: BrowserTab, target: Str) -> List<Text> {
 test "Tab reaches a duty's times and a rest's, in a close-up" {
   tab = open_tab("/")
   tab.press_in("See the worst one", "enter")
-  for words in ["Fire drill, 14:30 to 15:45", "1 h 30 of rest, 22:30 to 00:00"] {
-    expect tip_after_tabbing_to(tab, css("[data-tip='{words}']")) == [words]
+  for words in ["Fire drill, 14:30 to 15:45", "{unbroken("1 h 30")} of rest, 22:30 to 00:00"] {
+    expect tip_after_tabbing_to(tab, css("[data-tip='{words}']")) == [as_read(words)]
   }
 }
 

@@ -37,9 +37,15 @@ pub fn people_expected(expected: [Expected], minutes: [Int]) -> List<Int> {
   minutes.map(minute => expected.count(one => one.from <= minute < one.to))
 }
 
+// Returns a length as the page writes it, with spaces at which no line can break.
+pub fn unbroken(length: Str) -> Text { length.replace(" ", "\u{a0}") }
+
+// Returns text as `texts` reads it back, with plain spaces for those.
+pub fn as_read(text: Str) -> Text { text.replace("\u{a0}", " ") }
+
 // Reads a length such as "9 h 05" back as minutes.
 pub fn minutes_in(text: Str) -> Int {
-  numbers = text.replace(",", "").words().list().filter_map(word => word.to_int())
+  numbers = as_read(text).replace(",", "").words().list().filter_map(word => word.to_int())
   if text.ends_with("min") { numbers[0] } else { numbers[0] * 60 + numbers[1..].sum() }
 }
 

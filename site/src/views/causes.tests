@@ -4,8 +4,8 @@ import ../model {
   minutes_owed_to, roster_times,
 }
 import ../page {
-  figures, first_incidents, minutes_in, people_drawn, people_expected, percent_of, press_row,
-  turning_points,
+  as_read, figures, first_incidents, minutes_in, people_drawn, people_expected, percent_of,
+  press_row, turning_points, unbroken,
 }
 import ../rules/limits { Limits, Rule }
 import ../ship/crew { Department, DutyKind, Job }
@@ -130,7 +130,7 @@ test "a port call costs the minutes that wouldn't have been short without its du
   press_row(tab, "Genoa")
   expect tab.texts(css("#event-ranking [aria-pressed=true] .amount")) == ["{hours} h"]
   share = "{owed.count(minutes => minutes > 0)} of {dining.size} shortfalls"
-  expect tab.is_visible("Genoa (Day 9, turnaround) cost {hours} h, in {share}.")
+  expect tab.is_visible("Genoa (Day 9, turnaround) cost {unbroken("{hours} h")}, in {share}.")
 
   amounts = tab.texts(css("#event-ranking .amount"))[..4].map(text => minutes_in(text))
   expect amounts == amounts.sorted().reversed()
@@ -199,7 +199,8 @@ test "picking out a port, a drill or a clock change lights up the people and min
   ] {
     own = charges.filter(charge => charge.event == event)
     tab.click(label)
-    expect tab.is_visible("{label} cost {cost_text(own)}, in {own.size} of {shown} shortfalls.")
+    cost = unbroken(cost_text(own))
+    expect tab.is_visible("{label} cost {cost}, in {own.size} of {shown} shortfalls.")
     expect_lit(tab, own)
 
     press_row(tab, "Galley")
@@ -317,7 +318,7 @@ test "a role's balance follows each limit as it moves" {
     before = tab.texts(css(".caption .balance"))
     tab.type(rule.title, "{least}")
     limits.set(rule, least)
-    expected = [balance_text(expected_balance(18, cooks, cruise, limits))]
+    expected = [as_read(balance_text(expected_balance(18, cooks, cruise, limits)))]
     expect tab.texts(css(".caption .balance")) == expected and before != expected
   }
 }

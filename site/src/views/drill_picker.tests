@@ -1,6 +1,6 @@
 import test_tabs { BrowserTab, css, open_tab }
 import ../model { roster_times }
-import ../page { figures, listed, press_row }
+import ../page { as_read, figures, listed, press_row }
 import ../plan/cases { drill_at }
 import ../plan/plan_model { changed, minutes_short }
 import ../rules/limits { Limits }
@@ -50,7 +50,8 @@ test "the savings follow the limits, and ignore the filters and hidden kinds" {
   expect tab.texts(css(".effect")) == List.filled_by(21, step => {
     moved =
       changed(cruise, drill_at(6, 800 + step / 2 * 100 + step % 2 * 30)) else panic("it's allowed")
-    effect_text(before - moved.crew.sum(person => minutes_short(person.duties, times, limits)))
+    after = moved.crew.sum(person => minutes_short(person.duties, times, limits))
+    as_read(effect_text(before - after))
   })
 }
 

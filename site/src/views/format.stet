@@ -5,11 +5,12 @@ import ../rules/limits { hour }
 import ../rules/spans { Span }
 
 // Returns a length such as "45 min", "10 h" or "9 h 05". Nothing is rounded, so rest that's under a
-// limit never reads as if it met it.
+// limit never reads as if it met it. Its spaces are no-break spaces, which keep it on one line.
 pub fn length_text(minutes: Int) -> Text {
   (hours, left_over) = (minutes / hour, minutes % hour)
-  if left_over == 0 { return "{hours.with_commas()} h" }
-  if hours == 0 { "{left_over} min" } else { "{hours.with_commas()} h {left_over.zero_pad(2)}" }
+  whole_hours = "{hours.with_commas()}\u{a0}h"
+  if left_over == 0 { return whole_hours }
+  if hours == 0 { "{left_over}\u{a0}min" } else { "{whole_hours}\u{a0}{left_over.zero_pad(2)}" }
 }
 
 // Returns a total to the nearest hour, unless it's less than one.
@@ -58,13 +59,17 @@ pub fn tone_of(group: Group) -> HtmlName {
   }
 }
 
-expect [0, 45, 600, 545].map(length_text) == ["0 h", "45 min", "10 h", "9 h 05"]
-expect [59, 89, 90, 72_000].map(total_text) == ["59 min", "1 h", "2 h", "1,200 h"]
-expect [-64, 0, 1].map(effect_text) == ["costs 1 h 04", "no change", "saves 1 min"]
+expect [0, 45, 600, 545].map(length_text)
+  == ["0\u{a0}h", "45\u{a0}min", "10\u{a0}h", "9\u{a0}h\u{a0}05"]
+
+expect [59, 89, 90, 72_000].map(total_text)
+  == ["59\u{a0}min", "1\u{a0}h", "2\u{a0}h", "1,200\u{a0}h"]
+
+expect [-64, 0, 1].map(effect_text) == ["costs 1\u{a0}h\u{a0}04", "no change", "saves 1\u{a0}min"]
 
 expect [-90, -1, 0, 89].map(balance_text) == [
-  "On balance it saved 2 h over the whole voyage.",
-  "On balance it saved 1 min over the whole voyage.",
+  "On balance it saved 2\u{a0}h over the whole voyage.",
+  "On balance it saved 1\u{a0}min over the whole voyage.",
   "On balance it made no difference over the whole voyage.",
-  "On balance it cost 1 h over the whole voyage.",
+  "On balance it cost 1\u{a0}h over the whole voyage.",
 ]

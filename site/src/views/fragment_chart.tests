@@ -1,6 +1,6 @@
 import test_tabs { BrowserTab, css, open_tab }
 import ../model { expected_pieces, roster_times, runs_of, work_minutes }
-import ../page { minutes_in, percent_of, press_row }
+import ../page { minutes_in, percent_of, press_row, unbroken }
 import ../ship/crew { Department }
 import ../ship/routes { DayKind }
 import ../ship/voyage
@@ -92,8 +92,9 @@ test "the days after a late sailing are drawn too, and are marked and averaged a
   ]
 
   press_row(tab, "Guest services")
+  (all, broken) = (unbroken("12 h 34"), unbroken("3 h 58"))
   expect tab.attribute(css(".day-bar[aria-label^='Day 7,']"), "data-tip")
-    == "Day 7, Menorca, the day after Ibiza: 12 h 34 of rest, with 3 h 58 in pieces under 6 hours"
+    == "Day 7, Menorca, the day after Ibiza: {all} of rest, with {broken} in pieces under 6 hours"
 }
 
 test "a second day in a docked port isn't a day after, and a sea day has none" {

@@ -1,5 +1,5 @@
 import test_tabs { BrowserTab, css, open_tab }
-import ../page { figures, listed, press_row, saved_text, unplanned, worse_off }
+import ../page { figures, listed, press_row, saved_text, unbroken, unplanned, worse_off }
 import ../plan/cases { handing }
 
 with test_tabs
@@ -35,7 +35,7 @@ test "the worst shortfall has two offers, whatever is hidden, and the first shor
   press_row(tab, "Deck")
   expect figures(tab)[2] == "198 h" and unplanned(tab)[2] == "212 h"
   open_bar(tab, "Lucia Reyes: Day 18")
-  expect tab.has_text(css("#extent"), "Short of rest for 5 h 01,")
+  expect tab.has_text(css("#extent"), "Short of rest for {unbroken("5 h 01")},")
 }
 
 test "an offer that isn't safe leaves the colleague worse off, with a shortfall and offers" {

@@ -1,6 +1,6 @@
 import test_tabs { BrowserTab, css, open_tab, role }
 import ../model { Expected, broken_limits, expected_incidents, roster_times, runs_of, work_minutes }
-import ../page { bar_for, first_incidents, minutes_in, moment_at, percent_of, press_row }
+import ../page { bar_for, first_incidents, minutes_in, moment_at, percent_of, press_row, unbroken }
 import ../rules/limits { Limits }
 import ../ship/crew { DutyKind, Job }
 import ../ship/voyage
@@ -52,7 +52,7 @@ test "the window starts where rest was least, slides, and goes back" {
   expect tab.texts(css("#reading"))
     == ["The 24 hours to {moment_at(end, opened.times)} had 10 h of rest. That's enough."]
   tab.type("Slide the window", "{end + 1}")
-  expect opened.rest_shown() == 599 and tab.is_visible("That's 1 min short.")
+  expect opened.rest_shown() == 599 and tab.is_visible("That's {unbroken("1 min")} short.")
   tab.click("Go to the worst window")
   expect opened.rest_shown() == worst
 }
@@ -144,7 +144,7 @@ test "a close-up judges its window, its days and its rests by the company's own 
   tab.click(bar_for(one, times))
   worst = Opened { tab, one, work: work_minutes(one.person.duties, times), times }.worst_rest(1440)
   expect minutes_in(tab.texts(css("#reading .danger"))[0].replace(" short.", "")) == 780 - worst
-  expect tab.is_visible("Limit 13 h")
+  expect tab.is_visible("Limit {unbroken("13 h")}")
 
   // Some days and some rests are between the usual limit and this one, so the two can be told
   // apart.
