@@ -22,13 +22,28 @@ pub fn roster_times(cruise: Voyage, steady_day: Int? = none) -> List<Int> {
   times
 }
 
-pub fn work_minutes(duties: [Duty], times: [Int]) -> List<Bool> {
-  var is_rostered = List.filled(times[times.size - 1] + 1, false)
-  for duty in duties {
-    for time in max(duty.from, 0)..min(duty.to, is_rostered.size) { is_rostered[time] = true }
+// Returns the first real minute of a duty, and the one after its last.
+pub fn real_times(duty: Duty, times: [Int]) -> (Int, Int) {
+  (minute_of(duty.from, duty.from_again, times), minute_of(duty.to, duty.to_again, times))
+}
+
+fn minute_of(time: Int, again: Int, times: [Int]) -> Int {
+  var minute = times.partition_point(other => other < time)
+  for _ in 0..again {
+    if times.get(minute) == time { minute += 1 }
   }
 
-  times.map(time => is_rostered[time])
+  minute
+}
+
+pub fn work_minutes(duties: [Duty], times: [Int]) -> List<Bool> {
+  var is_working = List.filled(times.size, false)
+  for duty in duties {
+    (from, to) = real_times(duty, times)
+    is_working[from..to].fill(true)
+  }
+
+  is_working
 }
 
 // Returns each run of minutes for which `flags` has `wanted`.

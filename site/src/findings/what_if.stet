@@ -20,7 +20,7 @@ pub spec fn is_short_without(
 ) -> Bool {
   opaque
   kept = person.duties.filter(duty => duty.cause != event)
-  is_short(kept.map(duty => calendar.real_span(duty.from, duty.to)), limits, calendar.end(), minute)
+  is_short(kept.map(duty => duty.span(calendar)), limits, calendar.end(), minute)
 }
 
 // Returns a Relief for each event that could bear on `windows`, which are those that fell short.

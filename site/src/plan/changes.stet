@@ -44,8 +44,7 @@ pub spec fn may_take(taker: Person, duty: Duty, giver: Person, calendar: Calenda
     and taker.role == giver.role
     and every own in taker.duties {
       own.job.kind == :drill or not any minute: Int {
-        is_in(calendar.real_span(own.from, own.to), minute)
-          and is_in(calendar.real_span(duty.from, duty.to), minute)
+        is_in(own.span(calendar), minute) and is_in(duty.span(calendar), minute)
       }
     }
 }

@@ -1,5 +1,5 @@
 // A slow, plain model of a plan, from the ticket's words. It shares no code with the rules.
-import ../model { broken_limits, roster_times, short_flags, work_minutes }
+import ../model { broken_limits, real_times, roster_times, short_flags, work_minutes }
 import ../rules/limits { Limits }
 import ../ship/crew { Duty, Person }
 import ../ship/itinerary { Drill }
@@ -9,11 +9,6 @@ import ./changes { Change, DutyName, Handover }
 // Returns the real minutes at which the person has a duty other than a drill.
 pub fn busy_minutes(person: Person, times: [Int]) -> List<Bool> {
   work_minutes(person.duties.filter(duty => duty.job.kind != :drill), times)
-}
-
-// Returns the first real minute of a duty, and the one after its last.
-pub fn real_times(duty: Duty, times: [Int]) -> (Int, Int) {
-  (times.partition_point(time => time < duty.from), times.partition_point(time => time < duty.to))
 }
 
 // Returns the voyage after a change, or none if that isn't allowed.

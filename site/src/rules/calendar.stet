@@ -74,23 +74,66 @@ pub fn Calendar.end(self) -> Int { @days[@days.size - 1].span.to }
 // This is the time on the roster at a real minute of the day at `index`. It's what the clocks show,
 // except that the hour which they repeat belongs to whatever was going on at 01:59.
 pub spec fn roster_time(index: Int, day: Day, minute: Int) -> Int {
-  is_repeat = day.change == :back and 120 <= minute - day.span.from < 180
-  index * 1440 + if is_repeat { 119 } else { time_shown(day, minute) }
+  index * 1440 + if times_again(day, minute) > 0 { 119 } else { time_shown(day, minute) }
+}
+
+// So on the roster, 01:59 comes again for each minute of that hour. Counting them lets a duty be
+// divided there: "01:00 again" is 01:59 for the first time again, and "01:59 again" the sixtieth.
+spec fn times_again(day: Day, minute: Int) -> Int {
+  elapsed = minute - day.span.from
+  if day.change == :back and 120 <= elapsed < 180 { elapsed - 119 } else { 0 }
+}
+
+// A mark is a time on the roster and that count. Each real minute has its own, and they're in
+// order.
+pub spec fn roster_mark(index: Int, day: Day, minute: Int) -> (Int, Int) {
+  (roster_time(index, day, minute), times_again(day, minute))
+}
+
+pub fn Calendar.mark_at(self, minute: Int) -> (Int, u8) {
+  require 0 <= minute < @end()
+  claim @real_minute_at(result.0, result.1) == minute
+
+  index = @day_at(minute)
+  day = @days[index]
+  repeated = minute - day.change_minute()
+  if day.change == :back and 0 <= repeated < hour {
+    return (index * full_day + change_time - 1, u8(repeated + 1))
+  }
+
+  (index * full_day + day.clock_time(minute), 0)
 }
 
 // Returns the real time between two times on the ship's clocks, leaving out any that's before or
-// after the voyage. Both count from the first midnight, as if every day had 24 hours.
-pub fn Calendar.real_span(self, from: Int, to: Int) -> Span {
-  require from <= to
+// after the voyage. Both count from the first midnight, as if every day had 24 hours. With
+// `from_again` and `to_again`, they make two marks.
+pub fn Calendar.real_span(self, from: Int, to: Int, from_again: u8 = 0, to_again: u8 = 0) -> Span {
+  require (from, from_again) <= (to, to_again)
   claim never panics
   claim 0 <= result.from and result.to <= @end()
   claim every index, day in @days {
     every minute in day.span.from..day.span.to {
-      is_in(result, minute) == (from <= roster_time(index, day, minute) < to)
+      is_in(result, minute)
+        == ((from, Int(from_again)) <= roster_mark(index, day, minute) < (to, Int(to_again)))
     }
   }
 
-  Span { from: @real_minute(from), to: @real_minute(to) }
+  Span { from: @real_minute_at(from, from_again), to: @real_minute_at(to, to_again) }
+}
+
+// If the time doesn't come again that often, as when the clocks are left alone, this is the start
+// of the next.
+fn Calendar.real_minute_at(self, ship_time: Int, again: u8) -> Int {
+  claim 0 <= result <= @end()
+  claim every index, day in @days {
+    every minute in day.span.from..day.span.to {
+      (result <= minute) == ((ship_time, Int(again)) <= roster_mark(index, day, minute))
+    }
+  }
+
+  first = @real_minute(ship_time)
+  if again == 0 or first == @end() { return first }
+  first + min(Int(again), @real_minute(ship_time + 1) - first)
 }
 
 fn Calendar.real_minute(self, ship_time: Int) -> Int {

@@ -35,3 +35,25 @@ test "moments are written as the ship's clocks showed them" {
 }
 
 expect sample.without_change_on(1).end() == 4 * full_day + hour
+
+fn real_minute_in(calendar: Calendar, mark: (Int, u8)) -> Int {
+  calendar.real_span(-1, mark.0, to_again: mark.1).to
+}
+
+test "every real minute has a mark that leads back to it, even in the repeated hour" {
+  for minute in 0..sample.end() {
+    expect real_minute_in(sample, sample.mark_at(minute)) == minute
+  }
+
+  expect [119, 120, 179, 180].map(elapsed => sample.mark_at(2820 + elapsed))
+    == [(2880 + 119, 0), (2880 + 119, 1), (2880 + 119, 60), (2880 + 120, 0)]
+  expect sample.mark_at(1440 + 120) == (1440 + 180, 0)
+}
+
+test "with the clocks left alone, a mark in the repeated hour is at 02:00" {
+  steady = sample.without_change_on(2)
+  for elapsed in 120..=180 {
+    expect steady.moment_text(real_minute_in(steady, sample.mark_at(2820 + elapsed)))
+      == "Day 3, 02:00"
+  }
+}

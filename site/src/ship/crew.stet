@@ -1,6 +1,6 @@
 // Who is aboard, and the jobs that they do.
 import json { Json }
-import ../rules/calendar { Calendar, roster_time }
+import ../rules/calendar { Calendar, roster_mark }
 import ../rules/spans { Span, covers }
 import ./itinerary { Event }
 
@@ -78,12 +78,26 @@ pub table Job     | title: Str             | kind: DutyKind {
 pub Job is Json
 
 // `from` and `to` are ship's times, as `Calendar.real_span` takes them. `cause` is the port call or
-// the drill that the duty is part of.
-pub data Duty { job: Job, from: Int, to: Int, cause: Event? = none } where from <= to
+// the drill that the duty is part of. Only a piece that was cut in the hour that the clocks repeat
+// needs `from_again` or `to_again`.
+pub data Duty {
+  job: Job,
+  from: Int,
+  to: Int,
+  cause: Event? = none,
+  from_again: u8 = 0,
+  to_again: u8 = 0,
+} where (from, from_again) <= (to, to_again)
 
 pub data Person { key id: Int, name: Text, role: Role, duties: List<Duty> }
 
-pub fn Duty.span(self, calendar: Calendar) -> Span { calendar.real_span(@from, @to) }
+pub fn Duty.span(self, calendar: Calendar) -> Span {
+  calendar.real_span(@from, @to, from_again: @from_again, to_again: @to_again)
+}
+
+pub spec fn is_rostered(duty: Duty, mark: (Int, Int)) -> Bool {
+  (duty.from, Int(duty.from_again)) <= mark < (duty.to, Int(duty.to_again))
+}
 
 // This is the work that the claims about a person's rest refer to: each real minute at which any of
 // their duties is on the roster, whatever its kind.
@@ -91,11 +105,11 @@ pub spec fn work_of(person: Person, calendar: Calendar) -> [Span] {
   claim every index, day in calendar.days {
     every minute in day.span.from..day.span.to {
       covers(result, minute)
-        == person.duties.any(duty => duty.from <= roster_time(index, day, minute) < duty.to)
+        == person.duties.any(duty => is_rostered(duty, roster_mark(index, day, minute)))
     }
   }
 
-  person.duties.map(duty => calendar.real_span(duty.from, duty.to))
+  person.duties.map(duty => duty.span(calendar))
 }
 
 pub fn Person.spans(self, calendar: Calendar) -> List<Span> {
