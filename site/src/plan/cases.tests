@@ -1,7 +1,8 @@
 // Changes to the first voyage, written as the owner writes them. Days count from 1.
 import ../ship/crew { Job, Person }
 import ../ship/voyage
-import ./changes { Change, DrillMove, Handover, name_of }
+import ./changes { Change, DrillMove, DutyName, Handover, name_of }
+import ./parts { Part }
 
 pub fn named(name: Str) -> Person {
   voyage.invent(1).crew.first_where(person => person.name == name) else panic("nobody is {name}")
@@ -19,6 +20,25 @@ pub fn handing(giver: Str, job: Job, day: Int, time: Int, taker: Str) -> Change 
     named(giver).duties + voyage.invent(1).crew.flat_map(person => person.duties)
   ).first_where(it => it.job == job and it.from == from) else panic("there's no such duty")
   :handover(Handover { giver: named(giver).id, taker: named(taker).id, duty: name_of(duty) })
+}
+
+// The duty runs between two times that count from that day's midnight, so 2530 is 01:30 next day.
+pub fn handing_piece(
+  part: Part?,
+  giver: Str,
+  job: Job,
+  day: Int,
+  times: (Int, Int),
+  taker: Str,
+) -> Change {
+  [from, to] = [times.0, times.1].map(time => (day - 1) * 1440 + time / 100 * 60 + time % 100)
+    else panic("there are two")
+  duty = DutyName { job, from, to }
+  :handover(Handover { giver: named(giver).id, taker: named(taker).id, duty, part })
+}
+
+pub fn marisols_hour() -> Change {
+  handing_piece(:last_hour, "Marisol Torres", :luggage, 1, (2230, 2530), "Dario Yilmaz")
 }
 
 // The ticket's sixth case, in which the third change is only allowed after the second.

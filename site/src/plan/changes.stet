@@ -2,17 +2,18 @@
 import json { Json }
 import ../rules/calendar { Calendar }
 import ../rules/limits { hour }
-import ../rules/spans { is_in }
-import ../ship/crew { Duty, Job, Person, Role }
-import ../ship/itinerary { Itinerary }
+import ../rules/spans { Span, is_in }
+import ../ship/crew { Duty, Job, Person, Role, is_rostered }
+import ../ship/itinerary { Event, Itinerary }
 import ../ship/voyage { Voyage }
+import ./parts { Part, divide }
 
 // Says which of someone's duties is meant. Changes are saved, so they may come back with any
 // numbers.
-pub data DutyName { job: Job, from: Int, to: Int }
+pub data DutyName { job: Job, from: Int, to: Int, from_again: u8 = 0, to_again: u8 = 0 }
 
-// `giver` and `taker` are people's ids.
-pub data Handover { giver: Int, taker: Int, duty: DutyName }
+// `giver` and `taker` are people's ids. With no `part`, the whole duty is given.
+pub data Handover { giver: Int, taker: Int, duty: DutyName, part: Part? = none }
 
 // `day` is the index of the drill's day, and `starts` is in minutes past its midnight.
 pub data DrillMove { day: Int, starts: Int }
@@ -23,7 +24,22 @@ pub Change is Json
 
 pub const start_times: List<Int> = List.filled_by(21, step => 8 * hour + 30 * step)
 
-pub fn name_of(duty: Duty) -> DutyName { DutyName { job: duty.job, from: duty.from, to: duty.to } }
+pub fn name_of(duty: Duty) -> DutyName {
+  DutyName {
+    job: duty.job,
+    from: duty.from,
+    to: duty.to,
+    from_again: duty.from_again,
+    to_again: duty.to_again,
+  }
+}
+
+// Returns the real time that changes hands.
+pub fn Handover.span(self, calendar: Calendar) -> Span {
+  whole =
+    calendar.real_span(@duty.from, @duty.to, from_again: @duty.from_again, to_again: @duty.to_again)
+  if @part is some(part) { part.span_in(whole) } else { whole }
+}
 
 // Returns where the duty is in the person's list.
 pub fn DutyName.find_in(self, person: Person) -> Int? {
@@ -55,7 +71,8 @@ pub fn Change.is_allowed(self, voyage: Voyage) -> Bool {
       == (voyage.crew.get(handover.giver) is some(giver)
         and voyage.crew.get(handover.taker) is some(taker)
         and handover.duty.find_in(giver) is some(at)
-        and may_take(taker, giver.duties[at], giver, voyage.itinerary.calendar))
+        and divide(giver.duties[at], handover.part, voyage.itinerary.calendar) is some(pieces)
+        and may_take(taker, pieces.given, giver, voyage.itinerary.calendar))
   }
 
   match self {
@@ -63,23 +80,26 @@ pub fn Change.is_allowed(self, voyage: Voyage) -> Bool {
       giver = voyage.crew.get(handover.giver) else return false
       taker = voyage.crew.get(handover.taker) else return false
       at = handover.duty.find_in(giver) else return false
-      can_take(taker, giver.duties[at], giver, voyage.itinerary.calendar)
+      pieces = divide(giver.duties[at], handover.part, voyage.itinerary.calendar) else return false
+      can_take(taker, pieces.given, giver, voyage.itinerary.calendar)
     }
     :drill_move(move) =>
       voyage.itinerary.drill_on(move.day) is not none and start_times.has(move.starts)
   }
 }
 
-// The same people are aboard, and each role has the same duties, each as many times. Everyone has
+pub fn Change.divides(self) -> Bool { self is :handover(handover) and handover.part is not none }
+
+// One minute of a role's work, under its duty's name and cause.
+spec data Work { role: Role, job: Job, cause: Event?, mark: (Int, Int) }
+
+// The same people are aboard, and each minute of a role's work is done as many times. Everyone has
 // as many drills, and attends each in full if they did before.
 pub spec fn has_same_work(after: Voyage, before: Voyage) -> Bool {
   identical(after.itinerary.calendar, before.itinerary.calendar)
     and after.crew.size == before.crew.size
-    and (every role: Role {
-      every duty: Duty {
-        duty.job.kind == :drill
-          or times_worked(duty, role, after.crew) == times_worked(duty, role, before.crew)
-      }
+    and (every work: Work {
+      work.job.kind == :drill or times_done(work, after.crew) == times_done(work, before.crew)
     })
     and every id, person in after.crew {
       person.role == before.crew[id].role
@@ -89,6 +109,28 @@ pub spec fn has_same_work(after: Voyage, before: Voyage) -> Bool {
             == times_attended(day, before.crew[id], before.itinerary)
         }
     }
+}
+
+spec fn times_done(work: Work, crew: [Person]) -> Int {
+  crew.sum(person => if person.role == work.role {
+    person.duties.count(own => is_part_of(work, own))
+  } else {
+    0
+  })
+}
+
+spec fn is_part_of(work: Work, duty: Duty) -> Bool {
+  duty.job == work.job and duty.cause == work.cause and is_rostered(duty, work.mark)
+}
+
+// Nothing has been divided: each role has the very same duties, each as many times.
+pub spec fn has_same_duties(after: Voyage, before: Voyage) -> Bool {
+  every role: Role {
+    every duty: Duty {
+      duty.job.kind == :drill
+        or times_worked(duty, role, after.crew) == times_worked(duty, role, before.crew)
+    }
+  }
 }
 
 spec fn times_worked(duty: Duty, role: Role, crew: [Person]) -> Int {
@@ -108,14 +150,16 @@ spec fn times_attended(day: Int, person: Person, itinerary: Itinerary) -> Int {
   })
 }
 
-// The duty has gone from the giver to the taker, and nobody else's roster has changed.
-pub spec fn is_handed_over(handover: Handover, after: [Person], before: [Person]) -> Bool {
-  (giver, taker) = (before[handover.giver], before[handover.taker])
+// The duty or its part has gone to the taker, the giver has any remainder, and nobody else's roster
+// has changed.
+pub spec fn is_handed_over(handover: Handover, after: [Person], before: Voyage) -> Bool {
+  (giver, taker) = (before.crew[handover.giver], before.crew[handover.taker])
   handover.duty.find_in(giver) is some(at)
-    and after.size == before.size
-    and identical(after[giver.id].duties, giver.duties.without(at))
-    and identical(after[taker.id].duties, taker.duties + [giver.duties[at]])
-    and every id, person in before {
+    and divide(giver.duties[at], handover.part, before.itinerary.calendar) is some(pieces)
+    and after.size == before.crew.size
+    and identical(after[giver.id].duties, giver.duties.without(at) + pieces.kept)
+    and identical(after[taker.id].duties, taker.duties + [pieces.given])
+    and every id, person in before.crew {
       id == giver.id or id == taker.id or identical(after[id], person)
     }
 }
@@ -123,7 +167,8 @@ pub spec fn is_handed_over(handover: Handover, after: [Person], before: [Person]
 pub fn Change.made_to(self, take voyage: Voyage) -> Voyage {
   require @is_allowed(voyage)
   claim has_same_work(result, old voyage)
-  claim if self is :handover(handover) { is_handed_over(handover, result.crew, old voyage.crew) }
+  claim @divides() or has_same_duties(result, old voyage)
+  claim if self is :handover(handover) { is_handed_over(handover, result.crew, old voyage) }
 
   match self {
     :handover(handover) => hand_over(edit voyage, handover)
@@ -135,17 +180,19 @@ pub fn Change.made_to(self, take voyage: Voyage) -> Voyage {
 
 fn hand_over(edit voyage: Voyage, handover: Handover) {
   proved require Change.handover(handover).is_allowed(voyage)
-  claim has_same_work(voyage, old voyage) and is_handed_over(handover, voyage.crew, old voyage.crew)
+  claim has_same_work(voyage, old voyage) and is_handed_over(handover, voyage.crew, old voyage)
+  claim handover.part is not none or has_same_duties(voyage, old voyage)
 
   at = handover.duty.find_in(voyage.crew[handover.giver]) else panic("the giver has the duty")
   var kept = voyage.crew[handover.giver].duties
-  duty = kept.remove(at)
-  voyage.set_duties(handover.giver, kept)
-  voyage.set_duties(handover.taker, voyage.crew[handover.taker].duties + [duty])
+  pieces = divide(kept.remove(at), handover.part, voyage.itinerary.calendar)
+    else panic("the duty has that part")
+  voyage.set_duties(handover.giver, kept + pieces.kept)
+  voyage.set_duties(handover.taker, voyage.crew[handover.taker].duties + [pieces.given])
 }
 
 fn move_drill(edit voyage: Voyage, move: DrillMove) {
-  claim has_same_work(voyage, old voyage)
+  claim has_same_work(voyage, old voyage) and has_same_duties(voyage, old voyage)
 
   var drill = voyage.itinerary.drill_on(move.day) else panic("that day has a drill")
   delay = move.starts - drill.starts

@@ -1,6 +1,6 @@
 // A plan: an ordered list of changes, and the voyage that they lead to.
 import ../ship/voyage { Voyage }
-import ./changes { Change, DrillMove, has_same_work }
+import ./changes { Change, DrillMove, has_same_duties, has_same_work }
 
 pub type Plan {
   pub readonly original: Voyage,
@@ -9,6 +9,8 @@ pub type Plan {
 }
   // A plan never loses or invents work.
   claim has_same_work(@voyage, @original)
+  // While it lists no part, every duty is whole, even if a part was taken back.
+  claim @changes.any(change => change.divides()) or has_same_duties(@voyage, @original)
 
 // Makes each of `changes` in turn. Also returns the indexes of those that weren't allowed when
 // their turn came, which are left out.

@@ -1,8 +1,12 @@
 import random { Rng }
-import ../ship/crew { Duty, Role }
+import ../model { real_times, roster_times }
+import ../ship/crew { Duty, Job, Role }
+import ../ship/itinerary { Event }
+import ../ship/sample { random_crew }
 import ../ship/voyage
-import ./cases { drill_at, handing, luggage_plan }
+import ./cases { drill_at, handing, handing_piece, luggage_plan, marisols_hour }
 import ./changes { DutyName, Handover, name_of }
+import ./parts { Part }
 import ./plan_model { changed, planned }
 
 fn first_plan(changes: [Change]) -> Plan {
@@ -59,6 +63,31 @@ test "a drill can't be handed over, or moved outside its hours, and nobody takes
   expect replay(voyage.invent(1), wishes) == (first_plan([]), List.filled_by(12, index => index))
 }
 
+test "a part can't be taken back while either piece has been handed on, and then leaves no trace" {
+  first = handing_piece(:last_hour, "Oksana Haddad", :luggage, 8, (2230, 2530), "Dario Moreau")
+  second = each(
+    handing_piece(none, "Oksana Haddad", :luggage, 8, (2230, 2430), "Dario Moreau"),
+    handing_piece(:first_hour, "Oksana Haddad", :luggage, 8, (2230, 2430), "Dario Moreau"),
+    handing_piece(none, "Dario Moreau", :luggage, 9, (30, 130), "Oksana Haddad"),
+  )
+  var plan = first_plan([first, drill_at(3, 800), second])
+  expect plan.take_back(0) == 2 and plan == first_plan([first, drill_at(3, 800), second])
+  for index in [2, 0] { expect plan.take_back(index) is none }
+  expect plan == first_plan([drill_at(3, 800)])
+}
+
+test "only the part has to be clear of the colleague's duties" {
+  // Dario Yilmaz takes the last hour, and is then busy for some of the last two, but not the first.
+  var plan = first_plan([marisols_hour()])
+  for part in [none, some(Part.last_hour), some(Part.last_two_hours)] {
+    expect not plan.add(handing_piece(part, "Paolo Tan", :luggage, 1, (2230, 2530), "Dario Yilmaz"))
+  }
+
+  expect plan.add(
+    handing_piece(:first_two_hours, "Paolo Tan", :luggage, 1, (2230, 2530), "Dario Yilmaz")
+  )
+}
+
 // Most of these are among a few people's first duties, so that they bear on one another.
 fn random_change(cruise: Voyage, edit rng: Rng) -> Change {
   if rng.chance(0.3) {
@@ -82,14 +111,16 @@ fn work_by_role(cruise: Voyage) -> Map<(Role, Duty), Int> {
   work
 }
 
-test "random changes and takings back match the model, lose no work, and replay" (seed: u32) {
-  set_time_limit(120s)
-  var rng = random.new(seed)
-  original = voyage.invent(1 + rng.below(3))
+// Returns the plan that's left after thirty steps.
+fn expect_steps_as_modeled(
+  original: Voyage,
+  edit rng: Rng,
+  next_change: fn(Voyage, edit Rng) -> Change,
+) -> Plan {
   var plan = replay(original, []).0
   for _ in 0..30 {
     if plan.changes.is_empty() or rng.chance(0.85) {
-      change = random_change(plan.voyage, edit rng)
+      change = next_change(plan.voyage, edit rng)
       expected = changed(plan.voyage, change)
       expect plan.add(change) == (expected is not none)
       if expected is some(cruise) { expect plan.voyage == cruise }
@@ -108,5 +139,55 @@ test "random changes and takings back match the model, lose no work, and replay"
     expect replay(original, plan.changes) == (plan, [])
   }
 
+  plan
+}
+
+test "random changes and takings back match the model, lose no work, and replay" (seed: u32) {
+  set_time_limit(120s)
+  var rng = random.new(seed)
+  original = voyage.invent(1 + rng.below(3))
+  plan = expect_steps_as_modeled(original, edit rng, random_change)
   expect work_by_role(plan.voyage) == work_by_role(original)
+}
+
+// This favors the end of someone's list, where the pieces are.
+fn random_handover(cruise: Voyage, edit rng: Rng) -> Change {
+  (giver, taker) = (cruise.crew[rng.below(4)], rng.below(4))
+  back = rng.below(if rng.chance(0.5) { 2 } else { 30 })
+  duty = giver.duties.reversed().get(back % max(1, giver.duties.size))
+    else Duty { job: :bar, from: 0, to: 0 }
+  :handover(Handover {
+    giver: giver.id,
+    taker,
+    duty: name_of(duty),
+    part: Part.all.get(rng.below(5)),
+  })
+}
+
+fn minutes_by_role(cruise: Voyage, times: [Int]) -> Map<(Role, Job, Event?, Int), Int> {
+  var work = Map<(Role, Job, Event?, Int), Int>()
+  for person in cruise.crew {
+    for duty in person.duties {
+      (from, to) = real_times(duty, times)
+      for minute in from..to {
+        work.get_or_insert((person.role, duty.job, duty.cause, minute), 0) += 1
+      }
+    }
+  }
+
+  work
+}
+
+test "so do random parts, among clock changes, and they can all be taken back" (seed: u32) {
+  set_time_limit(120s)
+  var rng = random.new(seed)
+  original = random_crew(seed).0
+  var plan = expect_steps_as_modeled(original, edit rng, random_handover)
+  for steady_day in [none, some(1)] {
+    times = roster_times(original, steady_day: steady_day)
+    expect minutes_by_role(plan.voyage, times) == minutes_by_role(original, times)
+  }
+
+  for index in reverse 0..plan.changes.size { expect plan.take_back(index) is none }
+  expect plan.voyage == original
 }

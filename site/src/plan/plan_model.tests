@@ -5,10 +5,35 @@ import ../ship/crew { Duty, Person }
 import ../ship/itinerary { Drill }
 import ../ship/voyage { Voyage, voyage_of }
 import ./changes { Change, DutyName, Handover }
+import ./parts { Part }
 
 // Returns the real minutes at which the person has a duty other than a drill.
 pub fn busy_minutes(person: Person, times: [Int]) -> List<Bool> {
   work_minutes(person.duties.filter(duty => duty.job.kind != :drill), times)
+}
+
+fn name_for(duty: Duty) -> DutyName {
+  Duty { job, from, to, from_again, to_again, .. } = duty
+  DutyName { job, from, to, from_again, to_again }
+}
+
+// Returns what's given and what's kept, or none if the duty has no such part.
+fn pieces_of(duty: Duty, part: Part?, times: [Int]) -> (Duty, List<Duty>)? {
+  chosen = part else return (duty, [])
+  (from, to) = real_times(duty, times)
+  cut = match chosen {
+    :first_hour => from + 60
+    :last_hour => to - 60
+    :first_two_hours => from + 120
+    :last_two_hours => to - 120
+  }
+
+  is_within = duty.from >= 0 and duty.to <= times[times.size - 1] + 1
+  if duty.job.kind == :drill or not is_within or cut <= from or cut >= to { return none }
+  again = u8(cut - times.partition_point(time => time < times[cut]))
+  start = Duty { ..duty, to: times[cut], to_again: again }
+  end = Duty { ..duty, from: times[cut], from_again: again }
+  if chosen is :first_hour | :first_two_hours { (start, [end]) } else { (end, [start]) }
 }
 
 // Returns the voyage after a change, or none if that isn't allowed.
@@ -17,15 +42,15 @@ pub fn changed(cruise: Voyage, change: Change) -> Voyage? {
   match change {
     :handover(wish) => {
       (giver, taker) = (try cruise.crew.get(wish.giver), try cruise.crew.get(wish.taker))
-      duty = try giver.duties.first_where(
-        own => (own.job, own.from, own.to) == (wish.duty.job, wish.duty.from, wish.duty.to)
-      )
+      duty = try giver.duties.first_where(own => name_for(own) == wish.duty)
       times = roster_times(cruise)
-      (from, to) = real_times(duty, times)
+      (given, kept) = try pieces_of(duty, wish.part, times)
+      (from, to) = real_times(given, times)
       if duty.job.kind == :drill or giver.id == taker.id or giver.role != taker.role { return none }
       if busy_minutes(taker, times)[from..to].has(true) { return none }
       crew[giver.id].duties.retain(own => own != duty)
-      crew[taker.id].duties.push(duty)
+      crew[giver.id].duties.append(kept)
+      crew[taker.id].duties.push(given)
     }
     :drill_move(wish) => {
       kind = (try (try itinerary.plans.get(wish.day)).drill).kind
@@ -84,8 +109,7 @@ pub fn modeled_offers(givers: [Person], cruise: Voyage, limits: Limits) -> List<
         added = broken.count(flags => flags.0 or flags.1 or flags.2) - before
         is_held = broken[from..min(to + 1439, times.size)].any(flags => flags.0 or flags.2)
           or broken[from..min(to + 10_079, times.size)].any(flags => flags.1)
-        name = DutyName { job: duty.job, from: duty.from, to: duty.to }
-        handover = Handover { giver: giver.id, taker: taker.id, duty: name }
+        handover = Handover { giver: giver.id, taker: taker.id, duty: name_for(duty) }
         saving = freed.size - added
         offer = Modeled { handover, saving, added, is_safe: added == 0 and not is_held, freed }
         if saving > 0 { offers.push((offer, to - from, from)) }

@@ -84,7 +84,9 @@ fn saving_text(event: Event) -> Text {
 
 pub view JobRanking() {
   var shows_all = false
-  live recurring = recurring_jobs(dashboard.cruise.crew)
+
+  // The plan is left out, since a piece that's cut after midnight isn't a duty on another day.
+  live recurring = recurring_jobs(dashboard.original.crew)
   live ranked = rank_jobs(@recurring, dashboard.shown_incidents, dashboard.hidden_kinds)
 
   <section class="panel" id="job-ranking">

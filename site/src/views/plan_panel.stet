@@ -4,7 +4,7 @@ import widgets/dialog
 import ../dashboard
 import ../findings/balance { measure }
 import ../findings/selection { Group }
-import ../plan/changes { Change }
+import ../plan/changes { Change, Handover }
 import ../plan/worse_off { worse_off }
 import ../rules/calendar { clock_text }
 import ./format { duty_times_text, length_text }
@@ -146,12 +146,19 @@ view Entry(index: Int, change: Change) {
   </li>
 }
 
+// Returns words such as "Last hour of Luggage night, Day 2, 00:30 to 01:30".
+pub fn given_text(handover: Handover) -> Text {
+  which = if handover.part is some(part) { "{part.title} of " } else { "" }
+  times = duty_times_text(handover.span(dashboard.calendar), dashboard.calendar)
+  "{which}{handover.duty.job.title}, {times}"
+}
+
 pub fn change_text(change: Change) -> Text {
   match change {
     :handover(handover) => {
-      (crew, duty) = (dashboard.original.crew, handover.duty)
-      times = duty_times_text(dashboard.calendar.real_span(duty.from, duty.to), dashboard.calendar)
-      "{duty.job.title}, {times}, from {crew[handover.giver].name} to {crew[handover.taker].name}"
+      crew = dashboard.original.crew
+      people = "from {crew[handover.giver].name} to {crew[handover.taker].name}"
+      "{given_text(handover)}, {people}"
     }
     :drill_move(move) => {
       drill = dashboard.original.itinerary.drill_on(move.day) else panic("that day has a drill")

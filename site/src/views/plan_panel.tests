@@ -1,7 +1,7 @@
 import test_tabs { BrowserTab, css, open_tab, wait }
 import ../model { expected_figures, expected_incidents }
 import ../page { figures, listed, open_with_plan, press_row, saved_text, unplanned }
-import ../plan/cases { drill_at, handing, luggage_plan }
+import ../plan/cases { drill_at, handing, handing_piece, luggage_plan, marisols_hour }
 import ../plan/plan_model { planned }
 import ../rules/limits { Limits }
 import ../ship/voyage
@@ -118,6 +118,43 @@ test "a plan follows the limits, and is kept for its own voyage across reloads a
   expect listed(tab) == luggage_words[..1] and figures(tab)[0] == "137"
 }
 
+test "a part is listed in words, follows the limits, and is kept across reloads and tabs" {
+  set_time_limit(120s)
+  tab = open_with_plan([marisols_hour()])
+  tab.type("Rest in any 24 hours", "660")
+  tab.reload()
+  for one in [tab, open_tab("/")] {
+    expect listed(one)
+      == ["Last hour of Luggage night, Day 2, 00:30 to 01:30, from Marisol Torres to Dario Yilmaz"]
+    expect figures(one) == ["139", "49", "2,414 h", "62"]
+    expect unplanned(one) == ["140", "50", "2,435 h", "63"]
+  }
+}
+
+test "a plan that was saved before there were parts opens as it did" {
+  set_time_limit(120s)
+  tab = open_tab("/")
+  drill = `{"drill_move":{"day":17,"starts":480}}`
+  duty = `"duty":{"job":"luggage","from":11430,"to":11610}`
+  handovers = `{"handover":{"giver":43,"taker":47,`
+    + duty
+    + `}},{"handover":{"giver":45,"taker":43,`
+    + duty
+    + `}}`
+  tab.store(:local, "plans", `{"by_voyage":[[1,[` + drill + "," + handovers + "]]]}")
+  tab.reload()
+  expect listed(tab) == luggage_words and tab.count(css("#dropped")) == 0
+  expect figures(tab) == figures_with(luggage_plan())
+}
+
+test "a saved part that its duty doesn't have is dropped" {
+  set_time_limit(120s)
+  too_long = handing_piece(:last_two_hours, "Lucia Reyes", :mooring, 19, (530, 700), "Arjun Horvat")
+  tab = open_with_plan([too_long, marisols_hour()])
+  expect tab.texts(css("#dropped p")) == ["1 saved change wasn't allowed, so it was dropped."]
+  expect figures(tab) == figures_with([marisols_hour()])
+}
+
 test "the figures without the plan are those that a page with none shows, under the same filters" {
   set_time_limit(120s)
   (tab, plain) = (open_with_plan(luggage_plan()), open_tab("/", browser: "another"))
@@ -144,6 +181,14 @@ test "suggesting adds every safe handover, and says how many, even none" {
   expect tab.is_visible("Nobody is worse off than without the plan.")
   expect press_suggest(tab) == "Added no handovers for all crew, since no safe one was left."
   expect listed(tab).size == 33 and tab.is_focused("Suggest handovers")
+}
+
+test "suggesting divides nothing, even after a part" {
+  set_time_limit(120s)
+  tab = open_with_plan([marisols_hour()])
+  expect press_suggest(tab) == "Added 33 handovers for all crew."
+  expect figures(tab) == ["70", "31", "819 h", "50"]
+  expect listed(tab).size == 34 and listed(tab).count(words => words.contains(" of ")) == 1
 }
 
 test "suggesting follows the department, and ignores the kind of day" {

@@ -1,7 +1,7 @@
 part of offers
 
 proof fn only_two_people_change(offer: Offer, after: [Person], voyage: Voyage, limits: Limits) {
-  require is_true(offer, voyage, limits) and is_handed_over(offer.handover, after, voyage.crew)
+  require is_true(offer, voyage, limits) and is_handed_over(offer.handover, after, voyage)
 
   spec calendar = voyage.itinerary.calendar
   spec giver = offer.handover.giver
