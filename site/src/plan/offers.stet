@@ -4,14 +4,15 @@ import ../rules/calendar { Calendar }
 import ../rules/limits { Limits }
 import ../rules/shortfalls { RestCurves, count_short, is_in_short_window }
 import ../rules/spans { Span }
-import ../ship/crew { Person, work_of }
+import ../ship/crew { Duty, Person, work_of }
 import ../ship/voyage { Voyage }
 import ./changes { Change, DutyName, Handover, can_take, is_handed_over, name_of }
+import ./parts { Part, divide }
 
 part proofs/offers
 
-// `span` is the duty's real time. `added` is what the colleague's time spent short would grow by,
-// and `saving` is what's left of the giver's gain after that.
+// `span` is the real time of the duty, or of its part. `added` is what the colleague's time spent
+// short would grow by, and `saving` is what's left of the giver's gain after that.
 pub data Offer {
   handover: Handover,
   span: Span,
@@ -30,14 +31,24 @@ pub fn rest_of(person: Person, calendar: Calendar) -> RestCurves {
   RestCurves(person.spans(calendar), calendar.end())
 }
 
-pub fn rest_without(name: DutyName, giver: Person, calendar: Calendar) -> RestCurves {
+// `kept` has any remainder of the duty, which the giver still works.
+pub fn rest_without(
+  name: DutyName,
+  giver: Person,
+  calendar: Calendar,
+  kept: [Duty] = [],
+) -> RestCurves {
   claim name.find_in(giver) is some(at)
-    and identical(result.duties, work_of(giver, calendar).without(at))
+    and identical(result.duties, work_left(giver, at, kept, calendar))
   claim result.end == calendar.end()
 
   var spans = giver.spans(calendar)
   _ = spans.remove(name.find_in(giver) else panic("the giver has the duty"))
-  RestCurves(spans, calendar.end())
+  RestCurves(spans + kept.map(piece => piece.span(calendar)), calendar.end())
+}
+
+spec fn work_left(giver: Person, at: Int, kept: [Duty], calendar: Calendar) -> [Span] {
+  work_of(giver, calendar).without(at) + kept.map(piece => piece.span(calendar))
 }
 
 spec fn time_added(duty: Span, work: [Span], limits: Limits, end: Int) -> Int {
@@ -67,18 +78,29 @@ spec fn is_true(offer: Offer, voyage: Voyage, limits: Limits) -> Bool {
   (calendar, giver) = (voyage.itinerary.calendar, voyage.crew[offer.handover.giver])
   (given, taken) = (work_of(giver, calendar), work_of(voyage.crew[offer.handover.taker], calendar))
   offer.handover.duty.find_in(giver) is some(at)
-    and offer.span == given[at]
+    and divide(giver.duties[at], offer.handover.part, calendar) is some(pieces)
+    and offer.span == pieces.given.span(calendar)
     and offer.added == time_added(offer.span, taken, limits, calendar.end())
     and offer.is_safe == is_safe_with(offer.span, taken, limits, calendar.end())
     and offer.saving + offer.added
       == count_short(given, limits, calendar.end())
-        - count_short(given.without(at), limits, calendar.end())
+        - count_short(work_left(giver, at, pieces.kept, calendar), limits, calendar.end())
 }
 
-// Returns every allowed handover from this person that shortens `shortfall` and saves time.
-pub fn offers_for(shortfall: Span, id: Int, voyage: Voyage, limits: Limits) -> List<Offer> {
+// Returns every allowed handover from this person that shortens `shortfall` and saves time, of
+// this part of a duty, or of a whole one.
+pub fn offers_for(
+  shortfall: Span,
+  id: Int,
+  voyage: Voyage,
+  limits: Limits,
+  part: Part? = none,
+) -> List<Offer> {
   claim every offer in result {
-    offer.handover.giver == id and offer.saving > 0 and is_true(offer, voyage, limits)
+    offer.handover.giver == id
+      and offer.handover.part == part
+      and offer.saving > 0
+      and is_true(offer, voyage, limits)
   }
 
   claim every index in 1..result.size { result[index - 1].saving >= result[index].saving }
@@ -87,17 +109,18 @@ pub fn offers_for(shortfall: Span, id: Int, voyage: Voyage, limits: Limits) -> L
   before = rest_of(giver, calendar).time_short(limits)
   var offers = List<Offer>()
   for duty in giver.duties {
-    after = rest_without(name_of(duty), giver, calendar)
+    pieces = divide(duty, part, calendar) else continue
+    after = rest_without(name_of(duty), giver, calendar, kept: pieces.kept)
     left = after.short_minutes(limits).parts_in(shortfall)
     if left == [shortfall] { continue }
 
-    (span, gain) = (duty.span(calendar), before - after.time_short(limits))
+    (span, gain) = (pieces.given.span(calendar), before - after.time_short(limits))
     for taker in voyage.crew {
-      if not can_take(taker, duty, giver, calendar) { continue }
+      if not can_take(taker, pieces.given, giver, calendar) { continue }
       (added, is_safe) = burden(span, rest_of(taker, calendar), limits)
       if gain <= added { continue }
       offers.push(Offer {
-        handover: Handover { giver: id, taker: taker.id, duty: name_of(duty) },
+        handover: Handover { giver: id, taker: taker.id, duty: name_of(duty), part },
         span,
         saving: gain - added,
         added,
@@ -108,6 +131,14 @@ pub fn offers_for(shortfall: Span, id: Int, voyage: Voyage, limits: Limits) -> L
   }
 
   offers.sorted_by(offer => rank(offer.handover, offer.span, offer.saving))
+}
+
+// Returns every safe handover of a part that shortens `shortfall`. The page offers the first few.
+pub fn safe_parts_for(shortfall: Span, id: Int, voyage: Voyage, limits: Limits) -> List<Offer> {
+  Part.all
+    .flat_map(part => offers_for(shortfall, id, voyage, limits, part: part))
+    .filter(offer => offer.is_safe)
+    .sorted_by(offer => rank(offer.handover, offer.span, offer.saving))
 }
 
 // This makes the calls that the page does, from the rosters to an offer and then to the handover.

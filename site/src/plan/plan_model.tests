@@ -83,8 +83,10 @@ pub fn minutes_short(duties: [Duty], times: [Int], limits: Limits) -> Int {
 // `freed` has the minutes at which the giver would no longer be short.
 pub data Modeled { handover: Handover, saving: Int, added: Int, is_safe: Bool, freed: List<Int> }
 
-// Tries each of the givers' duties on everyone, and returns those that save time, in order.
-pub fn modeled_offers(givers: [Person], cruise: Voyage, limits: Limits) -> List<Modeled> {
+// Tries each of the givers' duties on everyone, whole or else in each part, and returns those that
+// save time, in order.
+pub fn modeled_offers(givers: [Person], cruise: Voyage, limits: Limits, in_part: Bool = false) -> List<Modeled> {
+  parts: List<Part?> = if in_part { Part.all.map(part => some(part)) } else { [none] }
   times = roster_times(cruise)
   var offers = List<(Modeled, Int, Int)>()
   for giver in givers {
@@ -93,11 +95,12 @@ pub fn modeled_offers(givers: [Person], cruise: Voyage, limits: Limits) -> List<
     colleagues = cruise.crew
       .filter(other => other.role == giver.role and other.id != giver.id)
       .map(other => (other, busy_minutes(other, times), minutes_short(other.duties, times, limits)))
-    for duty in giver.duties {
-      (from, to) = real_times(duty, times)
+    for (duty, part) in giver.duties.flat_map(duty => parts.map(part => (duty, part))) {
+      (given, kept) = pieces_of(duty, part, times) else continue
+      (from, to) = real_times(given, times)
       free = colleagues.filter(entry => not entry.1[from..to].has(true))
       if duty.job.kind == :drill or free.is_empty() { continue }
-      left = short_flags(giver.duties.filter(own => own != duty), times, limits)
+      left = short_flags(giver.duties.filter(own => own != duty) + kept, times, limits)
       var freed = List<Int>()
       for minute, was_short in short {
         if was_short and not left[minute] { freed.push(minute) }
@@ -105,11 +108,11 @@ pub fn modeled_offers(givers: [Person], cruise: Voyage, limits: Limits) -> List<
 
       if freed.is_empty() { continue }
       for (taker, _, before) in free {
-        broken = broken_limits(work_minutes(taker.duties + [duty], times), limits)
+        broken = broken_limits(work_minutes(taker.duties + [given], times), limits)
         added = broken.count(flags => flags.0 or flags.1 or flags.2) - before
         is_held = broken[from..min(to + 1439, times.size)].any(flags => flags.0 or flags.2)
           or broken[from..min(to + 10_079, times.size)].any(flags => flags.1)
-        handover = Handover { giver: giver.id, taker: taker.id, duty: name_for(duty) }
+        handover = Handover { giver: giver.id, taker: taker.id, duty: name_for(duty), part }
         saving = freed.size - added
         offer = Modeled { handover, saving, added, is_safe: added == 0 and not is_held, freed }
         if saving > 0 { offers.push((offer, to - from, from)) }
