@@ -11,6 +11,8 @@ import ./parts { Part, divide }
 
 part proofs/offers
 
+const most_parts_offered = 5
+
 // `span` is the real time of the duty, or of its part. `added` is what the colleague's time spent
 // short would grow by, and `saving` is what's left of the giver's gain after that.
 pub data Offer {
@@ -133,12 +135,18 @@ pub fn offers_for(
   offers.sorted_by(offer => rank(offer.handover, offer.span, offer.saving))
 }
 
-// Returns every safe handover of a part that shortens `shortfall`. The page offers the first few.
-pub fn safe_parts_for(shortfall: Span, id: Int, voyage: Voyage, limits: Limits) -> List<Offer> {
+// Returns every safe handover of a part that shortens `shortfall`.
+fn safe_parts_for(shortfall: Span, id: Int, voyage: Voyage, limits: Limits) -> List<Offer> {
   Part.all
     .flat_map(part => offers_for(shortfall, id, voyage, limits, part: part))
     .filter(offer => offer.is_safe)
     .sorted_by(offer => rank(offer.handover, offer.span, offer.saving))
+}
+
+pub fn part_offers_for(shortfall: Span, id: Int, voyage: Voyage, limits: Limits) -> List<Offer> {
+  var offers = safe_parts_for(shortfall, id, voyage, limits)
+  offers.truncate(most_parts_offered)
+  offers
 }
 
 // This makes the calls that the page does, from the rosters to an offer and then to the handover.

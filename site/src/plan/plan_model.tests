@@ -85,7 +85,12 @@ pub data Modeled { handover: Handover, saving: Int, added: Int, is_safe: Bool, f
 
 // Tries each of the givers' duties on everyone, whole or else in each part, and returns those that
 // save time, in order.
-pub fn modeled_offers(givers: [Person], cruise: Voyage, limits: Limits, in_part: Bool = false) -> List<Modeled> {
+pub fn modeled_offers(
+  givers: [Person],
+  cruise: Voyage,
+  limits: Limits,
+  in_part: Bool = false,
+) -> List<Modeled> {
   parts: List<Part?> = if in_part { Part.all.map(part => some(part)) } else { [none] }
   times = roster_times(cruise)
   var offers = List<(Modeled, Int, Int)>()

@@ -4,14 +4,15 @@ import extra/data_table
 import widgets/toasts
 import ../dashboard
 import ../findings/incidents { Incident }
-import ../plan/offers { Offer, offers_for }
+import ../plan/offers { Offer, offers_for, part_offers_for }
 import ./format { duty_times_text, length_text }
-import ./plan_panel { change_text }
+import ./plan_panel { change_text, given_text }
 
 // `index` is the offer's place in the list.
 data Row {
   index: Int,
   duty: Text,
+  part: Text,
   times: Text,
   colleague: Text,
   saving: Text,
@@ -25,6 +26,7 @@ fn row_for(index: Int, offer: Offer) -> Row {
   Row {
     index,
     duty: offer.handover.duty.job.title,
+    part: offer.handover.part?.title else "",
     times: duty_times_text(offer.span, dashboard.calendar),
     colleague: dashboard.cruise.crew[offer.handover.taker].name,
     saving: length_text(offer.saving),
@@ -41,38 +43,55 @@ fn safety_text(offer: Offer) -> Text {
 
 pub view Handovers(incident: Incident) {
   live offers = offers_for(incident.span, incident.person, dashboard.cruise, dashboard.limits)
+  live parts = part_offers_for(incident.span, incident.person, dashboard.cruise, dashboard.limits)
 
   <section id="handovers">
     <h3>"Hand over a duty"</h3>
     if @offers.is_empty() {
-      <p class="nothing">"No handover would shorten this shortfall and save time."</p>
+      <p class="nothing">
+        "No handover of a whole duty would shorten this shortfall and save time."
+      </p>
     } else {
       <p class="muted">"Each saving is for the whole crew, over the whole voyage."</p>
       <OfferTable offers={@offers}/>
     }
   </section>
+  <section id="parts">
+    <h3>"Hand over part of a duty"</h3>
+    if @parts.is_empty() {
+      <p class="nothing">"No safe handover of a part would shorten this shortfall."</p>
+    } else {
+      <p class="muted">"Each of these is safe for the colleague. The giver keeps the remainder."</p>
+      <OfferTable offers={@parts} are_parts={true}/>
+    }
+  </section>
 }
 
-view OfferTable(offers: [Offer]) {
+view OfferTable(offers: [Offer], are_parts: Bool = false) {
   live columns = [
     data_table.column("duty", "Duty", sortable: false),
+    data_table.column("part", "Part", sortable: false, hidden: not are_parts),
     data_table.column("times", "When", sortable: false),
     data_table.column("colleague", "To", sortable: false),
     data_table.column("saving", "Saves", sortable: false, numeric: true),
     data_table.column("outcome", "This shortfall", sortable: false),
-    data_table.column("safety", "For the colleague", sortable: false),
+    data_table.column("safety", "For the colleague", sortable: false, hidden: are_parts),
     data_table.actions_column("Add to the plan", width: 110),
   ]
   live rows = List.filled_by(offers.size, index => row_for(index, offers[index]))
   live one_page = data_table.Query { page_size: offers.size }
   live table = data_table.table(@rows, row => "{row.index}", @columns, query: @one_page)
 
-  <data_table.Table table={@table} label="Handovers" class="in-pane">
+  <data_table.Table
+    table={@table}
+    label={if are_parts { "Handovers of a part" } else { "Handovers" }}
+    class="in-pane"
+  >
     view cell(row, field) {
       match field {
         "actions" => <button
           class="small"
-          aria-label="Hand over {row.duty}, {row.times}, to {row.colleague}"
+          aria-label="Hand over {given_text(offers[row.index].handover)}, to {row.colleague}"
           on.click={choose(offers[row.index])}
         >
           "Hand over"

@@ -1,6 +1,6 @@
 import test_tabs { BrowserTab, css, open_tab }
 import ../page { figures, listed, press_row, saved_text, unbroken, unplanned, worse_off }
-import ../plan/cases { handing }
+import ../plan/cases { handing, marisols_hour }
 
 with test_tabs
 
@@ -8,6 +8,12 @@ with test_tabs
 fn offered(tab: BrowserTab) -> List<Text> {
   tab.texts(css("#handovers tbody td")).chunks(7).map(cells => cells[..6].join(" | "))
 }
+
+fn parts_offered(tab: BrowserTab) -> List<Text> {
+  tab.texts(css("#parts tbody td")).chunks(7).map(cells => cells[..6].join(" | "))
+}
+
+fn part_button(place: Int) -> Text { css("#parts tbody tr:nth-child({place}) button") }
 
 // `start` is how its bar's label begins.
 fn open_bar(tab: BrowserTab, start: Str) { tab.click(css(".incident[aria-label^='{start}']")) }
@@ -83,7 +89,7 @@ test "ties go to the shorter duty, then the earlier, then by colleague, and some
   tab.click("Close")
   open_bar(tab, "Marisol Torres")
   expect offered(tab) == []
-    and tab.is_visible("No handover would shorten this shortfall and save time.")
+    and tab.is_visible("No handover of a whole duty would shorten this shortfall and save time.")
 }
 
 test "a colleague who's short already isn't safe, even if nothing is added" {
@@ -169,6 +175,107 @@ test "an offer's button is in sight at any width, even beside the longest words"
   for width in 320..=1120 by 40 {
     tab.resize(width, 800)
     (frame, button) = (tab.bounding_box(css("dialog")), tab.bounding_box(offer_button(1)))
+    expect button.x + button.width < frame.x + frame.width
+  }
+}
+
+const marisols_parts: List<Text> = [
+  "Luggage night | Last hour | Day 2, 00:30 to 01:30 | Dario Yilmaz | 11 h 01 | Ends it",
+  "Luggage night | First two hours | Day 1, 22:30 to 00:30 | Dario Yilmaz | 11 h 01 | Ends it",
+]
+
+test "a shortfall with no whole duty to offer has two parts, whatever is hidden, and one ends it" {
+  set_time_limit(120s)
+  tab = open_tab("/")
+  open_bar(tab, "Marisol Torres")
+  expect offered(tab) == [] and parts_offered(tab) == marisols_parts
+  expect tab.texts(css("dialog h3"))
+    == ["Hand over a duty", "Hand over part of a duty", "What would have helped"]
+  for label in ["Close", "Port work"] { tab.click(label) }
+  open_bar(tab, "Marisol Torres")
+  expect parts_offered(tab) == marisols_parts
+
+  tab.press_in(
+    "Hand over Last hour of Luggage night, Day 2, 00:30 to 01:30, to Dario Yilmaz",
+    "enter",
+  )
+  words = "Last hour of Luggage night, Day 2, 00:30 to 01:30, from Marisol Torres to Dario Yilmaz"
+  expect tab.count(css("dialog")) == 0 and figures(tab) == ["92", "40", "1,325 h", "61"]
+  expect listed(tab) == [words] and tab.is_visible("Added to the plan: {words}.")
+  expect tab.is_visible("Nobody is worse off than without the plan.")
+}
+
+test "only the first five parts are offered, and some shortfalls have none" {
+  set_time_limit(120s)
+  tab = open_tab("/")
+  open_bar(tab, "Hana Alvarez: Day 9, 09:59")
+  dinner = "Dinner service | Last hour | Day 8, 22:30 to 23:30"
+  breakfast = "Early breakfast | First hour | Day 9, 04:30 to 05:30"
+  expect parts_offered(tab) == [
+    "{dinner} | Carmen Santos | 13 h 31 | Ends it",
+    "{dinner} | Wayan Reyes | 13 h 31 | Ends it",
+    "{dinner} | Kavya Zuma | 13 h 31 | Ends it",
+    "{breakfast} | Carmen Santos | 13 h 31 | Ends it",
+    "{breakfast} | Wayan Reyes | 13 h 31 | Ends it",
+  ]
+
+  for (start, whole_duties) in [("Nadia Bautista", 3), ("Goran Rossi: Day 9, 11:59", 0)] {
+    tab.click("Close")
+    open_bar(tab, start)
+    expect offered(tab).map(offer => offer.starts_with("Tour dispatch |"))
+      == List.filled(whole_duties, true)
+    expect parts_offered(tab) == []
+    expect tab.is_visible("No safe handover of a part would shorten this shortfall.")
+  }
+}
+
+test "a remainder is offered whole and in part, and taking both parts back leaves the duty whole" {
+  set_time_limit(120s)
+  tab = open_tab("/")
+  at_the_start = figures(tab)
+  open_bar(tab, "Oksana Haddad: Day 9, 06:00")
+  before = (offered(tab), parts_offered(tab))
+  expect parts_offered(tab)[1]
+    == "Luggage night | Last hour | Day 9, 00:30 to 01:30 | Dario Moreau | 2 h | Doesn't end it"
+  tab.click(part_button(2))
+
+  open_bar(tab, "Oksana Haddad: Day 9, 07:00")
+  expect tab.count(css(".duty[aria-label='Luggage night, 22:30 to 00:30']")) == 1
+  expect offered(tab)[0]
+    .starts_with("Luggage night | Day 8, 22:30 to 00:30 | Dario Moreau | 16 h 49 |")
+  expect parts_offered(tab)[0]
+    .starts_with("Luggage night | Last hour | Day 8, 23:30 to 00:30 | Dario Moreau | 15 h 30 |")
+  tab.click(part_button(1))
+  expect figures(tab) == ["93", "41", "1,318 h", "63"]
+
+  tab.click("Take back change 1")
+  second = "Last hour of Luggage night, Day 8, 23:30 to 00:30, from Oksana Haddad to Dario Moreau"
+  expect listed(tab).size == 2
+    and tab.texts(css("#refusal"))
+      == ["This can't be taken back, since change 2 wouldn't then be allowed: {second}."]
+  for number in [2, 1] { tab.click("Take back change {number}") }
+  expect listed(tab) == [] and figures(tab) == at_the_start
+  open_bar(tab, "Oksana Haddad: Day 9, 06:00")
+  expect (offered(tab), parts_offered(tab)) == before
+}
+
+test "a part that another tab has just made impossible is refused" {
+  set_time_limit(120s)
+  tab = open_tab("/")
+  open_bar(tab, "Marisol Torres")
+  tab.store(:local, "plans", saved_text([marisols_hour()]), is_heard: false)
+  tab.click(part_button(2))
+  expect tab.is_visible("Another tab has changed the plan, so that's no longer allowed.")
+  expect listed(tab).size == 1 and figures(tab) == ["92", "40", "1,325 h", "61"]
+}
+
+test "a part's button is in sight at any width" {
+  set_time_limit(120s)
+  tab = open_tab("/")
+  open_bar(tab, "Oksana Haddad: Day 9, 06:00")
+  for width in 320..=1120 by 40 {
+    tab.resize(width, 800)
+    (frame, button) = (tab.bounding_box(css("dialog")), tab.bounding_box(part_button(1)))
     expect button.x + button.width < frame.x + frame.width
   }
 }

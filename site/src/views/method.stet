@@ -56,6 +56,12 @@ pub view Method() {
         "It adds nothing to the colleague's time spent short, and none of their short windows "
         "would hold any of the duty."
       </dd>
+      <dt>"Part of a duty"</dt>
+      <dd>
+        "It's the first or last hour or two of a longer duty, in real time, and is judged by "
+        "itself. A close-up offers the five safe ones that save most. Drills, and duties that run "
+        "over the voyage's start or end, aren't divided."
+      </dd>
     </dl>
   </details>
 }
