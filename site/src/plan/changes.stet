@@ -51,6 +51,14 @@ pub fn can_take(taker: Person, duty: Duty, giver: Person, calendar: Calendar) ->
 
   if duty.job.kind == :drill or taker.id == giver.id or taker.role != giver.role { return false }
   span = duty.span(calendar)
+
+  // Two spans that overlap share the minute at which the later begins.
+  prove every own in taker.duties {
+    own.span(calendar).overlaps(span)
+      == (is_in(own.span(calendar), max(own.span(calendar).from, span.from))
+        and is_in(span, max(own.span(calendar).from, span.from)))
+  }
+
   taker.duties.all(own => own.job.kind == :drill or not own.span(calendar).overlaps(span))
 }
 

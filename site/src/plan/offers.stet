@@ -135,8 +135,20 @@ pub fn offers_for(
   offers.sorted_by(offer => rank(offer.handover, offer.span, offer.saving))
 }
 
+spec fn are_safe_parts(offers: [Offer], id: Int, voyage: Voyage, limits: Limits) -> Bool {
+  (every offer in offers {
+    offer.handover.giver == id
+      and offer.handover.part is not none
+      and offer.is_safe
+      and offer.saving > 0
+      and is_true(offer, voyage, limits)
+  }) and every index in 1..offers.size { offers[index - 1].saving >= offers[index].saving }
+}
+
 // Returns every safe handover of a part that shortens `shortfall`.
 fn safe_parts_for(shortfall: Span, id: Int, voyage: Voyage, limits: Limits) -> List<Offer> {
+  claim are_safe_parts(result, id, voyage, limits)
+
   Part.all
     .flat_map(part => offers_for(shortfall, id, voyage, limits, part: part))
     .filter(offer => offer.is_safe)
@@ -144,6 +156,8 @@ fn safe_parts_for(shortfall: Span, id: Int, voyage: Voyage, limits: Limits) -> L
 }
 
 pub fn part_offers_for(shortfall: Span, id: Int, voyage: Voyage, limits: Limits) -> List<Offer> {
+  claim are_safe_parts(result, id, voyage, limits) and result.size <= 5
+
   var offers = safe_parts_for(shortfall, id, voyage, limits)
   offers.truncate(most_parts_offered)
   offers
@@ -177,6 +191,33 @@ pub proof fn an_offers_saving_is_the_fall_in_real_minutes(
   }
 
   if offers_for(shortfall, id, voyage, limits) returns offers
+      and offers.get(index) is some(offer)
+      and Change.handover(offer.handover).made_to(voyage) returns after {
+    only_two_people_change(offer, after.crew, voyage, limits)
+  }
+}
+
+// So it is for a part, and nobody ever pays for one that's offered.
+pub proof fn a_parts_saving_is_the_fall_in_real_minutes(
+  shortfall: Span,
+  id: Int,
+  index: Int,
+  voyage: Voyage,
+  limits: Limits,
+) {
+  spec calendar = voyage.itinerary.calendar
+  claim if part_offers_for(shortfall, id, voyage, limits) returns offers
+      and offers.get(index) is some(offer)
+      and Change.handover(offer.handover).made_to(voyage) returns after {
+    offer.saving
+        == really_short(voyage.crew, calendar, :everyone, limits)
+          - really_short(after.crew, after.itinerary.calendar, :everyone, limits)
+      and every at, person in voyage.crew {
+        time_short_of(after.crew[at], calendar, limits) <= time_short_of(person, calendar, limits)
+      }
+  }
+
+  if part_offers_for(shortfall, id, voyage, limits) returns offers
       and offers.get(index) is some(offer)
       and Change.handover(offer.handover).made_to(voyage) returns after {
     only_two_people_change(offer, after.crew, voyage, limits)

@@ -3,7 +3,7 @@ import json { Json }
 import ../rules/calendar { Calendar }
 import ../rules/limits { full_day }
 import ../rules/spans { Span }
-import ../ship/crew { Duty }
+import ../ship/crew { Duty, is_rostered }
 
 // The minutes are real ones, whatever the clocks do in them.
 pub table Part    | title: Str        | is_first: Bool | minutes: Int {
@@ -23,8 +23,48 @@ pub fn Part.span_in(self, whole: Span) -> Span {
 // `kept` has the remainder, or nothing if the whole duty is given.
 pub data Pieces { given: Duty, kept: List<Duty> }
 
+spec fn has_part(duty: Duty, part: Part, calendar: Calendar) -> Bool {
+  duty.job.kind != :drill
+    and 0 <= duty.from
+    and duty.to <= calendar.days.size * 1440
+    and duty.span(calendar).to - duty.span(calendar).from > part.minutes
+}
+
+// The part is that many real minutes at its end of the duty, and the remainder is all the others.
+spec fn is_cut(whole: Span, part: Part, given: Span, kept: Span) -> Bool {
+  (earlier, later) = if part.is_first { (given, kept) } else { (kept, given) }
+  given.to - given.from == part.minutes
+    and earlier.from == whole.from
+    and earlier.to == later.from
+    and later.to == whole.to
+}
+
+// Each minute of the duty is in just one piece, under its name and cause, and no other minute is in
+// any. That's said of the roster, so it holds with any day's clocks left alone too.
+spec fn is_shared_out(duty: Duty, pieces: Pieces) -> Bool {
+  all = [pieces.given] + pieces.kept
+  all.all(piece => piece.job == duty.job and piece.cause == duty.cause) and every mark: (Int, Int) {
+    all.count(piece => is_rostered(piece, mark)) == if is_rostered(duty, mark) { 1 } else { 0 }
+  }
+}
+
 // With no `part`, the whole duty is given. Returns none if the duty has no such part.
 pub fn divide(duty: Duty, part: Part?, calendar: Calendar) -> Pieces? {
+  claim (result is none) == (part is some(wanted) and not has_part(duty, wanted, calendar))
+  claim if result is some(pieces) { is_shared_out(duty, pieces) }
+  claim if result is some(pieces) {
+    match part {
+      none => pieces.given == duty and pieces.kept.is_empty()
+      some(wanted) => pieces.kept.size == 1
+        and is_cut(
+          duty.span(calendar),
+          wanted,
+          pieces.given.span(calendar),
+          pieces.kept[0].span(calendar),
+        )
+    }
+  }
+
   chosen = part else return Pieces { given: duty, kept: [] }
   whole = duty.span(calendar)
   runs_over = duty.from < 0 or duty.to > calendar.days.size * full_day

@@ -59,6 +59,12 @@ pub fn Plan.take_back(edit self, index: Int) -> Int? {
   require 0 <= index < @changes.size
   claim if result is not none { identical(self, old self) }
 
+  // Otherwise it's as if the change had never been made, so a duty that it divided is whole again.
+  spec others = (old @changes)[..index] + (old @changes)[index + 1..]
+  claim if result is none and replay(old @original, others) returns fresh {
+    identical(self, fresh.0)
+  }
+
   (shorter, refused) = replay(@original, @changes[..index] + @changes[index + 1..])
   if refused.first() is some(blocked) { return blocked + 1 }
   self = shorter

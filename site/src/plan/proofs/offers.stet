@@ -14,9 +14,10 @@ proof fn only_two_people_change(offer: Offer, after: [Person], voyage: Voyage, l
     == really_short(voyage.crew, calendar, :everyone, limits) - offer.saving
 
   prove offer.handover.duty.find_in(voyage.crew[giver]) is some(at)
+    and divide(voyage.crew[giver].duties[at], offer.handover.part, calendar) is some(pieces)
     and identical(
       work_of(after[giver], calendar),
-      work_of(voyage.crew[giver], calendar).without(at),
+      work_left(voyage.crew[giver], at, pieces.kept, calendar),
     )
   prove identical(
     work_of(after[taker], calendar),
