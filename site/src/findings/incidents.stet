@@ -137,6 +137,7 @@ pub fn find(voyage: Voyage, limits: Limits, suspects: [Event]? = none) -> List<I
         and is_about(incident, voyage.crew[incident.person], calendar, limits)
     }
 
+    // The next person's incidents are apart from these, since they're someone else's.
     invariant are_apart(found)
 
     // Adding one person's incidents leaves everyone else's as they were.
