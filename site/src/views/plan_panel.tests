@@ -1,10 +1,12 @@
 import test_tabs { BrowserTab, css, open_tab, wait }
-import ../model { expected_figures, expected_incidents }
-import ../page { figures, listed, open_with_plan, press_row, saved_text, unplanned }
+import ../model { expected_balance, expected_figures, expected_incidents }
+import ../page { as_read, figures, listed, open_with_plan, press_row, saved_text, unplanned }
 import ../plan/cases { drill_at, handing, handing_piece, luggage_plan, marisols_hour }
+import ../plan/changes { DutyName }
 import ../plan/plan_model { planned }
 import ../rules/limits { Limits }
 import ../ship/voyage
+import ./format { balance_text }
 
 with test_tabs
 
@@ -129,6 +131,27 @@ test "a part is listed in words, follows the limits, and is kept across reloads 
     expect figures(one) == ["139", "49", "2,414 h", "62"]
     expect unplanned(one) == ["140", "50", "2,435 h", "63"]
   }
+}
+
+test "pieces that are cut in the repeated hour are saved, listed and counted by real hours" {
+  set_time_limit(120s)
+  first =
+    handing_piece(:first_two_hours, "Lucia Reyes", :bridge_watch, 19, (0, 400), "Arjun Horvat")
+  :handover(whole) = first else panic("it's one")
+  remainder = DutyName { ..whole.duty, from: whole.duty.from + 119, from_again: 1 }
+  both: List<Change> = [first, :handover(Handover { ..whole, duty: remainder, part: :first_hour })]
+  tab = open_with_plan(both)
+  people = "from Lucia Reyes to Arjun Horvat"
+  expect listed(tab) == [
+    "First two hours of Bridge watch, Day 19, 00:00 to 01:00 again, {people}",
+    "First hour of Bridge watch, Day 19, 01:00 again to 02:00, {people}",
+  ]
+  expect figures(tab) == figures_with(both)
+
+  cruise = planned(voyage.invent(1), both) else panic("the plan is allowed")
+  tab.click("Clocks back (Day 19)")
+  expect tab.texts(css(".caption .balance"))
+    == [as_read(balance_text(expected_balance(18, cruise.crew, cruise, Limits {})))]
 }
 
 test "a plan that was saved before there were parts opens as it did" {
