@@ -143,7 +143,8 @@ These hold for any voyage and any limits, with duties in any order and with any 
 
 - Days follow one another with no gap, and last 23, 24 or 25 hours as their clock change says.
 - A duty covers just the real minutes of the voyage at which it's on the roster, across any number of
-  midnights and clock changes. The repeated hour belongs to whatever was going on at 01:59.
+  midnights and clock changes. The repeated hour belongs to whatever was going on at 01:59, unless a
+  duty was divided in it.
 - So a duty from one day to the next, which starts and ends at 03:00 or later, lasts as long as the
   roster says, less what the clocks gained. And duties that are back to back leave no rest between.
 
@@ -184,18 +185,24 @@ These hold for any voyage and any limits, with duties in any order and with any 
 
 **Plans**
 
-- Whatever is added, replayed or taken back, each role has the same duties as without the plan, with
-  the same times and causes, and each as many times. Everyone has as many drills, and attends each
-  in full at its planned time if they did at its original one. That they did is only tested.
+- Whatever is added, replayed or taken back, each role has the same minutes of work as without the
+  plan, under the same names and causes, and each as many times. While the plan lists no part, it
+  has the very same duties, undivided. Everyone has as many drills, and attends each in full at its
+  planned time if they did at its original one. That they did is only tested.
+- A duty has a part just when it's really longer than that part, isn't a drill, and is all within
+  the voyage. The part is that many real minutes at its end of the duty, and the remainder is the
+  rest. That the four parts have the right ends and lengths is only tested.
 - A handover is only made to a colleague in the same role, none of whose duties, drills aside,
-  shares a real minute with it, and is never of a drill. It changes nobody else's roster.
-- A change that's refused, or that can't be taken back, leaves the plan as it was. With no saved
-  changes, the planned voyage is the invented one.
-- Each offer is allowed and saves time, and they're in order of saving. An offer's saving, and that
-  of each of a drill's times, is the fall in the whole crew's real minutes spent short when that
-  change is made to the planned rosters.
+  shares a real minute with what's given, and is never of a drill. The giver keeps any remainder,
+  and nobody else's roster changes.
+- A change that's refused, or that can't be taken back, leaves the plan as it was. One that's taken
+  back leaves just the plan that replaying the others gives. With no saved changes, the planned
+  voyage is the invented one.
+- Each offer, whole or part, is allowed and saves time, and each list is in order of saving. An
+  offer's saving, and that of each of a drill's times, is the fall in the whole crew's real minutes
+  spent short when that change is made to the planned rosters.
 - An offer's added time is the colleague's, and it's called safe just when the rule says. A safe
-  offer leaves nobody at all short for longer.
+  offer leaves nobody at all short for longer. At most five parts are offered, and each is safe.
 - A drill's best time is the earliest with the greatest saving, and there's none if none saves.
 - From the crew's measured rest, those who are listed as worse off are just those who are short for
   longer, each by the right amount.
@@ -212,26 +219,29 @@ breach, they don't rule out a panic.
   or listed twice, every cost that's written as a number, and the highlight on the timeline.
 - **How a balance is shown:** that the page asks for the chosen group's under the current limits, its
   rounding and words, and which rows have it.
-- **The rest of a plan:** that no offer is left out, that each shortens its shortfall and whether it
-  ends it, the order of ties, and what "Suggest handovers" adds. So is the plan's list: how a
-  drill's move is replaced or removed, which change blocks a taking back, and that replaying the
-  saved list gives the rosters that the savings were worked out for.
-- The figures without the plan, the hour marks, and keeping plans across reloads and tabs.
+- **The rest of a plan:** that no offer is left out, that the five parts are the first, that each
+  offer shortens its shortfall and whether it ends it, the order of ties, and what "Suggest
+  handovers" adds. So is the plan's list: its words, how a drill's move is replaced or removed,
+  which change blocks a taking back, and that replaying the saved list gives the rosters that the
+  savings were worked out for.
+- The figures without the plan, the hour marks, keeping plans across reloads and tabs, and opening
+  one that was saved before there were parts.
 - The marks where checking begins, and the bars and sentence of the days after.
 - **What's noted about an incident:** its kinds of day, its duties, where its short windows begin and
   end, whether daily totals miss it, and how far under its limit a breach is, which decides
   the deepest breach and "the worst one".
 - **Which piece a rest is classed in,** which roles a group has, and which duties recur.
 - The four figures at the top, the close-up, inventing the voyage, and saving.
-- That Tab reaches what the tooltips say, and that lengths of time fit their boxes at any width.
+- That Tab reaches what the tooltips say, and that lengths of time fit their boxes at any width and
+  are written with no-break spaces. So is the gap above "Who was short".
 
 The findings are tested on a five-day voyage that was worked out by hand, and against a slow model
 that counts a minute at a time and shares no code with the rules (site/src/model.tests). The model
 checks the very minutes that are charged to every port call, drill and clock change, and each
 department's balances, on all three routes and on short random voyages. The page tests read back the
 figures, lists and drawings, and compare them with the same model. A second model
-(site/src/plan/plan_model.tests) builds on it, and tries every duty on every colleague and every
-drill at every time.
+(site/src/plan/plan_model.tests) builds on it, and tries every duty and every part on every
+colleague, and every drill at every time.
 
 ## What's checked as it runs
 
@@ -246,7 +256,7 @@ its plan is loaded.
 | rules/ | Spans of time, the ship's calendar, and the rest check. Start with shortfalls.stet |
 | ship/ | The invented routes, crew and rosters |
 | findings/ | Incidents, their causes, the sums and rankings over them, and clock changes' balances |
-| plan/ | Changes and plans, the offers and drill times with their savings, and suggestions |
+| plan/ | Changes, parts and plans, the offers and drill times with their savings, and suggestions |
 | rules/proofs/, findings/proofs/, plan/proofs/ | Lemmas that the claims beside the code rely on |
 | dashboard.stet | The page's state |
 | app.stet, views/ | What's drawn |
