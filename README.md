@@ -169,9 +169,10 @@ These hold for any voyage and any limits, with duties in any order and with any 
   however long it was. Over several days, each piece is the sum of the days', and an average is to
   the nearest minute.
 - The days after are just those that follow the chosen kind of port day and aren't of that kind.
-- The minutes that are marked for a listed cause are all within its shortfall. For a port call or a
-  drill, they're just those that wouldn't have been short without its duties. Adding them up is only
-  tested. The events' ranking is in order, and that it has the right rows is only tested.
+- An event is only charged with minutes that are within the shortfall that lists it. For a port call
+  or a drill, they're just those that wouldn't have been short without its duties. Which minutes a
+  clock change is charged with is only tested, and so is adding up any event's.
+- The ranking of events is in order. That it has the right rows is only tested.
 - The ranking of duties is in order, and has each recurring duty that isn't hidden and is in some
   incident, with the number of incidents that list it.
 - Hiding kinds of duty leaves every block of a drawn roster with the time that it had.
@@ -179,33 +180,37 @@ These hold for any voyage and any limits, with duties in any order and with any 
 **Balances**
 
 - A clock change's balance is the number of real minutes at which each person in the group is short,
-  added up, less the same count with that day's clocks left alone. That's proved from the rosters,
-  through the measurements that are kept while the limits move.
+  added up, less the same count with that day's clocks left alone.
 - The departments' balances add up to the whole crew's, before rounding.
 
 **Plans**
 
-- Whatever is added, replayed or taken back, each role has the same minutes of work as without the
-  plan, under the same names and causes, and each as many times. While the plan lists no part, it
-  has the very same duties, undivided. Everyone has as many drills, and attends each in full at its
-  planned time if they did at its original one. That they did is only tested.
-- A duty has a part just when it's really longer than that part, isn't a drill, and is all within
-  the voyage. The part is that many real minutes at its end of the duty, and the remainder is the
-  rest. That the four parts have the right ends and lengths is only tested.
+- A plan never loses or invents work. Each role works the same minutes as without it, as many times
+  over, and under the same names and causes.
+- A plan with no parts leaves every duty whole. With no saved changes, the rosters are the invented
+  ones.
+- Everyone keeps as many drills, and anyone who attended one in full still does, wherever it now is.
+  That they all did to begin with is only tested. So is the move itself: which times are allowed,
+  that the drill lands at the chosen one, and that nothing else changes.
+- A duty can be divided just when it's longer than the part in real minutes, isn't a drill, and is
+  all within the voyage. The part comes off one end, and the remainder is all the rest. That "Last
+  hour" means 60 minutes off the later end, and likewise for the other three, is only tested.
 - A handover is only made to a colleague in the same role, none of whose duties, drills aside,
   shares a real minute with what's given, and is never of a drill. The giver keeps any remainder,
   and nobody else's roster changes.
-- A change that's refused, or that can't be taken back, leaves the plan as it was. One that's taken
-  back leaves just the plan that replaying the others gives. With no saved changes, the planned
-  voyage is the invented one.
-- Each offer, whole or part, is allowed and saves time, and each list is in order of saving. An
-  offer's saving, and that of each of a drill's times, is the fall in the whole crew's real minutes
-  spent short when that change is made to the planned rosters.
-- An offer's added time is the colleague's, and it's called safe just when the rule says. A safe
-  offer leaves nobody at all short for longer. At most five parts are offered, and each is safe.
+- A change that's refused, or that can't be taken back, leaves the plan as it was.
+- Taking a change back gives the same plan as loading the list without it. It's only tested that
+  loading keeps every allowed change, and that taking one back is refused just when a later one
+  needs it.
+- Each offer, whole or part, is allowed and saves time, and each list is in order of saving.
+- The saving of an offer, or of a drill's time, is the fall in the whole crew's real minutes spent
+  short when that change is made.
+- An offer gives the true time that it adds for the colleague, and is called safe just when the rule
+  says. A safe offer leaves nobody at all short for longer. At most five parts are offered, and each
+  is safe. This covers a close-up's offers, and not "Suggest handovers".
 - A drill's best time is the earliest with the greatest saving, and there's none if none saves.
-- From the crew's measured rest, those who are listed as worse off are just those who are short for
-  longer, each by the right amount.
+- Those who are listed as worse off are just those who are short for longer, each by the right
+  amount.
 
 The proofs are about calls that return. Except for converting a duty's times and picking the deepest
 breach, they don't rule out a panic.
@@ -215,15 +220,16 @@ breach, they don't rule out a panic.
 - **The page's wiring and drawing.** No proof covers a view or dashboard.stet. So it's only tested
   that hiding a duty changes no figure. One tab hides every kind and another doesn't, and they have to
   agree as the filters, limits and voyage change, and as kinds are brought back and hidden again.
-- **Events' costs,** beyond the above: how much a clock change is charged, that no cause is left out
-  or listed twice, every cost that's written as a number, and the highlight on the timeline.
+- **Events' costs,** beyond the above: that no cause is left out or listed twice, every cost that's
+  written as a number, a close-up's "no shortfall", and the highlight on the timeline.
 - **How a balance is shown:** that the page asks for the chosen group's under the current limits, its
   rounding and words, and which rows have it.
 - **The rest of a plan:** that no offer is left out, that the five parts are the first, that each
-  offer shortens its shortfall and whether it ends it, the order of ties, and what "Suggest
-  handovers" adds. So is the plan's list: its words, how a drill's move is replaced or removed,
-  which change blocks a taking back, and that replaying the saved list gives the rosters that the
-  savings were worked out for.
+  offer shortens its shortfall and whether it ends it, and the order of ties.
+- **What "Suggest handovers" adds,** including that each is safe and saves time.
+- **The plan's list:** that each change is listed, its words, how a drill's move is replaced or
+  removed, which change blocks a taking back, and that loading the saved list gives the rosters that
+  the savings were worked out for.
 - The figures without the plan, the hour marks, keeping plans across reloads and tabs, and opening
   one that was saved before there were parts.
 - The marks where checking begins, and the bars and sentence of the days after.
