@@ -55,3 +55,59 @@ only the invented rosters with it.
 - **Should one unreadable change cost every voyage its plan?** README.md says that it does. With an
   unknown duty written by hand into voyage 2's saved plan, voyage 1's 33 handovers were dropped too.
   The page says so, and the browser keeps the old text, but the page can't bring it back.
+
+## 2027-01-09, at 1bdf803
+
+A second look at the same code, where the review above didn't look. One small bug, and three things
+for the owner to decide, of which the first matters most.
+
+### What was tried
+
+The released page was driven in Chromium, and read back against a new minute-by-minute count that
+shares only the invented rosters with it.
+
+- 585 choices of department, role and kind of day on voyages 1 to 30, under usual and random limits,
+  most with a plan of a moved drill and whole handovers. The figures with and without the plan, the
+  counts by kind of day, port calls' and drills' costs, the duties' counts, the sentences on broken
+  rest and every clock change's balance matched.
+- About 1,000 close-ups in those: the limits broken, the calendar days' totals, "What would have
+  helped" for port calls and drills, and about 7,000 readings of the sliding window. All matched.
+- What about 11,500 close-ups say of each clock change, under three sets of limits. The amounts
+  weren't checked where shortfalls would join or split. The only fault was a second case of bug 2
+  above: voyage 8, with the weekly limit at 88 h, for Marisol Alvarez from Day 8, 00:59.
+- Whether each shortfall's bar can be pressed, dragging the window off its track, the window's slider
+  by keyboard, sorting the table, and double-clicking drills and their times.
+- About 1,900 random presses and slides shared between two tabs, going back to the page after another
+  tab had changed it, and storage that's refused. Nothing panicked, and the tabs agreed.
+
+### Bugs
+
+**1. Pressing a brief shortfall can open the next one instead.**
+
+- Input: on voyage 2, under the usual limits and with an empty plan, at 1440 by 900. In "Who was
+  short", click the middle of Jomar Cruz's bar from Day 16, 07:25, which lasts 39 min.
+- Right answer: that shortfall's close-up, as the panel says: "Press a shortfall to see the roster
+  behind it."
+- What it did: it opened his next, of 13 h 06 from Day 16, 09:59, and the tooltip named that one too.
+  So did a click anywhere along the bar. The two bars touch, and look like one shortfall.
+- It's the same at 1280 and 1366 wide, and on a phone. At 390 wide it also happens on voyage 1, to
+  Thandi Sharma's from Day 14, 10:55. Of the 2,607 bars on voyages 1 to 30, the middle of 4 belongs to
+  something else at 1440 wide, and of 24 at 1280. The keyboard opens the right one.
+
+### For the owner to decide
+
+- **Should a duty that runs over the voyage's end be called safe, and suggested?** This is the other
+  end of the first question above, and here it does harm. On voyage 12, with the weekly limit at 88 h,
+  "Suggest handovers" adds "Security patrol, Day 21, 23:00 to 24:00, from Sanjay Tan to Kavya Sharma".
+  His close-up from Day 15, 15:00 calls it "Safe", and once it's chosen the plan says that nobody is
+  worse off. But that patrol runs to 04:00, and she gets all five hours after a ten-hour day. That
+  leaves her 9 h of rest in the 24 hours to 04:00, against a limit of 10 h. It follows README.md, which
+  judges no window past the voyage's end, but it reads as one hour and nothing warns of the other
+  four. Under the usual limits, no such duty was offered or suggested on voyages 1 to 30.
+- **Should the limits stay in reach once a department is pressed?** At 1440 by 900, press Galley or
+  Deck. The weekly and unbroken sliders drop below the screen, and their column stays put as the page
+  scrolls. The last only comes into sight at the foot of the page, when the timeline has all but gone,
+  so it can't be moved while watching the figures or the timeline.
+- **Should a phone show that a third limit was broken?** At 390 wide, Thandi Sharma's close-up from
+  Day 9, 07:30 on voyage 1 shows two tabs, and looks complete. The third, "Unbroken daily rest", is
+  wholly out of sight. Swiping the tabs reaches it, but nothing says that they scroll.
