@@ -73,7 +73,18 @@ pub fn longest_bar() -> Text {
   bar_for(longest, roster_times(voyage.invent(1)))
 }
 
-pub fn saved_text(changes: [Change]) -> Text { "\{\"by_voyage\":[[1,{json.encode(changes)}]]}" }
+// Opens the page on this voyage, with this weekly limit.
+pub fn open_voyage(number: Int, weekly_hours: Int = 77) -> BrowserTab {
+  tab = open_blank_tab()
+  limits = json.encode(Limits { weekly: weekly_hours * 60 })
+  tab.store(:local, "settings", "\{\"voyage_number\":{number},\"limits\":{limits}}")
+  tab.visit("/")
+  tab
+}
+
+pub fn saved_text(changes: [Change], number: Int = 1) -> Text {
+  "\{\"by_voyage\":[[{number},{json.encode(changes)}]]}"
+}
 
 // Opens the page with these changes saved as the first voyage's plan.
 pub fn open_with_plan(changes: [Change]) -> BrowserTab {

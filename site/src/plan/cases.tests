@@ -49,3 +49,32 @@ pub fn luggage_plan() -> List<Change> {
     handing("Ines Alvarez", :luggage, 8, 2230, "Oksana Haddad"),
   ]
 }
+
+// "Suggest handovers" once saved these for voyage 12, with the weekly limit at 88 h. The last is a
+// patrol that runs four hours over the voyage's end.
+pub fn old_suggestions() -> List<Change> {
+  saved: List<(Int, Int, Job, Int, Int)> = [
+    (7, 3, :mooring, 11850, 11940),
+    (35, 34, :lunch, 6420, 6660),
+    (33, 36, :lunch, 12180, 12420),
+    (12, 13, :engine_watch, 21600, 21840),
+    (0, 1, :bridge_watch, 23760, 24000),
+    (44, 42, :luggage, 1350, 1530),
+    (45, 43, :luggage, 1350, 1530),
+    (33, 34, :lunch, 23700, 23940),
+    (35, 33, :early_breakfast, 24900, 25050),
+    (8, 10, :disturbance, 14460, 14535),
+    (55, 53, :tours, 14820, 14970),
+    (6, 4, :mooring, 11850, 11940),
+    (59, 58, :deck_party, 25740, 25980),
+    (2, 1, :inspections, 19440, 19530),
+    (12, 13, :engine_watch, 23040, 23280),
+    (0, 2, :inspections, 18240, 18330),
+    (54, 52, :tours, 13440, 13590),
+    (11, 8, :patrol, 30180, 30480),
+  ]
+
+  saved.map(((giver, taker, job, from, to)) => {
+    Change.handover(Handover { giver, taker, duty: DutyName { job, from, to } })
+  })
+}

@@ -1,5 +1,7 @@
 import test_tabs { BrowserTab, css, open_tab }
-import ../page { figures, listed, press_row, saved_text, unbroken, unplanned, worse_off }
+import ../page {
+  figures, listed, open_voyage, press_row, saved_text, unbroken, unplanned, worse_off,
+}
 import ../plan/cases { handing, marisols_hour }
 
 with test_tabs
@@ -278,4 +280,32 @@ test "a part's button is in sight at any width" {
     (frame, button) = (tab.bounding_box(css("dialog")), tab.bounding_box(part_button(1)))
     expect button.x + button.width < frame.x + frame.width
   }
+}
+
+test "a duty that runs over the voyage's end isn't offered" {
+  set_time_limit(120s)
+  tab = open_voyage(12, weekly_hours: 88)
+  expect figures(tab) == ["151", "38", "3,260 h", "118"]
+  open_bar(tab, "Sanjay Tan: Day 15, 15:00")
+  expect offered(tab).size == 16 and offered(tab).all(offer => offer.contains("| Not safe"))
+}
+
+test "nor is one that runs over its start" {
+  set_time_limit(120s)
+  tab = open_voyage(2, weekly_hours: 90)
+  open_bar(tab, "Wayan Silva: Day 8, 00:59")
+  expect offered(tab).size == 27
+  expect not offered(tab).any(offer => offer.starts_with("Security patrol | Day 1, 00:00 to 04:00"))
+}
+
+test "one that begins just at the start, or finishes just at the end, is offered" {
+  set_time_limit(120s)
+  (number, bar, start) = each(
+    (1, "Thandi Alvarez: Day 8, 00:59", "Day 1, 00:00 to 04:00 | Dewi Varga | 3 h 40"),
+    (3, "Nadia Bautista: Day 21, 23:10", "Day 21, 20:00 to 24:00 | Rafael Bautista | 50 min"),
+  )
+  tab = open_voyage(number, weekly_hours: 90)
+  open_bar(tab, bar)
+  expect offered(tab)
+    .any(it => it.starts_with("Engine watch | {start} |") and it.ends_with("| Safe"))
 }

@@ -1,7 +1,11 @@
 import test_tabs { BrowserTab, css, open_tab, wait }
 import ../model { expected_balance, expected_figures, expected_incidents }
-import ../page { as_read, figures, listed, open_with_plan, press_row, saved_text, unplanned }
-import ../plan/cases { drill_at, handing, handing_piece, luggage_plan, marisols_hour }
+import ../page {
+  as_read, figures, listed, open_voyage, open_with_plan, press_row, saved_text, unplanned,
+}
+import ../plan/cases {
+  drill_at, handing, handing_piece, luggage_plan, marisols_hour, old_suggestions,
+}
 import ../plan/changes { DutyName }
 import ../plan/plan_model { planned }
 import ../rules/limits { Limits }
@@ -204,6 +208,19 @@ test "suggesting adds every safe handover, and says how many, even none" {
   expect tab.is_visible("Nobody is worse off than without the plan.")
   expect press_suggest(tab) == "Added no handovers for all crew, since no safe one was left."
   expect listed(tab).size == 33 and tab.is_focused("Suggest handovers")
+}
+
+test "a duty that runs over the voyage's end isn't suggested, and a saved handover of it is dropped" {
+  set_time_limit(120s)
+  tab = open_voyage(12, weekly_hours: 88)
+  expect press_suggest(tab) == "Added 17 handovers for all crew."
+  suggested = listed(tab)
+  expect figures(tab) == ["130", "35", "2,687 h", "109"] and tab.count(css("#dropped")) == 0
+
+  tab.store(:local, "plans", saved_text(old_suggestions(), number: 12))
+  tab.reload()
+  expect listed(tab) == suggested and figures(tab) == ["130", "35", "2,687 h", "109"]
+  expect tab.texts(css("#dropped p")) == ["1 saved change wasn't allowed, so it was dropped."]
 }
 
 test "suggesting divides nothing, even after a part" {
