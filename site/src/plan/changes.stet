@@ -1,6 +1,6 @@
 // The changes that can be made to a voyage's rosters, and when each is allowed.
 import json { Json }
-import ../rules/calendar { Calendar }
+import ../rules/calendar { Calendar, roster_mark }
 import ../rules/limits { hour }
 import ../rules/spans { Span, is_in }
 import ../ship/crew { Duty, Job, Person, Role, is_rostered }
@@ -73,7 +73,27 @@ pub spec fn may_take(taker: Person, duty: Duty, giver: Person, calendar: Calenda
     }
 }
 
+// Nobody is given work that the page can't judge or doesn't show. Each minute that changes hands is
+// on one of the voyage's days, and they're just the minutes of the span that the page writes.
+spec fn hides_no_work(handover: Handover, voyage: Voyage) -> Bool {
+  (calendar, giver) = (voyage.itinerary.calendar, voyage.crew[handover.giver])
+  handover.duty.find_in(giver) is some(at)
+    and divide(giver.duties[at], handover.part, calendar) is some(pieces)
+    and (every time: Int {
+      every again in 0..=60 {
+        if is_rostered(pieces.given, (time, again)) { 0 <= time < calendar.days.size * 1440 }
+      }
+    })
+    and every index, day in calendar.days {
+      every minute in day.span.from..day.span.to {
+        is_in(handover.span(calendar), minute)
+          == is_rostered(pieces.given, roster_mark(index, day, minute))
+      }
+    }
+}
+
 pub fn Change.is_allowed(self, voyage: Voyage) -> Bool {
+  claim if result and self is :handover(handover) { hides_no_work(handover, voyage) }
   claim if self is :handover(handover) {
     result
       == (voyage.crew.get(handover.giver) is some(giver)
