@@ -39,12 +39,16 @@ Chromium. The rosters are made up, and it isn't a test of legal compliance.
 9. **Taking a part back leaves the duty whole,** as if it had never been divided.
 10. **Parts make no difference to a plan that has none,** even one that was saved before there were
     any. It has the same figures and the same offers of whole duties.
+11. **Every minute that a handover gives is within the voyage,** and is in the times that the page
+    shows for it.
 
 A plan is an ordered list of changes to one voyage's rosters, and the whole page follows it:
 
 - A handover gives one whole duty, other than a drill, to a colleague in the same role. It's allowed
   only if none of the colleague's duties, drills aside, shares a real minute with it. It keeps its
   times and cause, and can be handed on.
+- A duty that runs over the voyage's start or end can't be handed over, though it still counts as
+  work. One that begins exactly at the start, or finishes exactly at the end, can be.
 - A handover can also give a part: the first or last hour, or the first or last two hours, of a
   longer duty. The giver keeps the remainder. Drills, and duties that run over the voyage's start or
   end, aren't divided. A part is allowed, and safe, by the same tests, applied to the part alone.
@@ -55,7 +59,8 @@ A plan is an ordered list of changes to one voyage's rosters, and the whole page
 - A change's saving is for the whole crew and the whole voyage, from the plan as it stands. It's
   written to the minute, and follows the limits. Filters and hidden kinds alter no saving or offer.
 - A handover is safe if it adds nothing to the colleague's time spent short, and none of their short
-  windows would hold any of the duty. A suggestion need only be safe under the limits at the time.
+  windows would hold any of the duty. "Safe" covers only windows within the voyage. A suggestion
+  need only be safe under the limits at the time.
 - A close-up offers every allowed handover of a whole duty from that person that shortens that
   shortfall and saves time. The greatest saving comes first. Ties go to the shorter duty in real
   minutes, then the earlier, then by giver and colleague in the order of the lanes in "Who was
@@ -198,6 +203,8 @@ These hold for any voyage and any limits, with duties in any order and with any 
 - A handover is only made to a colleague in the same role, none of whose duties, drills aside,
   shares a real minute with what's given, and is never of a drill. The giver keeps any remainder,
   and nobody else's roster changes.
+- Every minute that a handover gives is within the voyage, and they're just the minutes of the span
+  that's worked out for it. Writing that span as a day and times is only tested.
 - A change that's refused, or that can't be taken back, leaves the plan as it was.
 - Taking a change back gives the same plan as loading the list without it. It's only tested that
   loading keeps every allowed change, and that taking one back is refused just when a later one

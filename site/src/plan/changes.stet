@@ -3,7 +3,7 @@ import json { Json }
 import ../rules/calendar { Calendar, roster_mark }
 import ../rules/limits { hour }
 import ../rules/spans { Span, is_in }
-import ../ship/crew { Duty, Job, Person, Role, is_rostered }
+import ../ship/crew { Duty, Job, Person, Role, is_rostered, is_within_voyage }
 import ../ship/itinerary { Event, Itinerary }
 import ../ship/voyage { Voyage }
 import ./parts { Part, divide }
@@ -50,6 +50,7 @@ pub fn can_take(taker: Person, duty: Duty, giver: Person, calendar: Calendar) ->
   claim result == may_take(taker, duty, giver, calendar)
 
   if duty.job.kind == :drill or taker.id == giver.id or taker.role != giver.role { return false }
+  if duty.runs_over(calendar) { return false }
   span = duty.span(calendar)
 
   // Two spans that overlap share the minute at which the later begins.
@@ -64,6 +65,7 @@ pub fn can_take(taker: Person, duty: Duty, giver: Person, calendar: Calendar) ->
 
 pub spec fn may_take(taker: Person, duty: Duty, giver: Person, calendar: Calendar) -> Bool {
   duty.job.kind != :drill
+    and is_within_voyage(duty, calendar)
     and taker.id != giver.id
     and taker.role == giver.role
     and every own in taker.duties {

@@ -1,9 +1,8 @@
 // Divides a duty into the part that's handed over and the remainder.
 import json { Json }
 import ../rules/calendar { Calendar }
-import ../rules/limits { full_day }
 import ../rules/spans { Span }
-import ../ship/crew { Duty, is_rostered }
+import ../ship/crew { Duty, is_rostered, is_within_voyage }
 
 // The minutes are real ones, whatever the clocks do in them.
 pub table Part    | title: Str        | is_first: Bool | minutes: Int {
@@ -25,8 +24,7 @@ pub data Pieces { given: Duty, kept: List<Duty> }
 
 spec fn has_part(duty: Duty, part: Part, calendar: Calendar) -> Bool {
   duty.job.kind != :drill
-    and 0 <= duty.from
-    and duty.to <= calendar.days.size * 1440
+    and is_within_voyage(duty, calendar)
     and duty.span(calendar).to - duty.span(calendar).from > part.minutes
 }
 
@@ -67,8 +65,8 @@ pub fn divide(duty: Duty, part: Part?, calendar: Calendar) -> Pieces? {
 
   chosen = part else return Pieces { given: duty, kept: [] }
   whole = duty.span(calendar)
-  runs_over = duty.from < 0 or duty.to > calendar.days.size * full_day
-  if duty.job.kind == :drill or runs_over or whole.length() <= chosen.minutes { return none }
+  if duty.job.kind == :drill or duty.runs_over(calendar) { return none }
+  if whole.length() <= chosen.minutes { return none }
 
   span = chosen.span_in(whole)
   (cut, again) = calendar.mark_at(if chosen.is_first { span.to } else { span.from })

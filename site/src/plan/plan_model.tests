@@ -17,8 +17,10 @@ fn name_for(duty: Duty) -> DutyName {
   DutyName { job, from, to, from_again, to_again }
 }
 
-// Returns what's given and what's kept, or none if the duty has no such part.
+// Returns what's given and what's kept, or none if the duty has no such part, or runs over the
+// voyage's start or end.
 fn pieces_of(duty: Duty, part: Part?, times: [Int]) -> (Duty, List<Duty>)? {
+  if duty.from < 0 or duty.to > times[times.size - 1] + 1 { return none }
   chosen = part else return (duty, [])
   (from, to) = real_times(duty, times)
   cut = match chosen {
@@ -28,8 +30,7 @@ fn pieces_of(duty: Duty, part: Part?, times: [Int]) -> (Duty, List<Duty>)? {
     :last_two_hours => to - 120
   }
 
-  is_within = duty.from >= 0 and duty.to <= times[times.size - 1] + 1
-  if duty.job.kind == :drill or not is_within or cut <= from or cut >= to { return none }
+  if duty.job.kind == :drill or cut <= from or cut >= to { return none }
   again = u8(cut - times.partition_point(time => time < times[cut]))
   start = Duty { ..duty, to: times[cut], to_again: again }
   end = Duty { ..duty, from: times[cut], from_again: again }

@@ -1,6 +1,7 @@
 // Who is aboard, and the jobs that they do.
 import json { Json }
 import ../rules/calendar { Calendar, roster_mark }
+import ../rules/limits { full_day }
 import ../rules/spans { Span, covers }
 import ./itinerary { Event }
 
@@ -93,6 +94,17 @@ pub data Person { key id: Int, name: Text, role: Role, duties: List<Duty> }
 
 pub fn Duty.span(self, calendar: Calendar) -> Span {
   calendar.real_span(@from, @to, from_again: @from_again, to_again: @to_again)
+}
+
+// Whether it begins before the voyage or ends after it, so that its span leaves some of it out.
+pub fn Duty.runs_over(self, calendar: Calendar) -> Bool {
+  claim result == not is_within_voyage(self, calendar)
+
+  @from < 0 or (@to, @to_again) > (calendar.days.size * full_day, 0)
+}
+
+pub spec fn is_within_voyage(duty: Duty, calendar: Calendar) -> Bool {
+  0 <= duty.from and (duty.to, Int(duty.to_again)) <= (calendar.days.size * 1440, 0)
 }
 
 pub spec fn is_rostered(duty: Duty, mark: (Int, Int)) -> Bool {

@@ -54,7 +54,8 @@ pub view Method() {
       <dt>"A safe handover"</dt>
       <dd>
         "It adds nothing to the colleague's time spent short, and none of their short windows "
-        "would hold any of the duty."
+        "would hold any of the duty. That covers only windows within the voyage, so a duty that "
+        "runs over its start or end can't be handed over."
       </dd>
       <dt>"Part of a duty"</dt>
       <dd>
