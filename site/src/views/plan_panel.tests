@@ -42,6 +42,45 @@ test "a change can be taken back unless a later one needs it, which is then name
   expect listed(tab) == [] and figures(tab) == at_the_start and tab.is_focused(css("#plan"))
 }
 
+// The pointer stays where it is for the second click, whatever has come under it.
+fn click_twice(tab: BrowserTab, target: Str, gap: Duration) {
+  tab.hover(target)
+  for pause in [gap, 0ms] {
+    tab.pointer_down()
+    tab.pointer_up()
+    wait(pause)
+  }
+}
+
+test "a double-click on the first of two changes leaves the second" {
+  set_time_limit(120s)
+  tab = open_tab("/")
+  tab.resize(each(1440, 390), 900)
+  for bar in ["Marisol Torres", "Hana Alvarez: Day 9, 09:59"] {
+    tab.click(css(".incident[aria-label^='{bar}']"))
+    tab.click(css("#parts tbody tr:first-child button"))
+  }
+
+  hanas = listed(tab)[1]
+  expect figures(tab) == ["91", "40", "1,311 h", "60"]
+  click_twice(tab, "Take back change 1", each(80ms, 200ms))
+  expect listed(tab) == [hanas]
+  tab.reload()
+  expect listed(tab) == [hanas] and figures(tab) == ["92", "41", "1,322 h", "61"]
+}
+
+test "in a long plan, a double-click takes back one change, and a click a second later another" {
+  set_time_limit(120s)
+  tab = open_tab("/")
+  expect press_suggest(tab) == "Added 33 handovers for all crew."
+  tab.reload()
+  tab.double_click("Take back change 1")
+  expect listed(tab).size == 32 and figures(tab) == ["72", "32", "909 h", "51"]
+  wait(1s)
+  tab.click("Take back change 1")
+  expect listed(tab).size == 31 and figures(tab) == ["73", "32", "937 h", "51"]
+}
+
 test "clearing asks first, and other tabs follow" {
   set_time_limit(120s)
   (tab, other) = (open_with_plan(luggage_plan()), open_tab("/"))
