@@ -81,6 +81,66 @@ test "in a long plan, a double-click takes back one change, and a click a second
   expect listed(tab).size == 31 and figures(tab) == ["73", "32", "937 h", "51"]
 }
 
+// Some of these need an earlier one, and one of them comes twice.
+fn mixed_plan() -> List<Change> {
+  there = handing("Lucia Reyes", :mooring, 19, 530, "Arjun Horvat")
+  back = handing("Arjun Horvat", :mooring, 19, 530, "Lucia Reyes")
+  [marisols_hour(), there, back, there] + luggage_plan() + [drill_at(3, 900)]
+}
+
+type Press = click | double_click | slow_double_click | tap | double_tap | enter | space
+
+fn press(tab: BrowserTab, how: Press, target: Str) {
+  match how {
+    :click => tab.click(target)
+    :double_click => tab.double_click(target)
+    :slow_double_click => click_twice(tab, target, 400ms)
+    :tap => tab.tap(target)
+    :double_tap => {
+      tab.tap(target)
+      wait(150ms)
+      if tab.count(target) > 0 { tab.tap(target) }
+    }
+    :enter | :space => tab.press_in(target, how.name)
+  }
+}
+
+test "however a change's button is pressed, it goes unless it's needed, and all the others stay" {
+  set_time_limit(240s)
+  how = each(Press.all)
+  tab = open_with_plan(mixed_plan())
+  for index in 0..mixed_plan().size {
+    others = mixed_plan()[..index] + mixed_plan()[index + 1..]
+    is_needed = planned(voyage.invent(1), others) is none
+    tab.store(:local, "plans", saved_text(mixed_plan()))
+    wait(1s)
+    press(tab, how, "Take back change {index + 1}")
+    expect tab.stored(:local, "plans") == saved_text(if is_needed { mixed_plan() } else { others })
+    expect tab.count(css("#refusal")) == if is_needed { 1 } else { 0 }
+  }
+}
+
+test "separate presses in one place take back one each, and the keyboard stays there" {
+  set_time_limit(120s)
+  tab = open_with_plan(luggage_plan() + [drill_at(3, 900), marisols_hour(), drill_at(6, 900)])
+  before = listed(tab)
+  click_twice(tab, "Take back change 3", 600ms)
+  expect listed(tab) == before[..2] + before[4..]
+
+  tab.focus("Take back change 2")
+  for key in ["enter", "space"] { tab.press(key) }
+  expect listed(tab) == [before[0], before[5]] and tab.is_focused("Take back change 2")
+}
+
+test "a double-click on a drill's time moves it there, though the page shifts under the pointer" {
+  set_time_limit(120s)
+  tab = open_tab("/")
+  tab.resize(each(1440, 390), 900)
+  tab.click("Fire drill (Day 18, 14:30)")
+  click_twice(tab, css(".time", showing: "16:00"), 200ms)
+  expect listed(tab) == ["Fire drill, Day 18, moved from 14:30 to 16:00"]
+}
+
 test "clearing asks first, and other tabs follow" {
   set_time_limit(120s)
   (tab, other) = (open_with_plan(luggage_plan()), open_tab("/"))
