@@ -41,6 +41,7 @@ Chromium. The rosters are made up, and it isn't a test of legal compliance.
     any. It has the same figures and the same offers of whole duties.
 11. **Every minute that a handover gives is within the voyage,** and is in the times that the page
     shows for it.
+12. **No change leaves a plan unless its owner chose to remove it,** or the page says so.
 
 A plan is an ordered list of changes to one voyage's rosters, and the whole page follows it:
 
@@ -74,6 +75,8 @@ A plan is an ordered list of changes to one voyage's rosters, and the whole page
   the plan names everyone who's short for longer than without it.
 - A change can be taken back unless a later one would then not be allowed, and the page names the
   first such one. "Clear plan" asks first.
+- A double-click or double tap on "Take back" takes back only the change that it began on. Separate
+  presses, by pointer or keyboard, take back one each.
 - Each voyage's plan is saved, and other tabs follow it. A saved change that isn't allowed is
   dropped, and the page says so.
 
@@ -138,6 +141,8 @@ These are the page's own choices:
 - The page goes on saying that saved changes were dropped until that's dismissed or the plan
   changes. If the saved text can't be read at all, every voyage's plan is dropped, and the page says
   that.
+- Two presses of "Take back" are a double-click if the browser counts them as one, or if they're
+  within half a second and 24 pixels of each other. Presses of a key never are.
 - Another tab's change to a plan closes an open close-up, as its change to a limit does.
 
 ## What's proved
@@ -236,7 +241,7 @@ breach, they don't rule out a panic.
 - **What "Suggest handovers" adds,** including that each is safe and saves time.
 - **The plan's list:** that each change is listed, its words, how a drill's move is replaced or
   removed, which change blocks a taking back, and that loading the saved list gives the rosters that
-  the savings were worked out for.
+  the savings were worked out for. So is that a press or a double press takes back just one change.
 - The figures without the plan, the hour marks, keeping plans across reloads and tabs, and opening
   one that was saved before there were parts.
 - The marks where checking begins, and the bars and sentence of the days after.

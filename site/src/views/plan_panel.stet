@@ -9,6 +9,12 @@ import ../plan/worse_off { worse_off }
 import ../rules/calendar { clock_text }
 import ./format { duty_times_text, length_text }
 
+const double_press_ms = 500.0
+const double_press_pixels = 24.0
+
+// This is when and where a pointer last pressed "Take back".
+var last_press: (F64, F64, F64)? = none
+
 pub view PlanPanel() {
   action suggest() {
     skip if running
@@ -120,6 +126,19 @@ view WorseOff() {
   </div>
 }
 
+// The next change moves up under the pointer, where the rest of a double click would take it back
+// too. Not every browser counts taps, so this also goes by when they were made, which on a busy
+// page is well before they're heard. A key's press has no count, and is always a press of its own.
+fn is_repeat(press: PointerEvent) -> Bool {
+  if press.click_count == 0 { return false }
+  is_close = @last_press is some((time, x, y))
+    and press.time_stamp - time < double_press_ms
+    and (press.client_x - x).hypot(press.client_y - y) < double_press_pixels
+  if press.click_count > 1 or is_close { return true }
+  @last_press = (press.time_stamp, press.client_x, press.client_y)
+  false
+}
+
 view Entry(index: Int, change: Change) {
   live words = change_text(change)
 
@@ -131,6 +150,7 @@ view Entry(index: Int, change: Change) {
       aria-label="Take back change {index + 1}"
       data-tip="Take back"
       on.click={
+        if is_repeat(event) { return }
         dashboard.take_back(index)
         if dashboard.refusal is not none { Window.scroll_into_view("refusal") }
       }

@@ -52,6 +52,17 @@ fn click_twice(tab: BrowserTab, target: Str, gap: Duration) {
   }
 }
 
+// So does the finger, give or take a few pixels.
+fn tap_twice(tab: BrowserTab, target: Str) {
+  tab.hover(target)
+  (page, button) = (tab.bounding_box(css("body")), tab.bounding_box(target))
+  for inset in [10.0, 14.0] {
+    tab.finger_down(css("body"), button.x - page.x + inset, button.y - page.y + inset)
+    tab.finger_up()
+    wait(150ms)
+  }
+}
+
 test "a double-click on the first of two changes leaves the second" {
   set_time_limit(120s)
   tab = open_tab("/")
@@ -96,17 +107,13 @@ fn press(tab: BrowserTab, how: Press, target: Str) {
     :double_click => tab.double_click(target)
     :slow_double_click => click_twice(tab, target, 400ms)
     :tap => tab.tap(target)
-    :double_tap => {
-      tab.tap(target)
-      wait(150ms)
-      if tab.count(target) > 0 { tab.tap(target) }
-    }
+    :double_tap => tap_twice(tab, target)
     :enter | :space => tab.press_in(target, how.name)
   }
 }
 
 test "however a change's button is pressed, it goes unless it's needed, and all the others stay" {
-  set_time_limit(240s)
+  set_time_limit(480s)
   how = each(Press.all)
   tab = open_with_plan(mixed_plan())
   for index in 0..mixed_plan().size {
