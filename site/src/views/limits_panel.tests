@@ -1,4 +1,4 @@
-import test_tabs { css, open_tab }
+import test_tabs { BrowserTab, css, open_tab }
 import ../model { expected_figures, expected_incidents }
 import ../page { figures, first_incidents, press_row }
 import ../ship/voyage
@@ -45,4 +45,41 @@ test "saved limits that make no sense give way to the usual ones" {
   tab.store(:local, "settings", `{"voyage_number":1,"limits":{"daily":-5}}`)
   tab.reload()
   expect tab.texts(css("#limits strong")) == ["10 h", "77 h", "6 h"]
+}
+
+fn is_in_sight(tab: BrowserTab, target: Str, height: Int) -> Bool {
+  box = tab.bounding_box(target)
+  column = tab.bounding_box(css(".controls"))
+  box.y >= max(0.0, column.y) and box.y + box.height <= min(F64(height), column.y + column.height)
+}
+
+// Turns the wheel over the controls, as someone would who has just pressed one, until the slider is
+// in sight or the timeline's plot begins to go. Returns whether both are then wholly in sight.
+fn can_reach(tab: BrowserTab, rule: Rule, height: Int) -> Bool {
+  for _ in 0..30 {
+    plot = tab.bounding_box(css("#headcount"))
+    if plot.y < 0.0 { return false }
+    if is_in_sight(tab, rule.title, height) and plot.y + plot.height <= F64(height) { return true }
+    tab.scroll_by(css(".controls"), 0.0, 50.0)
+  }
+
+  false
+}
+
+test "with Galley pressed on a laptop, each limit can be dragged with the timeline in sight" {
+  set_time_limit(120s)
+  tab = open_tab("/")
+  tab.resize(1440, 900)
+  press_row(tab, "Galley")
+  expect figures(tab) == ["22", "7", "435 h", "11"]
+  for rule in Rule.all { expect can_reach(tab, rule, 900) }
+
+  // The slider runs from 2 to 10 hours.
+  slider = tab.bounding_box("Unbroken daily rest")
+  tab.point_at("Unbroken daily rest", slider.width / 2.0, slider.height / 2.0)
+  tab.pointer_down()
+  tab.point_at("Unbroken daily rest", slider.width * 0.615, slider.height / 2.0)
+  tab.pointer_up()
+  expect tab.value("Unbroken daily rest") == "420" and figures(tab) == ["32", "8", "766 h", "21"]
+  expect tab.bounding_box("Unbroken daily rest") == slider and can_reach(tab, :unbroken, 900)
 }
