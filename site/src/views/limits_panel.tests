@@ -1,6 +1,8 @@
 import test_tabs { BrowserTab, css, open_tab }
+import ../findings/selection { Group }
 import ../model { expected_figures, expected_incidents }
 import ../page { figures, first_incidents, press_row }
+import ../ship/crew { Department }
 import ../ship/voyage
 
 with test_tabs
@@ -56,11 +58,11 @@ fn is_in_sight(tab: BrowserTab, target: Str, height: Int) -> Bool {
 // Turns the wheel over the controls, as someone would who has just pressed one, until the slider is
 // in sight or the timeline's plot begins to go. Returns whether both are then wholly in sight.
 fn can_reach(tab: BrowserTab, rule: Rule, height: Int) -> Bool {
-  for _ in 0..30 {
+  for _ in 0..15 {
     plot = tab.bounding_box(css("#headcount"))
     if plot.y < 0.0 { return false }
     if is_in_sight(tab, rule.title, height) and plot.y + plot.height <= F64(height) { return true }
-    tab.scroll_by(css(".controls"), 0.0, 50.0)
+    tab.scroll_by(css(".controls"), 0.0, 100.0)
   }
 
   false
@@ -82,4 +84,22 @@ test "with Galley pressed on a laptop, each limit can be dragged with the timeli
   tab.pointer_up()
   expect tab.value("Unbroken daily rest") == "420" and figures(tab) == ["32", "8", "766 h", "21"]
   expect tab.bounding_box("Unbroken daily rest") == slider and can_reach(tab, :unbroken, 900)
+}
+
+// These are windows, so they leave out the browser's own bars.
+const laptops: List<(Int, Int)> = [(1280, 550), (1024, 640), (1440, 900), (1920, 960)]
+
+test "so they can be reached on any laptop, whichever department or role is pressed" {
+  set_time_limit(480s)
+  (width, height) = each(laptops)
+  tab = open_tab("/")
+  tab.resize(width, height)
+  for department in Department.all {
+    group = Group.department(department)
+    for chosen in [group] + group.parts() {
+      press_row(tab, chosen.title())
+      for target in [".controls", ".masthead"] { tab.scroll_by(css(target), 0.0, -2000.0) }
+      expect Rule.all.filter(rule => not can_reach(tab, rule, height)) == []
+    }
+  }
 }
