@@ -13,7 +13,8 @@ changes erode it. Many of the shortfalls that it finds would pass on a sheet of 
   drill offers other times, and "Suggest handovers" adds the safe whole duties. The whole page then
   shows what the plan would do.
 - **Move the company's limits,** or go on to the next voyage. The browser remembers both, and each
-  voyage's plan.
+  voyage's plan. On a laptop, the filters and limits scroll in a column of their own, so each limit
+  can be moved with the timeline in sight.
 
 It's written in Stet, whose pages are experimental. It has no server, and has only been tried in
 Chromium. The rosters are made up, and it isn't a test of legal compliance.
@@ -251,7 +252,8 @@ breach, they don't rule out a panic.
 - **Which piece a rest is classed in,** which roles a group has, and which duties recur.
 - The four figures at the top, the close-up, inventing the voyage, and saving.
 - That Tab reaches what the tooltips say, and that lengths of time fit their boxes at any width and
-  are written with no-break spaces. So is the gap above "Who was short".
+  are written with no-break spaces. So is the gap above "Who was short", and that each limit can be
+  reached with the timeline in sight, in windows of four sizes.
 
 The findings are tested on a five-day voyage that was worked out by hand, and against a slow model
 that counts a minute at a time and shares no code with the rules (site/src/model.tests). The model

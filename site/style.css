@@ -6,6 +6,7 @@
   --font-size: 14px;
   --font-heading: "Iowan Old Style", "Palatino Linotype", Palatino, Georgia, serif;
   --gutter: 0.85rem;
+  --masthead-height: 4.6rem;
   --chart-width: 36rem;
   --chart-label-width: 7.2rem;
   --paper: light-dark(#f1f4f6, #0d1114);
@@ -42,6 +43,7 @@ html, body { background: var(--paper) }
   flex-wrap: wrap;
   align-items: center;
   gap: 0.5rem 1rem;
+  min-height: var(--masthead-height);
   padding: 0.8rem 1.5rem;
   background: linear-gradient(100deg, var(--navy), #14577d);
   color: #fff;
@@ -137,8 +139,16 @@ html, body { background: var(--paper) }
 
 /* Other sizes of screen */
 
-@media (min-width: 57rem) and (min-height: 56rem) {
-  .controls { position: sticky; top: var(--gutter) }
+/* The controls stay beside the charts, and scroll by themselves. They fit under the masthead, so
+   that reaching one, even by Tab, never moves the charts. */
+@media screen and (min-width: 57rem) {
+  .controls {
+    position: sticky;
+    top: var(--gutter);
+    max-height: calc(100dvh - var(--masthead-height) - 2 * var(--gutter));
+    overflow-y: auto;
+    scrollbar-width: thin;
+  }
 }
 
 @media (max-width: 78rem) {

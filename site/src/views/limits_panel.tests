@@ -86,6 +86,20 @@ test "with Galley pressed on a laptop, each limit can be dragged with the timeli
   expect tab.bounding_box("Unbroken daily rest") == slider and can_reach(tab, :unbroken, 900)
 }
 
+test "Tab brings each limit into sight, and leaves the timeline where it is" {
+  set_time_limit(120s)
+  tab = open_tab("/")
+  tab.resize(1440, 900)
+  press_row(tab, "Galley")
+  plot = tab.bounding_box(css("#headcount"))
+  tab.focus(css("#day-filter button:last-child"))
+  for rule in Rule.all {
+    tab.press("tab")
+    expect tab.is_focused(rule.title) and is_in_sight(tab, rule.title, 900)
+    expect tab.bounding_box(css("#headcount")) == plot
+  }
+}
+
 // These are windows, so they leave out the browser's own bars.
 const laptops: List<(Int, Int)> = [(1280, 550), (1024, 640), (1440, 900), (1920, 960)]
 
