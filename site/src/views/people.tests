@@ -1,6 +1,8 @@
 import test_tabs { css, open_tab, role }
 import ../model { broken_limits, minutes_owed_to, work_minutes, roster_times }
-import ../page { bar_for, figures, first_incidents, minutes_in, moment_at, percent_of, press_row }
+import ../page {
+  bar_for, figures, first_incidents, minutes_in, moment_at, open_voyage, percent_of, press_row,
+}
 import ../rules/limits { Limits }
 import ../ship/voyage
 
@@ -133,5 +135,32 @@ test "the table's last column is in sight on a laptop, even when every limit is 
     tab.resize(width, 900)
     (frame, table) = (tab.bounding_box(css("#people")), tab.bounding_box(css("#people table")))
     expect table.x + table.width < frame.x + frame.width
+  }
+}
+
+test "pressing the middle of a brief shortfall opens it, and not the next" {
+  set_time_limit(240s)
+  (number, width, brief, next, lengths) = each(
+    (2, 1440, "Jomar Cruz: Day 16, 07:25", "Jomar Cruz: Day 16, 09:59", [39, 786]),
+    (2, 1280, "Jomar Cruz: Day 16, 07:25", "Jomar Cruz: Day 16, 09:59", [39, 786]),
+    (2, 390, "Jomar Cruz: Day 16, 07:25", "Jomar Cruz: Day 16, 09:59", [39, 786]),
+    (1, 390, "Thandi Sharma: Day 14, 10:55", "Thandi Sharma: Day 14, 17:50", [239, 2209]),
+  )
+  tab = open_voyage(number)
+  tab.resize(width, 900)
+  for index, start in [brief, next] {
+    bar = css(".incident[aria-label^='{start}']")
+    box = tab.bounding_box(bar)
+    if width < 400 {
+      tab.finger_down(bar, box.width / 2.0, box.height / 2.0)
+      tab.finger_up()
+    } else {
+      tab.point_at(bar, box.width / 2.0, box.height / 2.0)
+      tab.pointer_down()
+      tab.pointer_up()
+    }
+
+    expect minutes_in(tab.texts(css("#extent"))[0].cut(',').0) == lengths[index]
+    tab.click("Close")
   }
 }
