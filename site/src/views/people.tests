@@ -1,5 +1,5 @@
-import test_tabs { css, open_tab, role }
-import ../model { broken_limits, minutes_owed_to, work_minutes, roster_times }
+import test_tabs { BoundingBox, css, open_tab, role }
+import ../model { broken_limits, expected_incidents, minutes_owed_to, work_minutes, roster_times }
 import ../page {
   bar_for, figures, first_incidents, minutes_in, moment_at, open_voyage, percent_of, press_row,
 }
@@ -162,5 +162,43 @@ test "pressing the middle of a brief shortfall opens it, and not the next" {
 
     expect minutes_in(tab.texts(css("#extent"))[0].cut(',').0) == lengths[index]
     tab.click("Close")
+  }
+}
+
+fn with_margin(box: BoundingBox, pixels: F64) -> BoundingBox {
+  BoundingBox {
+    x: box.x - pixels,
+    y: box.y - pixels,
+    width: box.width + 2.0 * pixels,
+    height: box.height + 2.0 * pixels,
+  }
+}
+
+test "at any width, every bar stands clear of the others, and a narrow one's middle is its own" {
+  set_time_limit(480s)
+  (number, weekly_hours) = each((1, 77), (2, 88), (3, 90))
+  (tab, cruise) = (open_voyage(number, weekly_hours: weekly_hours), voyage.invent(number))
+  (expected, times) =
+    (expected_incidents(cruise, Limits { weekly: weekly_hours * 60 }), roster_times(cruise))
+  for width in [320, 390, 660, 1280, 1440] {
+    tab.resize(width, 900)
+    boxes = tab.bounding_boxes(css(".incident"))
+    expect boxes.size == expected.size and boxes.all(box => box.width >= 4.0 and box.height >= 12.0)
+    expect boxes.filter(box => boxes.count(other => with_margin(box, 2.5).overlaps(other)) > 1)
+      == []
+
+    // Only the narrowest screens scroll the chart, and on the others no bar is cut off.
+    if width >= 390 and width != 660 {
+      expect not tab.overflows_horizontally(css("#people .chart"))
+    }
+
+    if width != 390 and width != 1440 { continue }
+    for one in expected.filter(it => it.to - it.from < 180) {
+      bar = css(".incident[aria-label^='{one.person.name}: {moment_at(one.from, times)}']")
+      box = tab.bounding_box(bar)
+
+      // This fails if anything else is at that point.
+      tab.point_at(bar, box.width / 2.0, box.height / 2.0)
+    }
   }
 }
