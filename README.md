@@ -126,6 +126,8 @@ These are the page's own choices:
   can come to as much as three minutes more or less than the total that's written over them.
 - The key has "Unknown" only if the chosen days have such rest. So when the last day is drawn as a day
   after, its gray piece isn't in the key.
+- In "Who was short", each bar is at its own time. One that would run into its neighbor on the
+  narrowest phone goes on another row of that person's lane, at any width.
 - A drill that's moved again keeps its place in the plan's list. Those who are worse off are listed
   with the greatest loss first.
 - A part's hours are real hours, and so is the length of the duty that has to be longer. When the
@@ -186,6 +188,8 @@ These hold for any voyage and any limits, with duties in any order and with any 
 - The ranking of events is in order. That it has the right rows is only tested.
 - The ranking of duties is in order, and has each recurring duty that isn't hidden and is in some
   incident, with the number of incidents that list it.
+- Two bars in one row of a person's lane have the gap between them that the page asks for, even if
+  one is drawn longer than it was. That it's enough to see and press each bar is only tested.
 - Hiding kinds of duty leaves every block of a drawn roster with the time that it had.
 
 **Balances**

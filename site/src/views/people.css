@@ -1,6 +1,7 @@
+.chart { --row-height: 1.25rem }
 .lanes { position: relative; min-width: var(--chart-width) }
 .backdrop { position: absolute; inset: 0 }
-.chart-row.lane { position: relative; height: 1.25rem; margin: 0 }
+.chart-row.lane { position: relative; margin: 0; line-height: var(--row-height) }
 .lanes .lane:hover { background: color-mix(in oklab, var(--brass) 18%, transparent) }
 
 .name {
@@ -12,6 +13,11 @@
 }
 
 .days, .bars { position: relative; text-align: center }
+
+/* A lane has more rows if its bars would run together, so a line shows where each lane begins. */
+.lanes .lane { box-shadow: inset 0 1px color-mix(in oklab, var(--border) 60%, transparent) }
+.bars { height: calc((var(--last-row) + 1) * var(--row-height)) }
+.slot { top: calc(var(--row) * var(--row-height)); height: var(--row-height) }
 
 .incident {
   position: absolute;
@@ -32,6 +38,7 @@
 .incident.dimmed { opacity: 0.2 }
 
 @media (max-width: 40rem) {
-  .chart { --chart-label-width: 4.8rem }
+  /* The padding is for a brief shortfall at the voyage's very end. */
+  .chart { --chart-label-width: 4.8rem; padding-right: 7px }
   .days > :nth-child(even) { visibility: hidden }
 }

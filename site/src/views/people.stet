@@ -2,6 +2,7 @@
 import widgets/tabs
 import ../dashboard
 import ../findings/incidents { Incident }
+import ../findings/lanes { rows_for }
 import ../ship/crew { Person }
 import ./format { span_text, tone_of }
 import ./incident_table { IncidentTable }
@@ -66,16 +67,26 @@ view Lane(person: Person, theirs: [Incident]) {
   live part = dashboard.chosen.group.parts().first_where(group => group.has(person.role))
     else panic("only the chosen group has lanes")
 
+  // On the narrowest chart, these shares of the voyage are a bar's least width and the margin round
+  // its target, as people.css has them.
+  live length = dashboard.whole_voyage.length()
+  live rows = rows_for(theirs.map(incident => incident.span), @length / 60, @length / 80)
+
   <div class="chart-row lane {tone_of(@part)}">
     <span class="name" data-tip="{person.name}, {person.role.title.lower_ascii()}">
       {person.name}
     </span>
-    <div class="bars">
-      for incident in theirs key incident.id() {
+    <div class="bars" style.--last-row="{@rows.max() else 0}">
+      for index, incident in theirs key incident.id() {
         words = "{person.name}: {span_text(incident.span, dashboard.calendar)}"
         is_dimmed =
           dashboard.spotlight is some(spotlight) and spotlight.parts_of(incident).is_empty()
-        <Placed span={incident.span} range={dashboard.whole_voyage}>
+        <Placed
+          span={incident.span}
+          range={dashboard.whole_voyage}
+          class="slot"
+          style.--row="{@rows[index]}"
+        >
           <button
             class="plain incident"
             class.dimmed={is_dimmed}
