@@ -6,6 +6,7 @@ import ../ship/crew { Duty }
 import ../ship/sample { duty, random_voyage, sample_voyage }
 import ../ship/voyage { Voyage }
 import ./incidents
+import ./rankings { cost_of }
 
 // Returns the parts of the shortfalls that each event accounts for.
 fn spared(found: [shortfalls.Shortfall], each_relief: [Relief]) -> List<(Event, List<Span>)> {
@@ -114,4 +115,29 @@ test "a shortfall that would join two real ones is set against them once" {
   expect theirs.map(
     incident => (incident.span.length(), incident.cause(:clock_change(6))?.minutes() else 0)
   ) == [(319, 259), (20_161, 0)]
+}
+
+test "under the usual limits, the first twelve voyages' clock changes have the costs that are known" {
+  set_time_limit(120s)
+  costs: List<List<Int>> = [
+    [2512, 3495, 479, 180, 4040],
+    [4460, 1226, 0, 1379, 0],
+    [2180, 0, 4743, 120],
+    [3003, 721, 0, 2100, 2660],
+    [4265, 0, 0, 624, 60],
+    [1550, 0, 845, 60],
+    [2163, 717, 0, 67, 1069],
+    [4320, 2804, 0, 1686, 1937],
+    [162, 0, 2667, 120],
+    [1640, 3422, 0, 2256, 4727],
+    [4946, 3038, 0, 983, 76],
+    [644, 299, 2834, 60],
+  ]
+
+  for index, known in costs {
+    cruise = voyage.invent(index + 1)
+    changes = cruise.itinerary.events().filter(event => event is :clock_change(_))
+    found = incidents.find(cruise, Limits {}, suspects: changes)
+    expect changes.map(event => cost_of(event, found).minutes) == known
+  }
 }

@@ -4,8 +4,8 @@ import ../model {
   minutes_owed_to, roster_times,
 }
 import ../page {
-  as_read, figures, first_incidents, minutes_in, people_drawn, people_expected, percent_of,
-  press_row, turning_points, unbroken,
+  as_read, figures, first_incidents, minutes_in, open_voyage, people_drawn, people_expected,
+  percent_of, press_row, turning_points, unbroken,
 }
 import ../rules/limits { Limits, Rule }
 import ../ship/crew { Department, DutyKind, Job }
@@ -331,4 +331,33 @@ test "a balance fits a phone, in the caption and in its row" {
     boxes = ["html", ".caption", ".bar-button", ".remark"]
     expect boxes.filter(box => tab.overflows_horizontally(css(box))) == []
   }
+}
+
+// `start` is how its bar's label begins.
+fn what_would_have_helped(tab: BrowserTab, start: Str) -> List<Text> {
+  tab.click(css(".incident[aria-label^='{start}']"))
+  lines = tab.texts(css("#causes .words"))
+  tab.click("Close")
+  lines
+}
+
+test "a clock change isn't charged with a shortfall that would only have other times on the clocks" {
+  set_time_limit(120s)
+  tab = open_voyage(8, weekly_hours: 90)
+  expect what_would_have_helped(tab, "Andrés Reyes: Day 8, 00:59") == [
+    "Without Oslo (Day 5, late sailing): no shortfall",
+    "Without Dover (Day 2, turnaround): 15 min less",
+  ]
+
+  tab.click("Clocks forward (Day 3)")
+  expect tab.texts(css(".caption p span")) == [
+    "Clocks forward (Day 3) cost 137 h, in 21 of 156 shortfalls.",
+    "On balance it cost 126 h over the whole voyage.",
+  ]
+
+  tab.type("Rest in any 7 days", "5280")
+  expect what_would_have_helped(tab, "Marisol Alvarez: Day 8, 00:59").map(line => line.cut(':').0)
+    == ["Without Dover (Day 2, turnaround)"]
+  expect what_would_have_helped(tab, "Marisol Alvarez: Day 8, 17:50")
+    .has("Without Clocks forward (Day 3): no shortfall")
 }
