@@ -192,8 +192,9 @@ pub fn expected_charges(
   charges
 }
 
-// Shortfalls on the two voyages are compared together if their times on the roster run into each
-// other. What they shrink by is taken from the first real minutes that wouldn't have been short.
+// Shortfalls on the two voyages are compared together if they run into each other, on the roster or
+// in real minutes. What they shrink by is taken from the first real minutes that wouldn't have been
+// short.
 fn spared_by_steady_clocks(
   person: Person,
   short: [Bool],
@@ -202,24 +203,38 @@ fn spared_by_steady_clocks(
   limits: Limits,
 ) -> List<Bool> {
   (twins, would_be_short) = (twins_of(times, steady), short_flags(person.duties, steady, limits))
-  remaining = runs_of(would_be_short, true)
+  (actual, remaining) = (runs_of(short, true), runs_of(would_be_short, true))
   either = List.filled_by(times.size, minute => short[minute] or would_be_short[twins[minute]])
-  var is_spared = List.filled(times.size, false)
-  for (from, to) in runs_of(either, true) {
-    var owed = short[from..to].count(is_short => is_short)
-    for (first, after) in remaining {
-      if from <= twins.partition_point(twin => twin < first) <= to { owed -= after - first }
-    }
 
+  // Each run on the roster starts with its own label. The last is for the hour that's skipped.
+  runs = runs_of(either, true)
+  var labels = List.filled_by(runs.size + 1, index => index)
+  homes = remaining.map(((first, _)) => run_at(twins.partition_point(twin => twin < first), runs))
+  for index, (first, after) in remaining {
+    for (from, to) in actual {
+      if to < first or after < from { continue }
+      (lost, kept) = (labels[homes[index]], labels[run_at(from, runs)])
+      labels = labels.map(label => if label == lost { kept } else { label })
+    }
+  }
+
+  var owed = List.filled(labels.size, 0), is_spared = List.filled(times.size, false)
+  for (from, to) in actual { owed[labels[run_at(from, runs)]] += to - from }
+  for index, (first, after) in remaining { owed[labels[homes[index]]] -= after - first }
+  for (from, to) in actual {
+    label = labels[run_at(from, runs)]
     for minute in from..to {
       is_extra = twins[minute] == twins[minute - 1]
-      is_spared[minute] =
-        owed > 0 and short[minute] and (is_extra or not would_be_short[twins[minute]])
-      if is_spared[minute] { owed -= 1 }
+      is_spared[minute] = owed[label] > 0 and (is_extra or not would_be_short[twins[minute]])
+      if is_spared[minute] { owed[label] -= 1 }
     }
   }
 
   is_spared
+}
+
+fn run_at(minute: Int, runs: [(Int, Int)]) -> Int {
+  runs.find_where(((from, to)) => from <= minute <= to) else runs.size
 }
 
 // Returns, for each real minute, the minute of the steady voyage that's at the same time on the

@@ -1,6 +1,8 @@
-import ../model { expected_charges, expected_incidents, roster_times, short_flags }
+import ../model {
+  expected_charges, expected_incidents, roster_times, runs_of, short_flags, work_minutes,
+}
 import ../rules/calendar { ClockChange }
-import ../rules/limits { hour }
+import ../rules/limits { Rule, hour }
 import ../rules/shortfalls
 import ../ship/crew { Duty }
 import ../ship/sample { duty, random_voyage, sample_voyage }
@@ -90,7 +92,8 @@ fn expect_no_clock_change_undercharged(cruise: Voyage, limits: Limits) {
 
 test "every port call, drill and clock change is charged with the minutes that the model finds" {
   set_time_limit(120s)
-  (number, limits) = each((1, Limits {}), (2, Limits {}), (3, strict))
+  (number, limits) =
+    each((1, Limits {}), (2, Limits {}), (3, strict), (8, Limits { weekly: 88 * hour }))
   cruise = voyage.invent(number)
   expect_charges_as_modeled(cruise, limits)
   expect_no_clock_change_undercharged(cruise, limits)
@@ -105,6 +108,40 @@ test "so is every event on a short voyage that's made at random" (seed: u32) {
   (cruise, limits) = random_voyage(seed)
   expect_charges_as_modeled(cruise, limits)
   expect_no_clock_change_undercharged(cruise, limits)
+}
+
+// A shortfall that would be there for the same real minutes, with no other near it, owes the clock
+// change nothing, whatever the clocks would call those minutes.
+fn expect_no_clock_change_blamed_for_nothing(cruise: Voyage, limits: Limits) {
+  found = incidents.find(cruise, limits)
+  for incident in found {
+    (from, to) = (incident.span.from, incident.span.to)
+    near = Span { from: from - 2 * hour, to: to + 2 * hour }
+    if found.count(it => it.person == incident.person and it.span.overlaps(near)) > 1 { continue }
+    for cause in incident.causes {
+      :clock_change(day) = cause.event else continue
+      steady = roster_times(cruise, steady_day: day)
+      would_be_short = short_flags(cruise.crew[incident.person].duties, steady, limits)
+      expect not runs_of(would_be_short, true).has((from, to))
+    }
+  }
+}
+
+test "so is every event when a limit is only just missed, as checking begins" (seed: u32) {
+  set_time_limit(240s)
+  cruise = random_voyage(seed).0
+  work = work_minutes(cruise.crew[0].duties, roster_times(cruise))
+  for rule in [Rule.daily, Rule.weekly] {
+    if work.size < rule.window { continue }
+    rest = work[..rule.window].count(is_working => not is_working)
+    for missed_by in [5, 35] {
+      var limits = Limits { daily: 1, weekly: 1, unbroken: 1 }
+      limits.set(rule, min(rest + missed_by, rule.window))
+      expect_no_clock_change_blamed_for_nothing(cruise, limits)
+      expect_no_clock_change_undercharged(cruise, limits)
+      expect_charges_as_modeled(cruise, limits)
+    }
+  }
 }
 
 test "a shortfall that would join two real ones is set against them once" {
