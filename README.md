@@ -89,6 +89,8 @@ The brief leaves these open, and the owner has settled them:
 - Pressing any clock change gives its balance under the timeline, even if it added nothing. Its row in
   "What eroded rest" gives the balance only if that's a saving. The rows, their order and the
   highlight go by cost alone.
+- When the clocks are left alone, shortfalls are compared together if they run into each other either
+  on the roster or in real minutes.
 - No day is judged before the first 24 hours end, and no week before the first 168. The timeline marks
   both, and says so. They're real hours, so on voyage 1 the first week ends at 01:00 on day 8.
 - A shortfall is "missed by daily totals" if each calendar day that its short windows touch has enough
@@ -119,9 +121,9 @@ These are the page's own choices:
   duties, or with the clocks left alone. Two events can each be charged with the same hours. Any rest
   that an event gives back elsewhere isn't set against its cost, though a clock change's balance
   counts it.
-- Leaving the clocks alone can move, join or split shortfalls. Those that run into each other on the
-  roster are compared together, and what they shrink by is charged to the earliest minutes that would
-  go.
+- Leaving the clocks alone can move, join or split shortfalls. What those that are compared together
+  shrink by is charged to the earliest minutes that would go. Two that only touch count as running
+  into each other.
 - In the chart of broken rest, each piece's average is rounded to the minute by itself. So the pieces
   can come to as much as three minutes more or less than the total that's written over them.
 - The key has "Unknown" only if the chosen days have such rest. So when the last day is drawn as a day
@@ -262,7 +264,8 @@ breach, they don't rule out a panic.
 The findings are tested on a five-day voyage that was worked out by hand, and against a slow model
 that counts a minute at a time and shares no code with the rules (site/src/model.tests). The model
 checks the very minutes that are charged to every port call, drill and clock change, and each
-department's balances, on all three routes and on short random voyages. The page tests read back the
+department's balances, on all three routes and on short random voyages, some with a limit that's only
+just missed. The page tests read back the
 figures, lists and drawings, and compare them with the same model. A second model
 (site/src/plan/plan_model.tests) builds on it, and tries every duty and every part on every
 colleague, and every drill at every time.

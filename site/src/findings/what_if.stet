@@ -108,11 +108,45 @@ fn spared_if_unchanged(
   }
 
   rested = short.without(moved.without(merge([repeated]), calendar.end()), calendar.end())
-  merge(merge(short.spans + moved.spans).spans.flat_map(run => {
-    real_minutes = short.parts_in(run).sum(span => span.length())
-    left = remaining.filter(span => run.from <= on_real_voyage(span, day).from <= run.to)
-    first_minutes(rested.parts_in(run), real_minutes - left.sum(span => span.length()))
+  both = short.spans.map(span => Compared { span, on_roster: span, happened: true })
+    + remaining.map(span => Compared {
+      span,
+      on_roster: on_real_voyage(span, day),
+      happened: false,
+    })
+
+  merge(groups_of(both).flat_map(group => {
+    actual = merge(group.filter(one => one.happened).map(one => one.span))
+    left = group.filter(one => not one.happened).sum(one => one.span.length())
+    first_minutes(
+      actual.spans.flat_map(span => rested.parts_in(span)),
+      actual.total_length() - left,
+    )
   }))
+}
+
+// A shortfall that happened, or one that would have with the clocks left alone. `span` is in real
+// minutes since its own voyage began, and `on_roster` is where the same clock times really fell.
+data Compared { span: Span, on_roster: Span, happened: Bool }
+
+// One that's set by a duty's times keeps its place on the roster, and one that's set by a window's
+// length keeps its real minutes. So they can meet in either way.
+fn Compared.runs_into(self, other: Compared) -> Bool {
+  meet(@on_roster, other.on_roster) or meet(@span, other.span)
+}
+
+fn meet(one: Span, other: Span) -> Bool { one.from <= other.to and other.from <= one.to }
+
+// Puts together those that run into each other, even by way of others.
+fn groups_of(shortfalls: [Compared]) -> List<List<Compared>> {
+  var groups = List<List<Compared>>()
+  for one in shortfalls {
+    met = groups.filter(group => group.any(other => one.runs_into(other)))
+    groups.retain(group => not met.has(group))
+    groups.push(met.flat_map(group => group) + [one])
+  }
+
+  groups
 }
 
 // Without the change, everything after it would have happened an hour earlier or later. This moves
