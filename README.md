@@ -248,7 +248,8 @@ breach, they don't rule out a panic.
 - **What "Suggest handovers" adds,** including that each is safe and saves time.
 - **The plan's list:** that each change is listed, its words, how a drill's move is replaced or
   removed, which change blocks a taking back, and that loading the saved list gives the rosters that
-  the savings were worked out for. So is that a press or a double press takes back just one change.
+  the savings were worked out for.
+- That a press or a double press takes back just one change, and that the page says when it drops one.
 - The figures without the plan, the hour marks, keeping plans across reloads and tabs, and opening
   one that was saved before there were parts.
 - The marks where checking begins, and the bars and sentence of the days after.
