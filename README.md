@@ -12,9 +12,7 @@ changes erode it. Many of the shortfalls that it finds would pass on a sheet of 
 - **Plan remedies.** A shortfall's close-up offers duties to hand over, whole or in part, a pressed
   drill offers other times, and "Suggest handovers" adds the safe whole duties. The whole page then
   shows what the plan would do.
-- **Move the company's limits,** or go on to the next voyage. The browser remembers both, and each
-  voyage's plan. On a laptop, the filters and limits scroll in a column of their own, so each limit
-  can be moved with the timeline in sight.
+- **Move the company's limits,** or go on to the next voyage.
 
 It's written in Stet, whose pages are experimental. It has no server, and has only been tried in
 Chromium. The rosters are made up, and it isn't a test of legal compliance.
@@ -24,7 +22,7 @@ Chromium. The rosters are made up, and it isn't a test of legal compliance.
     stet prove          # proves the claims
     stet release        # writes the site to site/dist
 
-## The rules that it keeps
+## Rules that must always hold
 
 1. **Rest is real elapsed minutes,** whatever the ship's clocks did.
 2. **Overlapping duties count once.**
@@ -38,117 +36,139 @@ Chromium. The rosters are made up, and it isn't a test of legal compliance.
 7. **A saving is exactly the fall in the crew's real minutes spent short** when that change is made.
 8. **With an empty plan, every figure is that of the rosters as they were invented.**
 9. **Taking a part back leaves the duty whole,** as if it had never been divided.
-10. **Parts make no difference to a plan that has none,** even one that was saved before there were
-    any. It has the same figures and the same offers of whole duties.
+10. **A plan that was saved earlier still opens,** even one from before duties could be divided.
 11. **Every minute that a handover gives is within the voyage,** and is in the times that the page
     shows for it.
 12. **No change leaves a plan unless its owner chose to remove it,** or the page says so.
 
-A plan is an ordered list of changes to one voyage's rosters, and the whole page follows it:
+## The other rules, by subject
 
-- A handover gives one whole duty, other than a drill, to a colleague in the same role. It's allowed
-  only if none of the colleague's duties, drills aside, shares a real minute with it. It keeps its
-  times and cause, and can be handed on.
-- A duty that runs over the voyage's start or end can't be handed over, though it still counts as
-  work. One that begins exactly at the start, or finishes exactly at the end, can be.
-- A handover can also give a part: the first or last hour, or the first or last two hours, of a
-  longer duty. The giver keeps the remainder. Drills, and duties that run over the voyage's start or
-  end, aren't divided. A part is allowed, and safe, by the same tests, applied to the part alone.
-- Both pieces keep the duty's name and cause. Each can be handed on like any duty, whole or in part,
-  and while one has been, the change that divided them can't be taken back.
-- A drill can move, for everyone, to any hour or half hour from 08:00 to 18:00 that day. Moving it
-  again replaces its earlier move, and choosing its original time removes the move.
-- A change's saving is for the whole crew and the whole voyage, from the plan as it stands. It's
-  written to the minute, and follows the limits. Filters and hidden kinds alter no saving or offer.
-- A handover is safe if it adds nothing to the colleague's time spent short, and none of their short
-  windows would hold any of the duty. "Safe" covers only windows within the voyage. A suggestion
-  need only be safe under the limits at the time.
-- A close-up offers every allowed handover of a whole duty from that person that shortens that
-  shortfall and saves time. The greatest saving comes first. Ties go to the shorter duty in real
-  minutes, then the earlier, then by giver and colleague in the order of the lanes in "Who was
-  short".
-- Under those, it offers the first five safe handovers of a part that would shorten the shortfall,
-  or says that there's none. They're in the same order, by the part's own length and start.
-- A drill's best time is the earliest with the greatest saving, if any saves.
-- "Suggest handovers" adds the first safe offer for the chosen department's or role's shortfalls, on
-  any kind of day, and repeats until none is left. It divides nothing.
-- While there's a plan, the four figures also give their values without it. Whatever the filters,
-  the plan names everyone who's short for longer than without it.
-- A change can be taken back unless a later one would then not be allowed, and the page names the
-  first such one. "Clear plan" asks first.
-- A double-click or double tap on "Take back" takes back only the change that it began on. Separate
-  presses, by pointer or keyboard, take back one each.
-- Each voyage's plan is saved, and other tabs follow it. A saved change that isn't allowed is
-  dropped, and the page says so.
-
-The brief leaves these open, and the owner has settled them:
-
-- A clock change has a balance as well as a cost. That's the chosen people's time spent short over
-  the whole voyage, less what it would be with that day's clocks left alone. It follows the department
-  or role and the limits, ignores the kind of day, and is rounded as other totals are.
-- Pressing any clock change gives its balance under the timeline, even if it added nothing. Its row in
-  "What eroded rest" gives the balance only if that's a saving. The rows, their order and the
-  highlight go by cost alone.
-- When the clocks are left alone, shortfalls are compared together if they run into each other either
-  on the roster or in real minutes.
-- No day is judged before the first 24 hours end, and no week before the first 168. The timeline marks
-  both, and says so. They're real hours, so on voyage 1 the first week ends at 01:00 on day 8.
-- A shortfall is "missed by daily totals" if each calendar day that its short windows touch has enough
-  rest in total. Otherwise it's "caught". Such a day needn't have an unbroken rest.
-- With a kind of port day chosen, the chart of broken rest also draws each day that follows one, unless
-  it's of that kind itself. Those bars are marked as days after, and have a sentence of their own. The
-  first sentence and the key cover only the chosen days.
-- The unbroken limit allows anything under 24 hours between two proper sleeps.
-- Only the recorded part of a rest counts at the voyage's start or end, since a false alarm is safer
-  than a missed one.
-- A shortfall's times name its windows' last minutes. So one that begins at 23:59 counts for the day
-  that's ending, and its first short window is the one to 00:00.
-
-These are the page's own choices:
+### Limits and shortfalls
 
 - There are three limits: rest in any 24 hours, rest in any 168 hours, and one unbroken rest in any
   24 hours. They start at 10, 77 and 6 hours. Rest that's exactly at a limit is enough.
-- A window ends at every minute, and is only judged if all of it is within the voyage.
-- An unbroken rest counts in full for any window that touches it. Otherwise a window that ended at
-  03:00 would cut two good nights in half.
-- Clocks change at 02:00. A rostered time that's skipped means the moment of the change, and one
-  that comes twice means the first. The page writes the second as "01:30 again".
+- An unbroken rest counts in full for any window that touches it, since otherwise a window that ended
+  at 03:00 would cut two good nights in half. So that limit allows anything under 24 hours between
+  two proper sleeps.
+- A window ends at every minute, and a shortfall's times name its windows' last minutes. So one that
+  begins at 23:59 counts for the day that's ending, and its first short window is the one to 00:00.
+- A shortfall is "missed by daily totals" if each calendar day that its short windows touch has enough
+  rest in total. Otherwise it's "caught". Such a day needn't have an unbroken rest.
 - A shortfall counts for the kind of day on which it began, and for that of any port call that caused
   some of it, since a late night is paid for next morning. So the kinds' counts can overlap.
-- A duty appears in a shortfall if it was worked in any window that fell short. It recurs if it's
-  begun on more than one day.
+
+### The voyage's edges
+
+- A window is only judged if all of it is within the voyage, and "safe" covers only those windows. So
+  no day is judged before the first 24 hours end, and no week before the first 168. The timeline marks
+  both, and says so. They're real hours, so on voyage 1 the first week ends at 01:00 on day 8.
+- Only the recorded part of a rest counts at the voyage's start or end, since a false alarm is safer
+  than a missed one.
+- A duty that runs over the start or end still counts as work, but can't be handed over, whole or in
+  part. One that begins exactly at the start, or finishes exactly at the end, can be.
+
+### The ship's clocks
+
+- Clocks change at 02:00. A rostered time that's skipped means the moment of the change, and one
+  that comes twice means the first. The page writes the second as "01:30 again".
+- A part's hours are real hours, and so is the length of the duty that it comes from. When the clocks
+  go back, the first two hours of a watch from 00:00 end at "01:00 again". When they go forward, those
+  hours end at 03:00.
+- When a day's clocks are left alone, as for a cost or a balance, the pieces of a divided duty keep the
+  times that they're listed with. A cut in the hour that the clocks repeat is then at 02:00.
+
+### What eroded rest
+
 - An event's cost is how much the shortfalls shrink when the roster is checked again without its
   duties, or with the clocks left alone. Two events can each be charged with the same hours. Any rest
-  that an event gives back elsewhere isn't set against its cost, though a clock change's balance
-  counts it.
-- Leaving the clocks alone can move, join or split shortfalls. What those that are compared together
-  shrink by is charged to the earliest minutes that would go. Two that only touch count as running
-  into each other.
-- In the chart of broken rest, each piece's average is rounded to the minute by itself. So the pieces
-  can come to as much as three minutes more or less than the total that's written over them.
-- The key has "Unknown" only if the chosen days have such rest. So when the last day is drawn as a day
-  after, its gray piece isn't in the key.
+  that an event gives back elsewhere isn't set against its cost.
+- Leaving the clocks alone can move, join or split shortfalls. So those that overlap or touch, either
+  on the roster or in real minutes, are compared together, and what they shrink by is charged to the
+  earliest minutes that would go.
+- A clock change also has a balance, which does count the rest that it gives back. That's the chosen
+  people's time spent short over the whole voyage, less what it would be with that day's clocks left
+  alone. It follows the department or role and the limits, ignores the kind of day, and is rounded as
+  other totals are.
+- Pressing any clock change gives its balance under the timeline, even if it added nothing. Its row in
+  "What eroded rest" gives the balance only if that's a saving. The rows, their order and the
+  highlight go by cost alone.
+- A duty appears in a shortfall if it was worked in any window that fell short. It recurs if it's
+  begun on more than one day, and dividing it across midnight doesn't make it recur.
+
+### Charts and close-ups
+
+- With a kind of port day chosen, the chart of broken rest also draws each day that follows one, unless
+  it's of that kind itself. Those bars are marked as days after, and have a sentence of their own.
+- That chart's first sentence and its key cover only the chosen days. So the key has "Unknown" only if
+  those days have such rest, even when a day after has a gray piece.
+- Each average in that chart is rounded to the minute by itself. So a bar's pieces can come to as much
+  as three minutes more or less than the total that's written over them.
 - In "Who was short", each bar is at its own time. One that would run into its neighbor on the
   narrowest phone goes on another row of that person's lane, at any width.
-- A drill that's moved again keeps its place in the plan's list. Those who are worse off are listed
-  with the greatest loss first.
-- A part's hours are real hours, and so is the length of the duty that has to be longer. When the
-  clocks go back, the first two hours of a watch from 00:00 end at "01:00 again". When they go
-  forward, those hours end at 03:00.
-- With that day's clocks left alone, as for a cost or a balance, pieces keep the times that they're
-  listed with. A cut in the hour that the clocks repeat is then at 02:00.
-- Pieces aren't joined again if they come back to one person. "Suggest handovers" can hand on a
-  piece whole, and dividing a duty across midnight doesn't make it recur.
+- A close-up's roster shows just the days round the worst window, so a long shortfall can offer a duty
+  that isn't drawn. Its hour marks follow the ship's clocks.
+- A close-up has a tab for each limit that was broken. On a narrow phone, you reach the third by
+  swiping the tabs.
+- On a laptop, the filters and limits scroll in a column of their own, so each limit can be moved with
+  the timeline in sight.
+
+### Plans
+
+- A plan is an ordered list of changes to one voyage's rosters, and the whole page follows it.
+- A change's saving is for the whole crew and the whole voyage, from the plan as it stands. It's
+  written to the minute, and follows the limits. Filters and hidden kinds alter no saving or offer.
+- While there's a plan, the four figures also give their values without it. Whatever the filters, the
+  plan names everyone who's short for longer than without it, with the greatest loss first.
+
+### Handing over a duty
+
+- A handover gives a duty, other than a drill, to a colleague in the same role. It gives either the
+  whole duty or a part, which is the first or last hour, or the first or last two hours, of a longer
+  duty. The giver keeps any remainder.
+- It's allowed only if none of the colleague's duties, drills aside, shares a real minute with what's
+  given.
+- It's safe if it adds nothing to the colleague's time spent short, and none of their short windows
+  would hold any of what's given.
+- What's given and what's kept both keep their times, and the duty's name and cause. Each can be handed
+  on like any duty, whole or in part. Pieces aren't joined again if they come back to one person.
+
+### Offers and suggestions
+
+- A close-up offers every allowed handover of a whole duty from that person that shortens that
+  shortfall and saves time. Under those, it offers the first five safe handovers of a part that would
+  shorten it, or says that there's none.
+- In both lists, the greatest saving comes first. Ties go to the shorter duty or part in real minutes,
+  then the earlier, and then by giver and colleague in the order of the lanes in "Who was short".
 - An offer ends a shortfall if none of that shortfall's minutes would still be short. Its duty is
   named even if that kind is hidden.
-- A close-up's roster still shows just the days round the worst window, so a long shortfall can
-  offer a duty that isn't drawn. Its hour marks follow the ship's clocks.
-- The page goes on saying that saved changes were dropped until that's dismissed or the plan
-  changes. If the saved text can't be read at all, every voyage's plan is dropped, and the page says
-  that.
-- Two presses of "Take back" are a double-click if the browser counts them as one, or if they're
-  within half a second and 24 pixels of each other. Presses of a key never are.
-- Another tab's change to a plan closes an open close-up, as its change to a limit does.
+- "Suggest handovers" adds the first safe offer for the chosen department's or role's shortfalls, on
+  any kind of day, and repeats until none is left. It divides nothing, but can hand on a piece whole.
+  A suggestion need only be safe under the limits at the time.
+
+### Moving a drill
+
+- A drill can move, for everyone, to any hour or half hour from 08:00 to 18:00 that day. Its best time
+  is the earliest with the greatest saving, if any saves.
+- Moving it again replaces its earlier move, in the same place in the plan's list. Choosing its
+  original time removes the move.
+
+### Taking changes back
+
+- A change can be taken back unless a later one would then not be allowed, and the page names the
+  first such one. So a change that divided a duty stays while either piece has been handed on.
+- A double-click or double tap on "Take back" takes back only the change that it began on, and
+  separate presses take back one each. Two presses are a double-click if the browser counts them as
+  one, or if they're within half a second and 24 pixels of each other. Presses of a key never are.
+- "Clear plan" asks first.
+
+### What's saved
+
+- The browser remembers the limits, the voyage and each voyage's plan, and other tabs follow them.
+  Another tab's change to any of them closes an open close-up.
+- Each saved change is checked again whenever its plan is loaded, and one that isn't allowed is
+  dropped. The page says so until that's dismissed or the plan changes.
+- If the saved plans can't be read at all, every voyage's plan is dropped, and the page says that.
+  Saved limits that are out of range give way to the usual ones.
 
 ## What's proved
 
@@ -273,9 +293,7 @@ colleague, and every drill at every time.
 
 ## What's checked as it runs
 
-A span or a duty that ends before it starts would panic, as would an index that's out of range. Saved
-limits that are out of range give way to the usual ones. Each saved change is checked again whenever
-its plan is loaded.
+A span or a duty that ends before it starts would panic, as would an index that's out of range.
 
 ## The code
 
