@@ -13,6 +13,34 @@ pub fn press_row(tab: BrowserTab, title: Str) { tab.click(css(".bar-button .titl
 
 pub fn figures(tab: BrowserTab) -> List<Text> { tab.texts(css(".figure")) }
 
+// These are the first voyage's figures, under the usual limits and with no plan.
+pub const first_figures: List<Text> = ["93", "41", "1,336 h", "62"]
+
+pub fn caption(tab: BrowserTab) -> Text { tab.texts(css(".caption p"))[0] }
+
+// Finds a shortfall's bar by how its label begins, as in "Hana Alvarez: Day 9".
+pub fn bar_from(start: Str) -> Text { css(".incident[aria-label^='{start}']") }
+
+pub fn open_bar(tab: BrowserTab, start: Str) { tab.click(bar_from(start)) }
+
+// Returns how many minutes the open close-up says that its shortfall lasted.
+pub fn minutes_lasted(tab: BrowserTab) -> Int {
+  minutes_in(tab.texts(css("#extent"))[0].cut(',').0)
+}
+
+// A close-up's two tables of offers. Each is named for its section's id.
+pub type OfferList = handovers | parts
+
+// Returns each offer's cells, apart from its button.
+pub fn offered(tab: BrowserTab, list: OfferList) -> List<Text> {
+  tab.texts(css("#{list.name} tbody td")).chunks(7).map(cells => cells[..6].join(" | "))
+}
+
+// `place` counts from 1.
+pub fn offer_button(list: OfferList, place: Int) -> Text {
+  css("#{list.name} tbody tr:nth-child({place}) button")
+}
+
 // Reads a layer of the timeline back as the number of people at each of these minutes.
 pub fn people_drawn(tab: BrowserTab, selector: Str, minutes: [Int]) -> List<Int> {
   path = tab.attribute(css(selector), "d") else panic("there's no such layer")

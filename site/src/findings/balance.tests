@@ -1,7 +1,7 @@
 import ../model { expected_balance }
 import ../rules/limits { hour }
 import ../ship/crew { Department }
-import ../ship/sample { random_voyage, sample_voyage }
+import ../ship/sample { random_voyage, sample_voyage, strict_limits }
 import ../ship/voyage
 
 // Days count from 1 here, as they do on the page.
@@ -41,8 +41,7 @@ fn expect_balances_as_modeled(cruise: Voyage, limits: Limits) {
 
 test "each department's balance is the model's, and they add up to the whole crew's" {
   set_time_limit(120s)
-  strict = Limits { daily: 12 * hour, weekly: 90 * hour, unbroken: 7 * hour }
-  (number, limits) = each((1, Limits {}), (2, Limits {}), (3, strict))
+  (number, limits) = each((1, Limits {}), (2, Limits {}), (3, strict_limits))
   expect_balances_as_modeled(voyage.invent(number), limits)
 }
 

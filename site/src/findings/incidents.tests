@@ -1,7 +1,7 @@
 import ../model { broken_limits, expected_charges, expected_incidents, roster_times, work_minutes }
 import ../ship/sample { random_voyage, sample_voyage }
 
-fn sample_incidents() -> List<Incident> { find(sample_voyage(), Limits {}) }
+pub fn sample_incidents() -> List<Incident> { find(sample_voyage(), Limits {}) }
 
 fn incident_of(person: Int) -> Incident {
   sample_incidents().first_where(incident => incident.person == person) else panic("they have none")

@@ -1,7 +1,6 @@
 import ../rules/limits { Limits }
 import ../ship/sample { sample_voyage }
-
-fn sample_incidents() -> List<Incident> { incidents.find(sample_voyage(), Limits {}) }
+import ./incidents { sample_incidents }
 
 fn ranked_jobs(hidden: [DutyKind]) -> List<(Job, Int)> {
   jobs = recurring_jobs(sample_voyage().crew)

@@ -1,9 +1,9 @@
-import ../rules/limits { Limits }
 import ../ship/itinerary { DayPlan }
 import ../ship/sample { sample_voyage }
+import ./incidents { sample_incidents }
 
 fn people_picked(selection: Selection) -> List<Int> {
-  selection.pick(incidents.find(sample_voyage(), Limits {})).map(incident => incident.person)
+  selection.pick(sample_incidents()).map(incident => incident.person)
 }
 
 test "a department has its roles, and a kind of day narrows it further" {

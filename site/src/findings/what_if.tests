@@ -5,7 +5,7 @@ import ../rules/calendar { ClockChange }
 import ../rules/limits { Rule, hour }
 import ../rules/shortfalls
 import ../ship/crew { Duty }
-import ../ship/sample { duty, random_voyage, sample_voyage }
+import ../ship/sample { duty, random_voyage, sample_voyage, strict_limits }
 import ../ship/voyage { Voyage }
 import ./incidents
 import ./rankings { cost_of }
@@ -55,9 +55,6 @@ test "a clock change that only moves a shortfall is charged nothing" {
   expect cost_of_change(each(ClockChange.forward, ClockChange.back), one_long_day) == 0
 }
 
-// These are within the sliders' ranges, and leave many people short for days on end.
-const strict = Limits { daily: 12 * hour, weekly: 90 * hour, unbroken: 7 * hour }
-
 // Expects the very minutes that the model charges to every event, in every incident.
 fn expect_charges_as_modeled(cruise: Voyage, limits: Limits) {
   events = cruise.itinerary.events()
@@ -93,7 +90,7 @@ fn expect_no_clock_change_undercharged(cruise: Voyage, limits: Limits) {
 test "every port call, drill and clock change is charged with the minutes that the model finds" {
   set_time_limit(120s)
   (number, limits) =
-    each((1, Limits {}), (2, Limits {}), (3, strict), (8, Limits { weekly: 88 * hour }))
+    each((1, Limits {}), (2, Limits {}), (3, strict_limits), (8, Limits { weekly: 88 * hour }))
   cruise = voyage.invent(number)
   expect_charges_as_modeled(cruise, limits)
   expect_no_clock_change_undercharged(cruise, limits)
@@ -147,7 +144,7 @@ test "so is every event when a limit is only just missed, as checking begins" (s
 test "a shortfall that would join two real ones is set against them once" {
   // Without day 7's lost hour, the weekly check would begin before this cook's 319-minute
   // shortfall ends. That takes back 60 of its minutes, and not all of them.
-  found = incidents.find(voyage.invent(3), strict)
+  found = incidents.find(voyage.invent(3), strict_limits)
   theirs = found.filter(incident => incident.person == 24 and incident.span.from >= 9710)
   expect theirs.map(
     incident => (incident.span.length(), incident.cause(:clock_change(6))?.minutes() else 0)

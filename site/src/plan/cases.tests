@@ -8,45 +8,37 @@ pub fn named(name: Str) -> Person {
   voyage.invent(1).crew.first_where(person => person.name == name) else panic("nobody is {name}")
 }
 
-// `time` is as on a roster, so 630 is 06:30.
+// Reads a time as it's written on a roster, so 630 is 06:30, and 2530 is 01:30 the next day.
+fn minutes_of(time: Int) -> Int { time / 100 * 60 + time % 100 }
+
 pub fn drill_at(day: Int, time: Int) -> Change {
-  :drill_move(DrillMove { day: day - 1, starts: time / 100 * 60 + time % 100 })
+  :drill_move(DrillMove { day: day - 1, starts: minutes_of(time) })
 }
 
-// The duty is the first of this job that begins at that time, whoever had it to start with.
-pub fn handing(giver: Str, job: Job, day: Int, time: Int, taker: Str) -> Change {
-  from = (day - 1) * 1440 + time / 100 * 60 + time % 100
-  duty = (
-    named(giver).duties + voyage.invent(1).crew.flat_map(person => person.duties)
-  ).first_where(it => it.job == job and it.from == from) else panic("there's no such duty")
-  :handover(Handover { giver: named(giver).id, taker: named(taker).id, duty: name_of(duty) })
-}
-
-// The duty runs between two times that count from that day's midnight, so 2530 is 01:30 next day.
-pub fn handing_piece(
-  part: Part?,
+// `times` are those of the whole duty or piece that the giver has.
+pub fn handing(
   giver: Str,
   job: Job,
   day: Int,
   times: (Int, Int),
   taker: Str,
+  part: Part? = none,
 ) -> Change {
-  [from, to] = [times.0, times.1].map(time => (day - 1) * 1440 + time / 100 * 60 + time % 100)
-    else panic("there are two")
-  duty = DutyName { job, from, to }
+  (midnight, (from, to)) = ((day - 1) * 1440, times)
+  duty = DutyName { job, from: midnight + minutes_of(from), to: midnight + minutes_of(to) }
   :handover(Handover { giver: named(giver).id, taker: named(taker).id, duty, part })
 }
 
 pub fn marisols_hour() -> Change {
-  handing_piece(:last_hour, "Marisol Torres", :luggage, 1, (2230, 2530), "Dario Yilmaz")
+  handing("Marisol Torres", :luggage, 1, (2230, 2530), "Dario Yilmaz", part: :last_hour)
 }
 
 // The ticket's sixth case, in which the third change is only allowed after the second.
 pub fn luggage_plan() -> List<Change> {
   [
     drill_at(18, 800),
-    handing("Oksana Haddad", :luggage, 8, 2230, "Dario Moreau"),
-    handing("Ines Alvarez", :luggage, 8, 2230, "Oksana Haddad"),
+    handing("Oksana Haddad", :luggage, 8, (2230, 2530), "Dario Moreau"),
+    handing("Ines Alvarez", :luggage, 8, (2230, 2530), "Oksana Haddad"),
   ]
 }
 

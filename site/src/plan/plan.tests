@@ -4,7 +4,7 @@ import ../ship/crew { Duty, Job, Role }
 import ../ship/itinerary { Event }
 import ../ship/sample { random_crew }
 import ../ship/voyage
-import ./cases { drill_at, handing, handing_piece, luggage_plan, marisols_hour }
+import ./cases { drill_at, handing, luggage_plan, marisols_hour, named }
 import ./changes { DutyName, Handover, name_of }
 import ./parts { Part }
 import ./plan_model { changed, planned }
@@ -25,10 +25,10 @@ test "a change can't be taken back while a later one needs it" {
 
 test "a duty can be handed on, and back, and then it's the first later change that's named" {
   var plan = first_plan([
-    handing("Lucia Reyes", :mooring, 19, 530, "Arjun Horvat"),
+    handing("Lucia Reyes", :mooring, 19, (530, 700), "Arjun Horvat"),
     drill_at(3, 800),
-    handing("Arjun Horvat", :mooring, 19, 530, "Lucia Reyes"),
-    handing("Lucia Reyes", :mooring, 19, 530, "Arjun Horvat"),
+    handing("Arjun Horvat", :mooring, 19, (530, 700), "Lucia Reyes"),
+    handing("Lucia Reyes", :mooring, 19, (530, 700), "Arjun Horvat"),
   ])
   expect plan.take_back(0) == 2 and plan.take_back(2) == 3 and plan.take_back(3) is none
 }
@@ -44,11 +44,14 @@ test "moving a drill again replaces its move, and its original time removes it" 
 
 test "a drill can't be handed over, or moved outside its hours, and nobody takes their own duty" {
   :handover(mooring) =
-    handing("Lucia Reyes", :mooring, 19, 530, "Arjun Horvat") else panic("it's one")
+    handing("Lucia Reyes", :mooring, 19, (530, 700), "Arjun Horvat") else panic("it's one")
+  :handover(drill) =
+    handing("Lucia Reyes", :fire_drill, 18, (1430, 1545), "Arjun Horvat") else panic("it's one")
+  expect [mooring, drill].all(wish => wish.duty.find_in(named("Lucia Reyes")) is not none)
   wishes: List<Change> = [
-    handing("Lucia Reyes", :fire_drill, 18, 1430, "Arjun Horvat"),
-    handing("Lucia Reyes", :mooring, 19, 530, "Lucia Reyes"),
-    handing("Lucia Reyes", :mooring, 19, 530, "Dario Moreau"),
+    :handover(drill),
+    handing("Lucia Reyes", :mooring, 19, (530, 700), "Lucia Reyes"),
+    handing("Lucia Reyes", :mooring, 19, (530, 700), "Dario Moreau"),
     :handover(Handover { ..mooring, giver: -1 }),
     :handover(Handover { ..mooring, taker: 60 }),
     :handover(Handover { ..mooring, duty: DutyName { ..mooring.duty, to: 0 } }),
@@ -64,11 +67,11 @@ test "a drill can't be handed over, or moved outside its hours, and nobody takes
 }
 
 test "a part can't be taken back while either piece has been handed on, and then leaves no trace" {
-  first = handing_piece(:last_hour, "Oksana Haddad", :luggage, 8, (2230, 2530), "Dario Moreau")
+  first = handing("Oksana Haddad", :luggage, 8, (2230, 2530), "Dario Moreau", part: :last_hour)
   second = each(
-    handing_piece(none, "Oksana Haddad", :luggage, 8, (2230, 2430), "Dario Moreau"),
-    handing_piece(:first_hour, "Oksana Haddad", :luggage, 8, (2230, 2430), "Dario Moreau"),
-    handing_piece(none, "Dario Moreau", :luggage, 9, (30, 130), "Oksana Haddad"),
+    handing("Oksana Haddad", :luggage, 8, (2230, 2430), "Dario Moreau"),
+    handing("Oksana Haddad", :luggage, 8, (2230, 2430), "Dario Moreau", part: :first_hour),
+    handing("Dario Moreau", :luggage, 9, (30, 130), "Oksana Haddad"),
   )
   var plan = first_plan([first, drill_at(3, 800), second])
   expect plan.take_back(0) == 2 and plan == first_plan([first, drill_at(3, 800), second])
@@ -80,11 +83,11 @@ test "only the part has to be clear of the colleague's duties" {
   // Dario Yilmaz takes the last hour, and is then busy for some of the last two, but not the first.
   var plan = first_plan([marisols_hour()])
   for part in [none, some(Part.last_hour), some(Part.last_two_hours)] {
-    expect not plan.add(handing_piece(part, "Paolo Tan", :luggage, 1, (2230, 2530), "Dario Yilmaz"))
+    expect not plan.add(handing("Paolo Tan", :luggage, 1, (2230, 2530), "Dario Yilmaz", part: part))
   }
 
   expect plan.add(
-    handing_piece(:first_two_hours, "Paolo Tan", :luggage, 1, (2230, 2530), "Dario Yilmaz")
+    handing("Paolo Tan", :luggage, 1, (2230, 2530), "Dario Yilmaz", part: :first_two_hours)
   )
 }
 

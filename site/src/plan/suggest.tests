@@ -23,7 +23,8 @@ fn expect_suggested_as_modeled(cruise: Voyage, group: Group, limits: Limits) {
 test "the first voyage gets the owner's 33 handovers, and then none" {
   var plan = replay(voyage.invent(1), []).0
   expect suggest(edit plan, :everyone, Limits {}) == 33
-  expect plan.changes[0] == handing("Thandi Sharma", :early_breakfast, 10, 530, "Hana Alvarez")
+  expect plan.changes[0]
+    == handing("Thandi Sharma", :early_breakfast, 10, (530, 800), "Hana Alvarez")
   expect suggest(edit plan, :everyone, Limits {}) == 0 and plan.changes.size == 33
 }
 

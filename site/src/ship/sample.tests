@@ -7,6 +7,9 @@ import ./itinerary { DayPlan, Drill, Event, Itinerary }
 import ./routes { DayKind }
 import ./voyage { Voyage, voyage_of }
 
+// These are within the sliders' ranges, and leave many people short for days on end.
+pub const strict_limits = Limits { daily: 12 * hour, weekly: 90 * hour, unbroken: 7 * hour }
+
 // Days count from 1 here, as they do on the page.
 pub fn duty(job: Job, day: Int, from_hour: Int, to_hour: Int, cause: Event? = none) -> Duty {
   midnight = (day - 1) * full_day

@@ -4,8 +4,8 @@ import ../model {
   minutes_owed_to, roster_times,
 }
 import ../page {
-  as_read, figures, first_incidents, minutes_in, open_voyage, people_drawn, people_expected,
-  percent_of, press_row, turning_points, unbroken,
+  as_read, caption, figures, first_incidents, minutes_in, open_bar, open_voyage, people_drawn,
+  people_expected, percent_of, press_row, turning_points, unbroken,
 }
 import ../rules/limits { Limits, Rule }
 import ../ship/crew { Department, DutyKind, Job }
@@ -257,8 +257,6 @@ test "each duty's bar is as long as its count, against the first" {
   }
 }
 
-fn caption(tab: BrowserTab) -> Text { tab.texts(css(".caption p"))[0] }
-
 // Returns the cost in the row that's pressed, and then any remark under it.
 fn pressed_row(tab: BrowserTab) -> List<Text> {
   tab.texts(css("#event-ranking [aria-pressed=true] :is(.amount, .remark)"))
@@ -333,9 +331,8 @@ test "a balance fits a phone, in the caption and in its row" {
   }
 }
 
-// `start` is how its bar's label begins.
 fn what_would_have_helped(tab: BrowserTab, start: Str) -> List<Text> {
-  tab.click(css(".incident[aria-label^='{start}']"))
+  open_bar(tab, start)
   lines = tab.texts(css("#causes .words"))
   tab.click("Close")
   lines

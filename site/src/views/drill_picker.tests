@@ -1,6 +1,6 @@
 import test_tabs { BrowserTab, css, open_tab }
 import ../model { roster_times }
-import ../page { as_read, figures, listed, press_row }
+import ../page { as_read, caption, figures, first_figures, listed, press_row }
 import ../plan/cases { drill_at }
 import ../plan/plan_model { changed, minutes_short }
 import ../rules/limits { Limits }
@@ -11,8 +11,6 @@ with test_tabs
 fn choose(tab: BrowserTab, time: Str) { tab.click(css(".time strong", text: time)) }
 
 fn marked(tab: BrowserTab) -> List<Text> { tab.texts(css(".time:has(.mark)")) }
-
-fn caption(tab: BrowserTab) -> Text { tab.texts(css(".caption p"))[0] }
 
 test "a drill offers its 21 times, and the page follows it as it moves, moves again and goes back" {
   set_time_limit(120s)
@@ -34,7 +32,7 @@ test "a drill offers its 21 times, and the page follows it as it moves, moves ag
   choose(tab, "08:30")
   expect listed(tab) == ["Fire drill, Day 18, moved from 14:30 to 08:30"]
   choose(tab, "14:30")
-  expect listed(tab) == [] and figures(tab) == ["93", "41", "1,336 h", "62"]
+  expect listed(tab) == [] and figures(tab) == first_figures
 }
 
 test "the savings follow the limits, and ignore the filters and hidden kinds" {

@@ -1,26 +1,11 @@
 import test_tabs { BrowserTab, css, open_tab }
 import ../page {
-  figures, listed, open_voyage, press_row, saved_text, unbroken, unplanned, worse_off,
+  bar_from, figures, listed, offer_button, offered, open_bar, open_voyage, press_row, saved_text,
+  unbroken, unplanned, worse_off,
 }
 import ../plan/cases { handing, marisols_hour }
 
 with test_tabs
-
-// Returns each offer's cells, apart from its button.
-fn offered(tab: BrowserTab) -> List<Text> {
-  tab.texts(css("#handovers tbody td")).chunks(7).map(cells => cells[..6].join(" | "))
-}
-
-fn parts_offered(tab: BrowserTab) -> List<Text> {
-  tab.texts(css("#parts tbody td")).chunks(7).map(cells => cells[..6].join(" | "))
-}
-
-fn part_button(place: Int) -> Text { css("#parts tbody tr:nth-child({place}) button") }
-
-// `start` is how its bar's label begins.
-fn open_bar(tab: BrowserTab, start: Str) { tab.click(css(".incident[aria-label^='{start}']")) }
-
-fn offer_button(place: Int) -> Text { css("#handovers tbody tr:nth-child({place}) button") }
 
 const lucias_offers: List<Text> = [
   "Mooring stations | Day 19, 05:30 to 07:00 | Arjun Horvat | 13 h 40 | Doesn't end it | Safe",
@@ -31,11 +16,11 @@ test "the worst shortfall has two offers, whatever is hidden, and the first shor
   set_time_limit(120s)
   tab = open_tab("/")
   tab.click("See the worst one")
-  expect offered(tab) == lucias_offers
+  expect offered(tab, :handovers) == lucias_offers
   for label in ["Close", "Watches", "Port work", "See the worst one"] { tab.click(label) }
-  expect offered(tab) == lucias_offers
+  expect offered(tab, :handovers) == lucias_offers
 
-  tab.click(offer_button(1))
+  tab.click(offer_button(:handovers, 1))
   expect tab.count(css("dialog")) == 0 and figures(tab) == ["93", "41", "1,322 h", "62"]
   expect listed(tab)
     == ["Mooring stations, Day 19, 05:30 to 07:00, from Lucia Reyes to Arjun Horvat"]
@@ -50,7 +35,7 @@ test "an offer that isn't safe leaves the colleague worse off, with a shortfall 
   set_time_limit(120s)
   tab = open_tab("/")
   tab.click("See the worst one")
-  tab.click(offer_button(2))
+  tab.click(offer_button(:handovers, 2))
   expect figures(tab)[2] == "1,334 h"
   for _ in 0..2 {
     press_row(tab, "Galley")
@@ -58,14 +43,14 @@ test "an offer that isn't safe leaves the colleague worse off, with a shortfall 
   }
 
   open_bar(tab, "Arjun Horvat: Day 19, 02:15")
-  expect offered(tab)[0]
+  expect offered(tab, :handovers)[0]
     .starts_with("Logs and inspections | Day 19, 12:00 to 13:30 | Ines Pereira | 5 h 45 |")
   expect tab.count(css(".duty[aria-label='Bridge watch, 00:00 to 04:00']")) == 1
 }
 
 // Returns each offer's duty, start, colleague and saving.
 fn in_brief(tab: BrowserTab) -> List<Text> {
-  offered(tab).map(offer => {
+  offered(tab, :handovers).map(offer => {
     cells = offer.split_text(" | ").list()
     "{cells[0]}, {cells[1].cut_text(" to ").0}, {cells[2]}, {cells[3]}"
   })
@@ -90,7 +75,7 @@ test "ties go to the shorter duty, then the earlier, then by colleague, and some
 
   tab.click("Close")
   open_bar(tab, "Marisol Torres")
-  expect offered(tab) == []
+  expect offered(tab, :handovers) == []
     and tab.is_visible("No handover of a whole duty would shorten this shortfall and save time.")
 }
 
@@ -99,7 +84,7 @@ test "a colleague who's short already isn't safe, even if nothing is added" {
   tab = open_tab("/")
   tab.type("Rest in any 7 days", "5400")
   open_bar(tab, "Arjun Horvat: Day 20, 20:59")
-  expect offered(tab) == [
+  expect offered(tab, :handovers) == [
     "Bridge watch | Day 20, 20:00 to 00:00 | Lucia Reyes | 3 h 01 | Ends it | Not safe: adds nothing, but they're short already",
   ]
 }
@@ -109,10 +94,10 @@ test "a long shortfall shows all its offers at once, and the last can be chosen"
   tab = open_tab("/")
   tab.type("Rest in any 7 days", "5400")
   open_bar(tab, "Jomar Varga: Day 8, 00:59")
-  offers = offered(tab)
+  offers = offered(tab, :handovers)
   expect offers.size == 38
   cells = offers[37].split_text(" | ").list()
-  tab.click(offer_button(38))
+  tab.click(offer_button(:handovers, 38))
   expect listed(tab) == ["{cells[0]}, {cells[1]}, from Jomar Varga to {cells[2]}"]
 }
 
@@ -121,7 +106,7 @@ test "a handover can make room for one that wasn't offered before" {
   tab = open_tab("/")
   second = "Hand over Luggage night, Day 8, 22:30 to 01:30, to Oksana Haddad"
   open_bar(tab, "Ines Alvarez: Day 9")
-  expect offered(tab).size > 0 and not tab.is_visible(second)
+  expect offered(tab, :handovers).size > 0 and not tab.is_visible(second)
   tab.click("Close")
   open_bar(tab, "Oksana Haddad: Day 9")
   tab.click("Hand over Luggage night, Day 8, 22:30 to 01:30, to Dario Moreau")
@@ -134,14 +119,14 @@ test "another tab's change closes the close-up, and one that's not yet heard of 
   set_time_limit(120s)
   (tab, other) = (open_tab("/"), open_tab("/"))
   for one in [tab, other] { one.click("See the worst one") }
-  other.click(offer_button(2))
+  other.click(offer_button(:handovers, 2))
   expect tab.count(css("dialog")) == 0 and listed(tab) == listed(other) and listed(tab).size == 1
 
   tab.click("Take back change 1")
   tab.click("See the worst one")
-  taken = handing("Lucia Reyes", :mooring, 19, 530, "Arjun Horvat")
+  taken = handing("Lucia Reyes", :mooring, 19, (530, 700), "Arjun Horvat")
   tab.store(:local, "plans", saved_text([taken]), is_heard: false)
-  tab.click(offer_button(1))
+  tab.click(offer_button(:handovers, 1))
   expect tab.is_visible("Another tab has changed the plan, so that's no longer allowed.")
   expect listed(tab).size == 1 and tab.count(css("#dropped")) == 0
 }
@@ -149,8 +134,8 @@ test "another tab's change closes the close-up, and one that's not yet heard of 
 test "the keyboard stays among the lanes, even when the handover takes its shortfall away" {
   set_time_limit(120s)
   tab = open_tab("/")
-  tab.press_in(css(".incident[aria-label^='Lucia Reyes: Day 18']"), "enter")
-  tab.press_in(offer_button(2), "enter")
+  tab.press_in(bar_from("Lucia Reyes: Day 18"), "enter")
+  tab.press_in(offer_button(:handovers, 2), "enter")
   expect listed(tab).size == 1 and tab.count(css("#people:focus-within")) == 1
 }
 
@@ -169,16 +154,20 @@ test "the hour marks follow the ship's clocks, and line up with the duties" {
   expect tab.texts(css(".hour span")) == ["00", "06", "12", "18", "00", "06", "12", "18"]
 }
 
+fn expect_in_sight_at_any_width(tab: BrowserTab, target: Str) {
+  for width in 320..=1120 by 40 {
+    tab.resize(width, 800)
+    (frame, button) = (tab.bounding_box(css("dialog")), tab.bounding_box(target))
+    expect button.x + button.width < frame.x + frame.width
+  }
+}
+
 test "an offer's button is in sight at any width, even beside the longest words" {
   set_time_limit(120s)
   tab = open_tab("/")
   tab.type("Rest in any 7 days", "5400")
   open_bar(tab, "Arjun Horvat: Day 20, 20:59")
-  for width in 320..=1120 by 40 {
-    tab.resize(width, 800)
-    (frame, button) = (tab.bounding_box(css("dialog")), tab.bounding_box(offer_button(1)))
-    expect button.x + button.width < frame.x + frame.width
-  }
+  expect_in_sight_at_any_width(tab, offer_button(:handovers, 1))
 }
 
 const marisols_parts: List<Text> = [
@@ -190,12 +179,12 @@ test "a shortfall with no whole duty to offer has two parts, whatever is hidden,
   set_time_limit(120s)
   tab = open_tab("/")
   open_bar(tab, "Marisol Torres")
-  expect offered(tab) == [] and parts_offered(tab) == marisols_parts
+  expect offered(tab, :handovers) == [] and offered(tab, :parts) == marisols_parts
   expect tab.texts(css("dialog h3"))
     == ["Hand over a duty", "Hand over part of a duty", "What would have helped"]
   for label in ["Close", "Port work"] { tab.click(label) }
   open_bar(tab, "Marisol Torres")
-  expect parts_offered(tab) == marisols_parts
+  expect offered(tab, :parts) == marisols_parts
 
   tab.press_in(
     "Hand over Last hour of Luggage night, Day 2, 00:30 to 01:30, to Dario Yilmaz",
@@ -213,7 +202,7 @@ test "only the first five parts are offered, and some shortfalls have none" {
   open_bar(tab, "Hana Alvarez: Day 9, 09:59")
   dinner = "Dinner service | Last hour | Day 8, 22:30 to 23:30"
   breakfast = "Early breakfast | First hour | Day 9, 04:30 to 05:30"
-  expect parts_offered(tab) == [
+  expect offered(tab, :parts) == [
     "{dinner} | Carmen Santos | 13 h 31 | Ends it",
     "{dinner} | Wayan Reyes | 13 h 31 | Ends it",
     "{dinner} | Kavya Zuma | 13 h 31 | Ends it",
@@ -224,9 +213,9 @@ test "only the first five parts are offered, and some shortfalls have none" {
   for (start, whole_duties) in [("Nadia Bautista", 3), ("Goran Rossi: Day 9, 11:59", 0)] {
     tab.click("Close")
     open_bar(tab, start)
-    expect offered(tab).map(offer => offer.starts_with("Tour dispatch |"))
+    expect offered(tab, :handovers).map(offer => offer.starts_with("Tour dispatch |"))
       == List.filled(whole_duties, true)
-    expect parts_offered(tab) == []
+    expect offered(tab, :parts) == []
     expect tab.is_visible("No safe handover of a part would shorten this shortfall.")
   }
 }
@@ -236,18 +225,18 @@ test "a remainder is offered whole and in part, and taking both parts back leave
   tab = open_tab("/")
   at_the_start = figures(tab)
   open_bar(tab, "Oksana Haddad: Day 9, 06:00")
-  before = (offered(tab), parts_offered(tab))
-  expect parts_offered(tab)[1]
+  before = (offered(tab, :handovers), offered(tab, :parts))
+  expect offered(tab, :parts)[1]
     == "Luggage night | Last hour | Day 9, 00:30 to 01:30 | Dario Moreau | 2 h | Doesn't end it"
-  tab.click(part_button(2))
+  tab.click(offer_button(:parts, 2))
 
   open_bar(tab, "Oksana Haddad: Day 9, 07:00")
   expect tab.count(css(".duty[aria-label='Luggage night, 22:30 to 00:30']")) == 1
-  expect offered(tab)[0]
+  expect offered(tab, :handovers)[0]
     .starts_with("Luggage night | Day 8, 22:30 to 00:30 | Dario Moreau | 16 h 49 |")
-  expect parts_offered(tab)[0]
+  expect offered(tab, :parts)[0]
     .starts_with("Luggage night | Last hour | Day 8, 23:30 to 00:30 | Dario Moreau | 15 h 30 |")
-  tab.click(part_button(1))
+  tab.click(offer_button(:parts, 1))
   expect figures(tab) == ["93", "41", "1,318 h", "63"]
 
   tab.click("Take back change 1")
@@ -258,7 +247,7 @@ test "a remainder is offered whole and in part, and taking both parts back leave
   for number in [2, 1] { tab.click("Take back change {number}") }
   expect listed(tab) == [] and figures(tab) == at_the_start
   open_bar(tab, "Oksana Haddad: Day 9, 06:00")
-  expect (offered(tab), parts_offered(tab)) == before
+  expect (offered(tab, :handovers), offered(tab, :parts)) == before
 }
 
 test "a part that another tab has just made impossible is refused" {
@@ -266,7 +255,7 @@ test "a part that another tab has just made impossible is refused" {
   tab = open_tab("/")
   open_bar(tab, "Marisol Torres")
   tab.store(:local, "plans", saved_text([marisols_hour()]), is_heard: false)
-  tab.click(part_button(2))
+  tab.click(offer_button(:parts, 2))
   expect tab.is_visible("Another tab has changed the plan, so that's no longer allowed.")
   expect listed(tab).size == 1 and figures(tab) == ["92", "40", "1,325 h", "61"]
 }
@@ -275,11 +264,7 @@ test "a part's button is in sight at any width" {
   set_time_limit(120s)
   tab = open_tab("/")
   open_bar(tab, "Oksana Haddad: Day 9, 06:00")
-  for width in 320..=1120 by 40 {
-    tab.resize(width, 800)
-    (frame, button) = (tab.bounding_box(css("dialog")), tab.bounding_box(part_button(1)))
-    expect button.x + button.width < frame.x + frame.width
-  }
+  expect_in_sight_at_any_width(tab, offer_button(:parts, 1))
 }
 
 test "a duty that runs over the voyage's end isn't offered" {
@@ -287,15 +272,17 @@ test "a duty that runs over the voyage's end isn't offered" {
   tab = open_voyage(12, weekly_hours: 88)
   expect figures(tab) == ["151", "38", "3,260 h", "118"]
   open_bar(tab, "Sanjay Tan: Day 15, 15:00")
-  expect offered(tab).size == 16 and offered(tab).all(offer => offer.contains("| Not safe"))
+  expect offered(tab, :handovers).size == 16
+    and offered(tab, :handovers).all(offer => offer.contains("| Not safe"))
 }
 
 test "nor is one that runs over its start" {
   set_time_limit(120s)
   tab = open_voyage(2, weekly_hours: 90)
   open_bar(tab, "Wayan Silva: Day 8, 00:59")
-  expect offered(tab).size == 27
-  expect not offered(tab).any(offer => offer.starts_with("Security patrol | Day 1, 00:00 to 04:00"))
+  expect offered(tab, :handovers).size == 27
+  expect not offered(tab, :handovers)
+    .any(offer => offer.starts_with("Security patrol | Day 1, 00:00 to 04:00"))
 }
 
 test "one that begins just at the start, or finishes just at the end, is offered" {
@@ -306,6 +293,6 @@ test "one that begins just at the start, or finishes just at the end, is offered
   )
   tab = open_voyage(number, weekly_hours: 90)
   open_bar(tab, bar)
-  expect offered(tab)
+  expect offered(tab, :handovers)
     .any(it => it.starts_with("Engine watch | {start} |") and it.ends_with("| Safe"))
 }

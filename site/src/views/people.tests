@@ -1,7 +1,8 @@
 import test_tabs { BoundingBox, css, open_tab, role }
 import ../model { broken_limits, expected_incidents, minutes_owed_to, work_minutes, roster_times }
 import ../page {
-  bar_for, figures, first_incidents, minutes_in, moment_at, open_voyage, percent_of, press_row,
+  bar_for, bar_from, figures, first_incidents, minutes_in, minutes_lasted, moment_at, open_voyage,
+  percent_of, press_row,
 }
 import ../rules/limits { Limits }
 import ../ship/voyage
@@ -72,7 +73,7 @@ test "a shortfall opens, says what would have helped, and closes" {
   one = first_incidents().first_where(it => it.person.role == :steward) else panic("none")
   expect minutes_owed_to(:port_call(1), one, times, Limits {}) == one.to - one.from
   tab.click(bar_for(one, times))
-  expect minutes_in(tab.texts(css("#extent"))[0].cut(',').0) == one.to - one.from
+  expect minutes_lasted(tab) == one.to - one.from
   expect tab.texts(css("#causes .words"))[0] == "Without Lisbon (Day 2, turnaround): no shortfall"
   tab.press("escape")
   expect tab.count(css("dialog")) == 0
@@ -149,7 +150,7 @@ test "pressing the middle of a brief shortfall opens it, and not the next" {
   tab = open_voyage(number)
   tab.resize(width, 900)
   for index, start in [brief, next] {
-    bar = css(".incident[aria-label^='{start}']")
+    bar = bar_from(start)
     box = tab.bounding_box(bar)
     if width < 400 {
       tab.finger_down(bar, box.width / 2.0, box.height / 2.0)
@@ -160,7 +161,7 @@ test "pressing the middle of a brief shortfall opens it, and not the next" {
       tab.pointer_up()
     }
 
-    expect minutes_in(tab.texts(css("#extent"))[0].cut(',').0) == lengths[index]
+    expect minutes_lasted(tab) == lengths[index]
     tab.click("Close")
   }
 }
@@ -194,7 +195,7 @@ test "at any width, every bar stands clear of the others, and a narrow one's mid
 
     if width != 390 and width != 1440 { continue }
     for one in expected.filter(it => it.to - it.from < 180) {
-      bar = css(".incident[aria-label^='{one.person.name}: {moment_at(one.from, times)}']")
+      bar = bar_from("{one.person.name}: {moment_at(one.from, times)}")
       box = tab.bounding_box(bar)
 
       // This fails if anything else is at that point.

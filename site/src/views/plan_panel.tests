@@ -1,11 +1,10 @@
 import test_tabs { BrowserTab, css, open_tab, wait }
 import ../model { expected_balance, expected_figures, expected_incidents }
 import ../page {
-  as_read, figures, listed, open_voyage, open_with_plan, press_row, saved_text, unplanned,
+  as_read, figures, first_figures, listed, offer_button, open_bar, open_voyage, open_with_plan,
+  press_row, saved_text, unplanned,
 }
-import ../plan/cases {
-  drill_at, handing, handing_piece, luggage_plan, marisols_hour, old_suggestions,
-}
+import ../plan/cases { drill_at, handing, luggage_plan, marisols_hour, old_suggestions }
 import ../plan/changes { DutyName }
 import ../plan/plan_model { planned }
 import ../rules/limits { Limits }
@@ -13,8 +12,6 @@ import ../ship/voyage
 import ./format { balance_text }
 
 with test_tabs
-
-const at_the_start: List<Text> = ["93", "41", "1,336 h", "62"]
 
 const luggage_words: List<Text> = [
   "Fire drill, Day 18, moved from 14:30 to 08:00",
@@ -39,7 +36,7 @@ test "a change can be taken back unless a later one needs it, which is then name
   expect listed(tab) == luggage_words[1..] and figures(tab) == figures_with(luggage_plan()[1..])
   expect tab.count(css("#refusal")) == 0
   for number in [2, 1] { tab.press_in("Take back change {number}", "enter") }
-  expect listed(tab) == [] and figures(tab) == at_the_start and tab.is_focused(css("#plan"))
+  expect listed(tab) == [] and figures(tab) == first_figures and tab.is_focused(css("#plan"))
 }
 
 // The pointer stays where it is for the second click, whatever has come under it.
@@ -67,9 +64,9 @@ test "a double-click on the first of two changes leaves the second" {
   set_time_limit(120s)
   tab = open_tab("/")
   tab.resize(each(1440, 390), 900)
-  for bar in ["Marisol Torres", "Hana Alvarez: Day 9, 09:59"] {
-    tab.click(css(".incident[aria-label^='{bar}']"))
-    tab.click(css("#parts tbody tr:first-child button"))
+  for start in ["Marisol Torres", "Hana Alvarez: Day 9, 09:59"] {
+    open_bar(tab, start)
+    tab.click(offer_button(:parts, 1))
   }
 
   hanas = listed(tab)[1]
@@ -94,8 +91,8 @@ test "in a long plan, a double-click takes back one change, and a click a second
 
 // Some of these need an earlier one, and one of them comes twice.
 fn mixed_plan() -> List<Change> {
-  there = handing("Lucia Reyes", :mooring, 19, 530, "Arjun Horvat")
-  back = handing("Arjun Horvat", :mooring, 19, 530, "Lucia Reyes")
+  there = handing("Lucia Reyes", :mooring, 19, (530, 700), "Arjun Horvat")
+  back = handing("Arjun Horvat", :mooring, 19, (530, 700), "Lucia Reyes")
   [marisols_hour(), there, back, there] + luggage_plan() + [drill_at(3, 900)]
 }
 
@@ -156,8 +153,8 @@ test "clearing asks first, and other tabs follow" {
 
   other.click("Take back change 2")
   for label in ["Clear plan", "Clear it"] { tab.click(label) }
-  expect listed(tab) == [] and figures(tab) == at_the_start and tab.is_focused(css("#plan"))
-  expect listed(other) == [] and figures(other) == at_the_start
+  expect listed(tab) == [] and figures(tab) == first_figures and tab.is_focused(css("#plan"))
+  expect listed(other) == [] and figures(other) == first_figures
   tab.reload()
   expect listed(tab) == []
 }
@@ -189,7 +186,7 @@ test "a tab that hasn't yet heard of another's change loses none of it" {
 
 test "saved changes that aren't allowed are dropped, and the page says so" {
   set_time_limit(120s)
-  stranger = handing("Lucia Reyes", :mooring, 19, 530, "Dario Moreau")
+  stranger = handing("Lucia Reyes", :mooring, 19, (530, 700), "Dario Moreau")
   tab = open_with_plan([luggage_plan()[2], drill_at(3, 700), stranger] + luggage_plan()[..2])
   expect tab.texts(css("#dropped p")) == ["3 saved changes weren't allowed, so they were dropped."]
   expect listed(tab) == luggage_words[..2] and figures(tab) == figures_with(luggage_plan()[..2])
@@ -246,7 +243,7 @@ test "a part is listed in words, follows the limits, and is kept across reloads 
 test "pieces that are cut in the repeated hour are saved, listed and counted by real hours" {
   set_time_limit(120s)
   first =
-    handing_piece(:first_two_hours, "Lucia Reyes", :bridge_watch, 19, (0, 400), "Arjun Horvat")
+    handing("Lucia Reyes", :bridge_watch, 19, (0, 400), "Arjun Horvat", part: :first_two_hours)
   :handover(whole) = first else panic("it's one")
   remainder = DutyName { ..whole.duty, from: whole.duty.from + 119, from_again: 1 }
   both: List<Change> = [first, :handover(Handover { ..whole, duty: remainder, part: :first_hour })]
@@ -282,7 +279,7 @@ test "a plan that was saved before there were parts opens as it did" {
 
 test "a saved part that its duty doesn't have is dropped" {
   set_time_limit(120s)
-  too_long = handing_piece(:last_two_hours, "Lucia Reyes", :mooring, 19, (530, 700), "Arjun Horvat")
+  too_long = handing("Lucia Reyes", :mooring, 19, (530, 700), "Arjun Horvat", part: :last_two_hours)
   tab = open_with_plan([too_long, marisols_hour()])
   expect tab.texts(css("#dropped p")) == ["1 saved change wasn't allowed, so it was dropped."]
   expect figures(tab) == figures_with([marisols_hour()])
@@ -310,7 +307,7 @@ test "suggesting adds every safe handover, and says how many, even none" {
   expect press_suggest(tab) == "Added 33 handovers for all crew." and listed(tab).size == 33
   expect listed(tab)[0]
     == "Early breakfast, Day 10, 05:30 to 08:00, from Thandi Sharma to Hana Alvarez"
-  expect figures(tab) == ["71", "32", "830 h", "51"] and unplanned(tab) == at_the_start
+  expect figures(tab) == ["71", "32", "830 h", "51"] and unplanned(tab) == first_figures
   expect tab.is_visible("Nobody is worse off than without the plan.")
   expect press_suggest(tab) == "Added no handovers for all crew, since no safe one was left."
   expect listed(tab).size == 33 and tab.is_focused("Suggest handovers")
