@@ -1,8 +1,9 @@
 // Helpers for the page's tests.
 import json
-import test_tabs { BrowserTab, css, open_blank_tab }
-import ./model { Expected, expected_incidents, roster_times }
+import test_tabs { BrowserTab, css, open_blank_tab, wait }
+import ./model { Expected, expected_figures, expected_incidents, roster_times }
 import ./plan/changes { Change }
+import ./plan/plan_model { planned }
 import ./rules/limits { Limits }
 import ./ship/voyage
 
@@ -127,3 +128,26 @@ pub fn listed(tab: BrowserTab) -> List<Text> { tab.texts(css("#changes .change")
 pub fn unplanned(tab: BrowserTab) -> List<Text> { tab.texts(css(".unplanned strong")) }
 
 pub fn worse_off(tab: BrowserTab) -> List<Text> { tab.texts(css("#worse-off li")) }
+
+// Returns what the model expects of the first voyage with this plan, under the usual limits.
+pub fn figures_with(changes: [Change]) -> List<Text> {
+  cruise = planned(voyage.invent(1), changes) else panic("the plan is allowed")
+  expected_figures(expected_incidents(cruise, Limits {}))
+}
+
+// Returns what the page says that it did.
+pub fn press_suggest(tab: BrowserTab) -> Text {
+  tab.click("Suggest handovers")
+  wait(1s)
+  tab.texts(css("#suggested"))[0]
+}
+
+// The pointer stays where it is for the second click, whatever has come under it.
+pub fn click_twice(tab: BrowserTab, target: Str, gap: Duration) {
+  tab.hover(target)
+  for pause in [gap, 0ms] {
+    tab.pointer_down()
+    tab.pointer_up()
+    wait(pause)
+  }
+}

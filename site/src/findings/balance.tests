@@ -1,5 +1,4 @@
 import ../model { expected_balance }
-import ../rules/limits { hour }
 import ../ship/crew { Department }
 import ../ship/sample { random_voyage, sample_voyage, strict_limits }
 import ../ship/voyage

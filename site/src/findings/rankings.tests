@@ -1,4 +1,3 @@
-import ../rules/limits { Limits }
 import ../ship/sample { sample_voyage }
 import ./incidents { sample_incidents }
 

@@ -1,7 +1,7 @@
 // Changes to the first voyage, written as the owner writes them. Days count from 1.
 import ../ship/crew { Job, Person }
 import ../ship/voyage
-import ./changes { Change, DrillMove, DutyName, Handover, name_of }
+import ./changes { Change, DrillMove, DutyName, Handover }
 import ./parts { Part }
 
 pub fn named(name: Str) -> Person {
@@ -41,6 +41,13 @@ pub fn luggage_plan() -> List<Change> {
     handing("Ines Alvarez", :luggage, 8, (2230, 2530), "Oksana Haddad"),
   ]
 }
+
+// This is how the page lists that plan.
+pub const luggage_words: List<Text> = [
+  "Fire drill, Day 18, moved from 14:30 to 08:00",
+  "Luggage night, Day 8, 22:30 to 01:30, from Oksana Haddad to Dario Moreau",
+  "Luggage night, Day 8, 22:30 to 01:30, from Ines Alvarez to Oksana Haddad",
+]
 
 // "Suggest handovers" once saved these for voyage 12, with the weekly limit at 88 h. The last is a
 // patrol that runs four hours over the voyage's end.

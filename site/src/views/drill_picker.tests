@@ -1,6 +1,6 @@
 import test_tabs { BrowserTab, css, open_tab }
 import ../model { roster_times }
-import ../page { as_read, caption, figures, first_figures, listed, press_row }
+import ../page { as_read, caption, click_twice, figures, first_figures, listed, press_row }
 import ../plan/cases { drill_at }
 import ../plan/plan_model { changed, minutes_short }
 import ../rules/limits { Limits }
@@ -60,4 +60,13 @@ test "a drill's row leads the keyboard to its times, and a time keeps the focus"
   for key in ["tab", "tab", "enter"] { tab.press(key) }
   expect listed(tab) == ["Fire drill, Day 18, moved from 14:30 to 08:30"]
   expect tab.is_focused(css(".time[aria-pressed=true]"))
+}
+
+test "a double-click on a drill's time moves it there, though the page shifts under the pointer" {
+  set_time_limit(120s)
+  tab = open_tab("/")
+  tab.resize(each(1440, 390), 900)
+  tab.click("Fire drill (Day 18, 14:30)")
+  click_twice(tab, css(".time", showing: "16:00"), 200ms)
+  expect listed(tab) == ["Fire drill, Day 18, moved from 14:30 to 16:00"]
 }
