@@ -8,7 +8,7 @@ fn usual_balance(number: Int, day: Int, group: Group = :everyone) -> Int {
   ClockTrials(voyage.invent(number)).balance(day - 1, group, Limits {})
 }
 
-test "the balances are those that the owner worked out" {
+test "under the usual limits, clock changes on each route have the balances that are known" {
   expect usual_balance(1, 19) == -6633 and usual_balance(1, 3) == 2392
   expect usual_balance(1, 20, group: :department(:deck)) == -320
   expect usual_balance(1, 19, group: :department(:guests)) == -1472
@@ -44,7 +44,7 @@ test "each department's balance is the model's, and they add up to the whole cre
   expect_balances_as_modeled(voyage.invent(number), limits)
 }
 
-test "so it is on a short voyage that's made at random" (seed: u32) {
+test "each balance is the model's on a short voyage that's made at random" (seed: u32) {
   (cruise, limits) = random_voyage(seed)
   expect_balances_as_modeled(cruise, limits)
 }

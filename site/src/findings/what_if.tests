@@ -101,7 +101,7 @@ test "every port call, drill and clock change is charged with the minutes that t
   expect causes.any(cause => cause.event is :clock_change(_))
 }
 
-test "so is every event on a short voyage that's made at random" (seed: u32) {
+test "every event's charges are the model's on a short voyage that's made at random" (seed: u32) {
   (cruise, limits) = random_voyage(seed)
   expect_charges_as_modeled(cruise, limits)
   expect_no_clock_change_undercharged(cruise, limits)
@@ -124,7 +124,7 @@ fn expect_no_clock_change_blamed_for_nothing(cruise: Voyage, limits: Limits) {
   }
 }
 
-test "so is every event when a limit is only just missed, as checking begins" (seed: u32) {
+test "every event's charges are the model's when a first window only just misses a limit" (seed: u32) {
   set_time_limit(240s)
   cruise = random_voyage(seed).0
   work = work_minutes(cruise.crew[0].duties, roster_times(cruise))

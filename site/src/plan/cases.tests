@@ -1,4 +1,4 @@
-// Changes to the first voyage, written as the owner writes them. Days count from 1.
+// Changes to the first voyage, by people's names and the ship's clocks. Days count from 1.
 import ../ship/crew { Job, Person }
 import ../ship/voyage
 import ./changes { Change, DrillMove, DutyName, Handover }
@@ -33,7 +33,7 @@ pub fn marisols_hour() -> Change {
   handing("Marisol Torres", :luggage, 1, (2230, 2530), "Dario Yilmaz", part: :last_hour)
 }
 
-// The ticket's sixth case, in which the third change is only allowed after the second.
+// The third change is only allowed after the second, which frees Oksana Haddad for that night.
 pub fn luggage_plan() -> List<Change> {
   [
     drill_at(18, 800),
@@ -49,9 +49,9 @@ pub const luggage_words: List<Text> = [
   "Luggage night, Day 8, 22:30 to 01:30, from Ines Alvarez to Oksana Haddad",
 ]
 
-// "Suggest handovers" once saved these for voyage 12, with the weekly limit at 88 h. The last is a
-// patrol that runs four hours over the voyage's end.
-pub fn old_suggestions() -> List<Change> {
+// A plan for voyage 12 that a browser may still hold. It's what is suggested with the weekly limit
+// at 88 h, and then a patrol that runs four hours over the voyage's end, which isn't allowed.
+pub fn plan_past_the_end() -> List<Change> {
   saved: List<(Int, Int, Job, Int, Int)> = [
     (7, 3, :mooring, 11850, 11940),
     (35, 34, :lunch, 6420, 6660),

@@ -43,14 +43,14 @@ test "each shortfall's offers are those that trying every duty on everyone gives
   expect_offers_as_modeled(cruise, cruise.crew, Limits {})
 }
 
-test "so they are on the other routes, where weeks fall short too" {
+test "the offers are the model's on the other routes, where weeks fall short too" {
   set_time_limit(240s)
   cruise = voyage.invent(each(2, 3))
   limits = Limits { daily: 11 * hour, weekly: 90 * hour, unbroken: 5 * hour }
   expect_offers_as_modeled(cruise, cruise.crew.filter(person => person.id % 5 == 0), limits)
 }
 
-test "so they are on a short voyage that's made at random" (seed: u32) {
+test "the offers are the model's on a short voyage that's made at random" (seed: u32) {
   set_time_limit(240s)
   (cruise, limits) = random_crew(seed)
   expect_offers_as_modeled(cruise, cruise.crew, limits)
@@ -68,7 +68,7 @@ test "each shortfall's safe parts are those that trying every part on everyone g
   )
 }
 
-test "so are the parts on the other routes, where weeks fall short too" {
+test "the safe parts are the model's on the other routes, where weeks fall short too" {
   set_time_limit(240s)
   cruise = voyage.invent(each(2, 3))
   limits = Limits { daily: 11 * hour, weekly: 84 * hour, unbroken: 5 * hour }
@@ -80,7 +80,7 @@ test "so are the parts on the other routes, where weeks fall short too" {
   )
 }
 
-test "so are parts and pieces on a random voyage, as one part after another is chosen" (seed: u32) {
+test "the offers are the model's on a random voyage, as one part after another is chosen" (seed: u32) {
   set_time_limit(240s)
   (original, limits) = random_crew(seed)
   var plan = replay(original, []).0
@@ -105,7 +105,7 @@ fn part_counts(people: [Person], cruise: Voyage) -> List<(Text, Int)> {
   })
 }
 
-test "the owner's counts: eleven parts for Hana Alvarez, and some for 59 of the 71 that are left" {
+test "Hana Alvarez has eleven safe parts, and after suggesting, 59 of the 71 shortfalls have some" {
   set_time_limit(240s)
   var plan = replay(voyage.invent(1), []).0
   expect part_counts([named("Hana Alvarez")], plan.voyage).has(("Day 9, 09:59", 11))

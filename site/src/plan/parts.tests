@@ -47,7 +47,7 @@ test "a part's hours are real ones when the clocks go forward" {
   expect divisions(duty(:alarm, 2, 1, 3)) == []
 }
 
-test "so they are when the clocks go back, and a piece that's cut there can be divided again" {
+test "a part's hours are real ones when the clocks go back, and a piece cut there divides again" {
   baking = Duty { job: :baking, from: 2880 + 90, to: 2880 + 210 }
   expect divisions(baking) == [
     "01:30 to 01:30 again, 01:30 again to 03:30",

@@ -181,7 +181,7 @@ fn minutes_by_role(cruise: Voyage, times: [Int]) -> Map<(Role, Job, Event?, Int)
   work
 }
 
-test "so do random parts, among clock changes, and they can all be taken back" (seed: u32) {
+test "random parts among clock changes match the model, and can all be taken back" (seed: u32) {
   set_time_limit(120s)
   var rng = random.new(seed)
   original = random_crew(seed).0

@@ -1,4 +1,4 @@
-// A slow, plain model of a plan, from the ticket's words. It shares no code with the rules.
+// A slow, plain model of a plan, as README.md describes one. It shares no code with the rules.
 import ../model { broken_limits, real_times, roster_times, short_flags, work_minutes }
 import ../rules/limits { Limits }
 import ../ship/crew { Duty, Person }

@@ -20,7 +20,7 @@ fn expect_suggested_as_modeled(cruise: Voyage, group: Group, limits: Limits) {
   expect suggest(edit plan, group, limits) == expected.size and plan.changes == expected
 }
 
-test "the first voyage gets the owner's 33 handovers, and then none" {
+test "the first voyage gets 33 handovers, and then none" {
   var plan = replay(voyage.invent(1), []).0
   expect suggest(edit plan, :everyone, Limits {}) == 33
   expect plan.changes[0]
@@ -28,7 +28,7 @@ test "the first voyage gets the owner's 33 handovers, and then none" {
   expect suggest(edit plan, :everyone, Limits {}) == 0 and plan.changes.size == 33
 }
 
-test "the handovers are the model's, in its order, on each route" {
+test "the suggested handovers are the model's, in its order, on each route" {
   set_time_limit(240s)
   (number, group, limits) = each(
     (1, Group.department(:deck), Limits {}),
@@ -39,7 +39,7 @@ test "the handovers are the model's, in its order, on each route" {
   expect_suggested_as_modeled(cruise, group, limits)
 }
 
-test "so they are on a short voyage that's made at random" (seed: u32) {
+test "the suggested handovers are the model's on a short voyage that's made at random" (seed: u32) {
   set_time_limit(240s)
   (cruise, limits) = random_crew(seed)
   expect_suggested_as_modeled(cruise, :everyone, limits)

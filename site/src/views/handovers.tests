@@ -276,7 +276,7 @@ test "a duty that runs over the voyage's end isn't offered" {
     and offered(tab, :handovers).all(offer => offer.contains("| Not safe"))
 }
 
-test "nor is one that runs over its start" {
+test "a duty that runs over the voyage's start isn't offered" {
   set_time_limit(120s)
   tab = open_voyage(2, weekly_hours: 90)
   open_bar(tab, "Wayan Silva: Day 8, 00:59")
@@ -285,7 +285,7 @@ test "nor is one that runs over its start" {
     .any(offer => offer.starts_with("Security patrol | Day 1, 00:00 to 04:00"))
 }
 
-test "one that begins just at the start, or finishes just at the end, is offered" {
+test "a duty that begins just at the voyage's start, or finishes just at its end, is offered" {
   set_time_limit(120s)
   (number, bar, start) = each(
     (1, "Thandi Alvarez: Day 8, 00:59", "Day 1, 00:00 to 04:00 | Dewi Varga | 3 h 40"),

@@ -103,7 +103,7 @@ test "Tab brings each limit into sight, and leaves the timeline where it is" {
 // These are windows, so they leave out the browser's own bars.
 const laptops: List<(Int, Int)> = [(1280, 550), (1024, 640), (1440, 900), (1920, 960)]
 
-test "so they can be reached on any laptop, whichever department or role is pressed" {
+test "each limit can be reached on any laptop, whichever department or role is pressed" {
   set_time_limit(480s)
   (width, height) = each(laptops)
   tab = open_tab("/")

@@ -4,7 +4,7 @@ import ../page {
   figures, first_figures, listed, open_voyage, open_with_plan, press_row, press_suggest, saved_text,
   unplanned,
 }
-import ../plan/cases { marisols_hour, old_suggestions }
+import ../plan/cases { marisols_hour, plan_past_the_end }
 import ../ship/voyage
 
 with test_tabs
@@ -28,7 +28,7 @@ test "a duty that runs over the voyage's end isn't suggested, and a saved handov
   suggested = listed(tab)
   expect figures(tab) == ["130", "35", "2,687 h", "109"] and tab.count(css("#dropped")) == 0
 
-  tab.store(:local, "plans", saved_text(old_suggestions(), number: 12))
+  tab.store(:local, "plans", saved_text(plan_past_the_end(), number: 12))
   tab.reload()
   expect listed(tab) == suggested and figures(tab) == ["130", "35", "2,687 h", "109"]
   expect tab.texts(css("#dropped p")) == ["1 saved change wasn't allowed, so it was dropped."]
