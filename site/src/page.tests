@@ -12,6 +12,9 @@ pub fn first_incidents() -> List<Expected> { expected_incidents(voyage.invent(1)
 
 pub fn press_row(tab: BrowserTab, title: Str) { tab.click(css(".bar-button .title", text: title)) }
 
+// Moves the drill that is picked out.
+pub fn choose_time(tab: BrowserTab, time: Str) { tab.click(css(".time strong", text: time)) }
+
 pub fn figures(tab: BrowserTab) -> List<Text> { tab.texts(css(".figure")) }
 
 // These are the first voyage's figures, under the usual limits and with no plan.

@@ -4,8 +4,8 @@ import ../model {
   minutes_owed_to, roster_times,
 }
 import ../page {
-  as_read, caption, figures, first_incidents, minutes_in, open_bar, open_voyage, people_drawn,
-  people_expected, percent_of, press_row, turning_points, unbroken,
+  as_read, caption, figures, first_incidents, minutes_in, minutes_lasted, open_bar, open_voyage,
+  people_drawn, people_expected, percent_of, press_row, turning_points, unbroken,
 }
 import ../rules/limits { Limits, Rule }
 import ../ship/crew { Department, DutyKind, Job }
@@ -357,4 +357,14 @@ test "a clock change isn't charged with a shortfall that would only have other t
     == ["Without Dover (Day 2, turnaround)"]
   expect what_would_have_helped(tab, "Marisol Alvarez: Day 8, 17:50")
     .has("Without Clocks forward (Day 3): no shortfall")
+}
+
+test "a close-up says so if no one event would have shortened its shortfall" {
+  tab = open_tab("/")
+  tab.type("Unbroken daily rest", "420")
+  open_bar(tab, "Carmen Kovač: Day 8, 06:59")
+  expect minutes_lasted(tab) == 12 * 60 + 1 and tab.texts(css("#causes li")) == []
+  expect tab.is_visible(
+    "Dropping any one port call, drill or clock change wouldn't have shortened it."
+  )
 }

@@ -1,14 +1,14 @@
 import test_tabs { BrowserTab, css, open_tab }
 import ../model { roster_times }
-import ../page { as_read, caption, click_twice, figures, first_figures, listed, press_row }
+import ../page {
+  as_read, caption, choose_time, click_twice, figures, first_figures, listed, press_row,
+}
 import ../plan/cases { drill_at }
 import ../plan/plan_model { changed, minutes_short }
 import ../rules/limits { Limits }
 import ../ship/voyage
 
 with test_tabs
-
-fn choose(tab: BrowserTab, time: Str) { tab.click(css(".time strong", text: time)) }
 
 fn marked(tab: BrowserTab) -> List<Text> { tab.texts(css(".time:has(.mark)")) }
 
@@ -19,7 +19,7 @@ test "a drill offers its 21 times, and the page follows it as it moves, moves ag
   expect tab.count(css(".time")) == 21 and caption(tab).contains(" cost 66 h,")
   expect marked(tab) == ["08:00 Best saves 64 h 28", "14:30 Current no change"]
 
-  choose(tab, "08:00")
+  choose_time(tab, "08:00")
   expect figures(tab) == ["85", "40", "1,271 h", "56"]
   expect caption(tab).starts_with("Fire drill (Day 18, 08:00) cost 1 h,")
   expect marked(tab) == ["08:00 Current no change"]
@@ -29,9 +29,9 @@ test "a drill offers its 21 times, and the page follows it as it moves, moves ag
   expect tab.count(css(".time")) == 0
 
   tab.click("Fire drill (Day 18, 08:00)")
-  choose(tab, "08:30")
+  choose_time(tab, "08:30")
   expect listed(tab) == ["Fire drill, Day 18, moved from 14:30 to 08:30"]
-  choose(tab, "14:30")
+  choose_time(tab, "14:30")
   expect listed(tab) == [] and figures(tab) == first_figures
 }
 

@@ -112,6 +112,17 @@ test "a second day in a docked port isn't a day after, and a sea day has none" {
   expect sentences(tab).size == 1
 }
 
+test "the key leaves out an unknown piece that only a day after has" {
+  tab = open_tab("/")
+  press_row(tab, "Tender port")
+  expect days_drawn(tab).1 == ["8", "14", "21"]
+  expect percent_of(tab, css(".day-bar[aria-label^='Day 21,'] > .piece-cut_off"), "height") > 0.0
+  expect tab.texts(css("#fragments .key li")) == [
+    "Under 2 h 22 min", "2 to 4 h 1 h 23", "4 to 6 h 47 min", "6 to 8 h 2 h 17",
+    "8 h and up 8 h 08",
+  ]
+}
+
 test "on every route, the days after each kind of port day have the model's rest" {
   set_time_limit(120s)
   tab = open_tab("/")

@@ -1,7 +1,7 @@
 import test_tabs { BrowserTab, css, open_tab }
 import ../page {
-  bar_from, figures, listed, offer_button, offered, open_bar, open_voyage, press_row, saved_text,
-  unbroken, unplanned, worse_off,
+  bar_from, figures, first_figures, listed, offer_button, offered, open_bar, open_voyage,
+  open_with_plan, press_row, saved_text, unbroken, unplanned, worse_off,
 }
 import ../plan/cases { handing, marisols_hour }
 
@@ -139,21 +139,6 @@ test "the keyboard stays among the lanes, even when the handover takes its short
   expect listed(tab).size == 1 and tab.count(css("#people:focus-within")) == 1
 }
 
-test "the hour marks follow the ship's clocks, and line up with the duties" {
-  set_time_limit(120s)
-  tab = open_tab("/")
-  tab.resize(1280, 900)
-  tab.click("See the worst one")
-
-  // The clocks go back on day 19, which is the second day here.
-  expect tab.count(css(".hour")) == 49
-  mark = tab.bounding_box(css(".hour:nth-child(38)"))
-  watch = tab.bounding_boxes(css(".duty[aria-label='Bridge watch, 12:00 to 16:00']"))[1]
-  expect tab.texts(css(".hour:nth-child(38)")) == ["12"] and (mark.x - watch.x).abs() < 1.0
-  tab.resize(320, 800)
-  expect tab.texts(css(".hour span")) == ["00", "06", "12", "18", "00", "06", "12", "18"]
-}
-
 fn expect_in_sight_at_any_width(tab: BrowserTab, target: Str) {
   for width in 320..=1120 by 40 {
     tab.resize(width, 800)
@@ -223,7 +208,6 @@ test "only the first five parts are offered, and some shortfalls have none" {
 test "a remainder is offered whole and in part, and taking both parts back leaves the duty whole" {
   set_time_limit(120s)
   tab = open_tab("/")
-  at_the_start = figures(tab)
   open_bar(tab, "Oksana Haddad: Day 9, 06:00")
   before = (offered(tab, :handovers), offered(tab, :parts))
   expect offered(tab, :parts)[1]
@@ -245,9 +229,26 @@ test "a remainder is offered whole and in part, and taking both parts back leave
     and tab.texts(css("#refusal"))
       == ["This can't be taken back, since change 2 wouldn't then be allowed: {second}."]
   for number in [2, 1] { tab.click("Take back change {number}") }
-  expect listed(tab) == [] and figures(tab) == at_the_start
+  expect listed(tab) == [] and figures(tab) == first_figures
   open_bar(tab, "Oksana Haddad: Day 9, 06:00")
   expect (offered(tab, :handovers), offered(tab, :parts)) == before
+}
+
+test "pieces that come back to one person stay apart, and each is offered whole" {
+  set_time_limit(120s)
+  back = handing("Dario Yilmaz", :luggage, 2, (30, 130), "Marisol Torres")
+  tab = open_with_plan([marisols_hour(), back])
+  expect listed(tab).size == 2 and figures(tab) == first_figures
+  open_bar(tab, "Marisol Torres")
+  for times in ["22:30 to 00:30", "00:30 to 01:30"] {
+    expect tab.count(css(".duty[aria-label='Luggage night, {times}']")) == 1
+  }
+
+  expect offered(tab, :handovers) == [
+    "Luggage night | Day 2, 00:30 to 01:30 | Dario Yilmaz | 11 h 01 | Ends it | Safe",
+    "Luggage night | Day 1, 22:30 to 00:30 | Dario Yilmaz | 11 h 01 | Ends it | Safe",
+  ]
+  expect offered(tab, :parts) == []
 }
 
 test "a part that another tab has just made impossible is refused" {

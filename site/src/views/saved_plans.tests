@@ -1,7 +1,10 @@
 // Keeping plans across reloads and tabs, and opening those that were saved earlier.
 import test_tabs { css, open_tab }
 import ../model { expected_balance }
-import ../page { as_read, figures, figures_with, listed, open_with_plan, saved_text, unplanned }
+import ../page {
+  as_read, choose_time, figures, figures_with, listed, open_with_plan, press_suggest, saved_text,
+  unplanned,
+}
 import ../plan/cases { drill_at, handing, luggage_plan, luggage_words, marisols_hour }
 import ../plan/changes { Change, DutyName, Handover }
 import ../plan/plan_model { planned }
@@ -29,6 +32,22 @@ test "a plan follows the limits, and is kept for its own voyage across reloads a
   expect listed(tab) == luggage_words[..1] and figures(tab)[0] == "137"
 }
 
+test "suggesting and clearing on one voyage leave another voyage's plan alone" {
+  set_time_limit(120s)
+  tab = open_tab("/")
+  expect press_suggest(tab) == "Added 33 handovers for all crew."
+  first = listed(tab)
+  tab.click("Next voyage")
+  expect press_suggest(tab) == "Added 15 handovers for all crew."
+  expect figures(tab) == ["67", "29", "853 h", "36"]
+  for label in ["Clear plan", "Clear it"] { tab.click(label) }
+  expect figures(tab) == ["76", "31", "1,025 h", "41"]
+
+  tab.reload()
+  tab.click("Previous voyage")
+  expect listed(tab) == first and first.size == 33 and figures(tab) == ["71", "32", "830 h", "51"]
+}
+
 test "a part is listed in words, follows the limits, and is kept across reloads and tabs" {
   set_time_limit(120s)
   tab = open_with_plan([marisols_hour()])
@@ -42,6 +61,11 @@ test "a part is listed in words, follows the limits, and is kept across reloads 
   }
 }
 
+const repeated_hour_words: List<Text> = [
+  "First two hours of Bridge watch, Day 19, 00:00 to 01:00 again, from Lucia Reyes to Arjun Horvat",
+  "First hour of Bridge watch, Day 19, 01:00 again to 02:00, from Lucia Reyes to Arjun Horvat",
+]
+
 test "pieces that are cut in the repeated hour are saved, listed and counted by real hours" {
   set_time_limit(120s)
   first =
@@ -50,17 +74,38 @@ test "pieces that are cut in the repeated hour are saved, listed and counted by 
   remainder = DutyName { ..whole.duty, from: whole.duty.from + 119, from_again: 1 }
   both: List<Change> = [first, :handover(Handover { ..whole, duty: remainder, part: :first_hour })]
   tab = open_with_plan(both)
-  people = "from Lucia Reyes to Arjun Horvat"
-  expect listed(tab) == [
-    "First two hours of Bridge watch, Day 19, 00:00 to 01:00 again, {people}",
-    "First hour of Bridge watch, Day 19, 01:00 again to 02:00, {people}",
-  ]
-  expect figures(tab) == figures_with(both)
+  expect listed(tab) == repeated_hour_words and figures(tab) == figures_with(both)
 
   cruise = planned(voyage.invent(1), both) else panic("the plan is allowed")
   tab.click("Clocks back (Day 19)")
   expect tab.texts(css(".caption .balance"))
     == [as_read(balance_text(expected_balance(18, cruise.crew, cruise, Limits {})))]
+}
+
+// Browsers hold this very text, so it's written out, and not made by the code that reads it.
+const saved_in_repeated_hour: Text = `{"by_voyage":[[1,[{"handover":{"giver":0,"taker":2,"duty":`
+  + `{"job":"bridge_watch","from":25920,"to":26160,"from_again":0,"to_again":0},`
+  + `"part":"first_two_hours"}},{"handover":{"giver":0,"taker":2,"duty":`
+  + `{"job":"bridge_watch","from":26039,"to":26160,"from_again":1,"to_again":0},`
+  + `"part":"first_hour"}}]]]}`
+
+test "pieces that are cut in the repeated hour open from their saved text, and are saved as it" {
+  set_time_limit(120s)
+  tab = open_tab("/")
+  tab.store(:local, "plans", saved_in_repeated_hour)
+  tab.reload()
+  expect listed(tab) == repeated_hour_words and tab.count(css("#dropped")) == 0
+  tab.click("Take back change 1")
+  expect tab.texts(css("#refusal")) == [
+    "This can't be taken back, since change 2 wouldn't then be allowed: {repeated_hour_words[1]}.",
+  ]
+
+  // Moving a drill there and back makes the page write the plan for itself.
+  tab.click("Fire drill (Day 18, 14:30)")
+  choose_time(tab, "08:00")
+  expect tab.stored(:local, "plans") != saved_in_repeated_hour
+  choose_time(tab, "14:30")
+  expect tab.stored(:local, "plans") == saved_in_repeated_hour
 }
 
 test "a tab that hasn't yet heard of another's change loses none of it" {
@@ -104,6 +149,23 @@ test "saved changes that aren't allowed are dropped, and the page says so" {
   expect listed(tab) == luggage_words[..2] and tab.count(css("#dropped")) == 0
   tab.store(:local, "plans", saved_text([stranger]))
   expect tab.texts(css("#dropped p")) == ["1 saved change wasn't allowed, so it was dropped."]
+}
+
+test "the page says that a change was dropped, even after a reload, until the plan changes" {
+  set_time_limit(120s)
+  tab = open_with_plan([drill_at(18, 700)])
+  for _ in 0..2 {
+    expect tab.texts(css("#dropped p")) == ["1 saved change wasn't allowed, so it was dropped."]
+    tab.reload()
+  }
+
+  tab.click("Fire drill (Day 18, 14:30)")
+  choose_time(tab, "08:00")
+  for _ in 0..2 {
+    expect tab.count(css("#dropped")) == 0 and listed(tab) == luggage_words[..1]
+    expect figures(tab) == ["85", "40", "1,271 h", "56"]
+    tab.reload()
+  }
 }
 
 test "a saved part that its duty doesn't have is dropped" {

@@ -1,5 +1,5 @@
 // What "Suggest handovers" adds to the plan, and says about it.
-import test_tabs { css, open_tab }
+import test_tabs { BrowserTab, css, open_tab }
 import ../page {
   figures, first_figures, listed, open_voyage, open_with_plan, press_row, press_suggest, saved_text,
   unplanned,
@@ -19,6 +19,28 @@ test "suggesting adds every safe handover, and says how many, even none" {
   expect tab.is_visible("Nobody is worse off than without the plan.")
   expect press_suggest(tab) == "Added no handovers for all crew, since no safe one was left."
   expect listed(tab).size == 33 and tab.is_focused("Suggest handovers")
+}
+
+// Returns the rows of a ranking, each as its title, any detail and its figure.
+fn rows_of(tab: BrowserTab, ranking: Str) -> List<Text> {
+  (words, amounts) = (tab.texts(css("{ranking} .words")), tab.texts(css("{ranking} .amount")))
+  List.filled_by(words.size, index => "{words[index]}: {amounts[index]}")
+}
+
+test "both rankings follow the suggested handovers" {
+  set_time_limit(120s)
+  tab = open_tab("/")
+  expect press_suggest(tab) == "Added 33 handovers for all crew."
+  expect rows_of(tab, "#event-ranking")[..6] == [
+    "Piraeus Day 16, turnaround: 177 h",
+    "Lisbon Day 2, turnaround: 149 h",
+    "Genoa Day 9, turnaround: 135 h",
+    "Ibiza Day 6, late sailing: 114 h",
+    "Fire drill Day 18, 14:30: 57 h",
+    "Lifeboat drill Day 6, 10:30: 55 h",
+  ]
+  expect rows_of(tab, "#job-ranking")[..3]
+    == ["Dinner service: 31", "Early breakfast: 29", "Lunch service: 26"]
 }
 
 test "a duty that runs over the voyage's end isn't suggested, and a saved handover of it is dropped" {
