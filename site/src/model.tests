@@ -1,6 +1,6 @@
 // A slow, plain model of the page's figures. It shares no code with the rules: it runs the ship's
 // clock a minute at a time, marks each minute of work, and counts.
-import ./rules/calendar { ClockChange }
+import ./rules/calendar { ClockChange, RosterTime }
 import ./rules/limits { Limits }
 import ./ship/crew { Duty, Person }
 import ./ship/itinerary { Event }
@@ -24,13 +24,13 @@ pub fn roster_times(cruise: Voyage, steady_day: Int? = none) -> List<Int> {
 
 // Returns the first real minute of a duty, and the one after its last.
 pub fn real_times(duty: Duty, times: [Int]) -> (Int, Int) {
-  (minute_of(duty.from, duty.from_again, times), minute_of(duty.to, duty.to_again, times))
+  (minute_of(duty.from, times), minute_of(duty.to, times))
 }
 
-fn minute_of(time: Int, again: Int, times: [Int]) -> Int {
-  var minute = times.partition_point(other => other < time)
-  for _ in 0..again {
-    if times.get(minute) == time { minute += 1 }
+fn minute_of(time: RosterTime, times: [Int]) -> Int {
+  var minute = times.partition_point(other => other < time.minute)
+  for _ in 0..time.again {
+    if times.get(minute) == time.minute { minute += 1 }
   }
 
   minute

@@ -62,7 +62,8 @@ test "an incident's duties, kinds of day and daily totals are the model's, on an
   (charges, times) = (expected_charges(ports, expected, cruise, limits), roster_times(cruise))
   for index, one in expected {
     seen = times[one.seen_from..one.to]
-    worked = one.person.duties.filter(duty => seen.any(time => duty.from <= time < duty.to))
+    worked =
+      one.person.duties.filter(duty => seen.any(time => duty.from.minute <= time < duty.to.minute))
     expect found[index].jobs == Job.all.filter(job => worked.any(duty => duty.job == job))
 
     days = charges.filter(charge => charge.one == one).map(charge => charge.event.day()) + [one.day]

@@ -27,7 +27,7 @@ pub fn recurring_jobs(crew: [Person]) -> List<Job> {
   var days = Map<Job, Set<Int>>()
   for person in crew {
     for duty in person.duties {
-      _ = days.get_or_insert(duty.job, Set<Int>()).add(duty.from.floor_div(full_day))
+      _ = days.get_or_insert(duty.job, Set<Int>()).add(duty.from.minute.floor_div(full_day))
     }
   }
 

@@ -11,7 +11,7 @@ pub data Block { span: Span, job: Job? }
 // A plan can leave someone's duties out of order.
 pub fn blocks_of(person: Person, calendar: Calendar) -> List<Block> {
   person.duties
-    .sorted_by(duty => duty.from)
+    .sorted_by(duty => duty.from.minute)
     .map(duty => Block { span: duty.span(calendar), job: duty.job })
 }
 

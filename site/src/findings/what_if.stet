@@ -102,12 +102,8 @@ fn spared_if_unchanged(
   moved = merge(remaining.map(span => on_real_voyage(span, day)))
 
   // An hour that the clocks repeated wouldn't have happened at all.
-  repeated = Span {
-    from: day.change_minute(),
-    to: day.change_minute() + max(0, -day.change.minutes),
-  }
-
-  rested = short.without(moved.without(merge([repeated]), calendar.end()), calendar.end())
+  rested =
+    short.without(moved.without(merge([day.repeated_hour()]), calendar.end()), calendar.end())
   both = short.spans.map(span => Compared { span, on_roster: span, happened: true })
     + remaining.map(span => Compared {
       span,

@@ -124,7 +124,9 @@ fn expect_no_clock_change_blamed_for_nothing(cruise: Voyage, limits: Limits) {
   }
 }
 
-test "every event's charges are the model's when a first window only just misses a limit" (seed: u32) {
+test "every event's charges are the model's when a first window only just misses a limit" (
+  seed: u32,
+) {
   set_time_limit(240s)
   cruise = random_voyage(seed).0
   work = work_minutes(cruise.crew[0].duties, roster_times(cruise))

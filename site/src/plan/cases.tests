@@ -1,4 +1,5 @@
 // Changes to the first voyage, by people's names and the ship's clocks. Days count from 1.
+import ../rules/calendar { rostered }
 import ../ship/crew { Job, Person }
 import ../ship/voyage
 import ./changes { Change, DrillMove, DutyName, Handover }
@@ -24,8 +25,8 @@ pub fn handing(
   taker: Str,
   part: Part? = none,
 ) -> Change {
-  (midnight, (from, to)) = ((day - 1) * 1440, times)
-  duty = DutyName { job, from: midnight + minutes_of(from), to: midnight + minutes_of(to) }
+  (midnight, (from, to)) = (rostered((day - 1) * 1440), times)
+  duty = DutyName { job, from: midnight.plus(minutes_of(from)), to: midnight.plus(minutes_of(to)) }
   :handover(Handover { giver: named(giver).id, taker: named(taker).id, duty, part })
 }
 
@@ -74,6 +75,7 @@ pub fn plan_past_the_end() -> List<Change> {
   ]
 
   saved.map(((giver, taker, job, from, to)) => {
-    Change.handover(Handover { giver, taker, duty: DutyName { job, from, to } })
+    duty = DutyName { job, from: rostered(from), to: rostered(to) }
+    Change.handover(Handover { giver, taker, duty })
   })
 }

@@ -1,6 +1,6 @@
 // The changes that can be made to a voyage's rosters, and when each is allowed.
 import json { Json }
-import ../rules/calendar { Calendar, roster_mark }
+import ../rules/calendar { Calendar, RosterTime, roster_mark }
 import ../rules/limits { hour }
 import ../rules/spans { Span, is_in }
 import ../ship/crew { Duty, Job, Person, Role, is_rostered, is_within_voyage }
@@ -10,7 +10,30 @@ import ./parts { Part, divide }
 
 // Says which of someone's duties is meant. Changes are saved, so they may come back with any
 // numbers.
-pub data DutyName { job: Job, from: Int, to: Int, from_again: u8 = 0, to_again: u8 = 0 }
+pub data DutyName { job: Job, from: RosterTime, to: RosterTime }
+
+// This is how browsers hold a DutyName. Nothing else uses it, and it has to stay as it is.
+pub data SavedDutyName { job: Job, from: Int, to: Int, from_again: u8 = 0, to_again: u8 = 0 }
+
+pub DutyName is StandIn {
+  fn stand_in(self) -> SavedDutyName {
+    SavedDutyName {
+      job: @job,
+      from: @from.minute,
+      to: @to.minute,
+      from_again: @from.again,
+      to_again: @to.again,
+    }
+  }
+
+  fn from_stand_in(take saved: SavedDutyName) -> DutyName? {
+    DutyName {
+      job: saved.job,
+      from: RosterTime { minute: saved.from, again: saved.from_again },
+      to: RosterTime { minute: saved.to, again: saved.to_again },
+    }
+  }
+}
 
 // `giver` and `taker` are people's ids. With no `part`, the whole duty is given.
 pub data Handover { giver: Int, taker: Int, duty: DutyName, part: Part? = none }
@@ -24,20 +47,11 @@ pub Change is Json
 
 pub const start_times: List<Int> = List.filled_by(21, step => 8 * hour + 30 * step)
 
-pub fn name_of(duty: Duty) -> DutyName {
-  DutyName {
-    job: duty.job,
-    from: duty.from,
-    to: duty.to,
-    from_again: duty.from_again,
-    to_again: duty.to_again,
-  }
-}
+pub fn name_of(duty: Duty) -> DutyName { DutyName { job: duty.job, from: duty.from, to: duty.to } }
 
 // Returns the real time that changes hands.
 pub fn Handover.span(self, calendar: Calendar) -> Span {
-  whole =
-    calendar.real_span(@duty.from, @duty.to, from_again: @duty.from_again, to_again: @duty.to_again)
+  whole = Duty { job: @duty.job, from: @duty.from, to: @duty.to }.span(calendar)
   if @part is some(part) { part.span_in(whole) } else { whole }
 }
 
@@ -175,8 +189,8 @@ spec fn times_attended(day: Int, person: Person, itinerary: Itinerary) -> Int {
   person.duties.count(duty => {
     duty.job.kind == :drill
       and duty.cause == :drill(day)
-      and duty.from == day * 1440 + drill.starts
-      and duty.to == duty.from + drill.kind.minutes
+      and duty.from.minute == day * 1440 + drill.starts
+      and duty.to.minute == duty.from.minute + drill.kind.minutes
   })
 }
 
@@ -236,5 +250,5 @@ fn move_drill(edit voyage: Voyage, move: DrillMove) {
 
 fn delayed(duty: Duty, day: Int, delay: Int) -> Duty {
   if duty.job.kind != :drill or duty.cause != :drill(day) { return duty }
-  Duty { ..duty, from: duty.from + delay, to: duty.to + delay }
+  Duty { ..duty, from: duty.from.plus(delay), to: duty.to.plus(delay) }
 }

@@ -80,7 +80,9 @@ test "the safe parts are the model's on the other routes, where weeks fall short
   )
 }
 
-test "the offers are the model's on a random voyage, as one part after another is chosen" (seed: u32) {
+test "the offers are the model's on a random voyage, as one part after another is chosen" (
+  seed: u32,
+) {
   set_time_limit(240s)
   (original, limits) = random_crew(seed)
   var plan = replay(original, []).0

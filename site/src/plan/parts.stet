@@ -69,9 +69,8 @@ pub fn divide(duty: Duty, part: Part?, calendar: Calendar) -> Pieces? {
   if whole.length() <= chosen.minutes { return none }
 
   span = chosen.span_in(whole)
-  (cut, again) = calendar.mark_at(if chosen.is_first { span.to } else { span.from })
-  start = Duty { ..duty, to: cut, to_again: again }
-  end = Duty { ..duty, from: cut, from_again: again }
+  cut = calendar.roster_time(if chosen.is_first { span.to } else { span.from })
+  (start, end) = (Duty { ..duty, to: cut }, Duty { ..duty, from: cut })
   if chosen.is_first {
     Pieces { given: start, kept: [end] }
   } else {

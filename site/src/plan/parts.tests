@@ -1,3 +1,4 @@
+import ../rules/calendar { rostered }
 import ../ship/sample { duty }
 
 const clocks = Calendar([:steady, :forward, :back, :steady])
@@ -48,7 +49,7 @@ test "a part's hours are real ones when the clocks go forward" {
 }
 
 test "a part's hours are real ones when the clocks go back, and a piece cut there divides again" {
-  baking = Duty { job: :baking, from: 2880 + 90, to: 2880 + 210 }
+  baking = Duty { job: :baking, from: rostered(2880 + 90), to: rostered(2880 + 210) }
   expect divisions(baking) == [
     "01:30 to 01:30 again, 01:30 again to 03:30",
     "02:30 to 03:30, 01:30 to 02:30",

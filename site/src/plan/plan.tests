@@ -1,5 +1,6 @@
 import random { Rng }
 import ../model { real_times, roster_times }
+import ../rules/calendar { rostered }
 import ../ship/crew { Duty, Job, Role }
 import ../ship/itinerary { Event }
 import ../ship/sample { random_crew }
@@ -54,7 +55,7 @@ test "a drill can't be handed over, or moved outside its hours, and nobody takes
     handing("Lucia Reyes", :mooring, 19, (530, 700), "Dario Moreau"),
     :handover(Handover { ..mooring, giver: -1 }),
     :handover(Handover { ..mooring, taker: 60 }),
-    :handover(Handover { ..mooring, duty: DutyName { ..mooring.duty, to: 0 } }),
+    :handover(Handover { ..mooring, duty: DutyName { ..mooring.duty, to: rostered(0) } }),
     drill_at(18, 730),
     drill_at(18, 1830),
     drill_at(18, 815),
@@ -98,7 +99,7 @@ fn random_change(cruise: Voyage, edit rng: Rng) -> Change {
   }
 
   (giver, taker) = (cruise.crew[rng.below(4)], rng.below(4))
-  early = giver.duties.filter(duty => 1440 <= duty.from < 3 * 1440)
+  early = giver.duties.filter(duty => 1440 <= duty.from.minute < 3 * 1440)
   duty = early.get(rng.below(12)) else giver.duties[0]
   :handover(Handover { giver: giver.id, taker, duty: name_of(duty) })
 }
@@ -158,7 +159,7 @@ fn random_handover(cruise: Voyage, edit rng: Rng) -> Change {
   (giver, taker) = (cruise.crew[rng.below(4)], rng.below(4))
   back = rng.below(if rng.chance(0.5) { 2 } else { 30 })
   duty = giver.duties.reversed().get(back % max(1, giver.duties.size))
-    else Duty { job: :bar, from: 0, to: 0 }
+    else Duty { job: :bar, from: rostered(0), to: rostered(0) }
   :handover(Handover {
     giver: giver.id,
     taker,

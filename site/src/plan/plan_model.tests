@@ -1,5 +1,6 @@
 // A slow, plain model of a plan, as README.md describes one. It shares no code with the rules.
 import ../model { broken_limits, real_times, roster_times, short_flags, work_minutes }
+import ../rules/calendar { RosterTime }
 import ../rules/limits { Limits }
 import ../ship/crew { Duty, Person }
 import ../ship/itinerary { Drill }
@@ -13,14 +14,14 @@ pub fn busy_minutes(person: Person, times: [Int]) -> List<Bool> {
 }
 
 fn name_for(duty: Duty) -> DutyName {
-  Duty { job, from, to, from_again, to_again, .. } = duty
-  DutyName { job, from, to, from_again, to_again }
+  Duty { job, from, to, .. } = duty
+  DutyName { job, from, to }
 }
 
 // Returns what's given and what's kept, or none if the duty has no such part, or runs over the
 // voyage's start or end.
 fn pieces_of(duty: Duty, part: Part?, times: [Int]) -> (Duty, List<Duty>)? {
-  if duty.from < 0 or duty.to > times[times.size - 1] + 1 { return none }
+  if duty.from.minute < 0 or duty.to.minute > times[times.size - 1] + 1 { return none }
   chosen = part else return (duty, [])
   (from, to) = real_times(duty, times)
   cut = match chosen {
@@ -32,8 +33,8 @@ fn pieces_of(duty: Duty, part: Part?, times: [Int]) -> (Duty, List<Duty>)? {
 
   if duty.job.kind == :drill or cut <= from or cut >= to { return none }
   again = u8(cut - times.partition_point(time => time < times[cut]))
-  start = Duty { ..duty, to: times[cut], to_again: again }
-  end = Duty { ..duty, from: times[cut], from_again: again }
+  time = RosterTime { minute: times[cut], again }
+  (start, end) = (Duty { ..duty, to: time }, Duty { ..duty, from: time })
   if chosen is :first_hour | :first_two_hours { (start, [end]) } else { (end, [start]) }
 }
 
@@ -57,12 +58,11 @@ pub fn changed(cruise: Voyage, change: Change) -> Voyage? {
       kind = (try (try itinerary.plans.get(wish.day)).drill).kind
       if wish.starts < 480 or wish.starts > 1080 or wish.starts % 30 != 0 { return none }
       itinerary.plans[wish.day].drill = Drill { kind, starts: wish.starts }
-      from = wish.day * 1440 + wish.starts
+      from = RosterTime { minute: wish.day * 1440 + wish.starts }
+      to = RosterTime { minute: from.minute + kind.minutes }
       for edit person in crew {
         for edit duty in person.duties {
-          if duty.cause == :drill(wish.day) {
-            duty = Duty { ..duty, from, to: from + kind.minutes }
-          }
+          if duty.cause == :drill(wish.day) { duty = Duty { ..duty, from, to } }
         }
       }
     }

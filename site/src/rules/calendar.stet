@@ -14,6 +14,18 @@ pub table ClockChange | minutes: Int {
 
 pub type TimeOfDay = Int where 0 <= it < full_day
 
+// A time on the roster. `minute` counts from the first midnight, as if every day had 24 hours. The
+// hour that the clocks repeat belongs to whatever was going on at 01:59, so that minute comes again
+// sixty times. `again` counts them, which lets a duty be divided there: it's 1 at "01:00 again", 60
+// at "01:59 again", and 0 outside that hour.
+pub data RosterTime { minute: Int, again: u8 = 0 }
+
+RosterTime is Ordered
+
+pub fn RosterTime.plus(self, minutes: Int) -> RosterTime {
+  RosterTime { ..self, minute: @minute + minutes }
+}
+
 // A day runs from one of the ship's midnights to the next.
 pub type Day { pub readonly span: Span, pub readonly change: ClockChange }
   claim @span.to - @span.from == full_day - @change.minutes
@@ -30,7 +42,7 @@ spec fn time_shown(day: Day, minute: Int) -> Int {
 
 // Returns the first minute at which the clocks show `time` or later. So a time that was skipped is
 // the moment of the change, and a time that came twice is the first of the two.
-pub fn Day.real_minute(self, time: TimeOfDay) -> Int {
+fn Day.first_minute_showing(self, time: TimeOfDay) -> Int {
   claim @span.from <= result < @span.to
   claim time_shown(self, result) >= time
   claim every earlier in @span.from..result { time_shown(self, earlier) < time }
@@ -46,6 +58,11 @@ pub fn Day.clock_time(self, minute: Int) -> Int {
 }
 
 pub fn Day.change_minute(self) -> Int { @span.from + change_time }
+
+// This is the hour after the clocks go back, and is empty on any other day.
+pub fn Day.repeated_hour(self) -> Span {
+  Span { from: @change_minute(), to: @change_minute() + if @change == :back { hour } else { 0 } }
+}
 
 // Each day begins as the last one ends, so every real minute is in exactly one day.
 pub type Calendar { pub readonly days: List<Day> }
@@ -71,82 +88,81 @@ pub fn Calendar.new(changes: [ClockChange]) -> Calendar {
 
 pub fn Calendar.end(self) -> Int { @days[@days.size - 1].span.to }
 
-// This is the time on the roster at a real minute of the day at `index`. It's what the clocks show,
-// except that the hour which they repeat belongs to whatever was going on at 01:59.
-pub spec fn roster_time(index: Int, day: Day, minute: Int) -> Int {
+// This is the minute on the roster at a real minute of the day at `index`. It's what the clocks
+// show, except that it stays at 01:59 through the hour which they repeat.
+spec fn roster_minute(index: Int, day: Day, minute: Int) -> Int {
   index * 1440 + if times_again(day, minute) > 0 { 119 } else { time_shown(day, minute) }
 }
 
-// So on the roster, 01:59 comes again for each minute of that hour. Counting them lets a duty be
-// divided there: "01:00 again" is 01:59 for the first time again, and "01:59 again" the sixtieth.
 spec fn times_again(day: Day, minute: Int) -> Int {
   elapsed = minute - day.span.from
   if day.change == :back and 120 <= elapsed < 180 { elapsed - 119 } else { 0 }
 }
 
-// A mark is a time on the roster and that count. Each real minute has its own, and they're in
-// order.
+// A mark is a RosterTime for claims, whose numbers have no limit. Each real minute has its own, and
+// they're in order.
 pub spec fn roster_mark(index: Int, day: Day, minute: Int) -> (Int, Int) {
-  (roster_time(index, day, minute), times_again(day, minute))
+  (roster_minute(index, day, minute), times_again(day, minute))
 }
 
-pub fn Calendar.mark_at(self, minute: Int) -> (Int, u8) {
+pub spec fn mark_of(time: RosterTime) -> (Int, Int) { (time.minute, Int(time.again)) }
+
+pub fn Calendar.roster_time(self, minute: Int) -> RosterTime {
   require 0 <= minute < @end()
-  claim @real_minute_at(result.0, result.1) == minute
+  claim @real_minute(result) == minute
 
   index = @day_at(minute)
-  day = @days[index]
-  repeated = minute - day.change_minute()
-  if day.change == :back and 0 <= repeated < hour {
-    return (index * full_day + change_time - 1, u8(repeated + 1))
+  (day, midnight) = (@days[index], index * full_day)
+  repeated = day.repeated_hour()
+  if repeated.has(minute) {
+    return RosterTime { minute: midnight + change_time - 1, again: u8(minute - repeated.from + 1) }
   }
 
-  (index * full_day + day.clock_time(minute), 0)
+  RosterTime { minute: midnight + day.clock_time(minute) }
 }
 
-// Returns the real time between two times on the ship's clocks, leaving out any that's before or
-// after the voyage. Both count from the first midnight, as if every day had 24 hours. With
-// `from_again` and `to_again`, they make two marks.
-pub fn Calendar.real_span(self, from: Int, to: Int, from_again: u8 = 0, to_again: u8 = 0) -> Span {
-  require (from, from_again) <= (to, to_again)
+// Returns the real time between two times on the roster, leaving out any that's before or after the
+// voyage.
+pub fn Calendar.real_span(self, from: RosterTime, to: RosterTime) -> Span {
+  require from <= to
   claim never panics
   claim 0 <= result.from and result.to <= @end()
   claim every index, day in @days {
     every minute in day.span.from..day.span.to {
-      is_in(result, minute)
-        == ((from, Int(from_again)) <= roster_mark(index, day, minute) < (to, Int(to_again)))
+      is_in(result, minute) == (mark_of(from) <= roster_mark(index, day, minute) < mark_of(to))
     }
   }
 
-  Span { from: @real_minute_at(from, from_again), to: @real_minute_at(to, to_again) }
+  Span { from: @real_minute(from), to: @real_minute(to) }
 }
 
-// If the time doesn't come again that often, as when the clocks are left alone, this is the start
-// of the next.
-fn Calendar.real_minute_at(self, ship_time: Int, again: u8) -> Int {
+// If the time's minute doesn't come again that often, as when the clocks are left alone, this is
+// the start of the next.
+fn Calendar.real_minute(self, time: RosterTime) -> Int {
   claim 0 <= result <= @end()
   claim every index, day in @days {
     every minute in day.span.from..day.span.to {
-      (result <= minute) == ((ship_time, Int(again)) <= roster_mark(index, day, minute))
+      (result <= minute) == (mark_of(time) <= roster_mark(index, day, minute))
     }
   }
 
-  first = @real_minute(ship_time)
-  if again == 0 or first == @end() { return first }
-  first + min(Int(again), @real_minute(ship_time + 1) - first)
+  first = @first_minute_reaching(time.minute)
+  if time.again == 0 or first == @end() { return first }
+  first + min(Int(time.again), @first_minute_reaching(time.minute + 1) - first)
 }
 
-fn Calendar.real_minute(self, ship_time: Int) -> Int {
+// Returns the first real minute at which the roster has come to this minute of its own.
+fn Calendar.first_minute_reaching(self, rostered: Int) -> Int {
   claim 0 <= result <= @end()
   claim every index, day in @days {
     every minute in day.span.from..day.span.to {
-      (result <= minute) == (ship_time <= roster_time(index, day, minute))
+      (result <= minute) == (rostered <= roster_minute(index, day, minute))
     }
   }
 
-  if ship_time < 0 { return 0 }
-  day = @days.get(ship_time / full_day) else return @end()
-  day.real_minute(ship_time % full_day)
+  if rostered < 0 { return 0 }
+  day = @days.get(rostered / full_day) else return @end()
+  day.first_minute_showing(rostered % full_day)
 }
 
 // Returns the index of the day that has `minute`. The voyage's very end counts as its last day.
@@ -164,7 +180,7 @@ pub fn clock_text(time: Int) -> Text { "{(time / hour).zero_pad(2)}:{(time % hou
 // The hour that the clocks repeat is marked, so that no two minutes read the same.
 pub fn Calendar.time_text(self, minute: Int) -> Text {
   day = @days[@day_at(minute)]
-  is_repeat = day.change == :back and 0 <= minute - day.change_minute() < hour
+  is_repeat = day.repeated_hour().has(minute)
   "{clock_text(day.clock_time(minute))}{if is_repeat { " again" } else { "" }}"
 }
 
@@ -188,9 +204,9 @@ pub fn Calendar.without_change_on(self, index: Int) -> Calendar {
 // A clock change never makes up rest between two duties that are back to back on the roster.
 pub proof fn back_to_back_duties_leave_no_gap(
   calendar: Calendar,
-  from: Int,
-  handover: Int,
-  to: Int,
+  from: RosterTime,
+  handover: RosterTime,
+  to: RosterTime,
 ) {
   require from <= handover <= to
   claim calendar.real_span(from, handover).to == calendar.real_span(handover, to).from
@@ -205,6 +221,9 @@ pub proof fn a_night_is_as_long_as_it_really_was(
   morning: TimeOfDay,
 ) {
   require 1 <= index < calendar.days.size and evening >= 180 and morning >= 180
-  claim calendar.real_span((index - 1) * 1440 + evening, index * 1440 + morning).length()
+
+  spec from = RosterTime { minute: (index - 1) * 1440 + evening }
+  spec to = RosterTime { minute: index * 1440 + morning }
+  claim calendar.real_span(from, to).length()
     == 1440 - evening + morning - calendar.days[index].change.minutes
 }

@@ -1,7 +1,9 @@
 const sample = Calendar([:steady, :forward, :back, :steady])
 
+pub fn rostered(minute: Int) -> RosterTime { RosterTime { minute } }
+
 fn real_hours(from_hour: Int, to_hour: Int) -> Int {
-  sample.real_span(from_hour * hour, to_hour * hour).length() / hour
+  sample.real_span(rostered(from_hour * hour), rostered(to_hour * hour)).length() / hour
 }
 
 test "a night from 23:00 to 06:00 is as long as it really was" {
@@ -22,7 +24,7 @@ test "time before or after the voyage is left out" {
 
 test "the clocks never make a later time come first" (from: u16, length: u8) {
   start = Int(from) % (5 * full_day) - 600
-  expect sample.real_span(start, start + length).length() <= Int(length) + hour
+  expect sample.real_span(rostered(start), rostered(start + length)).length() <= Int(length) + hour
 }
 
 test "moments are written as the ship's clocks showed them" {
@@ -36,24 +38,25 @@ test "moments are written as the ship's clocks showed them" {
 
 expect sample.without_change_on(1).end() == 4 * full_day + hour
 
-fn real_minute_in(calendar: Calendar, mark: (Int, u8)) -> Int {
-  calendar.real_span(-1, mark.0, to_again: mark.1).to
+fn real_minute_in(calendar: Calendar, time: RosterTime) -> Int {
+  calendar.real_span(rostered(-1), time).to
 }
 
-test "every real minute has a mark that leads back to it, even in the repeated hour" {
+test "every real minute has a time on the roster that leads back to it, even in the repeated hour" {
   for minute in 0..sample.end() {
-    expect real_minute_in(sample, sample.mark_at(minute)) == minute
+    expect real_minute_in(sample, sample.roster_time(minute)) == minute
   }
 
-  expect [119, 120, 179, 180].map(elapsed => sample.mark_at(2820 + elapsed))
+  times = [119, 120, 179, 180].map(elapsed => sample.roster_time(2820 + elapsed))
+  expect times.map(time => (time.minute, time.again))
     == [(2880 + 119, 0), (2880 + 119, 1), (2880 + 119, 60), (2880 + 120, 0)]
-  expect sample.mark_at(1440 + 120) == (1440 + 180, 0)
+  expect sample.roster_time(1440 + 120) == rostered(1440 + 180)
 }
 
-test "with the clocks left alone, a mark in the repeated hour is at 02:00" {
+test "with the clocks left alone, a time in the repeated hour is at 02:00" {
   steady = sample.without_change_on(2)
   for elapsed in 120..=180 {
-    expect steady.moment_text(real_minute_in(steady, sample.mark_at(2820 + elapsed)))
+    expect steady.moment_text(real_minute_in(steady, sample.roster_time(2820 + elapsed)))
       == "Day 3, 02:00"
   }
 }

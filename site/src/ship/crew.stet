@@ -1,6 +1,6 @@
 // Who is aboard, and the jobs that they do.
 import json { Json }
-import ../rules/calendar { Calendar, roster_mark }
+import ../rules/calendar { Calendar, RosterTime, mark_of, roster_mark }
 import ../rules/limits { full_day }
 import ../rules/spans { Span, covers }
 import ./itinerary { Event }
@@ -78,37 +78,26 @@ pub table Job     | title: Str             | kind: DutyKind {
 
 pub Job is Json
 
-// `from` and `to` are ship's times, as `Calendar.real_span` takes them. `cause` is the port call or
-// the drill that the duty is part of. Only a piece that was cut in the hour that the clocks repeat
-// needs `from_again` or `to_again`.
-pub data Duty {
-  job: Job,
-  from: Int,
-  to: Int,
-  cause: Event? = none,
-  from_again: u8 = 0,
-  to_again: u8 = 0,
-} where (from, from_again) <= (to, to_again)
+// `cause` is the port call or the drill that the duty is part of.
+pub data Duty { job: Job, from: RosterTime, to: RosterTime, cause: Event? = none } where from <= to
 
 pub data Person { key id: Int, name: Text, role: Role, duties: List<Duty> }
 
-pub fn Duty.span(self, calendar: Calendar) -> Span {
-  calendar.real_span(@from, @to, from_again: @from_again, to_again: @to_again)
-}
+pub fn Duty.span(self, calendar: Calendar) -> Span { calendar.real_span(@from, @to) }
 
 // Whether it begins before the voyage or ends after it, so that its span leaves some of it out.
 pub fn Duty.runs_over(self, calendar: Calendar) -> Bool {
   claim result == not is_within_voyage(self, calendar)
 
-  @from < 0 or (@to, @to_again) > (calendar.days.size * full_day, 0)
+  @from.minute < 0 or @to > RosterTime { minute: calendar.days.size * full_day }
 }
 
 pub spec fn is_within_voyage(duty: Duty, calendar: Calendar) -> Bool {
-  0 <= duty.from and (duty.to, Int(duty.to_again)) <= (calendar.days.size * 1440, 0)
+  0 <= duty.from.minute and mark_of(duty.to) <= (calendar.days.size * 1440, 0)
 }
 
 pub spec fn is_rostered(duty: Duty, mark: (Int, Int)) -> Bool {
-  (duty.from, Int(duty.from_again)) <= mark < (duty.to, Int(duty.to_again))
+  mark_of(duty.from) <= mark < mark_of(duty.to)
 }
 
 // This is the work that the claims about a person's rest refer to: each real minute at which any of

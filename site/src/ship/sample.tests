@@ -1,6 +1,6 @@
 // A voyage of five days and three people, which is small enough to work out by hand.
 import random { Rng }
-import ../rules/calendar { Calendar, ClockChange }
+import ../rules/calendar { Calendar, ClockChange, rostered }
 import ../rules/limits { Limits, full_day, hour }
 import ./crew { Duty, Job, Person }
 import ./itinerary { DayPlan, Drill, Event, Itinerary }
@@ -12,8 +12,8 @@ pub const strict_limits = Limits { daily: 12 * hour, weekly: 90 * hour, unbroken
 
 // Days count from 1 here, as they do on the page.
 pub fn duty(job: Job, day: Int, from_hour: Int, to_hour: Int, cause: Event? = none) -> Duty {
-  midnight = (day - 1) * full_day
-  Duty { job, from: midnight + from_hour * hour, to: midnight + to_hour * hour, cause }
+  midnight = rostered((day - 1) * full_day)
+  Duty { job, from: midnight.plus(from_hour * hour), to: midnight.plus(to_hour * hour), cause }
 }
 
 fn daily(job: Job, from_hour: Int, to_hour: Int) -> List<Duty> {
@@ -101,9 +101,9 @@ fn random_duties(day_count: Int, edit rng: Rng) -> List<Duty> {
   var duties = List<Duty>()
   for day in 0..day_count {
     for cause in [none, none, some(Event.port_call(day))] {
-      from = day * full_day + 15 * rng.between(-8, 96)
+      from = rostered(day * full_day + 15 * rng.between(-8, 96))
       job = Job.all[rng.below(Job.all.size)]
-      duties.push(Duty { job, from, to: from + 15 * rng.below(32), cause })
+      duties.push(Duty { job, from, to: from.plus(15 * rng.below(32)), cause })
     }
   }
 

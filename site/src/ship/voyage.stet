@@ -1,5 +1,6 @@
 // Invents a voyage and its crew's rosters. The same number always gives the same voyage.
 import random { Rng }
+import ../rules/calendar { RosterTime }
 import ../rules/limits { full_day }
 import ./crew { Duty, Job, Person, Role }
 import ./itinerary { Drill, DrillKind, Event, Itinerary }
@@ -40,7 +41,7 @@ pub fn invent(number: VoyageNumber) -> Voyage {
     for seat in 0..role.headcount {
       var duties = routine_duties(role, seat, plan.plans.size, edit rng)
       duties.append(extra_duties(role, extras, edit rng))
-      duties.sort_by(duty => duty.from)
+      duties.sort_by(duty => duty.from.minute)
       crew.push(Person { id: crew.size, name: unused_name(crew, edit rng), role, duties })
     }
   }
@@ -56,7 +57,8 @@ fn unused_name(crew: [Person], edit rng: Rng) -> Text {
 }
 
 fn on_day(day: Int, shift: Shift, cause: Event? = none) -> Duty {
-  Duty { job: shift.job, from: day * full_day + shift.from, to: day * full_day + shift.to, cause }
+  midnight = RosterTime { minute: day * full_day }
+  Duty { job: shift.job, from: midnight.plus(shift.from), to: midnight.plus(shift.to), cause }
 }
 
 // A watch is relieved on time, but any other shift may run over by up to half an hour.
@@ -68,7 +70,7 @@ fn routine_duties(role: Role, seat: Int, day_count: Int, edit rng: Rng) -> List<
     for shift in schedules.routine(role, seat) {
       overrun = if shift.job.kind == :watch { 0 } else { 5 * max(0, rng.between(-4, 6)) }
       duty = on_day(day, Shift { ..shift, to: shift.to + overrun })
-      if duty.to > 0 { duties.push(duty) }
+      if duty.to.minute > 0 { duties.push(duty) }
     }
   }
 

@@ -1,3 +1,4 @@
+import ../rules/calendar { rostered }
 import ../rules/limits { Limits }
 import ../rules/shortfalls
 import ../rules/spans { Span }
@@ -30,8 +31,8 @@ test "everyone's drills run from the itinerary's start to its end" {
     from = day * full_day + drill.starts
     expected = Duty {
       job: job_for(drill.kind),
-      from,
-      to: from + drill.kind.minutes,
+      from: rostered(from),
+      to: rostered(from + drill.kind.minutes),
       cause: :drill(day),
     }
 
@@ -53,7 +54,7 @@ test "the routine by itself keeps to the usual limits" {
   made = invent(each(1, 2, 3))
   for person in made.crew {
     routine = person.duties.filter(duty => duty.job.kind is :watch | :routine)
-    times = routine.map(duty => Span { from: duty.from, to: duty.to })
+    times = routine.map(duty => Span { from: duty.from.minute, to: duty.to.minute })
     expect shortfalls.find(times, Limits {}, 21 * full_day).is_empty()
   }
 }

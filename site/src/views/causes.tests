@@ -16,7 +16,9 @@ with test_tabs
 fn with_job(job: Job, expected: [Expected], times: [Int]) -> List<Expected> {
   expected.filter(one => {
     one.person.duties.any(
-      duty => duty.job == job and duty.from <= times[one.to - 1] and duty.to > times[one.seen_from]
+      duty => duty.job == job
+        and duty.from.minute <= times[one.to - 1]
+        and duty.to.minute > times[one.seen_from]
     )
   })
 }

@@ -8,6 +8,7 @@ import ../page {
 import ../plan/cases { drill_at, handing, luggage_plan, luggage_words, marisols_hour }
 import ../plan/changes { Change, DutyName, Handover }
 import ../plan/plan_model { planned }
+import ../rules/calendar { RosterTime }
 import ../rules/limits { Limits }
 import ../ship/voyage
 import ./format { balance_text }
@@ -71,7 +72,8 @@ test "pieces that are cut in the repeated hour are saved, listed and counted by 
   first =
     handing("Lucia Reyes", :bridge_watch, 19, (0, 400), "Arjun Horvat", part: :first_two_hours)
   :handover(whole) = first else panic("it's one")
-  remainder = DutyName { ..whole.duty, from: whole.duty.from + 119, from_again: 1 }
+  cut = RosterTime { minute: whole.duty.from.minute + 119, again: 1 }
+  remainder = DutyName { ..whole.duty, from: cut }
   both: List<Change> = [first, :handover(Handover { ..whole, duty: remainder, part: :first_hour })]
   tab = open_with_plan(both)
   expect listed(tab) == repeated_hour_words and figures(tab) == figures_with(both)
