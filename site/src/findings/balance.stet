@@ -2,14 +2,15 @@
 // would be with that day's clocks left alone. A saving is negative.
 import ../rules/calendar { Calendar }
 import ../rules/limits { Limits }
-import ../rules/shortfalls { RestCurves, count_short }
-import ../ship/crew { Department, Person, Role, work_of }
+import ../ship/crew { Department, Person }
 import ../ship/voyage { Voyage }
+import ./crew_rest {
+  Measured, is_measure_of, measure, measured_short, measuring_loses_nothing, really_short,
+  time_short,
+}
 import ./selection { Group }
 
 part proofs/balance
-
-pub data Measured { role: Role, rest: RestCurves }
 
 // The crew's rest on the real voyage, and again without each day's clock change. Measuring it is
 // the slow part, and is done once for a voyage, so that moving a limit stays smooth.
@@ -39,53 +40,13 @@ spec fn is_tried(day: Int, without: Map<Int, List<Measured>>, voyage: Voyage) ->
   }
 }
 
-pub spec fn is_measure_of(measured: [Measured], crew: [Person], calendar: Calendar) -> Bool {
-  measured.size == crew.size and every index, person in crew {
-    measured[index].role == person.role
-      and identical(measured[index].rest.duties, work_of(person, calendar))
-      and measured[index].rest.end == calendar.end()
-  }
-}
-
-pub fn measure(crew: [Person], calendar: Calendar) -> List<Measured> {
-  claim is_measure_of(result, crew, calendar)
-
-  crew.map(person => Measured {
-    role: person.role,
-    rest: RestCurves(person.spans(calendar), calendar.end()),
-  })
-}
-
+// Everyone in the group counts, since someone who was never short may have the change to thank.
 pub fn ClockTrials.balance(self, day: Int, group: Group, limits: Limits) -> Int {
   claim @without.get(day) is some(steady)
     and result == measured_short(@real, group, limits) - measured_short(steady, group, limits)
 
   steady = @without.get(day) else panic("the clocks didn't change that day")
   time_short(@real, group, limits) - time_short(steady, group, limits)
-}
-
-// Everyone in the group counts, since someone who was never short may have the change to thank.
-pub fn time_short(crew: [Measured], group: Group, limits: Limits) -> Int {
-  claim result == measured_short(crew, group, limits)
-
-  crew.sum(one => if group.has(one.role) { one.rest.time_short(limits) } else { 0 })
-}
-
-pub spec fn measured_short(crew: [Measured], group: Group, limits: Limits) -> Int {
-  crew.sum(one => if group.has(one.role) {
-    count_short(one.rest.duties, limits, one.rest.end)
-  } else {
-    0
-  })
-}
-
-// These are the real minutes that a group's people spend short, on a voyage with this calendar.
-pub spec fn really_short(crew: [Person], calendar: Calendar, group: Group, limits: Limits) -> Int {
-  crew.sum(person => if group.has(person.role) {
-    count_short(work_of(person, calendar), limits, calendar.end())
-  } else {
-    0
-  })
 }
 
 spec fn true_balance(

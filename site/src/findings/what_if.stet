@@ -2,7 +2,7 @@
 // works on a copy of the roster, and never changes the rest that the page reports.
 import ../rules/calendar { Calendar, Day }
 import ../rules/limits { Limits }
-import ../rules/shortfalls { is_short, short_minutes }
+import ../rules/shortfalls { RestCurves, is_short }
 import ../rules/spans { Span, Stretches, covers, merge }
 import ../ship/crew { Person }
 import ../ship/itinerary { Event, Itinerary }
@@ -84,8 +84,8 @@ fn spared_if_excused(
   claim is_excused_time(result, event, person, short, calendar, limits)
 
   kept = person.duties.filter(duty => duty.cause != event)
-  remaining = short_minutes(kept.map(duty => duty.span(calendar)), limits, calendar.end())
-  short.without(remaining, calendar.end())
+  rest = RestCurves(kept.map(duty => duty.span(calendar)), calendar.end())
+  short.without(rest.short_minutes(limits), calendar.end())
 }
 
 // Leaving the clocks alone can move a shortfall without shortening it, or join two into one. So
@@ -98,7 +98,7 @@ fn spared_if_unchanged(
   limits: Limits,
 ) -> Stretches {
   (day, unchanged) = (calendar.days[index], calendar.without_change_on(index))
-  remaining = short_minutes(person.spans(unchanged), limits, unchanged.end()).spans
+  remaining = person.rest(unchanged).short_minutes(limits).spans
   moved = merge(remaining.map(span => on_real_voyage(span, day)))
 
   // An hour that the clocks repeated wouldn't have happened at all.

@@ -1,5 +1,5 @@
 // What a drill would save or cost at each time that it can start.
-import ../findings/balance {
+import ../findings/crew_rest {
   Measured, is_measure_of, measure, measured_short, measuring_loses_nothing, really_short,
   time_short,
 }

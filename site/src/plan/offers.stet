@@ -1,5 +1,5 @@
 // The handovers that would help a shortfall, and what each would do.
-import ../findings/balance { really_short }
+import ../findings/crew_rest { really_short }
 import ../rules/calendar { Calendar }
 import ../rules/limits { Limits }
 import ../rules/shortfalls { RestCurves, count_short, is_in_short_window }
@@ -27,10 +27,6 @@ pub data Offer {
 // Offers go in the order of these. People's ids are in the order of their lanes.
 pub fn rank(handover: Handover, span: Span, saving: Int) -> (Int, Int, Int, Int, Int) {
   (-saving, span.length(), span.from, handover.giver, handover.taker)
-}
-
-pub fn rest_of(person: Person, calendar: Calendar) -> RestCurves {
-  RestCurves(person.spans(calendar), calendar.end())
 }
 
 // `kept` has any remainder of the duty, which the giver still works.
@@ -108,7 +104,7 @@ pub fn offers_for(
   claim every index in 1..result.size { result[index - 1].saving >= result[index].saving }
 
   (giver, calendar) = (voyage.crew[id], voyage.itinerary.calendar)
-  before = rest_of(giver, calendar).time_short(limits)
+  before = giver.rest(calendar).time_short(limits)
   var offers = List<Offer>()
   for duty in giver.duties {
     pieces = divide(duty, part, calendar) else continue
@@ -119,7 +115,7 @@ pub fn offers_for(
     (span, gain) = (pieces.given.span(calendar), before - after.time_short(limits))
     for taker in voyage.crew {
       if not can_take(taker, pieces.given, giver, calendar) { continue }
-      (added, is_safe) = burden(span, rest_of(taker, calendar), limits)
+      (added, is_safe) = burden(span, taker.rest(calendar), limits)
       if gain <= added { continue }
       offers.push(Offer {
         handover: Handover { giver: id, taker: taker.id, duty: name_of(duty), part },

@@ -101,7 +101,7 @@ test "the offers are the model's on a random voyage, as one part after another i
 fn part_counts(people: [Person], cruise: Voyage) -> List<(Text, Int)> {
   calendar = cruise.itinerary.calendar
   people.flat_map(person => {
-    rest_of(person, calendar).short_minutes(Limits {}).spans.map(span => {
+    person.rest(calendar).short_minutes(Limits {}).spans.map(span => {
       (calendar.moment_text(span.from), safe_parts_for(span, person.id, cruise, Limits {}).size)
     })
   })

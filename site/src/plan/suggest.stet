@@ -6,7 +6,7 @@ import ../rules/shortfalls { RestCurves }
 import ../rules/spans { Span, Stretches }
 import ../ship/crew { Duty, Person }
 import ./changes { Handover, can_take, name_of }
-import ./offers { burden, rank, rest_of, rest_without }
+import ./offers { burden, rank, rest_without }
 import ./plan { Plan }
 
 // What's known of one person until a handover changes their roster. `gains` has each duty that
@@ -50,7 +50,7 @@ pub fn suggest(edit plan: Plan, group: Group, limits: Limits) -> Int {
 }
 
 fn standing_of(person: Person, calendar: Calendar, limits: Limits) -> Standing {
-  rest = rest_of(person, calendar)
+  rest = person.rest(calendar)
   (before, short_windows) = (rest.time_short(limits), rest.short_windows(limits))
 
   // A duty outside the short windows can't be the cause of one, as `what_if.reliefs` explains.

@@ -1,5 +1,5 @@
 // Who pays for a plan.
-import ../findings/balance { Measured }
+import ../findings/crew_rest { Measured }
 import ../rules/limits { Limits }
 import ../rules/shortfalls { count_short }
 

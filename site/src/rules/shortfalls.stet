@@ -53,38 +53,6 @@ pub fn curve_for(work: Stretches, rule: Rule, end: Int) -> List<Leg> {
   }
 }
 
-fn minutes_breaking(work: Stretches, rule: Rule, limits: Limits, end: Int) -> Stretches {
-  claim every minute: Int {
-    covers(result.spans, minute) == breaks(work.spans, rule, limits, end, minute)
-  }
-
-  curves.below(curve_for(work, rule, end), limits.least(rule))
-}
-
-// Returns each unbroken stretch of time in which the person is short of rest.
-pub fn short_minutes(duties: [Span], limits: Limits, end: Int) -> Stretches {
-  claim every minute: Int {
-    covers(result.spans, minute) == is_short(duties, limits, end, minute)
-  }
-
-  work = merge(duties)
-  daily = minutes_breaking(work, :daily, limits, end)
-  weekly = minutes_breaking(work, :weekly, limits, end)
-  unbroken = minutes_breaking(work, :unbroken, limits, end)
-
-  // Merging changes nothing, since each roster has all the work of the other.
-  prove every minute: Int {
-    is_short(work.spans, limits, end, minute) == is_short(duties, limits, end, minute)
-  } by {
-    more_work_never_hides_a_shortfall(duties, work.spans, limits, end, minute)
-
-    // And the other way round.
-    more_work_never_hides_a_shortfall(work.spans, duties, limits, end, minute)
-  }
-
-  merge(daily.spans + weekly.spans + unbroken.spans)
-}
-
 // One person's rest under each rule. No limit bears on it, so it can be kept while the limits move.
 pub type RestCurves {
   pub readonly duties: List<Span>,
@@ -97,8 +65,8 @@ pub type RestCurves {
   claim is_curve_for(@weekly, @duties, :weekly, @end)
   claim is_curve_for(@unbroken, @duties, :unbroken, @end)
 
-pub fn RestCurves.new(duties: [Span], end: Int) -> RestCurves {
-  claim identical(result.duties, duties) and result.end == end
+pub fn RestCurves.new(take duties: List<Span>, end: Int) -> RestCurves {
+  claim identical(result.duties, old duties) and result.end == end
 
   work = merge(duties)
   daily = curve_for(work, :daily, end)
@@ -124,6 +92,7 @@ pub fn RestCurves.time_short(self, limits: Limits) -> Int {
   short.total_length()
 }
 
+// Returns each unbroken stretch of time in which the person is short of rest.
 pub fn RestCurves.short_minutes(self, limits: Limits) -> Stretches {
   claim every minute: Int {
     covers(result.spans, minute) == is_short(@duties, limits, @end, minute)

@@ -2,6 +2,7 @@
 import json { Json }
 import ../rules/calendar { Calendar, RosterTime, mark_of, roster_mark }
 import ../rules/limits { full_day }
+import ../rules/shortfalls { RestCurves }
 import ../rules/spans { Span, covers }
 import ./itinerary { Event }
 
@@ -117,4 +118,10 @@ pub fn Person.spans(self, calendar: Calendar) -> List<Span> {
   claim identical(result, work_of(self, calendar))
 
   @duties.map(duty => duty.span(calendar))
+}
+
+pub fn Person.rest(self, calendar: Calendar) -> RestCurves {
+  claim identical(result.duties, work_of(self, calendar)) and result.end == calendar.end()
+
+  RestCurves(@spans(calendar), calendar.end())
 }

@@ -2,7 +2,7 @@
 import icons { Icon }
 import widgets/dialog
 import ../dashboard
-import ../findings/balance { measure }
+import ../findings/crew_rest { measure }
 import ../findings/selection { Group }
 import ../plan/changes { Change, Handover }
 import ../plan/worse_off { worse_off }
