@@ -8,12 +8,7 @@ import ../ship/crew { Job, Person, Role, work_of }
 import ../ship/itinerary { Event, Itinerary }
 import ../ship/routes { DayKind }
 import ../ship/voyage { Voyage }
-import ./what_if { Relief, is_short_without }
-
-// `spared` has the parts of an incident that wouldn't have been short without this event.
-pub data Cause { event: Event, spared: Stretches }
-
-pub fn Cause.minutes(self) -> Int { @spared.total_length() }
+import ./what_if { Cause, is_short_without }
 
 pub type Incident {
   pub readonly person: Int,
@@ -100,13 +95,13 @@ spec fn is_fair(
   }
 }
 
-// Each cause has the part of one of the reliefs that's in `span`.
-spec fn are_cut_from(causes: [Cause], reliefs: [Relief], span: Span) -> Bool {
+// Each cause has the part that's in `span` of one of the person's causes over the whole voyage.
+spec fn are_cut_from(causes: [Cause], all_causes: [Cause], span: Span) -> Bool {
   every cause in causes {
-    any relief in reliefs {
-      relief.event == cause.event and every minute: Int {
+    any whole in all_causes {
+      whole.event == cause.event and every minute: Int {
         covers(cause.spared.spans, minute)
-          == (covers(relief.spared.spans, minute) and is_in(span, minute))
+          == (covers(whole.spared.spans, minute) and is_in(span, minute))
       }
     }
   }
@@ -174,25 +169,26 @@ fn incidents_of(
   work = merge(duties)
   all_windows = found.flat_map(shortfall => shortfall.windows())
   short = merge(found.map(shortfall => shortfall.span))
-  reliefs = what_if.reliefs(person, short, all_windows, itinerary, limits, suspects: suspects)
-  found.map(shortfall => incident_for(shortfall, person, work, reliefs, itinerary, limits))
+  all_causes =
+    what_if.find_causes(person, short, all_windows, itinerary, limits, suspects: suspects)
+  found.map(shortfall => incident_for(shortfall, person, work, all_causes, itinerary, limits))
 }
 
 fn incident_for(
   shortfall: Shortfall,
   person: Person,
   work: Stretches,
-  reliefs: [Relief],
+  all_causes: [Cause],
   itinerary: Itinerary,
   limits: Limits,
 ) -> Incident {
   claim result.person == person.id and result.role == person.role
   claim result.span == shortfall.span and identical(result.breaches, shortfall.breaches)
-  claim are_cut_from(result.causes, reliefs, shortfall.span)
+  claim are_cut_from(result.causes, all_causes, shortfall.span)
 
   calendar = itinerary.calendar
   windows = merge(shortfall.windows())
-  causes = causes_of(shortfall.span, reliefs)
+  causes = causes_in(shortfall.span, all_causes)
   Incident {
     person: person.id,
     role: person.role,
@@ -222,11 +218,11 @@ fn jobs_in(windows: Stretches, person: Person, calendar: Calendar) -> List<Job> 
   Job.all.filter(job => worked.any(duty => duty.job == job))
 }
 
-fn causes_of(span: Span, reliefs: [Relief]) -> List<Cause> {
-  claim are_cut_from(result, reliefs, span)
+fn causes_in(span: Span, all_causes: [Cause]) -> List<Cause> {
+  claim are_cut_from(result, all_causes, span)
 
-  reliefs
-    .map(relief => Cause { event: relief.event, spared: merge(relief.spared.parts_in(span)) })
+  all_causes
+    .map(whole => Cause { event: whole.event, spared: merge(whole.spared.parts_in(span)) })
     .filter(cause => not cause.spared.spans.is_empty())
     .sorted_by(cause => -cause.minutes())
 }

@@ -11,9 +11,9 @@ import ./incidents
 import ./rankings { cost_of }
 
 // Returns the parts of the shortfalls that each event accounts for.
-fn spared(found: [shortfalls.Shortfall], each_relief: [Relief]) -> List<(Event, List<Span>)> {
-  each_relief
-    .map(relief => (relief.event, found.flat_map(one => relief.spared.parts_in(one.span))))
+fn spared(found: [shortfalls.Shortfall], causes: [Cause]) -> List<(Event, List<Span>)> {
+  causes
+    .map(cause => (cause.event, found.flat_map(one => cause.spared.parts_in(one.span))))
     .filter(((_, parts)) => not parts.is_empty())
 }
 
@@ -25,8 +25,9 @@ test "skipping the events that are far from a shortfall loses none that mattered
   for person in cruise.crew {
     found = shortfalls.find(person.spans(cruise.itinerary.calendar), limits, end)
     short = merge(found.map(one => one.span))
-    near = reliefs(person, short, found.flat_map(one => one.windows()), cruise.itinerary, limits)
-    everywhere = reliefs(person, short, [Span { from: 0, to: end }], cruise.itinerary, limits)
+    near =
+      find_causes(person, short, found.flat_map(one => one.windows()), cruise.itinerary, limits)
+    everywhere = find_causes(person, short, [Span { from: 0, to: end }], cruise.itinerary, limits)
     expect spared(found, near) == spared(found, everywhere)
   }
 }
@@ -38,9 +39,9 @@ fn cost_of_change(change: ClockChange, duties: List<Duty>) -> Int {
   person = Person { id: 0, name: "Di", role: :cook, duties }
   found = shortfalls.find(person.spans(calendar), Limits {}, calendar.end())
   expect found.size == 1
-  [relief] = reliefs(person, merge([found[0].span]), found[0].windows(), itinerary, Limits {})
+  [cause] = find_causes(person, merge([found[0].span]), found[0].windows(), itinerary, Limits {})
     else panic("expected one")
-  relief.spared.total_length()
+  cause.spared.total_length()
 }
 
 test "a shortfall that runs through a clock change is charged just the extra hour, if there's one" {

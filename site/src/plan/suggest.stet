@@ -53,7 +53,7 @@ fn standing_of(person: Person, calendar: Calendar, limits: Limits) -> Standing {
   rest = person.rest(calendar)
   (before, short_windows) = (rest.time_short(limits), rest.short_windows(limits))
 
-  // A duty outside the short windows can't be the cause of one, as `what_if.reliefs` explains.
+  // A duty outside the short windows can't be the cause of one, as `what_if.find_causes` explains.
   gains = person.duties
     .filter(duty => short_windows.overlaps(duty.span(calendar)))
     .map(duty => (duty, before - rest_without(name_of(duty), person, calendar).time_short(limits)))
