@@ -25,12 +25,14 @@ SavedPlans is Json
 
 live plans = storage.slot("plans", SavedPlans {}, on.outside_change: follow_other_tab())
 
-// This is the index of a change that couldn't be taken back, and of the later one that needs it.
-pub var refusal: (Int, Int)? = none
+// A change that couldn't be taken back, and the later one that needs it. Both are indexes.
+pub data Refusal { change: Int, needed_by: Int }
 
-// This is how many handovers were last suggested, and for whom.
-pub var suggested: (Int, Group)? = none
+// How many handovers "Suggest handovers" added, and for whom.
+pub data Suggested { count: Int, group: Group }
 
+pub var refusal: Refusal? = none
+pub var suggested: Suggested? = none
 pub var chosen = Selection {}
 pub var hidden_kinds: List<DutyKind> = []
 var open_id: Text? = none
@@ -48,12 +50,12 @@ pub live voyage_number = @settings.value.voyage_number
 pub live original = voyage.invent(@voyage_number)
 live saved_changes: List<Change> = @plans.value.by_voyage.get(@voyage_number) else []
 live replayed = replay(@original, @saved_changes)
-pub live changes = @replayed.0.changes
-pub live dropped_count = @replayed.1.size
+pub live changes = @replayed.plan.changes
+pub live dropped_count = @replayed.dropped.size
 pub live are_plans_unreadable = @plans.is_unreadable
 
 // Everything that's drawn follows the planned rosters.
-pub live cruise = @replayed.0.voyage
+pub live cruise = @replayed.plan.voyage
 pub live calendar = @cruise.itinerary.calendar
 pub live whole_voyage = Span { from: 0, to: @calendar.end() }
 
@@ -84,7 +86,7 @@ fn edit_plan<R: Owned>(make_change: pure fn(edit Plan) -> R) -> R {
   (number, start) = (@voyage_number, @original)
   forget_news()
   @plans.change(it => {
-    var newest = replay(start, it.by_voyage.get(number) else []).0
+    var newest = replay(start, it.by_voyage.get(number) else []).plan
     answer = make_change(edit newest)
     it.by_voyage[number] = newest.changes
     answer
@@ -97,14 +99,14 @@ pub fn add_change(change: Change) -> Bool { edit_plan(it => it.add(change)) }
 pub fn suggest_handovers() {
   (group, least) = (@chosen.group, @limits)
   count = edit_plan(it => suggest(edit it, group, least))
-  @suggested = (count, group)
+  @suggested = Suggested { count, group }
 }
 
 pub fn take_back(index: Int) {
   // If another tab has just changed the list, the index may be that of some other change.
   seen = @changes[index]
   later = edit_plan(it => if it.changes.get(index) == seen { it.take_back(index) } else { none })
-  if later is some(blocked) { @refusal = (index, blocked) }
+  if later is some(needed_by) { @refusal = Refusal { change: index, needed_by } }
 }
 
 pub fn clear_plan(number: VoyageNumber) {

@@ -60,14 +60,16 @@ spec fn is_safe_with(duty: Span, work: [Span], limits: Limits, end: Int) -> Bool
   }
 }
 
-// Returns the time that a duty would add to someone's time spent short, and whether it's safe.
-pub fn burden(duty: Span, taker: RestCurves, limits: Limits) -> (Int, Bool) {
-  claim result.0 == time_added(duty, taker.duties, limits, taker.end)
-  claim result.1 == is_safe_with(duty, taker.duties, limits, taker.end)
+// What taking a duty would do to someone. `added` is what their time spent short would grow by.
+pub data Burden { added: Int, is_safe: Bool }
+
+pub fn burden(duty: Span, taker: RestCurves, limits: Limits) -> Burden {
+  claim result.added == time_added(duty, taker.duties, limits, taker.end)
+  claim result.is_safe == is_safe_with(duty, taker.duties, limits, taker.end)
 
   after = RestCurves(taker.duties + [duty], taker.end)
   added = after.time_short(limits) - taker.time_short(limits)
-  (added, added == 0 and not after.short_windows(limits).overlaps(duty))
+  Burden { added, is_safe: added == 0 and not after.short_windows(limits).overlaps(duty) }
 }
 
 // The offer is allowed, and its figures are true of its two people's rosters.
@@ -115,7 +117,7 @@ pub fn offers_for(
     (span, gain) = (pieces.given.span(calendar), before - after.time_short(limits))
     for taker in voyage.crew {
       if not can_take(taker, pieces.given, giver, calendar) { continue }
-      (added, is_safe) = burden(span, taker.rest(calendar), limits)
+      Burden { added, is_safe } = burden(span, taker.rest(calendar), limits)
       if gain <= added { continue }
       offers.push(Offer {
         handover: Handover { giver: id, taker: taker.id, duty: name_of(duty), part },
@@ -159,62 +161,39 @@ pub fn part_offers_for(shortfall: Span, id: Int, voyage: Voyage, limits: Limits)
   offers
 }
 
-// This makes the calls that the page does, from the rosters to an offer and then to the handover.
-pub proof fn an_offers_saving_is_the_fall_in_real_minutes(
-  shortfall: Span,
-  id: Int,
-  index: Int,
-  voyage: Voyage,
-  limits: Limits,
-) {
-  spec calendar = voyage.itinerary.calendar
-  claim if offers_for(shortfall, id, voyage, limits) returns offers
-      and offers.get(index) is some(offer)
-      and Change.handover(offer.handover).made_to(voyage) returns after {
-    offer.saving
-      == really_short(voyage.crew, calendar, :everyone, limits)
-        - really_short(after.crew, after.itinerary.calendar, :everyone, limits)
-  }
-
-  // Nobody at all pays for an offer that's called safe.
-  claim if offers_for(shortfall, id, voyage, limits) returns offers
-      and offers.get(index) is some(offer)
-      and offer.is_safe
-      and Change.handover(offer.handover).made_to(voyage) returns after {
-    every at, person in voyage.crew {
-      time_short_of(after.crew[at], calendar, limits) <= time_short_of(person, calendar, limits)
-    }
-  }
-
-  if offers_for(shortfall, id, voyage, limits) returns offers
-      and offers.get(index) is some(offer)
-      and Change.handover(offer.handover).made_to(voyage) returns after {
-    only_two_people_change(offer, after.crew, voyage, limits)
-  }
-}
-
-// So it is for a part, and nobody ever pays for one that's offered.
-pub proof fn a_parts_saving_is_the_fall_in_real_minutes(
-  shortfall: Span,
-  id: Int,
-  index: Int,
-  voyage: Voyage,
-  limits: Limits,
-) {
-  spec calendar = voyage.itinerary.calendar
-  claim if part_offers_for(shortfall, id, voyage, limits) returns offers
-      and offers.get(index) is some(offer)
-      and Change.handover(offer.handover).made_to(voyage) returns after {
+// Making the handover saves just what the offer says. Nobody at all pays for one that's called
+// safe, or for any part.
+spec fn keeps_its_word(offer: Offer, voyage: Voyage, limits: Limits) -> Bool {
+  calendar = voyage.itinerary.calendar
+  if Change.handover(offer.handover).made_to(voyage) returns after {
     offer.saving
         == really_short(voyage.crew, calendar, :everyone, limits)
           - really_short(after.crew, after.itinerary.calendar, :everyone, limits)
-      and every at, person in voyage.crew {
-        time_short_of(after.crew[at], calendar, limits) <= time_short_of(person, calendar, limits)
+      and if offer.is_safe or offer.handover.part is not none {
+        every at, person in voyage.crew {
+          time_short_of(after.crew[at], calendar, limits) <= time_short_of(person, calendar, limits)
+        }
       }
   }
+}
 
-  if part_offers_for(shortfall, id, voyage, limits) returns offers
-      and offers.get(index) is some(offer)
+// This makes the calls that the page does, from the rosters to an offer and then to the handover.
+pub proof fn an_offers_saving_is_the_fall_in_real_minutes(
+  offer: Offer,
+  shortfall: Span,
+  id: Int,
+  voyage: Voyage,
+  limits: Limits,
+) {
+  claim if offers_for(shortfall, id, voyage, limits) returns wholes and wholes.has(offer) {
+    keeps_its_word(offer, voyage, limits)
+  }
+
+  claim if part_offers_for(shortfall, id, voyage, limits) returns parts and parts.has(offer) {
+    keeps_its_word(offer, voyage, limits)
+  }
+
+  if is_true(offer, voyage, limits)
       and Change.handover(offer.handover).made_to(voyage) returns after {
     only_two_people_change(offer, after.crew, voyage, limits)
   }

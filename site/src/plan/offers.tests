@@ -85,7 +85,7 @@ test "the offers are the model's on a random voyage, as one part after another i
 ) {
   set_time_limit(240s)
   (original, limits) = random_crew(seed)
-  var plan = replay(original, []).0
+  var plan = replay(original, []).plan
   for _ in 0..2 {
     cruise = copy plan.voyage
     for in_part in [false, true] {
@@ -109,7 +109,7 @@ fn part_counts(people: [Person], cruise: Voyage) -> List<(Text, Int)> {
 
 test "Hana Alvarez has eleven safe parts, and after suggesting, 59 of the 71 shortfalls have some" {
   set_time_limit(240s)
-  var plan = replay(voyage.invent(1), []).0
+  var plan = replay(voyage.invent(1), []).plan
   expect part_counts([named("Hana Alvarez")], plan.voyage).has(("Day 9, 09:59", 11))
   expect suggest(edit plan, :everyone, Limits {}) == 33
   counts = part_counts(plan.voyage.crew, plan.voyage)

@@ -12,18 +12,21 @@ pub type Plan {
   // While it lists no part, every duty is whole, even if a part was taken back.
   claim @changes.any(change => change.divides()) or has_same_duties(@voyage, @original)
 
-// Makes each of `changes` in turn. Also returns the indexes of those that weren't allowed when
-// their turn came, which are left out.
-pub fn replay(original: Voyage, changes: [Change]) -> (Plan, List<Int>) {
-  claim identical(result.0.original, original)
-  claim if changes.is_empty() { identical(result.0.voyage, original) }
+// `dropped` has the indexes of the changes that weren't allowed when their turn came, which the
+// plan leaves out.
+pub data Replayed { plan: Plan, dropped: List<Int> }
 
-  var plan = Plan { original, changes: [], voyage: original }, refused = List<Int>()
+// Makes each of `changes` in turn.
+pub fn replay(original: Voyage, changes: [Change]) -> Replayed {
+  claim identical(result.plan.original, original)
+  claim if changes.is_empty() { identical(result.plan.voyage, original) }
+
+  var plan = Plan { original, changes: [], voyage: original }, dropped = List<Int>()
   for index, change in changes {
-    if not plan.add(change) { refused.push(index) }
+    if not plan.add(change) { dropped.push(index) }
   }
 
-  (plan, refused)
+  Replayed { plan, dropped }
 }
 
 // Returns false, and changes nothing, if the change isn't allowed.
@@ -62,11 +65,11 @@ pub fn Plan.take_back(edit self, index: Int) -> Int? {
   // Otherwise it's as if the change had never been made, so a duty that it divided is whole again.
   spec others = (old @changes)[..index] + (old @changes)[index + 1..]
   claim if result is none and replay(old @original, others) returns fresh {
-    identical(self, fresh.0)
+    identical(self, fresh.plan)
   }
 
-  (shorter, refused) = replay(@original, @changes[..index] + @changes[index + 1..])
-  if refused.first() is some(blocked) { return blocked + 1 }
-  self = shorter
+  shorter = replay(@original, @changes[..index] + @changes[index + 1..])
+  if shorter.dropped.first() is some(blocked) { return blocked + 1 }
+  self = take shorter.plan
   none
 }

@@ -11,14 +11,14 @@ import ./parts { Part }
 import ./plan_model { changed, planned }
 
 fn first_plan(changes: [Change]) -> Plan {
-  (plan, refused) = replay(voyage.invent(1), changes)
-  expect refused == []
-  plan
+  replayed = replay(voyage.invent(1), changes)
+  expect replayed.dropped == []
+  replayed.plan
 }
 
 test "a change can't be taken back while a later one needs it" {
   var plan = first_plan(luggage_plan())
-  expect replay(plan.original, luggage_plan()[2..]).1 == [0]
+  expect replay(plan.original, luggage_plan()[2..]).dropped == [0]
   expect plan.take_back(1) == 2 and plan == first_plan(luggage_plan())
   for index in [0, 1, 0] { expect plan.take_back(index) is none }
   expect plan.changes == [] and plan.voyage == plan.original
@@ -64,7 +64,8 @@ test "a drill can't be handed over, or moved outside its hours, and nobody takes
     drill_at(22, 800),
   ]
 
-  expect replay(voyage.invent(1), wishes) == (first_plan([]), List.filled_by(12, index => index))
+  expect replay(voyage.invent(1), wishes)
+    == Replayed { plan: first_plan([]), dropped: List.filled_by(12, index => index) }
 }
 
 test "a part can't be taken back while either piece has been handed on, and then leaves no trace" {
@@ -121,7 +122,7 @@ fn expect_steps_as_modeled(
   edit rng: Rng,
   next_change: fn(Voyage, edit Rng) -> Change,
 ) -> Plan {
-  var plan = replay(original, []).0
+  var plan = replay(original, []).plan
   for _ in 0..30 {
     if plan.changes.is_empty() or rng.chance(0.85) {
       change = next_change(plan.voyage, edit rng)
@@ -140,7 +141,7 @@ fn expect_steps_as_modeled(
       }
     }
 
-    expect replay(original, plan.changes) == (plan, [])
+    expect replay(original, plan.changes) == Replayed { plan, dropped: [] }
   }
 
   plan

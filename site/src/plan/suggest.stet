@@ -36,8 +36,9 @@ pub fn suggest(edit plan: Plan, group: Group, limits: Limits) -> Int {
     }
 
     waiting.sort_by(it => rank(it.handover, it.span, it.gain))
-    at = waiting.find_where(it => burden(it.span, standings[it.handover.taker].rest, limits).1)
-      else return count
+    at = waiting.find_where(
+      it => burden(it.span, standings[it.handover.taker].rest, limits).is_safe
+    ) else return count
     handover = waiting[at].handover
     waiting.remove_range(0, at)
     if not plan.add(:handover(handover)) { panic("a candidate is allowed") }

@@ -16,12 +16,12 @@ fn expect_suggested_as_modeled(cruise: Voyage, group: Group, limits: Limits) {
     so_far = changed(so_far, :handover(first.handover)) else panic("an offer is allowed")
   }
 
-  var plan = replay(cruise, []).0
+  var plan = replay(cruise, []).plan
   expect suggest(edit plan, group, limits) == expected.size and plan.changes == expected
 }
 
 test "the first voyage gets 33 handovers, and then none" {
-  var plan = replay(voyage.invent(1), []).0
+  var plan = replay(voyage.invent(1), []).plan
   expect suggest(edit plan, :everyone, Limits {}) == 33
   expect plan.changes[0]
     == handing("Thandi Sharma", :early_breakfast, 10, (530, 800), "Hana Alvarez")
@@ -35,7 +35,7 @@ test "the suggested handovers are the model's, in its order, on each route" {
     (2, Group.department(:housekeeping), Limits { weekly: 88 * hour }),
     (3, Group.role(:host), Limits { daily: 12 * hour, unbroken: 8 * hour }),
   )
-  cruise = replay(voyage.invent(number), if number == 1 { luggage_plan() } else { [] }).0.voyage
+  cruise = replay(voyage.invent(number), if number == 1 { luggage_plan() } else { [] }).plan.voyage
   expect_suggested_as_modeled(cruise, group, limits)
 }
 

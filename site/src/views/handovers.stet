@@ -5,8 +5,8 @@ import widgets/toasts
 import ../dashboard
 import ../findings/incidents { Incident }
 import ../plan/offers { Offer, offers_for, part_offers_for }
+import ./change_words { change_text, given_text }
 import ./format { duty_times_text, length_text }
-import ./plan_panel { change_text, given_text }
 
 // `index` is the offer's place in the list.
 data Row {

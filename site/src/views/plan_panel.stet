@@ -1,19 +1,13 @@
 // The plan, in words, and the buttons that take it back.
 import icons { Icon }
 import widgets/dialog
-import ../dashboard
+import ../dashboard { Suggested }
 import ../findings/crew_rest { measure }
-import ../findings/selection { Group }
-import ../plan/changes { Change, Handover }
+import ../plan/changes { Change }
 import ../plan/worse_off { worse_off }
-import ../rules/calendar { clock_text }
-import ./format { duty_times_text, length_text }
-
-const double_press_ms = 500.0
-const double_press_pixels = 24.0
-
-// This is when and where a pointer last pressed "Take back".
-var last_press: (F64, F64, F64)? = none
+import ./change_words { change_text }
+import ./double_press { is_repeat }
+import ./format { length_text }
 
 pub view PlanPanel() {
   action suggest() {
@@ -64,8 +58,8 @@ pub view PlanPanel() {
     <p id="suggested" role="status">
       if suggest.running {
         "Looking for safe handovers…"
-      } else if dashboard.suggested is some((count, group)) {
-        {suggested_text(count, group)}
+      } else if dashboard.suggested is some(suggested) {
+        {suggested_text(suggested)}
       }
     </p>
     if not dashboard.changes.is_empty() {
@@ -77,7 +71,8 @@ pub view PlanPanel() {
   </section>
 }
 
-fn suggested_text(count: Int, group: Group) -> Text {
+fn suggested_text(suggested: Suggested) -> Text {
+  Suggested { count, group } = suggested
   whom = if group == :everyone { "all crew" } else { group.title() }
   if count == 0 {
     return "Added no handovers for {whom}, since no safe one was left."
@@ -126,19 +121,6 @@ view WorseOff() {
   </div>
 }
 
-// The next change moves up under the pointer, where the rest of a double click would take it back
-// too. Not every browser counts taps, so this also goes by when they were made, which on a busy
-// page is well before they're heard. A key's press has no count, and is always a press of its own.
-fn is_repeat(press: PointerEvent) -> Bool {
-  if press.click_count == 0 { return false }
-  is_close = @last_press is some((time, x, y))
-    and press.time_stamp - time < double_press_ms
-    and (press.client_x - x).hypot(press.client_y - y) < double_press_pixels
-  if press.click_count > 1 or is_close { return true }
-  @last_press = (press.time_stamp, press.client_x, press.client_y)
-  false
-}
-
 view Entry(index: Int, change: Change) {
   live words = change_text(change)
 
@@ -150,6 +132,7 @@ view Entry(index: Int, change: Change) {
       aria-label="Take back change {index + 1}"
       data-tip="Take back"
       on.click={
+        // The next change moves up under the pointer, where a double click would take it back too.
         if is_repeat(event) { return }
         dashboard.take_back(index)
         if dashboard.refusal is not none { Window.scroll_into_view("refusal") }
@@ -157,33 +140,11 @@ view Entry(index: Int, change: Change) {
     >
       <Icon name={icons.undo_2}/>
     </button>
-    if dashboard.refusal is some((refused, later)) and refused == index {
+    if dashboard.refusal is some(refusal) and refusal.change == index {
       <p class="danger" id="refusal" role="alert">
-        "This can't be taken back, since change {later + 1} wouldn't then be allowed: "
-        "{change_text(dashboard.changes[later])}."
+        "This can't be taken back, since change {refusal.needed_by + 1} wouldn't then be allowed: "
+        "{change_text(dashboard.changes[refusal.needed_by])}."
       </p>
     }
   </li>
-}
-
-// Returns words such as "Last hour of Luggage night, Day 2, 00:30 to 01:30".
-pub fn given_text(handover: Handover) -> Text {
-  which = if handover.part is some(part) { "{part.title} of " } else { "" }
-  times = duty_times_text(handover.span(dashboard.calendar), dashboard.calendar)
-  "{which}{handover.duty.job.title}, {times}"
-}
-
-pub fn change_text(change: Change) -> Text {
-  match change {
-    :handover(handover) => {
-      crew = dashboard.original.crew
-      people = "from {crew[handover.giver].name} to {crew[handover.taker].name}"
-      "{given_text(handover)}, {people}"
-    }
-    :drill_move(move) => {
-      drill = dashboard.original.itinerary.drill_on(move.day) else panic("that day has a drill")
-      times = "from {clock_text(drill.starts)} to {clock_text(move.starts)}"
-      "{drill.kind.title}, Day {move.day + 1}, moved {times}"
-    }
-  }
 }
