@@ -90,7 +90,7 @@ pub data Expected {
   to: Int,
   day: Int,
   seen_from: Int,
-  is_fine_by_calendar: Bool,
+  is_missed_by_daily_totals: Bool,
 }
 
 pub fn expected_incidents(cruise: Voyage, limits: Limits) -> List<Expected> {
@@ -113,8 +113,8 @@ fn expected_for(person: Person, times: [Int], limits: Limits) -> List<Expected> 
     }
 
     days = rest_by_day[times[seen_from] / 1440..times[to - 1] / 1440 + 1]
-    is_fine_by_calendar = days.all(rest => rest >= limits.daily)
-    Expected { person, from, to, day: times[from] / 1440, seen_from, is_fine_by_calendar }
+    is_missed_by_daily_totals = days.all(rest => rest >= limits.daily)
+    Expected { person, from, to, day: times[from] / 1440, seen_from, is_missed_by_daily_totals }
   })
 }
 
@@ -125,7 +125,7 @@ pub fn expected_figures(expected: [Expected]) -> List<Text> {
     "{expected.size}",
     "{Set.of(expected.map(one => one.person.id)).size}",
     "{((minutes + 30) / 60).with_commas()} h",
-    "{expected.count(one => one.is_fine_by_calendar)}",
+    "{expected.count(one => one.is_missed_by_daily_totals)}",
   ]
 }
 
@@ -252,13 +252,13 @@ fn twins_of(times: [Int], steady: [Int]) -> List<Int> {
 
 // Returns the minutes that these people rested on each day, in rests of 0, 2, 4, 6 and 8 hours and
 // up, and last in shorter rests that run off the record.
-pub fn expected_pieces(crew: [Person], times: [Int]) -> List<List<Int>> {
+pub fn expected_bands(crew: [Person], times: [Int]) -> List<List<Int>> {
   var days = List.filled(times[times.size - 1] / 1440 + 1, List.filled(6, 0))
   for person in crew {
     for (from, to) in runs_of(work_minutes(person.duties, times), false) {
       is_cut_off = to - from < 480 and (from == 0 or to == times.size)
-      piece = if is_cut_off { 5 } else { min((to - from) / 120, 4) }
-      for time in times[from..to] { days[time / 1440][piece] += 1 }
+      band = if is_cut_off { 5 } else { min((to - from) / 120, 4) }
+      for time in times[from..to] { days[time / 1440][band] += 1 }
     }
   }
 

@@ -7,17 +7,18 @@ import ../ship/crew { Person, work_of }
 
 part proofs/fragments
 
-pub table Piece | title: Str {
-  scrap         | "Under 2 h"
-  nap           | "2 to 4 h"
-  short_sleep   | "4 to 6 h"
-  sleep         | "6 to 8 h"
-  long_sleep    | "8 h and up"
+// How long a whole rest was.
+pub table LengthBand | title: Str {
+  scrap              | "Under 2 h"
+  nap                | "2 to 4 h"
+  short_sleep        | "4 to 6 h"
+  sleep              | "6 to 8 h"
+  long_sleep         | "8 h and up"
   // A rest that runs off either end of the record may have been any length.
-  cut_off       | "Unknown"
+  cut_off            | "Unknown"
 }
 
-fn piece_for(rest: Span, end: Int) -> Piece {
+fn band_for(rest: Span, end: Int) -> LengthBand {
   length = rest.length()
   if length >= 8 * hour { return :long_sleep }
   if rest.from == 0 or rest.to == end { return :cut_off }
@@ -32,37 +33,38 @@ fn piece_for(rest: Span, end: Int) -> Piece {
   }
 }
 
-// The minutes of rest in each kind of piece, added up over some people's days.
-pub type Tally { minutes: List<Int> = List.filled(Piece.all.size, 0), person_days: Int = 0 }
-  claim @minutes.size == Piece.all.size and @person_days >= 0
+// The minutes of rest in each band, added up over some people's days.
+pub type Tally { minutes: List<Int> = List.filled(LengthBand.all.size, 0), person_days: Int = 0 }
+  claim @minutes.size == LengthBand.all.size and @person_days >= 0
   claim every amount in @minutes { amount >= 0 }
 
 spec fn total(tally: Tally) -> Int {
-  claim result == Piece.all.sum(piece => tally.minutes[Int(piece)])
+  claim result == LengthBand.all.sum(band => tally.minutes[Int(band)])
 
   tally.minutes.sum()
 }
 
-// Returns the minutes that one person spent in these pieces on an average day, to the nearest.
-pub fn Tally.average(self, pieces: [Piece]) -> Int {
-  spec exact = pieces.sum(piece => @minutes[Int(piece)])
+// Returns the minutes that one person spent in rests of these lengths on an average day, to the
+// nearest.
+pub fn Tally.average(self, bands: [LengthBand]) -> Int {
+  spec exact = bands.sum(band => @minutes[Int(band)])
   claim if @person_days > 0 {
     -@person_days <= 2 * (result * @person_days - exact) <= @person_days
   }
 
   if @person_days == 0 { return 0 }
-  (pieces.sum(piece => @minutes[Int(piece)]) + @person_days / 2) / @person_days
+  (bands.sum(band => @minutes[Int(band)]) + @person_days / 2) / @person_days
 }
 
 pub fn combine(tallies: [Tally]) -> Tally {
-  claim every piece: Piece {
-    result.minutes[Int(piece)] == tallies.sum(tally => tally.minutes[Int(piece)])
+  claim every band: LengthBand {
+    result.minutes[Int(band)] == tallies.sum(tally => tally.minutes[Int(band)])
   }
 
   claim result.person_days == tallies.sum(tally => tally.person_days)
 
   Tally {
-    minutes: Piece.all.map(piece => tallies.sum(tally => tally.minutes[Int(piece)])),
+    minutes: LengthBand.all.map(band => tallies.sum(tally => tally.minutes[Int(band)])),
     person_days: tallies.sum(tally => tally.person_days),
   }
 }
@@ -85,7 +87,7 @@ pub fn tally_days(crew: [Person], calendar: Calendar) -> List<Tally> {
   tallies
 }
 
-// Each day's pieces have grown by `gain` in all, and are still over as many people.
+// Each day's bands have grown by `gain` in all, and are still over as many people.
 spec fn has_gained(
   after: [Tally],
   before: [Tally],
@@ -130,9 +132,9 @@ fn add_rest(edit tallies: List<Tally>, rest: Span, calendar: Calendar) {
   proved require tallies.size == calendar.days.size and 0 <= rest.from < rest.to <= calendar.end()
   claim has_gained(tallies, old tallies, calendar, day => overlap(rest, day.span))
 
-  piece = piece_for(rest, calendar.end())
+  band = band_for(rest, calendar.end())
   for index in calendar.day_at(rest.from)..calendar.day_at(rest.to - 1) + 1 {
     share = rest.part_in(calendar.days[index].span) else panic("the rest reaches this day")
-    tallies[index].minutes[Int(piece)] += share.length()
+    tallies[index].minutes[Int(band)] += share.length()
   }
 }

@@ -48,44 +48,44 @@ pub fn steps_of(spans: [Span]) -> List<Step> {
 pub fn peak(spans: [Span]) -> Int { steps_of(spans).map(step => step.count).max() else 0 }
 
 // Each layer takes in those under it, so drawing the tallest first stacks them.
-pub data Layer { key part: Group, steps: List<Step> }
+pub data Layer { key group: Group, steps: List<Step> }
 
-// Returns a layer for each of `parts`, from the bottom up.
-pub fn layers(incidents: [Incident], parts: [Group]) -> List<Layer> {
-  claim result.size == parts.size
+// Returns a layer for each of `groups`, from the bottom up.
+pub fn layers(incidents: [Incident], groups: [Group]) -> List<Layer> {
+  claim result.size == groups.size
   claim every index, layer in result {
-    layer.part == parts[index] and every minute: Int {
+    layer.group == groups[index] and every minute: Int {
       level(layer.steps, minute) == incidents.count(
-        incident => is_among(parts[..index + 1], incident.role) and is_in(incident.span, minute)
+        incident => is_among(groups[..index + 1], incident.role) and is_in(incident.span, minute)
       )
     }
   }
 
-  List.filled_by(parts.size, index => Layer {
-    part: parts[index],
-    steps: steps_among(incidents, parts[..index + 1]),
+  List.filled_by(groups.size, index => Layer {
+    group: groups[index],
+    steps: steps_among(incidents, groups[..index + 1]),
   })
 }
 
-spec fn is_among(parts: [Group], role: Role) -> Bool { parts.any(part => part.has(role)) }
+spec fn is_among(groups: [Group], role: Role) -> Bool { groups.any(group => group.has(role)) }
 
-fn steps_among(incidents: [Incident], parts: [Group]) -> List<Step> {
+fn steps_among(incidents: [Incident], groups: [Group]) -> List<Step> {
   claim every minute: Int {
     level(result, minute) == incidents.count(
-      incident => is_among(parts, incident.role) and is_in(incident.span, minute)
+      incident => is_among(groups, incident.role) and is_in(incident.span, minute)
     )
   }
 
-  among = incidents.filter(incident => parts.any(part => part.has(incident.role)))
+  among = incidents.filter(incident => groups.any(group => group.has(incident.role)))
   steps_of(among.map(incident => incident.span))
 }
 
 // Each layer is as high as the number of people in it and under it who have an incident showing.
-spec fn counts_people(stack: [Layer], parts: [Group], shown: [Incident], crew: [Person]) -> Bool {
-  every index in 0..parts.size {
+spec fn counts_people(stack: [Layer], groups: [Group], shown: [Incident], crew: [Person]) -> Bool {
+  every index in 0..groups.size {
     index < stack.size and every minute: Int {
       level(stack[index].steps, minute) == crew.count(
-        person => is_among(parts[..index + 1], person.role) and is_listed(shown, person.id, minute)
+        person => is_among(groups[..index + 1], person.role) and is_listed(shown, person.id, minute)
       )
     }
   }
@@ -117,28 +117,28 @@ pub proof fn the_timeline_counts_each_person_once(
   voyage: Voyage,
   limits: Limits,
   chosen: Selection,
-  parts: [Group],
+  groups: [Group],
 ) {
   claim if incidents.find(voyage, limits) returns all
       and chosen.pick(all) returns shown
-      and layers(shown, parts) returns stack {
+      and layers(shown, groups) returns stack {
     shows_who_is_short(shown, chosen, voyage, limits)
-      and counts_people(stack, parts, shown, voyage.crew)
+      and counts_people(stack, groups, shown, voyage.crew)
   }
 
   if incidents.find(voyage, limits) returns all and chosen.pick(all) returns shown {
-    prove every index in 0..parts.size {
+    prove every index in 0..groups.size {
       every minute: Int {
         shown.count(
-          incident => is_among(parts[..index + 1], incident.role) and is_in(incident.span, minute)
+          incident => is_among(groups[..index + 1], incident.role) and is_in(incident.span, minute)
         )
           == voyage.crew.count(
-            person => is_among(parts[..index + 1], person.role)
+            person => is_among(groups[..index + 1], person.role)
               and is_listed(shown, person.id, minute)
           )
       }
     } by {
-      counting_incidents_counts_people(shown, voyage.crew, parts[..index + 1], minute)
+      counting_incidents_counts_people(shown, voyage.crew, groups[..index + 1], minute)
     }
   }
 }

@@ -19,8 +19,8 @@ pub type Incident {
   // Each job that was worked in a window that fell short is here once.
   pub readonly jobs: List<Job>,
   pub readonly causes: List<Cause>,
-  // This is true if each calendar day that those windows touch has enough rest in total.
-  pub readonly is_fine_by_calendar: Bool,
+  // Each calendar day that those windows touch has enough rest in total, so a timesheet would pass.
+  pub readonly is_missed_by_daily_totals: Bool,
 }
   claim @breaches.size >= 1 and every breach in @breaches { breach.worst.rest >= 0 }
   // An incident with no kind of day would drop out of the page, even with no filter chosen.
@@ -197,7 +197,7 @@ fn incident_for(
     day_kinds: day_kinds_of(shortfall.span, causes, itinerary),
     jobs: jobs_in(windows, person, calendar),
     causes,
-    is_fine_by_calendar: calendar.days.all(day => {
+    is_missed_by_daily_totals: calendar.days.all(day => {
       not windows.overlaps(day.span) or rest_in(work, day.span) >= limits.daily
     }),
   }

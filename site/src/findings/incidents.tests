@@ -33,9 +33,9 @@ test "an incident counts for the day on which it began, and for the port calls b
     == [[:late], [:tender, :late], [:sea]]
 }
 
-test "a late night and an early morning look fine by calendar day, but one long day doesn't" {
-  expect incident_of(0).is_fine_by_calendar
-  expect not incident_of(2).is_fine_by_calendar
+test "daily totals miss a late night and an early morning, but catch one long day" {
+  expect incident_of(0).is_missed_by_daily_totals
+  expect not incident_of(2).is_missed_by_daily_totals
 }
 
 test "a job that's worked twice in the short windows appears once" {
@@ -55,8 +55,8 @@ test "an incident's duties, kinds of day and daily totals are the model's, on an
 ) {
   (cruise, limits) = random_voyage(seed)
   (found, expected) = (find(cruise, limits), expected_incidents(cruise, limits))
-  expect found.map(it => (it.span.from, it.span.to, it.is_fine_by_calendar))
-    == expected.map(it => (it.from, it.to, it.is_fine_by_calendar))
+  expect found.map(it => (it.span.from, it.span.to, it.is_missed_by_daily_totals))
+    == expected.map(it => (it.from, it.to, it.is_missed_by_daily_totals))
 
   ports = cruise.itinerary.events().filter(event => event is :port_call(_))
   (charges, times) = (expected_charges(ports, expected, cruise, limits), roster_times(cruise))

@@ -27,9 +27,9 @@ pub fn Group.parent(self) -> Group {
   if self is :role(role) { :department(role.department) } else { :everyone }
 }
 
-// Returns the groups that this one divides into. A role doesn't divide, so it's its own one part.
-pub fn Group.parts(self) -> List<Group> {
-  claim every role: Role { result.any(part => part.has(role)) == @has(role) }
+// Returns the groups that this one divides into. A role doesn't divide, so it returns itself.
+pub fn Group.subgroups(self) -> List<Group> {
+  claim every role: Role { result.any(group => group.has(role)) == @has(role) }
 
   if self == :everyone {
     return Department.all.map(department => Group.department(department))

@@ -15,8 +15,9 @@ test "a department has its roles, and a kind of day narrows it further" {
   expect people_picked(Selection { group: :department(:dining), day_kind: :sea }) == []
 }
 
-test "each role in a group is in just one of its parts" (group: Group, role: Role) {
-  expect group.parts().count(part => part.has(role)) == if group.has(role) { 1 } else { 0 }
+test "each role in a group is in just one of its subgroups" (group: Group, role: Role) {
+  expect group.subgroups().count(subgroup => subgroup.has(role))
+    == if group.has(role) { 1 } else { 0 }
 }
 
 fn days_after(day_kind: DayKind?, kinds: [DayKind]) -> List<Int> {

@@ -4,14 +4,14 @@ import ../ship/voyage { Voyage }
 import ./incidents { Incident }
 import ./selection { Selection }
 
-pub data Totals { incidents: Int, people: Int, minutes: Int, fine_by_calendar: Int }
+pub data Totals { incidents: Int, people: Int, minutes: Int, missed_by_daily_totals: Int }
 
 pub fn totals_of(incidents: [Incident]) -> Totals {
   Totals {
     incidents: incidents.size,
     people: Set.of(incidents.map(incident => incident.person)).size,
     minutes: incidents.sum(incident => incident.span.length()),
-    fine_by_calendar: incidents.count(incident => incident.is_fine_by_calendar),
+    missed_by_daily_totals: incidents.count(incident => incident.is_missed_by_daily_totals),
   }
 }
 
@@ -28,6 +28,6 @@ pub fn totals_for(voyage: Voyage, chosen: Selection, limits: Limits) -> Totals {
 // Of the incidents that daily totals miss, returns the one that fell furthest under a limit.
 pub fn worst_missed(incidents: [Incident], limits: Limits) -> Incident? {
   incidents
-    .filter(incident => incident.is_fine_by_calendar)
+    .filter(incident => incident.is_missed_by_daily_totals)
     .max_by(incident => incident.deepest_breach(limits).depth(limits))
 }

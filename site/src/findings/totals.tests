@@ -6,7 +6,7 @@ import ./selection { Group }
 test "the totals count a person once, however many incidents they have" {
   found = sample_incidents()
   expect totals_of(found)
-    == Totals { incidents: 3, people: 3, minutes: 1139 + 899 + 1021, fine_by_calendar: 2 }
+    == Totals { incidents: 3, people: 3, minutes: 1139 + 899 + 1021, missed_by_daily_totals: 2 }
   expect totals_of(found + found).people == 3
 }
 

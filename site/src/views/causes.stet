@@ -62,7 +62,7 @@ view EventList(title: Str, costs: [EventCost], most: Int, usual_rows: Int) {
       class="tone-plain"
       title={@itinerary.title_of(cost.event)}
       detail={@itinerary.detail_of(cost.event)}
-      remark={saving_text(cost.event)}
+      remark={balance_remark(cost.event)}
       figure={total_text(cost.minutes)}
       amount={cost.minutes}
       most={most}
@@ -76,7 +76,7 @@ view EventList(title: Str, costs: [EventCost], most: Int, usual_rows: Int) {
 }
 
 // A clock change can cost a few people some rest and still be worth keeping.
-fn saving_text(event: Event) -> Text {
+fn balance_remark(event: Event) -> Text {
   :clock_change(day) = event else return ""
   balance = dashboard.balance_on(day)
   if balance < 0 { balance_text(balance) } else { "" }

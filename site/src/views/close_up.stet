@@ -27,7 +27,7 @@ pub view CloseUp(incident: Incident) {
           "from {span_text(incident.span, dashboard.calendar)}."
         </p>
       </hgroup>
-      if incident.is_fine_by_calendar {
+      if incident.is_missed_by_daily_totals {
         <span class="badge danger">"Missed by daily totals"</span>
       }
       <button class="ghost icon" aria-label="Close" on.click={dashboard.close_incident()}>

@@ -16,7 +16,7 @@ fn count_on_days(day_kind: DayKind) -> Int {
 }
 
 pub view CrewFilter() {
-  live departments = Group.everyone.parts()
+  live departments = Group.everyone.subgroups()
   live most = @departments.map(department => count_in_group(department)).max() else 0
   live group = dashboard.chosen.group
 
@@ -26,7 +26,7 @@ pub view CrewFilter() {
       <GroupButton group={department} most={@most}/>
       if @group == department or @group.parent() == department {
         <div class="roles">
-          for role in department.parts() key role { <GroupButton group={role} most={@most}/> }
+          for role in department.subgroups() key role { <GroupButton group={role} most={@most}/> }
         </div>
       }
     }

@@ -53,7 +53,7 @@ pub fn tone_of(group: Group) -> HtmlName {
     :everyone => "tone-plain"
     :department(department) => "tone-{department.name}"
     :role(role) => {
-      shade = group.parent().parts().find(group) else panic("a role is in its department")
+      shade = group.parent().subgroups().find(group) else panic("a role is in its department")
       "tone-{role.department.name} shade-{shade}"
     }
   }

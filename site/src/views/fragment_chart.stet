@@ -1,10 +1,10 @@
 import ../dashboard
-import ../findings/fragments { Piece, Tally, combine, tally_days }
+import ../findings/fragments { LengthBand, Tally, combine, tally_days }
 import ../rules/limits { hour }
 import ./format { length_text, percent }
 import ./track { DayColumns, Placed, Scale }
 
-const broken_pieces: List<Piece> = [:scrap, :nap, :short_sleep]
+const broken_bands: List<LengthBand> = [:scrap, :nap, :short_sleep]
 const cut_off_tip = "These rests began before the voyage or ended after it."
 
 pub view FragmentChart() {
@@ -13,7 +13,7 @@ pub view FragmentChart() {
   live days_after = dashboard.chosen.days_after(dashboard.cruise.itinerary)
   live after = combine(@days_after.map(day => @tallies[day]))
   live top_hours =
-    (@tallies.map(tally => tally.average(Piece.all)).max() else 0).ceil_div(4 * hour) * 4
+    (@tallies.map(tally => tally.average(LengthBand.all)).max() else 0).ceil_div(4 * hour) * 4
 
   <section class="panel" id="fragments">
     <header>
@@ -43,15 +43,15 @@ pub view FragmentChart() {
       </div>
     </div>
     <ul class="key">
-      for piece in Piece.all if piece != :cut_off or @overall.average([piece]) > 0 {
+      for band in LengthBand.all if band != :cut_off or @overall.average([band]) > 0 {
         <li
-          class="piece-{piece.name}"
-          tabindex={if piece == :cut_off { some(0) } else { none }}
-          data-tip={if piece == :cut_off { some(cut_off_tip) } else { none }}
+          class="piece-{band.name}"
+          tabindex={if band == :cut_off { some(0) } else { none }}
+          data-tip={if band == :cut_off { some(cut_off_tip) } else { none }}
         >
           <span class="swatch"></span>
-          {piece.title}" "
-          <strong>{length_text(@overall.average([piece]))}</strong>
+          {band.title}" "
+          <strong>{length_text(@overall.average([band]))}</strong>
         </li>
       }
     </ul>
@@ -73,8 +73,8 @@ view DayBar(day: Int, is_after: Bool, tally: Tally, top: Int) {
     aria-label={@words}
     data-tip={@words}
   >
-    for piece in Piece.all {
-      <div class="piece-{piece.name}" style.height="{percent(tally.average([piece]), top)}%"></div>
+    for band in LengthBand.all {
+      <div class="piece-{band.name}" style.height="{percent(tally.average([band]), top)}%"></div>
     }
     if is_after { <span class="after-label">"after"</span> }
     <span class="day-label">"{day + 1}"</span>
@@ -82,11 +82,12 @@ view DayBar(day: Int, is_after: Bool, tally: Tally, top: Int) {
 }
 
 fn average_sentence(subject: Str, tally: Tally) -> Text {
-  (all, broken) = (length_text(tally.average(Piece.all)), length_text(tally.average(broken_pieces)))
+  (all, broken) =
+    (length_text(tally.average(LengthBand.all)), length_text(tally.average(broken_bands)))
   "{subject} had {all} of rest, and {broken} of it came in pieces under 6 hours."
 }
 
 fn amounts_text(tally: Tally) -> Text {
-  (all, broken) = (tally.average(Piece.all), tally.average(broken_pieces))
+  (all, broken) = (tally.average(LengthBand.all), tally.average(broken_bands))
   "{length_text(all)} of rest, with {length_text(broken)} in pieces under 6 hours"
 }

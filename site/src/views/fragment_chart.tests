@@ -1,5 +1,5 @@
 import test_tabs { BrowserTab, css, open_tab }
-import ../model { expected_pieces, roster_times, runs_of, work_minutes }
+import ../model { expected_bands, roster_times, runs_of, work_minutes }
 import ../page { minutes_in, percent_of, press_row, unbroken }
 import ../ship/crew { Department }
 import ../ship/routes { DayKind }
@@ -60,20 +60,20 @@ test "the sentence over the chart adds up the same rest" {
 test "the bars of a 23-hour day and a 25-hour day show the rest that there really was" {
   (tab, cruise) = (open_tab("/"), voyage.invent(1))
   times = roster_times(cruise)
-  pieces = expected_pieces(cruise.crew, times)
+  bands = expected_bands(cruise.crew, times)
   top = minutes_in(tab.texts(css("#fragments .scale span:last-child"))[0])
   for (day, hours) in [(2, 23), (16, 25)] {
     expect times.count(time => time / 1440 == day) == hours * 60
     bar = ".day-bar[aria-label^='Day {day + 1},']"
-    for index, minutes in pieces[day] {
+    for index, minutes in bands[day] {
       height = percent_of(tab, css("{bar} > :nth-child({index + 1})"), "height")
       expect (height * F64(top) / 100.0 - F64((minutes + 30) / 60)).abs() < 0.01
     }
 
     label = (tab.attribute(css(bar), "aria-label") else "").cut(':').1 else ""
     (all, some(broken)) = label.cut_text(" of rest, with ") else panic("it has no amounts")
-    expect minutes_in(all) == (pieces[day].sum() + 30) / 60
-    expect minutes_in(broken.cut_text(" in pieces").0) == (pieces[day][..3].sum() + 30) / 60
+    expect minutes_in(all) == (bands[day].sum() + 30) / 60
+    expect minutes_in(broken.cut_text(" in pieces").0) == (bands[day][..3].sum() + 30) / 60
   }
 }
 
@@ -128,7 +128,7 @@ test "on every route, the days after each kind of port day have the model's rest
   tab = open_tab("/")
   for number in 1..=3 {
     cruise = voyage.invent(number)
-    (plans, pieces) = (cruise.itinerary.plans, expected_pieces(cruise.crew, roster_times(cruise)))
+    (plans, bands) = (cruise.itinerary.plans, expected_bands(cruise.crew, roster_times(cruise)))
     for kind in DayKind.all {
       if kind == :sea { continue }
       press_row(tab, kind.title)
@@ -139,9 +139,9 @@ test "on every route, the days after each kind of port day have the model's rest
 
       count = cruise.crew.size * days.size
       (all, some(broken)) = sentences(tab)[1].cut_text(", and") else panic("no comma")
-      expect minutes_in(all) == (days.sum(day => pieces[day].sum()) + count / 2) / count
+      expect minutes_in(all) == (days.sum(day => bands[day].sum()) + count / 2) / count
       expect minutes_in(broken.cut_text("of it").0)
-        == (days.sum(day => pieces[day][..3].sum()) + count / 2) / count
+        == (days.sum(day => bands[day][..3].sum()) + count / 2) / count
     }
 
     tab.click("Next voyage")

@@ -13,7 +13,7 @@ table Period | rule: Rule {
 
 pub view HeadcountChart() {
   live spans = dashboard.shown_incidents.map(incident => incident.span)
-  live stack = layers(dashboard.shown_incidents, dashboard.chosen.group.parts())
+  live stack = layers(dashboard.shown_incidents, dashboard.chosen.group.subgroups())
   live most = peak(@spans)
   live step = max(1, @most.ceil_div(4))
   live top = max(1, @most.ceil_div(@step)) * @step
@@ -31,7 +31,7 @@ pub view HeadcountChart() {
         aria-label="People short of rest over the voyage, at most {@most} at once"
       >
         for layer in reverse @stack {
-          <path class="layer {tone_of(layer.part)}" d={outline(layer.steps, @top)}/>
+          <path class="layer {tone_of(layer.group)}" d={outline(layer.steps, @top)}/>
         }
         if dashboard.spotlight is some(spotlight) {
           lit = dashboard.shown_incidents.flat_map(incident => spotlight.parts_of(incident))

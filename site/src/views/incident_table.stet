@@ -12,7 +12,7 @@ data Row {
   began: Int,
   lasted: Int,
   broken: Text,
-  by_calendar: Text,
+  daily_totals: Text,
 }
 
 Row is fields.Fields
@@ -25,7 +25,7 @@ fn row_for(incident: Incident) -> Row {
     began: incident.span.from,
     lasted: incident.span.length(),
     broken: incident.breaches.map(breach => breach.rule.short_title).join(", "),
-    by_calendar: if incident.is_fine_by_calendar { "Missed" } else { "Caught" },
+    daily_totals: if incident.is_missed_by_daily_totals { "Missed" } else { "Caught" },
   }
 }
 
@@ -36,7 +36,7 @@ pub view IncidentTable() {
     data_table.column("began", "Began", searchable: false),
     data_table.column("lasted", "Lasted", numeric: true, searchable: false),
     data_table.column("broken", "Limits broken"),
-    data_table.column("by_calendar", "Daily totals"),
+    data_table.column("daily_totals", "Daily totals"),
   ]
   live rows = dashboard.shown_incidents.map(incident => row_for(incident))
   live table = data_table.table(@rows, row => row.id, @columns, default_sort: "began")

@@ -110,7 +110,7 @@ test "each limit can be reached on any laptop, whichever department or role is p
   tab.resize(width, height)
   for department in Department.all {
     group = Group.department(department)
-    for chosen in [group] + group.parts() {
+    for chosen in [group] + group.subgroups() {
       press_row(tab, chosen.title())
       for target in [".controls", ".masthead"] { tab.scroll_by(css(target), 0.0, -2000.0) }
       expect Rule.all.filter(rule => not can_reach(tab, rule, height)) == []

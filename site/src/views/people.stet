@@ -64,7 +64,7 @@ view Lanes() {
 }
 
 view Lane(person: Person, theirs: [Incident]) {
-  live part = dashboard.chosen.group.parts().first_where(group => group.has(person.role))
+  live subgroup = dashboard.chosen.group.subgroups().first_where(group => group.has(person.role))
     else panic("only the chosen group has lanes")
 
   // On the narrowest chart, these shares of the voyage are a bar's least width and the margin round
@@ -72,7 +72,7 @@ view Lane(person: Person, theirs: [Incident]) {
   live length = dashboard.whole_voyage.length()
   live rows = rows_for(theirs.map(incident => incident.span), @length / 60, @length / 80)
 
-  <div class="chart-row lane {tone_of(@part)}">
+  <div class="chart-row lane {tone_of(@subgroup)}">
     <span class="name" data-tip="{person.name}, {person.role.title.lower_ascii()}">
       {person.name}
     </span>

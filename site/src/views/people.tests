@@ -32,7 +32,7 @@ test "the table lists shortfalls in order, and sorts lengths as numbers" {
   expect tab.texts(css("tbody .row-link")) == deck.map(one => one.person.name)
   expect tab.texts(css("tbody td:nth-child(3)")) == deck.map(one => moment_at(one.from, times))
   verdicts = tab.texts(css("tbody td:nth-child(6)"))
-  expect verdicts.map(text => text == "Missed") == deck.map(one => one.is_fine_by_calendar)
+  expect verdicts.map(text => text == "Missed") == deck.map(one => one.is_missed_by_daily_totals)
 
   tab.click(role(:button, "Lasted"))
   lengths = tab.texts(css("tbody td:nth-child(4)")).map(text => minutes_in(text))

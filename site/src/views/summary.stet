@@ -34,9 +34,9 @@ pub view Summary() {
     </Figure>
     <Figure
       title="Missed by daily totals"
-      figure="{@totals.fine_by_calendar}"
-      unplanned={@unplanned.map(it => "{it.fine_by_calendar}")}
-      is_stressed={@totals.fine_by_calendar > 0}
+      figure="{@totals.missed_by_daily_totals}"
+      unplanned={@unplanned.map(it => "{it.missed_by_daily_totals}")}
+      is_stressed={@totals.missed_by_daily_totals > 0}
     >
       if worst_missed(dashboard.shown_incidents, dashboard.limits) is some(incident) {
         <button class="link" on.click={dashboard.open_incident(incident.id())}>

@@ -21,7 +21,7 @@ proof fn nothing_changes_between_steps(steps: [Step], spans: [Span], minute: Int
 proof fn counting_incidents_counts_people(
   shown: [Incident],
   crew: [Person],
-  parts: [Group],
+  groups: [Group],
   minute: Int,
 ) {
   require are_apart(shown)
@@ -30,11 +30,11 @@ proof fn counting_incidents_counts_people(
     0 <= incident.person < crew.size and incident.role == crew[incident.person].role
   }
 
-  claim shown.count(incident => is_among(parts, incident.role) and is_in(incident.span, minute))
-    == crew.count(person => is_among(parts, person.role) and is_listed(shown, person.id, minute))
+  claim shown.count(incident => is_among(groups, incident.role) and is_in(incident.span, minute))
+    == crew.count(person => is_among(groups, person.role) and is_listed(shown, person.id, minute))
 
   if shown.last() is some(last) {
     others = shown[..shown.size - 1]
-    counting_incidents_counts_people(others, crew, parts, minute)
+    counting_incidents_counts_people(others, crew, groups, minute)
   }
 }
