@@ -23,7 +23,7 @@
   position: absolute;
   inset: 3px auto 3px 0;
   width: 100%;
-  min-width: 4px;
+  min-width: var(--least-bar);
   min-height: 0;
   height: auto;
   padding: 0;
@@ -33,12 +33,11 @@
 }
 
 /* A brief shortfall is only a few pixels wide, so this widens the target. */
-.incident::after { content: ""; position: absolute; inset: -3px }
+.incident::after { content: ""; position: absolute; inset: calc(-1 * var(--bar-margin)) }
 .incident:hover { outline: 2px solid var(--foreground) }
 .incident.dimmed { opacity: 0.2 }
 
 @media (max-width: 40rem) {
   /* The padding is for a brief shortfall at the voyage's very end. */
   .chart { --chart-label-width: 4.8rem; padding-right: 7px }
-  .days > :nth-child(even) { visibility: hidden }
 }

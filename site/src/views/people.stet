@@ -8,6 +8,15 @@ import ./format { span_text, tone_of }
 import ./incident_table { IncidentTable }
 import ./track { DayColumns, Placed }
 
+// A bar is at least this wide, and can be pressed this far beyond its edges. people.css takes both
+// from here.
+const least_bar_pixels = 4
+const bar_margin_pixels = 3
+
+// A lane's rows are worked out for a phone, where the voyage is drawn narrowest. That's the 20rem
+// of `--chart-width`, less the 4.8rem that people.css gives the names: 243 pixels, rounded down.
+const narrowest_voyage_pixels = 240
+
 table Layout | title: Str {
   lanes      | "By person"
   table      | "As a table"
@@ -53,7 +62,11 @@ view Lanes() {
         }
       </div>
     </div>
-    <div class="lanes">
+    <div
+      class="lanes"
+      style.--least-bar="{least_bar_pixels}px"
+      style.--bar-margin="{bar_margin_pixels}px"
+    >
       <div class="chart-row backdrop"><span></span><div class="plot"><DayColumns/></div></div>
       for person in dashboard.shown_crew {
         theirs = dashboard.shown_incidents.filter(incident => incident.person == person.id)
@@ -63,14 +76,16 @@ view Lanes() {
   </div>
 }
 
+// Returns the minutes that this many pixels stand for, where the voyage is drawn narrowest.
+fn minutes_across(pixels: Int) -> Int {
+  dashboard.whole_voyage.length() * pixels / narrowest_voyage_pixels
+}
+
 view Lane(person: Person, theirs: [Incident]) {
   live subgroup = dashboard.chosen.group.subgroups().first_where(group => group.has(person.role))
     else panic("only the chosen group has lanes")
-
-  // On the narrowest chart, these shares of the voyage are a bar's least width and the margin round
-  // its target, as people.css has them.
-  live length = dashboard.whole_voyage.length()
-  live rows = rows_for(theirs.map(incident => incident.span), @length / 60, @length / 80)
+  live spans = theirs.map(incident => incident.span)
+  live rows = rows_for(@spans, minutes_across(least_bar_pixels), minutes_across(bar_margin_pixels))
 
   <div class="chart-row lane {tone_of(@subgroup)}">
     <span class="name" data-tip="{person.name}, {person.role.title.lower_ascii()}">
