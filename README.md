@@ -1,26 +1,48 @@
 # Crew Rest at Sea
 
-A dashboard for a cruise ship's crew manager. It invents a three-week voyage for a crew of sixty,
-checks everyone's rest over every rolling day and week, and shows which port calls, drills and clock
-changes erode it. Many of the shortfalls that it finds would pass on a sheet of daily totals.
+A roster can look fine day by day, and still leave people exhausted. This page is for a cruise ship's
+crew manager. It checks everyone's rest over every rolling day and week, shows which port calls,
+drills and clock changes erode it, and helps to plan changes that give it back. A *shortfall* is a
+stretch of time in which someone's rest breaks one of the company's limits. The code calls it an
+incident.
+
+The page invents a three-week voyage for a crew of sixty, so the rosters are made up, and it isn't a
+test of legal compliance. It has no server. It's written in Stet, whose pages are experimental, and
+has only been tried in Chromium.
+
+## Starting it
+
+You need Stet, and Node 22.15 or later. Run this in the project's folder, and then open
+http://127.0.0.1:8080.
+
+    stet run
+
+## An example, from a shortfall to its remedy
+
+This is what a first visit shows, on voyage 1 with the usual limits and no plan. The four figures at
+the top are 93 shortfalls, 41 people affected, 1,336 h spent short, and 62 shortfalls missed by daily
+totals.
+
+1. Under "Who was short", press the bar beside Marisol Torres. Her close-up says "Short of rest for
+   11 h 01, from Day 2, 06:59 to Day 2, 18:00."
+2. Look at her roster. She rested for 12 h 25 on day 1 and 12 h 05 on day 2, so a timesheet would pass
+   both. But she collected luggage until 01:30, which left her 5 h 30 of sleep against a limit of 6 h.
+   "What would have helped" says that there'd be no shortfall without the call at Lisbon.
+3. Under "Hand over part of a duty", the first row gives the last hour of Luggage night to Dario
+   Yilmaz. It's safe for him, saves 11 h 01 and ends her shortfall. Press its "Hand over".
+4. The plan now lists that change, and says that nobody is worse off. The figures are 92, 40, 1,325 h
+   and 61.
+5. Press "Suggest handovers" to help the rest of the crew. It adds 33 safe handovers, and the figures
+   fall to 70, 31, 819 h and 50. "Clear plan" puts the rosters back as they were.
+
+## What else you can do
 
 - **Press a department, a role or a kind of day** to reshape the timeline, the chart of how rest was
   broken up, and both rankings. Press it again to step back.
-- **Press a port, a drill, a clock change or a duty** to pick out its share of the timeline. A clock
-  change also says what it cost or saved on balance.
-- **Press a shortfall,** or "See the worst one", and slide the window along that person's roster.
-- **Plan remedies.** A shortfall's close-up offers duties to hand over, whole or in part, a pressed
-  drill offers other times, and "Suggest handovers" adds the safe whole duties. The whole page then
-  shows what the plan would do.
-- **Move the company's limits,** or go on to the next voyage.
-
-It's written in Stet, whose pages are experimental. It has no server, and has only been tried in
-Chromium. The rosters are made up, and it isn't a test of legal compliance.
-
-    stet run --watch    # serves it at http://127.0.0.1:8080, with Node 22.15 or later
-    stet test           # runs the tests, some of them in Chromium
-    stet prove          # proves the claims
-    stet release        # writes the site to site/dist
+- **Press a port, a drill, a clock change or a duty** to pick out its share of the timeline. A drill
+  also offers other times to hold it, and a clock change says what it cost or saved on balance.
+- **Slide the window** along the roster in a close-up, to see the rest that each window had.
+- **Move the company's limits,** or go on to the next voyage, which has a plan of its own.
 
 ## Rules that must always hold
 
@@ -172,9 +194,10 @@ Chromium. The rosters are made up, and it isn't a test of legal compliance.
 
 ## What's proved
 
-These hold for any voyage and any limits, with duties in any order and with any overlaps.
+Stet's prover has shown that these hold for any voyage and any limits, with duties in any order
+and with any overlaps.
 
-**Real minutes**
+### Real minutes
 
 - Days follow one another with no gap, and last 23, 24 or 25 hours as their clock change says.
 - A duty covers just the real minutes of the voyage at which it's on the roster, across any number of
@@ -183,7 +206,7 @@ These hold for any voyage and any limits, with duties in any order and with any 
 - So a duty from one day to the next, which starts and ends at 03:00 or later, lasts as long as the
   roster says, less what the clocks gained. And duties that are back to back leave no rest between.
 
-**Incidents**
+### Incidents
 
 - In the list of the whole crew's incidents, each person's cover exactly the minutes at which a
   window breaks a limit. Rest there is defined by counting the minutes that are in none of their
@@ -194,7 +217,7 @@ These hold for any voyage and any limits, with duties in any order and with any 
   window with the least rest, and how much that was. Picking the deepest of them can't panic.
 - More work never hides a shortfall, and someone with no duties never has one.
 
-**Charts and rankings**
+### Charts and rankings
 
 - The filters keep just the incidents whose role and kinds of day match, and change none of them.
 - At every minute, each layer of the timeline is as high as the number of different people, in it and
@@ -214,13 +237,13 @@ These hold for any voyage and any limits, with duties in any order and with any 
   one is drawn longer than it was. That it's enough to see and press each bar is only tested.
 - Hiding kinds of duty leaves every block of a drawn roster with the time that it had.
 
-**Balances**
+### Balances
 
 - A clock change's balance is the number of real minutes at which each person in the group is short,
   added up, less the same count with that day's clocks left alone.
 - The departments' balances add up to the whole crew's, before rounding.
 
-**Plans**
+### Plans
 
 - A plan never loses or invents work. Each role works the same minutes as without it, as many times
   over, and under the same names and causes.
@@ -256,56 +279,66 @@ breach, they don't rule out a panic.
 
 ## What's only tested
 
-- **The page's wiring and drawing.** No proof covers a view or dashboard.stet. So it's only tested
-  that hiding a duty changes no figure. One tab hides every kind and another doesn't, and they have to
-  agree as the filters, limits and voyage change, and as kinds are brought back and hidden again.
-- **Events' costs,** beyond the above: that no cause is left out or listed twice, every cost that's
-  written as a number, a close-up's "no shortfall", and the highlight on the timeline.
-- **How a balance is shown:** that the page asks for the chosen group's under the current limits, its
-  rounding and words, and which rows have it.
-- **The rest of a plan:** that no offer is left out, that the five parts are the first, that each
-  offer shortens its shortfall and whether it ends it, and the order of ties.
-- **What "Suggest handovers" adds,** including that each is safe and saves time.
-- **The plan's list:** that each change is listed, its words, how a drill's move is replaced or
-  removed, which change blocks a taking back, and that loading the saved list gives the rosters that
-  the savings were worked out for.
-- That a press or a double press takes back just one change, and that the page says when it drops one.
-- The figures without the plan, the hour marks, keeping plans across reloads and tabs, and opening
-  one that was saved before there were parts.
-- The marks where checking begins, and the bars and sentence of the days after.
-- **What's noted about an incident:** its kinds of day, its duties, where its short windows begin and
-  end, whether daily totals miss it, and how far under its limit a breach is, which decides
-  the deepest breach and "the worst one".
-- **Which piece a rest is classed in,** which roles a group has, and which duties recur.
-- The four figures at the top, the close-up, inventing the voyage, and saving.
-- That Tab reaches what the tooltips say, and that lengths of time fit their boxes at any width and
-  are written with no-break spaces. So is the gap above "Who was short", and that each limit can be
-  reached with the timeline in sight, in windows of four sizes.
+The list above says where each proof stops. These are only tested too.
+
+- **No proof covers a view or dashboard.stet,** so the page's wiring and drawing are only tested. That
+  includes the four figures, with and without the plan, the close-up and its hour marks, the marks
+  where checking begins, and the bars and sentence of the days after.
+- **It's only tested that hiding a duty changes no figure.** One tab hides every kind and another
+  doesn't, and they have to agree as the filters, limits and voyage change.
+- **What's noted about a shortfall is only tested.** That's its kinds of day, its duties, where its
+  short windows begin and end, whether daily totals miss it, and how far under its limit a breach is,
+  which decides the deepest breach and "the worst one".
+- **Tests check the rest of an event's cost:** that no cause is left out or listed twice, every cost
+  that's written as a number, a close-up's "no shortfall", and the highlight on the timeline.
+- **Tests check how a balance is shown:** that the page asks for the chosen group's under the current
+  limits, how it's rounded and worded, and which rows have it.
+- **Tests check the rest of an offer:** that none is left out, that the five parts are the first, that
+  each shortens its shortfall and whether it ends it, and the order of ties.
+- **What "Suggest handovers" adds is only tested,** including that each is safe and saves time.
+- **The plan's list is only tested.** Tests check that each change is listed in the right words, how a
+  drill's move is replaced or removed, which change blocks a taking back, and that a press or a double
+  press takes back just one.
+- **Saving is only tested.** Tests check the saved text, that it's kept across reloads and tabs, that
+  older plans open, that loading gives the rosters that the savings were worked out for, and that the
+  page says when it drops a change.
+- **Inventing the voyage is only tested,** and so are which band of length a rest is in, which roles a
+  group has, and which duties recur.
+- **The keyboard and the layout are only tested.** Tab has to reach what the tooltips say, lengths of
+  time have to fit their boxes at any width without breaking, and a long plan mustn't leave a gap above
+  "Who was short". Each limit has to be in reach with the timeline in sight, in windows of four sizes.
 
 The findings are tested on a five-day voyage that was worked out by hand, and against a slow model
 that counts a minute at a time and shares no code with the rules (site/src/model.tests). The model
 checks the very minutes that are charged to every port call, drill and clock change, and each
-department's balances, on all three routes and on short random voyages, some with a limit that's only
-just missed. The page tests read back the
-figures, lists and drawings, and compare them with the same model. A second model
-(site/src/plan/plan_model.tests) builds on it, and tries every duty and every part on every
-colleague, and every drill at every time.
+department's balances. It does so on all three routes and on short random voyages, some with a limit
+that's only just missed. The page tests read back the figures, lists and drawings, and compare them
+with the same model. A second model (site/src/plan/plan_model.tests) builds on it, and tries every
+duty and every part on every colleague, and every drill at every time.
 
-## What's checked as it runs
+As the page runs, it panics at a span or a duty that ends before it starts, or an index that's out of
+range.
 
-A span or a duty that ends before it starts would panic, as would an index that's out of range.
+## Working on the code
 
-## The code
+    stet run --watch    # serves the page, and rebuilds it as you edit
+    stet test           # runs the tests, some of them in Chromium
+    stet prove          # proves the claims
+    stet release        # writes the site to site/dist
 
-| In site/src | |
+| In site/src | What it has |
 |-|-|
-| rules/ | Spans of time, the ship's calendar, and the rest check. Start with shortfalls.stet |
-| ship/ | The invented routes, crew and rosters |
-| findings/ | Incidents, their causes, the sums and rankings over them, and clock changes' balances |
-| plan/ | Changes, parts and plans, the offers and drill times with their savings, and suggestions |
-| rules/proofs/, findings/proofs/, plan/proofs/ | Lemmas that the claims beside the code rely on |
-| dashboard.stet | The page's state |
-| app.stet, views/ | What's drawn |
+| rules/ | It has spans of time, the ship's calendar, and the rest check. Start with shortfalls.stet. |
+| ship/ | It invents the routes, the crew and their rosters. |
+| findings/ | It finds the incidents and their causes, adds up and ranks them, and measures the time that a crew spends short. |
+| plan/ | It has changes, parts and plans, the offers and drill times with their savings, and suggestions. |
+| proofs/, in three of those | They have the lemmas that the claims beside the code rely on. |
+| dashboard.stet | It holds the page's state, and saves it. |
+| app.stet and views/ | They draw the page. |
+
+The code has two kinds of time. A `RosterTime` is by the ship's clocks, a `Span` is in real minutes
+since the voyage began, and rules/calendar.stet converts between them. Tests sit beside the code
+that they check, and page.tests has the helpers that the page's tests share.
 
 The page uses Stet's look, icons, data table, dialog, tabs, toasts and tooltips. It leaves out
 extra/tree_view for departments and roles, since those rows are toggles with bars that have to match

@@ -1,6 +1,9 @@
 import test_tabs { css, open_tab, role }
 import ./model { expected_figures, expected_incidents }
-import ./page { figures, first_incidents, longest_bar, unbroken }
+import ./page {
+  figures, first_figures, first_incidents, listed, longest_bar, offer_button, offered, open_bar,
+  press_suggest, unbroken,
+}
 import ./rules/limits { Limits, Rule }
 import ./ship/voyage
 
@@ -8,6 +11,28 @@ with test_tabs
 
 test "the figures are those that counting each minute gives" {
   expect figures(open_tab("/")) == expected_figures(first_incidents())
+}
+
+test "README.md's example runs as it's written" {
+  set_time_limit(120s)
+  tab = open_tab("/")
+  expect figures(tab) == first_figures
+  open_bar(tab, "Marisol Torres")
+  expect tab.texts(css("#extent"))
+    == ["Short of rest for 11 h 01, from Day 2, 06:59 to Day 2, 18:00."]
+  expect tab.texts(css(".calendar-day .success"))[..2] == ["12 h 25", "12 h 05"]
+  expect tab.texts(css("#reading"))[0].ends_with(" is 5 h 30. That's 30 min short.")
+  expect tab.texts(css("#causes .words")) == ["Without Lisbon (Day 2, turnaround): no shortfall"]
+  expect offered(tab, :parts)[0]
+    == "Luggage night | Last hour | Day 2, 00:30 to 01:30 | Dario Yilmaz | 11 h 01 | Ends it"
+
+  tab.click(offer_button(:parts, 1))
+  expect listed(tab).size == 1 and figures(tab) == ["92", "40", "1,325 h", "61"]
+  expect tab.is_visible("Nobody is worse off than without the plan.")
+  expect press_suggest(tab) == "Added 33 handovers for all crew."
+  expect figures(tab) == ["70", "31", "819 h", "50"]
+  for label in ["Clear plan", "Clear it"] { tab.click(label) }
+  expect figures(tab) == first_figures
 }
 
 test "the strip names each port, drill and clock change" {
@@ -62,6 +87,18 @@ test "on a phone, a week's close-up has room for each day's total" {
   tab.click(role(:tab, "Rest in any 7 days"))
   expect tab.texts(css(".calendar-day strong"))[0] == "10 h 30"
   expect not tab.overflows_horizontally(css(".calendar-day"))
+}
+
+test "on a narrow phone, a close-up's tabs scroll to bring the third into sight" {
+  set_time_limit(120s)
+  tab = open_tab("/")
+  tab.resize(390, 800)
+  open_bar(tab, "Thandi Sharma: Day 9, 07:30")
+  tabs = css("dialog [role=tablist]")
+  expect tab.overflows_horizontally(tabs)
+  tab.scroll_by(tabs, 400.0, 0.0)
+  (frame, third) = (tab.bounding_box(tabs), tab.bounding_box(role(:tab, "Unbroken daily rest")))
+  expect frame.x <= third.x and third.x + third.width <= frame.x + frame.width + 1.0
 }
 
 test "no length of time is cut off at any width, on the page or in any kind of close-up" {
