@@ -15,7 +15,7 @@ data Supposed { span: Span, on_roster: Span }
 // Shortfalls that are compared together.
 data Comparison { real: List<Span>, supposed: List<Supposed> }
 
-// `index` is that of the change's day, and `short` is all the time that the person really was short.
+// `index` is that of the change's day. `short` is all the time that the person really was short.
 pub fn spared_if_unchanged(
   index: Int,
   person: Person,
