@@ -93,9 +93,9 @@ totals.
 
 - Clocks change at 02:00. A rostered time that's skipped means the moment of the change, and one
   that comes twice means the first. The page writes the second as "01:30 again".
-- A part's hours are real hours, and so is the length of the duty that it comes from. When the clocks
-  go back, the first two hours of a watch from 00:00 end at "01:00 again". When they go forward, those
-  hours end at 03:00.
+- When part of a duty is handed over, its hours are real hours, and so is the duty's length. When the
+  clocks go back, the first two hours of a watch from 00:00 end at "01:00 again". When they go forward,
+  those hours end at 03:00.
 - When a day's clocks are left alone, as for a cost or a balance, the pieces of a divided duty keep the
   times that they're listed with. A cut in the hour that the clocks repeat is then at 02:00.
 
@@ -151,8 +151,9 @@ totals.
   given.
 - It's safe if it adds nothing to the colleague's time spent short, and none of their short windows
   would hold any of what's given.
-- What's given and what's kept both keep their times, and the duty's name and cause. Each can be handed
-  on like any duty, whole or in part. Pieces aren't joined again if they come back to one person.
+- A duty that's handed over keeps its times, name and cause, and can be handed on, whole or in part.
+  So can each of the two pieces that a part divides it into. Pieces aren't joined again if they come
+  back to one person.
 
 ### Offers and suggestions
 
